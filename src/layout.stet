@@ -1,0 +1,82 @@
+// Breaks a text into columns, and decides which words get their aids.
+//
+// The two depend on each other: an aid can make its word longer, which moves a break, which changes
+// what comes first on a spread. So both are decided in one pass, in reading order, and a piece's
+// aid is only decided once its column is known.
+
+pub type ColumnHeight = Int where 2 <= it <= 100
+pub type ColumnCount = Int where 1 <= it <= 100
+pub type PageNumber = Int where 1 <= it <= 10_000
+
+pub data Format {
+  column_height: ColumnHeight,  // In cells, each of which holds one character.
+  columns_per_page: ColumnCount,
+  first_page: PageNumber,
+}
+
+// The page of a column. Columns are counted from 0, through the whole book.
+pub fn Format.page_of(self, column: Size) -> Int { @first_page + column / @columns_per_page }
+
+// Page 1 stands alone, and then each even page faces the odd one after it.
+pub fn spread_of(page: Int) -> Int {
+  claim if page >= 0 { page == 2 * result or page == 2 * result + 1 }
+
+  page / 2
+}
+
+// A word that the reader can't read yet. The same kanji with another reading are another word.
+pub data Word { text: Text, length: Size, reading: Text, reading_length: Size }
+
+// What the layout never divides.
+pub type Piece = character(Text) | word(Word) | paragraph_end
+
+// Where a piece goes. `row` counts cells from the top of the column.
+pub data Spot { column: Size, row: Size, cells: Size, has_aid: Bool }
+
+// The piece at this index can't be put in any column.
+pub data TooLong { piece: Size }
+
+// An aid's letters are half size, and never reach over a neighbor. So a long aid stretches its
+// word.
+fn Piece.cells(self, has_aid: Bool) -> Size {
+  match self {
+    :character(_) => 1
+    :word(word) => if has_aid {
+      max(word.length, word.reading_length.ceil_div(2))
+    } else {
+      word.length
+    }
+    :paragraph_end => 0
+  }
+}
+
+fn Piece.needs_aid(self, seen: Set<Word>) -> Bool { self is :word(word) and not seen.has(word) }
+
+// Returns a spot for each piece.
+pub fn place(pieces: [Piece], format: Format) -> List<Spot> {
+  var spots = List<Spot>(), column: Size = 0, row: Size = 0
+  var seen = Set<Word>()  // The words on this spread so far.
+  for at, piece in pieces {
+    if at > 0 and starts_column(pieces, at, row, seen, format) {
+      if spread_of(format.page_of(column + 1)) != spread_of(format.page_of(column)) { seen.clear() }
+      column += 1
+      row = 0
+    }
+
+    has_aid = piece.needs_aid(seen)
+    cells = piece.cells(has_aid)
+    if row + cells > format.column_height { fail TooLong { piece: at } }
+    if piece is :word(word) { seen.add(word) }
+    spots.push(Spot { column, row, cells, has_aid })
+    row += cells
+  }
+
+  spots
+}
+
+// Whether the piece at `at` goes in a new column, if the current one is filled up to `row`.
+fn starts_column(pieces: [Piece], at: Size, row: Size, seen: Set<Word>, format: Format) -> Bool {
+  piece = pieces[at]
+  pieces[at - 1] is :paragraph_end
+    or row + piece.cells(piece.needs_aid(seen)) > format.column_height
+}
