@@ -24,6 +24,13 @@ pub fn spread_of(page: Int) -> Int {
   page / 2
 }
 
+// The editor's rules about characters at the ends of a column.
+pub data Punctuation {
+  not_at_start: Set<Text> = Set(),
+  not_at_end: Set<Text> = Set(),
+  may_hang: Set<Text> = Set(),  // One of these may take an extra cell below a full column.
+}
+
 // A word that the reader can't read yet. The same kanji with another reading are another word.
 pub data Word { text: Text, length: Size, reading: Text, reading_length: Size }
 
@@ -33,7 +40,7 @@ pub type Piece = character(Text) | word(Word) | paragraph_end
 // Where a piece goes. `row` counts cells from the top of the column.
 pub data Spot { column: Size, row: Size, cells: Size, has_aid: Bool }
 
-// The piece at this index can't be put in any column.
+// The piece at this index overflows a column, along with those that it can't be parted from.
 pub data TooLong { piece: Size }
 
 // An aid's letters are half size, and never reach over a neighbor. So a long aid stretches its
@@ -52,12 +59,32 @@ fn Piece.cells(self, has_aid: Bool) -> Size {
 
 fn Piece.needs_aid(self, seen: Set<Word>) -> Bool { self is :word(word) and not seen.has(word) }
 
+fn Piece.is_in(self, characters: Set<Text>) -> Bool {
+  self is :character(text) and characters.has(text)
+}
+
+// Whether a column may end between two pieces of a paragraph.
+fn Punctuation.allows_break(self, before: Piece, after: Piece) -> Bool {
+  after is not :paragraph_end and not before.is_in(@not_at_end) and not after.is_in(@not_at_start)
+}
+
+// The last row that a piece may reach. A paragraph's end takes no room, so it can follow anything.
+fn lowest_end(piece: Piece, format: Format, punctuation: Punctuation) -> Int {
+  hangs = piece is :paragraph_end or piece.is_in(punctuation.may_hang)
+  if hangs { format.column_height + 1 } else { format.column_height }
+}
+
 // Returns a spot for each piece.
-pub fn place(pieces: [Piece], format: Format) -> List<Spot> {
+pub fn place(pieces: [Piece], format: Format, punctuation: Punctuation) -> List<Spot> {
   var spots = List<Spot>(), column: Size = 0, row: Size = 0
   var seen = Set<Word>()  // The words on this spread so far.
   for at, piece in pieces {
-    if at > 0 and starts_column(pieces, at, row, seen, format) {
+    starts_column = at > 0
+      and (pieces[at - 1] is :paragraph_end
+        or (punctuation.allows_break(pieces[at - 1], piece)
+          and not next_group_fits(pieces[at..], row, seen, format, punctuation)))
+
+    if starts_column {
       if spread_of(format.page_of(column + 1)) != spread_of(format.page_of(column)) { seen.clear() }
       column += 1
       row = 0
@@ -65,7 +92,7 @@ pub fn place(pieces: [Piece], format: Format) -> List<Spot> {
 
     has_aid = piece.needs_aid(seen)
     cells = piece.cells(has_aid)
-    if row + cells > format.column_height { fail TooLong { piece: at } }
+    if row + cells > lowest_end(piece, format, punctuation) { fail TooLong { piece: at } }
     if piece is :word(word) { seen.add(word) }
     spots.push(Spot { column, row, cells, has_aid })
     row += cells
@@ -74,9 +101,21 @@ pub fn place(pieces: [Piece], format: Format) -> List<Spot> {
   spots
 }
 
-// Whether the piece at `at` goes in a new column, if the current one is filled up to `row`.
-fn starts_column(pieces: [Piece], at: Size, row: Size, seen: Set<Word>, format: Format) -> Bool {
-  piece = pieces[at]
-  pieces[at - 1] is :paragraph_end
-    or row + piece.cells(piece.needs_aid(seen)) > format.column_height
+// Whether the pieces up to the next possible break fit in a column that's filled down to `row`.
+fn next_group_fits(
+  pieces: [Piece],
+  row: Size,
+  seen: Set<Word>,
+  format: Format,
+  punctuation: Punctuation,
+) -> Bool {
+  var end = row
+  for at, piece in pieces {
+    if piece is :paragraph_end { break }
+    if at > 0 and punctuation.allows_break(pieces[at - 1], piece) { break }
+    end += piece.cells(piece.needs_aid(seen) and not pieces[..at].has(piece))
+    if end > lowest_end(piece, format, punctuation) { return false }
+  }
+
+  true
 }

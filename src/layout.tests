@@ -14,11 +14,17 @@ fn word(text: Str, reading: Str) -> Piece {
   :word(Word { text, length: text.char_count(), reading, reading_length: reading.char_count() })
 }
 
+const usual = Punctuation {
+  not_at_start: Set.of(["。", "」", "ー"]),
+  not_at_end: Set.of(["「"]),
+  may_hang: Set.of(["。"]),
+}
+
 // Shows the columns with a | between them, and a * after each word that has its aid.
 fn shown(text: Str, format: Format) -> Text {
   chars = text.char_list()
   var out = ""
-  for at, spot in place(pieces_of(text), format) {
+  for at, spot in place(pieces_of(text), format, usual) {
     if at > 0 and spot.row == 0 { out.add("|") }
     if chars[at] != '\n' { out.push_char(chars[at]) }
     if spot.has_aid { out.add("*") }
@@ -51,7 +57,7 @@ test "a long aid stretches its word, which moves whole to the next column" {
 
 test "words are the same only if their kanji and their readings are" {
   expect shown("方形方", small) == "方*形*方"
-  spots = place([word("方", "かた"), word("方", "ほう")], small)
+  spots = place([word("方", "かた"), word("方", "ほう")], small, usual)
   expect spots.all(spot => spot.has_aid)
 }
 
@@ -60,6 +66,36 @@ test "each paragraph starts a column, and an empty one leaves it blank" {
 }
 
 test "a word that's longer than a column is refused" {
-  expect place([word("承", "うけたまわ")], small).size == 1
-  expect place([:character("お"), word("承", "うけたまわります")], small) fails TooLong { piece: 1 }
+  expect place([word("承", "うけたまわ")], small, usual).size == 1
+  expect place([:character("お"), word("承", "うけたまわります")], small, usual) fails TooLong {
+    piece: 1,
+  }
+}
+
+test "a closing mark takes the character before it to the next column" {
+  expect shown("あいう」え", small) == "あい|う」え"
+  expect shown("あい山」え", small) == "あい|山*」え"
+}
+
+test "an opening mark goes with the character after it" {
+  expect shown("あい「う」", small) == "あい|「う」"
+}
+
+test "a full stop hangs, unless another mark has to follow it" {
+  expect shown("あいう。え", small) == "あいう。|え"
+  expect shown("あいう。\nえ", small) == "あいう。|え"
+  expect shown("あいう。」", small) == "あい|う。」"
+}
+
+test "a word that punctuation pushes to the next spread gets its aid" {
+  expect shown("山あいうえ山」", small) == "山*あい|うえ|山*」"
+}
+
+test "a paragraph may start or end with any mark" {
+  expect shown("あ「\n」い", small) == "あ「|」い"
+}
+
+test "marks that can't be parted, and outgrow a column, are refused" {
+  expect shown("あわーー", small) == "あ|わーー"
+  expect shown("あわーーー", small) fails TooLong { piece: 4 }
 }
