@@ -74,11 +74,114 @@ fn lowest_end(piece: Piece, format: Format, punctuation: Punctuation) -> Int {
   if hangs { format.column_height + 1 } else { format.column_height }
 }
 
+spec fn spread_at(column: Int, format: Format) -> Int {
+  (format.first_page + column / format.columns_per_page) / 2
+}
+
+// Whether a spot holds all of its piece, and all of the aid at two letters to a cell.
+spec fn has_room(piece: Piece, spot: Spot) -> Bool {
+  match piece {
+    :character(_) => spot.cells == 1
+    :word(word) =>
+      spot.cells >= word.length and (not spot.has_aid or 2 * spot.cells >= word.reading_length)
+    :paragraph_end => spot.cells == 0
+  }
+}
+
+spec fn is_in_column(piece: Piece, spot: Spot, format: Format, punctuation: Punctuation) -> Bool {
+  spot.row + spot.cells <= format.column_height
+    or piece is :paragraph_end
+    or (piece is :character(text)
+      and punctuation.may_hang.has(text)
+      and spot.row == format.column_height)
+}
+
+// Whether `next` is straight below `spot`, or else at the top of the next column after a fair
+// break.
+spec fn follows(
+  piece: Piece,
+  spot: Spot,
+  next_piece: Piece,
+  next: Spot,
+  punctuation: Punctuation,
+) -> Bool {
+  is_below = next.column == spot.column and next.row == spot.row + spot.cells
+  is_on_top = next.column == spot.column + 1 and next.row == 0
+  is_forbidden = (piece is :character(last) and punctuation.not_at_end.has(last))
+    or (next_piece is :character(first) and punctuation.not_at_start.has(first))
+
+  if piece is :paragraph_end { is_on_top } else { is_below or (is_on_top and not is_forbidden) }
+}
+
 // Returns a spot for each piece.
 pub fn place(pieces: [Piece], format: Format, punctuation: Punctuation) -> List<Spot> {
+  claim if succeeds { result.size == pieces.size }
+
+  // A reader never meets a word without an aid, unless it had one earlier on the same spread.
+  claim if succeeds {
+    every i in 0..pieces.size {
+      if pieces[i] is :word(_) and not result[i].has_aid {
+        any j in 0..i {
+          pieces[j] == pieces[i]
+            and result[j].has_aid
+            and spread_at(result[j].column, format) == spread_at(result[i].column, format)
+        }
+      }
+    }
+  }
+
+  // Only a word has an aid, and only at its first appearance on the spread.
+  claim if succeeds {
+    every i in 0..pieces.size {
+      if result[i].has_aid {
+        pieces[i] is :word(_) and every j in 0..i {
+          pieces[j] != pieces[i]
+            or spread_at(result[j].column, format) != spread_at(result[i].column, format)
+        }
+      }
+    }
+  }
+
+  // A word and its aid are whole in one column, and nothing overflows one.
+  claim if succeeds {
+    every i in 0..pieces.size {
+      has_room(pieces[i], result[i]) and is_in_column(pieces[i], result[i], format, punctuation)
+    }
+  }
+
+  claim if succeeds {
+    every i in 1..pieces.size {
+      follows(pieces[i - 1], result[i - 1], pieces[i], result[i], punctuation)
+    }
+  }
+
   var spots = List<Spot>(), column: Size = 0, row: Size = 0
   var seen = Set<Word>()  // The words on this spread so far.
   for at, piece in pieces {
+    invariant spots.size == at
+    invariant if at > 0 {
+      spots[at - 1].column == column and spots[at - 1].row + spots[at - 1].cells == row
+    }
+
+    invariant every j in 0..at {
+      spread_at(spots[j].column, format) <= spread_at(column, format)
+    }
+
+    invariant every j in 0..at {
+      if pieces[j] is :word(word)
+          and spread_at(spots[j].column, format) == spread_at(column, format) {
+        seen.has(word)
+      }
+    }
+
+    invariant every word in seen {
+      any j in 0..at {
+        pieces[j] == :word(word)
+          and spots[j].has_aid
+          and spread_at(spots[j].column, format) == spread_at(column, format)
+      }
+    }
+
     starts_column = at > 0
       and (pieces[at - 1] is :paragraph_end
         or (punctuation.allows_break(pieces[at - 1], piece)
