@@ -1,8 +1,31 @@
-// The kinds of character in Japanese text.
+// The kinds of character in Japanese text. A Str here is one character as a reader sees it, which
+// may be several code points, such as a kanji and a selector for its variant shape.
 import unicode
+
+pub fn characters(text: Str) -> List<Str> { unicode.graphemes(text).list() }
 
 // The marks that repeat a kanji, as in 人々, aren't on any grade's list, so they don't count.
 pub fn is_kanji(c: Char) -> Bool { unicode.script(c) is :han and c is not '々' | '〻' }
 
+pub fn is_hiragana(c: Char) -> Bool { c is 'ぁ'..='ゖ' | 'ゝ' | 'ゞ' }
+
+fn is_kana(c: Char) -> Bool { is_hiragana(c) or c is 'ァ'..='ヺ' | 'ー' | 'ヽ' | 'ヾ' }
+
+// Whether an aid may stand beside this character: a kanji, or a mark that's read as one (一ヶ月).
+pub fn is_part_of_word(character: Str) -> Bool {
+  character.chars.any(c => is_kanji(c) or c is '々' | '〻' | '〆' | 'ヵ' | 'ヶ')
+}
+
+// A word as an aid covers it, which leaves out any kana that follow its kanji.
+pub type Spelling = Text
+  where 1 <= it.char_count() <= 32 and characters(it).all(character => is_part_of_word(character)),
+    "must be 1 to 32 kanji, without kana"
+
+pub type Reading = Text
+  where 1 <= it.char_count() <= 64 and it.chars.all(c => is_kana(c)), "must be 1 to 64 kana"
+
 expect "山𠮷〇".chars.all(c => is_kanji(c))
 expect not "々やヤー、A".chars.any(c => is_kanji(c))
+expect characters("葛\u{e0100}か\u{3099}\n") == ["葛\u{e0100}", "か\u{3099}", "\n"]
+expect Spelling.of("一ヶ月") is not none and Spelling.of("食べ物") is none
+expect Reading.of("びーる") is not none and Reading.of("yama") is none and Reading.of("") is none

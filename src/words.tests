@@ -1,0 +1,56 @@
+const entries: List<Entry> = [
+  Entry { word: "山", readings: ["やま"] },
+  Entry { word: "火", readings: ["ひ"] },
+  Entry { word: "学校", readings: ["がっこう"] },
+  Entry { word: "人々", readings: ["ひとびと"] },
+  Entry { word: "今日", readings: ["きょう", "こんにち"] },
+  Entry { word: "生", readings: ["なま"] },
+  Entry { word: "生", followed_by: "き", readings: ["い"] },
+  Entry { word: "生", followed_by: "まれ", readings: ["う"] },
+  Entry { word: "方", readings: ["かた"] },
+  Entry { word: "方", readings: ["ほう"] },
+]
+
+// Lists the unfamiliar words, each with its reading or a ?.
+fn found_in(text: Str, learned: Str = "", settlements: [Settlement] = []) -> Text {
+  characters = japanese.characters(text)
+  known = Set.of(learned.char_list().map(c => "{c}"))
+  find_unfamiliar(characters, Glossary(entries), settlements, known)
+    .map(each => "{characters[each.start..each.end].join("")}={each.reading else "?"}")
+    .join(" ")
+}
+
+test "a word is unfamiliar if any of its kanji is" {
+  expect found_in("山の学校", learned: "山学") == "学校=がっこう"
+  expect found_in("山の学校", learned: "学校") == "山=やま"
+  expect found_in("人々", learned: "人") == "" and found_in("人々") == "人々=ひとびと"
+  expect found_in("山\u{e0100}", learned: "山") == "山\u{e0100}=?"
+}
+
+test "an ambiguous or missing reading is left open" {
+  expect found_in("今日、川の方へ") == "今日=? 川=? 方=?"
+}
+
+test "a compound isn't guessed from its parts" { expect found_in("火山") == "火山=?" }
+
+test "the entry with the longest matching ending wins" {
+  expect found_in("生きる、生まれる、生まで、生") == "生=い 生=う 生=なま 生=なま"
+}
+
+test "a settlement applies to one place, even against the glossary" {
+  settlements = [
+    Settlement { paragraph: 2, position: 2, word: "今日", reading: "きょう" },
+    Settlement { paragraph: 2, position: 5, word: "山", reading: "さん" },
+  ]
+
+  expect found_in("「今日の山\n「今日の山", settlements: settlements)
+    == "今日=? 山=やま 今日=きょう 山=さん"
+}
+
+test "a settlement divides a run of kanji, and the rest is looked up by itself" {
+  daily = Settlement { paragraph: 1, position: 1, word: "毎日", reading: "まいにち" }
+  expect found_in("毎日学校へ", settlements: [daily]) == "毎日=まいにち 学校=がっこう"
+
+  school = Settlement { paragraph: 1, position: 2, word: "校", reading: "こう" }
+  expect found_in("学校", settlements: [school]) == "学=? 校=こう"
+}
