@@ -32,3 +32,13 @@ pub Editor is verbs.Caller<Text> {
     Editor { caller: by }
   }
 }
+
+pub check Proofreader { pub readonly caller: SignedIn<Text> }
+
+pub Proofreader is verbs.Caller<Text> {
+  checks = ["proofreader"]
+  fn admit(take by: SignedIn<Text>, _given: (), edit _tx: NoDatabase) -> Proofreader {
+    require_role(by, :proofreader)
+    Proofreader { caller: by }
+  }
+}

@@ -11,6 +11,11 @@ pub fn is_hiragana(c: Char) -> Bool { c is 'ぁ'..='ゖ' | 'ゝ' | 'ゞ' }
 
 fn is_kana(c: Char) -> Bool { is_hiragana(c) or c is 'ァ'..='ヺ' | 'ー' | 'ヽ' | 'ヾ' }
 
+// Whether this is a control character, or one of Unicode's own line and paragraph separators.
+pub fn is_control(c: Char) -> Bool {
+  c is '\u{0}'..='\u{1f}' | '\u{7f}'..='\u{9f}' | '\u{2028}' | '\u{2029}'
+}
+
 // Whether an aid may stand beside this character: a kanji, or a mark that's read as one (一ヶ月).
 pub fn is_part_of_word(character: Str) -> Bool {
   character.chars.any(c => is_kanji(c) or c is '々' | '〻' | '〆' | 'ヵ' | 'ヶ')

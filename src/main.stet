@@ -12,12 +12,19 @@ import server/members
 import server/saved_state
 import ./access { Role }
 import ./accounts
+import ./books
 import ./grades
 import ./state { database }
 
 fn add_routes(edit router: http.Router<Text>) {
   accounts.add_routes(edit router)
   grades.add_routes(edit router)
+
+  // These work on a whole book at once.
+  router.with(http.Options { max_body: 16 << 20, cpu: 5s }, group => {
+    books.add_routes(edit group)
+  })
+
   router.health("/healthz", () => true)
 }
 

@@ -1,5 +1,6 @@
 // These tests run the real server on a simulated network, disk and clock.
 import json
+import tasks
 import server/scenarios { Reply, TestClient, anonymous, as_user }
 
 fn with_server(scenario: fn()) {
@@ -25,9 +26,83 @@ test "only an editor sets a grade's list, and only to kanji" with scenarios {
   with_server(() => {
     editor = hire("eri", "editor")
     expect editor.put("/grades/1", `{"kanji":"山川"}`).text_at("kanji") == "山川"
+    expect editor.get("/grades").json_at("grades") == `[{"grade":1,"kanji":"山川"}]`
     expect editor.put("/grades/1", `{"kanji":"山、川"}`).status() == 400
     expect editor.put("/grades/13", `{"kanji":"山"}`).status() == 404
     expect hire("pia", "publisher").put("/grades/1", `{"kanji":"山"}`).status() == 403
     expect anonymous().put("/grades/1", `{"kanji":"山"}`).status() == 401
+  })
+}
+
+data Team { editor: TestClient, proofreader: TestClient, publisher: TestClient }
+
+fn hire_team(name: Str = "kodama") -> Team {
+  Team {
+    editor: hire("{name}_editor", "editor"),
+    proofreader: hire("{name}_proofreader", "proofreader"),
+    publisher: hire("{name}_publisher", "publisher"),
+  }
+}
+
+const glossary = `[{"word":"山","readings":["やま"]},{"word":"湖","readings":["みずうみ"]},{"word":"今日","readings":["きょう","こんにち"]}]`
+
+// Returns the path of a new book.
+fn Team.draft(self, text: Str, title: Str = "山の本") -> Text {
+  body = `{"title":`
+    + json.quote(title)
+    + `,"text":`
+    + json.quote(text)
+    + `,"glossary":`
+    + glossary
+    + "}"
+  "/books/{@editor.post("/books", body).text_at("id")}"
+}
+
+fn Team.revise(self, book: Str, revision: Int, text: Str) -> Reply {
+  @editor.patch(book, json.object().put("revision", revision).put("text", text).finish())
+}
+
+fn Team.approve(self, book: Str, revision: Int) -> Reply {
+  @proofreader.put("{book}/approved", json.object().put("revision", revision).finish())
+}
+
+test "an edit changes the approved text only once a proofreader approves it" with scenarios {
+  with_server(() => {
+    team = hire_team()
+    book = team.draft("山だ。")
+    expect team.editor.get("{book}/approved").text_at("error") == "not_approved"
+    expect team.approve(book, 1).int_at("approved_revision") == 1
+
+    expect team.revise(book, 1, "湖だ。").int_at("revision") == 2
+    expect team.editor.get(book).text_at("text") == "湖だ。"
+    expect team.editor.get(book).int_at("glossary.size") == 3
+    expect team.editor.get("{book}/approved").text_at("text") == "山だ。"
+    expect team.editor.get("/books").int_at("books.0.approved_revision") == 1
+
+    expect team.approve(book, 1).text_at("error") == "stale_revision"
+    expect team.approve(book, 2).status() == 200
+    expect team.editor.get("{book}/approved").text_at("text") == "湖だ。"
+    expect team.editor.get("/books/missing/approved").status() == 404
+  })
+}
+
+test "a text that's blank or has a control character is refused" with scenarios {
+  with_server(() => {
+    team = hire_team()
+    book = team.draft("山だ。")
+    for text in ["", "\n", "山\r\n", "山\t", "山\u{2028}"] {
+      expect team.revise(book, 1, text).status() == 400
+    }
+  })
+}
+
+test "of two edits to the same revision, only one is saved" with scenarios {
+  with_server(() => {
+    team = hire_team()
+    book = team.draft("山だ。")
+    statuses =
+      simulate(only: [], () => tasks.map_index(2, i => team.revise(book, 1, "{i}").status()))
+    expect statuses.sorted() == [200, 409]
+    expect team.editor.get(book).text_at("text") == if statuses[0] == 200 { "0" } else { "1" }
   })
 }

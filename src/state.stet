@@ -3,6 +3,7 @@ import server/saved_state { Tx }
 import server/store
 import ./access { Role }
 import ./japanese
+import ./words { Entry }
 
 // The years of school, from the first of elementary school to the last of high school.
 pub type Grade = Int where 1 <= it <= 12
@@ -11,8 +12,25 @@ pub type KanjiList = Text
   where it.char_count() <= 10_000 and it.chars.all(c => japanese.is_kanji(c)),
     "must be at most 10,000 kanji, with nothing between them"
 
+pub type Title = Text
+  where not it.is_blank() and it.char_count() <= 200, "must be 1 to 200 characters"
+
+pub type BookText = Text
+  where not it.is_blank() and it.char_count() <= 500_000, "must be 1 to 500,000 characters",
+    it.chars.all(c => c == '\n' or not japanese.is_control(c)),
+    "must have no control character or line break but \\n"
+
+pub type Entries = List<Entry> where it.size <= 50_000, "must have at most 50,000 entries"
+
+// What an editor supplies for a book. Each edit adds 1 to `revision`.
+pub data Manuscript { revision: Int, title: Title, text: BookText, glossary: Entries }
+
 pub type State {
   pub grades: store.Table<Int, KanjiList> = store.Table(),  // The kanji that each grade learns.
+
+  // These are by the book's id. Editions are made only from the approved manuscript.
+  pub drafts: store.Table<Text, Manuscript> = store.Table(),
+  pub approved: store.Table<Text, Manuscript> = store.Table(),
 }
 
 pub State is store.Tables
@@ -24,10 +42,20 @@ pub State is saved_state.Stored {
 
   // This runs after every change, whichever route made it. If a rule is broken, nothing is saved.
   fn rules(before: State, after: State, edit tx: Tx) {
-    State { grades } = after  // A new table won't compile until it's listed here.
+    // A new table won't compile until it's listed here.
+    State { grades, drafts, approved } = after
 
     is_editor = tx.role == Role.editor.number
     editors_edit = grades.all_changes(before.grades, (_, _, _) => is_editor)
+      and drafts.all_changes(before.drafts, (_, _, _) => is_editor)
     tx.guard_rule("only an editor edits", editors_edit)
+
+    is_proofreader = tx.role == Role.proofreader.number
+    proofreaders_check = approved.all_changes(before.approved, (_, _, _) => is_proofreader)
+    tx.guard_rule("only a proofreader approves, settles and inspects", proofreaders_check)
+
+    approves_draft =
+      approved.all_changes(before.approved, (id, _, new) => new == before.drafts.get(id))
+    tx.guard_rule("what's approved is the editor's draft", approves_draft)
   }
 }

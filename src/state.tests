@@ -12,6 +12,27 @@ fn roles_allowed(before: State, make_edit: fn(edit State)) -> List<Role> {
   })
 }
 
+const first = Manuscript { revision: 1, title: "山", text: "山だ。", glossary: [] }
+const second = Manuscript { revision: 2, title: "山", text: "川だ。", glossary: [] }
+
+// A book whose first revision is approved, and whose second is waiting.
+fn with_book() -> State {
+  var state = State {}
+  state.drafts.put("book", second)
+  state.approved.put("book", first)
+  state
+}
+
 test "only an editor edits" {
-  expect roles_allowed(State {}, state => state.grades.put(1, "山")) == [:editor]
+  expect roles_allowed(with_book(), state => state.grades.put(1, "山")) == [:editor]
+  expect roles_allowed(with_book(), state => state.drafts.put("book", first)) == [:editor]
+}
+
+test "only a proofreader approves, settles and inspects" {
+  expect roles_allowed(with_book(), state => state.approved.put("book", second)) == [:proofreader]
+}
+
+test "what's approved is the editor's draft" {
+  altered = Manuscript { ..second, text: "海だ。" }
+  expect roles_allowed(with_book(), state => state.approved.put("book", altered)).is_empty()
 }

@@ -1,0 +1,106 @@
+// The routes for a book's manuscript, which editors draft and a proofreader approves.
+import error
+import json { Json }
+import server/http { Created, Reply, Request, Response, SignedIn }
+import server/verbs { Verbs }
+import ./access { Editor, Proofreader }
+import ./state { BookText, database, Entries, Manuscript, State, Title }
+import ./words { Entry }
+
+pub fn add_routes(edit router: http.Router<Text>) {
+  router.read("GET /books", list)
+  router.write("POST /books", create)
+  router.read("GET /books/:id", show_draft)
+  router.write("PATCH /books/:id", revise)
+  router.read("GET /books/:id/approved", show_approved)
+  router.write("PUT /books/:id/approved", approve)
+}
+
+// Fails with 404 if there's no such book, and with 409 if nothing of it has been approved.
+pub fn approved_manuscript(state: State, id: Str) -> Manuscript {
+  if not state.drafts.has(id) { fail error.not_found() }
+  state.approved.get(id) else fail error.conflict("no text has been approved", code: "not_approved")
+}
+
+// Refuses a caller who was looking at another revision, so that nobody overwrites or approves what
+// they haven't seen.
+pub fn require_revision(manuscript: Manuscript, seen: Int) {
+  if seen != manuscript.revision {
+    fail error.conflict("the revision is now {manuscript.revision}", code: "stale_revision")
+  }
+}
+
+data BookSummary is Json { id: Text, title: Text, revision: Int, approved_revision: Int? }
+
+fn summary(state: State, id: Str, draft: Manuscript) -> BookSummary {
+  approved_revision = state.approved.read(id, approved => approved.revision)
+  BookSummary { id, title: draft.title, revision: draft.revision, approved_revision }
+}
+
+type PageSize = Int where 1 <= it <= 200
+pub data Wanted is http.Query { from: Text = "", limit: PageSize = 50 }
+data BookList is Json { books: List<BookSummary>, next: Text? }
+
+fn list(_: SignedIn<Text>, request: Request, wanted: Wanted) -> BookList {
+  database.read(request, state => {
+    page =
+      state.drafts.all().page(wanted.from, wanted.limit, (id, draft) => summary(state, id, draft))
+    BookList { books: page.items, next: page.next }
+  })
+}
+
+data ManuscriptView is Json { revision: Int, title: Text, text: Text, glossary: List<Entry> }
+
+fn view(manuscript: Manuscript) -> ManuscriptView {
+  Manuscript { revision, title, text, glossary } = manuscript
+  ManuscriptView { revision, title, text, glossary }
+}
+
+fn show_draft(_: SignedIn<Text>, request: Request, id: Str) -> ManuscriptView {
+  database.read(request, state => view(error.found(state.drafts.get(id))))
+}
+
+fn show_approved(_: SignedIn<Text>, request: Request, id: Str) -> ManuscriptView {
+  database.read(request, state => view(approved_manuscript(state, id)))
+}
+
+data NewBook is Json { title: Title, text: BookText, glossary: Entries = [] }
+
+fn create(editor: Editor, request: Request, new: NewBook) -> Response {
+  database.write(request, editor.caller, (state, tx) => {
+    id = tx.new_id()
+    draft = Manuscript { revision: 1, title: new.title, text: new.text, glossary: new.glossary }
+    state.drafts.insert(id, draft)
+    Created(summary(state, id, draft)).respond()
+  })
+}
+
+// `revision` is the one that the editor started from. What's left out stays as it is.
+data Edit is Json { revision: Int, title: Title?, text: BookText?, glossary: Entries? }
+
+fn revise(editor: Editor, request: Request, id: Str, change: Edit) -> Response {
+  database.write(request, editor.caller, (state, _) => {
+    current = error.found(state.drafts.get(id))
+    require_revision(current, change.revision)
+    draft = Manuscript {
+      revision: current.revision + 1,
+      title: change.title else current.title,
+      text: change.text else current.text,
+      glossary: change.glossary else current.glossary,
+    }
+
+    state.drafts.put(id, draft)
+    http.json_of(200, summary(state, id, draft))
+  })
+}
+
+data Approval is Json { revision: Int }
+
+fn approve(proofreader: Proofreader, request: Request, id: Str, approval: Approval) -> Response {
+  database.write(request, proofreader.caller, (state, _) => {
+    draft = error.found(state.drafts.get(id))
+    require_revision(draft, approval.revision)
+    state.approved.put(id, draft)
+    http.json_of(200, summary(state, id, draft))
+  })
+}
