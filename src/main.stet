@@ -13,6 +13,7 @@ import server/saved_state
 import ./access { Role }
 import ./accounts
 import ./books
+import ./editions
 import ./grades
 import ./state { database }
 
@@ -23,6 +24,7 @@ fn add_routes(edit router: http.Router<Text>) {
   // These work on a whole book at once.
   router.with(http.Options { max_body: 16 << 20, cpu: 5s }, group => {
     books.add_routes(edit group)
+    editions.add_routes(edit group)
   })
 
   router.health("/healthz", () => true)

@@ -2,6 +2,7 @@
 import json
 import tasks
 import server/scenarios { Reply, TestClient, anonymous, as_user }
+import ./pages { Page }
 
 fn with_server(scenario: fn()) {
   scenarios.run(main, settings: ["ADMIN_NAME=root", "ADMIN_PASSWORD=root password"], scenario)
@@ -104,5 +105,82 @@ test "of two edits to the same revision, only one is saved" with scenarios {
       simulate(only: [], () => tasks.map_index(2, i => team.revise(book, 1, "{i}").status()))
     expect statuses.sorted() == [200, 409]
     expect team.editor.get(book).text_at("text") == if statuses[0] == 200 { "0" } else { "1" }
+  })
+}
+
+// Returns the path of an edition whose pages each have one column of four cells, from page 2.
+fn Team.add_edition(self, book: Str, grade: Int = 0) -> Text {
+  path = "{book}/editions/grade-{grade}"
+  settings = json.object().put("grade", grade).put("column_height", 4).put("columns_per_page", 1)
+  expect @editor.put(path, settings.put("first_page", 2).finish()).status() == 200
+  path
+}
+
+// Returns the paths of a new book with an approved text, and of its edition for grade 0.
+fn Team.set_up(self, text: Str) -> (Text, Text) {
+  book = @draft(text)
+  expect @approve(book, 1).status() == 200
+  (book, @add_edition(book))
+}
+
+// Shows a reply's pages with a | between columns, and each aid in brackets.
+fn shown(reply: Reply) -> Text {
+  columns = json.decode<List<Page>>(reply.json_at("pages")).flat_map(page => page.columns)
+  columns
+    .map(
+      column => column.runs.map(run => run.text + (run.aid.map(aid => "({aid})") else "")).join("")
+    )
+    .join("|")
+}
+
+fn Team.pages(self, edition: Str) -> Reply { @proofreader.get("{edition}/pages") }
+
+test "each edition aids what its readers haven't learned by their grade" with scenarios {
+  with_server(() => {
+    team = hire_team()
+    expect team.editor.put("/grades/1", `{"kanji":"山"}`).status() == 200
+    expect team.editor.put("/grades/3", `{"kanji":"湖"}`).status() == 200
+    (book, youngest) = team.set_up("山と湖。")
+    expect shown(team.pages(youngest)) == "山(やま)と湖(みずうみ)。"
+    expect shown(team.pages(team.add_edition(book, 1))) == "山と湖(みずうみ)。"
+    expect shown(team.pages(team.add_edition(book, 2))) == "山と湖(みずうみ)。"
+    expect shown(team.pages(team.add_edition(book, 3))) == "山と湖。"
+    expect team.editor.get("{book}/editions").int_at("editions.size") == 4
+  })
+}
+
+test "an edit moves the aids along with the breaks, once it's approved" with scenarios {
+  with_server(() => {
+    team = hire_team()
+    (book, edition) = team.set_up("山のうえの、山へ")
+    expect team.revise(book, 1, "山のずっとうえの、山へ").status() == 200
+    expect shown(team.pages(edition)) == "山(やま)のうえ|の、山へ"
+    expect team.approve(book, 2).status() == 200
+    expect shown(team.pages(edition)) == "山(やま)のずっ|とうえの、|山(やま)へ"
+  })
+}
+
+test "an editor's punctuation rules replace the usual ones" with scenarios {
+  with_server(() => {
+    team = hire_team()
+    (_, edition) = team.set_up("「わーーーっ」")
+    expect team.pages(edition).text_at("error") == "too_long"
+
+    loose = `{"grade":0,"column_height":3,"columns_per_page":1,"punctuation":{"not_at_start":"」"}}`
+    expect team.editor.put(edition, loose).status() == 200
+    expect shown(team.pages(edition)) == "「わー|ーー|っ」"
+  })
+}
+
+test "an edition has no pages until its text is approved and its readings are known"
+    with scenarios {
+  with_server(() => {
+    team = hire_team()
+    book = team.draft("今日の山")
+    edition = team.add_edition(book)
+    expect team.pages(edition).text_at("error") == "not_approved"
+    expect team.approve(book, 1).status() == 200
+    expect team.pages(edition).text_at("error") == "open_questions"
+    expect team.pages("{book}/editions/missing").status() == 404
   })
 }

@@ -1,8 +1,10 @@
 // The stored data, and the rules that every change to it follows.
+import json { Json }
 import server/saved_state { Tx }
 import server/store
 import ./access { Role }
 import ./japanese
+import ./layout { ColumnCount, ColumnHeight, PageNumber }
 import ./words { Entry }
 
 // The years of school, from the first of elementary school to the last of high school.
@@ -25,12 +27,37 @@ pub type Entries = List<Entry> where it.size <= 50_000, "must have at most 50,00
 // What an editor supplies for a book. Each edit adds 1 to `revision`.
 pub data Manuscript { revision: Int, title: Title, text: BookText, glossary: Entries }
 
+pub type Marks = Text where it.char_count() <= 1_000, "must be at most 1,000 characters"
+
+// The defaults are the usual strict rules of Japanese typesetting.
+pub data PunctuationRules is Json {
+  not_at_start: Marks = "、。，．・：；？！ー〜～…‥」』）］\u{ff5d}〉》】〕”’々ゝゞヽヾぁぃぅぇぉっゃゅょゎァィゥェォッャュョヮ",
+  not_at_end: Marks = "「『（［\u{ff5b}〈《【〔“‘",
+  may_hang: Marks = "、。，．",
+}
+
+// The last grade whose list the readers know, or 0 if they know no kanji.
+pub type ReadersGrade = Int where 0 <= it <= 12
+
+pub data Edition is Json {
+  grade: ReadersGrade,
+  column_height: ColumnHeight,
+  columns_per_page: ColumnCount,
+  first_page: PageNumber = 1,
+  punctuation: PunctuationRules = PunctuationRules {},
+}
+
+// A book's id, and the name of one of its editions.
+pub type EditionKey = (Text, Text)
+
 pub type State {
   pub grades: store.Table<Int, KanjiList> = store.Table(),  // The kanji that each grade learns.
 
   // These are by the book's id. Editions are made only from the approved manuscript.
   pub drafts: store.Table<Text, Manuscript> = store.Table(),
   pub approved: store.Table<Text, Manuscript> = store.Table(),
+
+  pub editions: store.Table<EditionKey, Edition> = store.Table(),
 }
 
 pub State is store.Tables
@@ -43,11 +70,12 @@ pub State is saved_state.Stored {
   // This runs after every change, whichever route made it. If a rule is broken, nothing is saved.
   fn rules(before: State, after: State, edit tx: Tx) {
     // A new table won't compile until it's listed here.
-    State { grades, drafts, approved } = after
+    State { grades, drafts, approved, editions } = after
 
     is_editor = tx.role == Role.editor.number
     editors_edit = grades.all_changes(before.grades, (_, _, _) => is_editor)
       and drafts.all_changes(before.drafts, (_, _, _) => is_editor)
+      and editions.all_changes(before.editions, (_, _, _) => is_editor)
     tx.guard_rule("only an editor edits", editors_edit)
 
     is_proofreader = tx.role == Role.proofreader.number

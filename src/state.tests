@@ -14,6 +14,8 @@ fn roles_allowed(before: State, make_edit: fn(edit State)) -> List<Role> {
 
 const first = Manuscript { revision: 1, title: "山", text: "山だ。", glossary: [] }
 const second = Manuscript { revision: 2, title: "山", text: "川だ。", glossary: [] }
+const key: EditionKey = ("book", "first")
+const edition = Edition { grade: 1, column_height: 10, columns_per_page: 5 }
 
 // A book whose first revision is approved, and whose second is waiting.
 fn with_book() -> State {
@@ -26,6 +28,7 @@ fn with_book() -> State {
 test "only an editor edits" {
   expect roles_allowed(with_book(), state => state.grades.put(1, "山")) == [:editor]
   expect roles_allowed(with_book(), state => state.drafts.put("book", first)) == [:editor]
+  expect roles_allowed(with_book(), state => state.editions.put(key, edition)) == [:editor]
 }
 
 test "only a proofreader approves, settles and inspects" {

@@ -1,0 +1,96 @@
+// The routes for a book's editions, and the gathering of what each one is made from.
+import error
+import json { Json }
+import server/http { Request, Response, SignedIn }
+import server/verbs { Verbs }
+import ./access { Editor }
+import ./books
+import ./japanese
+import ./layout { Format, Punctuation }
+import ./pages { Page, Sources }
+import ./state { database, Edition, State }
+
+pub fn add_routes(edit router: http.Router<Text>) {
+  router.read("GET /books/:id/editions", list)
+  router.write("PUT /books/:id/editions/:name", put)
+  router.read("GET /books/:id/editions/:name/pages", show_pages)
+}
+
+// Returns what an edition is made from, as things stand.
+pub fn sources(state: State, id: Str, name: Str) -> Sources {
+  claim if succeeds {
+    state.approved.row(id) is some(approved) and result.text == approved.text
+  }
+
+  edition = error.found(state.editions.get((id, name)))
+  manuscript = books.approved_manuscript(state, id)
+  Edition { grade, column_height, columns_per_page, first_page, punctuation } = edition
+  Sources {
+    text: manuscript.text,
+    glossary: manuscript.glossary,
+    settlements: [],
+    learned: character_set(state.grades.all().through(grade).values().join("")),
+    format: Format { column_height, columns_per_page, first_page },
+    punctuation: Punctuation {
+      not_at_start: character_set(punctuation.not_at_start),
+      not_at_end: character_set(punctuation.not_at_end),
+      may_hang: character_set(punctuation.may_hang),
+    },
+  }
+}
+
+fn character_set(text: Str) -> Set<Text> {
+  var set = Set<Text>()
+  for character in japanese.characters(text) { set.add(character) }
+  set
+}
+
+// Fails with a 409 that says what to mend, if the edition can't be laid out.
+pub fn typeset(from: Sources) -> List<Page> {
+  pages.typeset(from) catch refusal {
+    fail match refusal {
+      :open_questions(count) =>
+        error.conflict("readings to settle: {count}", code: "open_questions")
+      :too_long(paragraph) => error.conflict(
+        "paragraph {paragraph} has something that can't be broken, and is longer than a column",
+        code: "too_long",
+      )
+      :too_many_pages =>
+        error.conflict("it needs over {pages.max_pages} pages", code: "too_many_pages")
+    }
+  }
+}
+
+data EditionView is Json { name: Text, settings: Edition }
+data EditionList is Json { editions: List<EditionView> }
+
+fn list(_: SignedIn<Text>, request: Request, id: Str) -> EditionList {
+  database.read(request, state => {
+    if not state.drafts.has(id) { fail error.not_found() }
+    rows = state.editions.all().under(id).to_list()
+    EditionList { editions: rows.map((((_, name), settings)) => EditionView { name, settings }) }
+  })
+}
+
+type EditionName = Text
+  where 1 <= it.size <= 64 and it.chars.all(c => c is 'a'..='z' | '0'..='9' | '-')
+
+fn put(
+  editor: Editor,
+  request: Request,
+  id: Str,
+  name: EditionName,
+  settings: Edition,
+) -> Response {
+  database.write(request, editor.caller, (state, _) => {
+    if not state.drafts.has(id) { fail error.not_found() }
+    state.editions.put((id, name), settings)
+    http.json_of(200, EditionView { name, settings })
+  })
+}
+
+data PagesView is Json { pages: List<Page> }
+
+fn show_pages(_: SignedIn<Text>, request: Request, id: Str, name: Str) -> PagesView {
+  database.read(request, state => PagesView { pages: typeset(sources(state, id, name)) })
+}
