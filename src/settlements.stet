@@ -1,0 +1,82 @@
+// Keeps a proofreader's settlements on the words that they were made for.
+import ./japanese
+import ./words { Ordinal, Settlement }
+
+// The settlement at this index names a word that isn't at its place, or overlaps an earlier one.
+pub data Misplaced { index: Int }
+
+// Adds `new` to a text's settlements. One that overlaps an older settlement replaces it.
+pub fn add(text: Str, existing: [Settlement], new: [Settlement]) -> List<Settlement> {
+  paragraphs = text.split('\n').map(paragraph => japanese.characters(paragraph))
+  var taken = Set<(Int, Int)>()
+  for index, settlement in new {
+    if not is_at_its_place(settlement, paragraphs) { fail Misplaced { index } }
+    for place in places(settlement) {
+      if taken.has(place) { fail Misplaced { index } }
+      taken.add(place)
+    }
+  }
+
+  existing.filter(settlement => not places(settlement).any(place => taken.has(place))) + new
+}
+
+fn is_at_its_place(settlement: Settlement, paragraphs: [List<Str>]) -> Bool {
+  paragraph = paragraphs.get(settlement.paragraph - 1) else return false
+  word = japanese.characters(settlement.word)
+  start = settlement.position - 1
+  start + word.size <= paragraph.size and paragraph[start..start + word.size] == word
+}
+
+// The paragraph and position of each of the word's characters.
+fn places(settlement: Settlement) -> List<(Int, Int)> {
+  length = japanese.characters(settlement.word).size
+  List.filled_by(length, at => (Int(settlement.paragraph), settlement.position + at))
+}
+
+pub data Carried { kept: List<Settlement>, dropped: List<Settlement> }
+
+// Moves settlements from one text to its next revision. Any edit of a paragraph may change how its
+// words are read, so only an unchanged paragraph keeps them.
+pub fn carry_over(settlements: [Settlement], old_text: Str, new_text: Str) -> Carried {
+  moves = match_paragraphs(old_text.split('\n').list(), new_text.split('\n').list())
+  var kept = List<Settlement>(), dropped = List<Settlement>()
+  for settlement in settlements {
+    match moves[settlement.paragraph - 1] {
+      some(index) => kept.push(Settlement { ..settlement, paragraph: Ordinal(index + 1) })
+      none => dropped.push(settlement)
+    }
+  }
+
+  Carried { kept, dropped }
+}
+
+// Returns the new index of each old paragraph that's unchanged. Between the first edit and the
+// last, a paragraph that's repeated has none, since there's no telling which copy became which.
+fn match_paragraphs(before: [Str], after: [Str]) -> List<Int?> {
+  shorter = min(before.size, after.size)
+  var head = 0, tail = 0
+  while head < shorter and before[head] == after[head] { head += 1 }
+  while head + tail < shorter and before[before.size - 1 - tail] == after[after.size - 1 - tail] {
+    tail += 1
+  }
+
+  only_before = only_indexes(before[head..before.size - tail])
+  only_after = only_indexes(after[head..after.size - tail])
+  List.filled_by(before.size, at => {
+    if at < head { return some(at) }
+    if at >= before.size - tail { return some(at + after.size - before.size) }
+    if not only_before.has(before[at]) { return none }
+    only_after.get(before[at]).map(index => head + index)
+  })
+}
+
+// The index of each paragraph that appears just once.
+fn only_indexes(paragraphs: [Str]) -> Map<Text, Int> {
+  var counts = Map<Text, Int>(), indexes = Map<Text, Int>()
+  for paragraph in paragraphs { counts.increment(paragraph) }
+  for at, paragraph in paragraphs {
+    if counts.get(paragraph) == 1 { indexes[paragraph] = at }
+  }
+
+  indexes
+}
