@@ -4,8 +4,9 @@ import json { Json }
 import server/http { Created, Reply, Request, Response, SignedIn }
 import server/verbs { Verbs }
 import ./access { Editor, Proofreader }
+import ./settlements
 import ./state { BookText, database, Entries, Manuscript, State, Title }
-import ./words { Entry }
+import ./words { Entry, Settlement }
 
 pub fn add_routes(edit router: http.Router<Text>) {
   router.read("GET /books", list)
@@ -96,11 +97,20 @@ fn revise(editor: Editor, request: Request, id: Str, change: Edit) -> Response {
 
 data Approval is Json { revision: Int }
 
+// A dropped settlement has the place that it had in the text that was approved before.
+data Approved is Json { approved_revision: Int, dropped_settlements: List<Settlement> }
+
 fn approve(proofreader: Proofreader, request: Request, id: Str, approval: Approval) -> Response {
   database.write(request, proofreader.caller, (state, _) => {
     draft = error.found(state.drafts.get(id))
     require_revision(draft, approval.revision)
+    old_text = state.approved.read(id, approved => approved.text) else ""
+    carried = settlements.carry_over(state.settlements_of(id), old_text, draft.text)
     state.approved.put(id, draft)
-    http.json_of(200, summary(state, id, draft))
+    state.settlements.put(id, carried.kept)
+    http.json_of(200, Approved {
+      approved_revision: draft.revision,
+      dropped_settlements: carried.dropped,
+    })
   })
 }

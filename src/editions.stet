@@ -12,6 +12,8 @@ import ./state { database, Edition, State }
 
 pub fn add_routes(edit router: http.Router<Text>) {
   router.read("GET /books/:id/editions", list)
+
+  // allow(mass-assignment): an editor chooses every setting of an edition
   router.write("PUT /books/:id/editions/:name", put)
   router.read("GET /books/:id/editions/:name/pages", show_pages)
 }
@@ -28,7 +30,7 @@ pub fn sources(state: State, id: Str, name: Str) -> Sources {
   Sources {
     text: manuscript.text,
     glossary: manuscript.glossary,
-    settlements: [],
+    settlements: state.settlements_of(id),
     learned: character_set(state.grades.all().through(grade).values().join("")),
     format: Format { column_height, columns_per_page, first_page },
     punctuation: Punctuation {

@@ -15,6 +15,7 @@ import ./accounts
 import ./books
 import ./editions
 import ./grades
+import ./readings
 import ./state { database }
 
 fn add_routes(edit router: http.Router<Text>) {
@@ -25,6 +26,7 @@ fn add_routes(edit router: http.Router<Text>) {
   router.with(http.Options { max_body: 16 << 20, cpu: 5s }, group => {
     books.add_routes(edit group)
     editions.add_routes(edit group)
+    readings.add_routes(edit group)
   })
 
   router.health("/healthz", () => true)

@@ -184,3 +184,61 @@ test "an edition has no pages until its text is approved and its readings are kn
     expect team.pages("{book}/editions/missing").status() == 404
   })
 }
+
+// Settles the reading of a 今日 at the start of a paragraph.
+fn Team.settle(self, book: Str, revision: Int, paragraph: Int, reading: Str) -> Reply {
+  one = json.object()
+    .put("paragraph", paragraph)
+    .put("position", 1)
+    .put("word", "今日")
+    .put("reading", reading)
+  @proofreader.post(
+    "{book}/settlements",
+    "\{\"revision\":{revision},\"settlements\":[{one.finish()}]}",
+  )
+}
+
+test "a proofreader settles each appearance of an ambiguous word" with scenarios {
+  with_server(() => {
+    team = hire_team()
+    (book, edition) = team.set_up("今日の山\n今日は")
+    open = team.proofreader.get("{edition}/words?open=true")
+    expect open.int_at("total") == 2 and open.int_at("words.1.paragraph") == 2
+    expect open.json_at("words.0.candidates") == `["きょう","こんにち"]`
+    expect open.text_at("words.1.context") == "今日の山\n【今日】は"
+
+    expect team.settle(book, 1, 1, "きょう").status() == 200
+    expect team.pages(edition).text_at("error") == "open_questions"
+    expect team.settle(book, 1, 2, "こんにち").int_at("total") == 2
+    expect shown(team.pages(edition)) == "今日(きょう)の山(やま)\n|今日(こんにち)は"
+
+    // With the same reading, the second is a repeat.
+    expect team.settle(book, 1, 2, "きょう").int_at("total") == 2
+    expect shown(team.pages(edition)) == "今日(きょう)の山(やま)\n|今日は"
+
+    second = team.proofreader.get("{edition}/words?skip=1&limit=1")
+    expect second.int_at("total") == 3 and second.int_at("words.size") == 1
+    expect second.text_at("words.0.reading") == "やま"
+    expect team.proofreader.get("{edition}/words?skip=9").int_at("words.size") == 0
+
+    expect team.settle(book, 1, 3, "きょう").text_at("error") == "misplaced"
+    expect team.settle(book, 1, 1, "kyou").status() == 400
+  })
+}
+
+test "an edit reopens only the readings in the paragraphs that it changes" with scenarios {
+  with_server(() => {
+    team = hire_team()
+    (book, edition) = team.set_up("今日の山\n今日は")
+    expect team.settle(book, 1, 1, "きょう").status() == 200
+    expect team.settle(book, 1, 2, "こんにち").status() == 200
+
+    expect team.revise(book, 1, "今日も\n\n今日の山").status() == 200
+    expect team.approve(book, 2).text_at("dropped_settlements.0.reading") == "こんにち"
+    listed = team.proofreader.get("{edition}/words")
+    expect listed.text_at("words.1.reading") == "きょう" and listed.int_at("words.1.paragraph") == 3
+    expect team.proofreader.get("{edition}/words?open=true").int_at("total") == 1
+
+    expect team.settle(book, 1, 1, "きょう").text_at("error") == "stale_revision"
+  })
+}

@@ -5,7 +5,7 @@ import server/store
 import ./access { Role }
 import ./japanese
 import ./layout { ColumnCount, ColumnHeight, PageNumber }
-import ./words { Entry }
+import ./words { Entry, Settlement }
 
 // The years of school, from the first of elementary school to the last of high school.
 pub type Grade = Int where 1 <= it <= 12
@@ -56,11 +56,14 @@ pub type State {
   // These are by the book's id. Editions are made only from the approved manuscript.
   pub drafts: store.Table<Text, Manuscript> = store.Table(),
   pub approved: store.Table<Text, Manuscript> = store.Table(),
+  pub settlements: store.Table<Text, List<Settlement>> = store.Table(),  // For the approved text.
 
   pub editions: store.Table<EditionKey, Edition> = store.Table(),
 }
 
 pub State is store.Tables
+
+pub fn State.settlements_of(self, id: Str) -> List<Settlement> { @settlements.get(id) else [] }
 
 pub const database = saved_state.Database<State>.new()
 
@@ -70,7 +73,7 @@ pub State is saved_state.Stored {
   // This runs after every change, whichever route made it. If a rule is broken, nothing is saved.
   fn rules(before: State, after: State, edit tx: Tx) {
     // A new table won't compile until it's listed here.
-    State { grades, drafts, approved, editions } = after
+    State { grades, drafts, approved, settlements, editions } = after
 
     is_editor = tx.role == Role.editor.number
     editors_edit = grades.all_changes(before.grades, (_, _, _) => is_editor)
@@ -80,10 +83,17 @@ pub State is saved_state.Stored {
 
     is_proofreader = tx.role == Role.proofreader.number
     proofreaders_check = approved.all_changes(before.approved, (_, _, _) => is_proofreader)
+      and settlements.all_changes(before.settlements, (_, _, _) => is_proofreader)
     tx.guard_rule("only a proofreader approves, settles and inspects", proofreaders_check)
 
     approves_draft =
       approved.all_changes(before.approved, (id, _, new) => new == before.drafts.get(id))
     tx.guard_rule("what's approved is the editor's draft", approves_draft)
+
+    tx.guard_rule(
+      "a book has at most 100,000 settlements",
+      settlements.all_new_values(before.settlements, all => all.size, size => size <= 100_000),
+      message: "A book can have at most 100,000 settlements.",
+    )
   }
 }

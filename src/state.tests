@@ -33,9 +33,17 @@ test "only an editor edits" {
 
 test "only a proofreader approves, settles and inspects" {
   expect roles_allowed(with_book(), state => state.approved.put("book", second)) == [:proofreader]
+  expect roles_allowed(with_book(), state => state.settlements.put("book", [])) == [:proofreader]
 }
 
 test "what's approved is the editor's draft" {
   altered = Manuscript { ..second, text: "海だ。" }
   expect roles_allowed(with_book(), state => state.approved.put("book", altered)).is_empty()
+}
+
+test "a book has at most 100,000 settlements" {
+  one = Settlement { paragraph: 1, position: 1, word: "山", reading: "さん" }
+  (most, too_many) = (List.filled(100_000, one), List.filled(100_001, one))
+  expect roles_allowed(with_book(), state => state.settlements.put("book", most)) == [:proofreader]
+  expect roles_allowed(with_book(), state => state.settlements.put("book", too_many)).is_empty()
 }
