@@ -15,7 +15,6 @@ pub fn add_routes(edit router: http.Router<Text>) {
 
   // allow(mass-assignment): an editor chooses every setting of an edition
   router.write("PUT /books/:id/editions/:name", put)
-  router.read("GET /books/:id/editions/:name/pages", show_pages)
 }
 
 // Returns what an edition is made from, as things stand.
@@ -89,10 +88,4 @@ fn put(
     state.editions.put((id, name), settings)
     http.json_of(200, EditionView { name, settings })
   })
-}
-
-data PagesView is Json { pages: List<Page> }
-
-fn show_pages(_: SignedIn<Text>, request: Request, id: Str, name: Str) -> PagesView {
-  database.read(request, state => PagesView { pages: typeset(sources(state, id, name)) })
 }

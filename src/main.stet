@@ -15,6 +15,7 @@ import ./accounts
 import ./books
 import ./editions
 import ./grades
+import ./proofs
 import ./readings
 import ./state { database }
 
@@ -27,6 +28,7 @@ fn add_routes(edit router: http.Router<Text>) {
     books.add_routes(edit group)
     editions.add_routes(edit group)
     readings.add_routes(edit group)
+    proofs.add_routes(edit group)
   })
 
   router.health("/healthz", () => true)

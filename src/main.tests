@@ -1,5 +1,5 @@
 // These tests run the real server on a simulated network, disk and clock.
-import json
+import json { Json }
 import tasks
 import server/scenarios { Reply, TestClient, anonymous, as_user }
 import ./pages { Page }
@@ -240,5 +240,61 @@ test "an edit reopens only the readings in the paragraphs that it changes" with 
     expect team.proofreader.get("{edition}/words?open=true").int_at("total") == 1
 
     expect team.settle(book, 1, 1, "きょう").text_at("error") == "stale_revision"
+  })
+}
+
+data SeenPage { number: Int, fingerprint: Text }
+data Seen is Json { pages: List<SeenPage> }
+
+// Signs off every page in `proof`, which is a reply from `pages`.
+fn Team.inspect(self, edition: Str, proof: Reply) -> Reply {
+  @proofreader.post("{edition}/inspections", json.encode(json.decode<Seen>(proof.body)))
+}
+
+fn Team.awaiting(self, edition: Str) -> Text { @pages(edition).json_at("awaiting") }
+
+test "only the pages that an edit changes have to be inspected again" with scenarios {
+  with_server(() => {
+    team = hire_team()
+    (book, edition) = team.set_up("山だ\nああ\n山へ\nいい\n")
+    first = team.pages(edition)
+    expect first.json_at("awaiting") == "[2,3,4,5]"
+      and first.text_at("pages.0.status") == "uninspected"
+    expect team.inspect(edition, first).status() == 204
+    expect team.awaiting(edition) == "[]"
+
+    expect team.revise(book, 1, "山だ\nああ\n山を\nいい\n").status() == 200
+    expect team.approve(book, 2).status() == 200
+    shifted = team.proofreader.get("{edition}/pages?awaiting=true")
+    expect shown(shifted) == "山(やま)を\n" and shifted.text_at("pages.0.status") == "shifted"
+
+    expect team.inspect(edition, first).text_at("error") == "stale_page"
+    expect team.inspect(edition, shifted).status() == 204
+    expect team.awaiting(edition) == "[]"
+
+    // The book loses its last page, and what's left is otherwise the same.
+    expect team.revise(book, 2, "山だ\nああ\n山を\n").status() == 200
+    expect team.approve(book, 3).status() == 200
+    expect team.awaiting(edition) == "[4]"
+  })
+}
+
+test "a change of a reading, a grade's list or the format shifts pages too" with scenarios {
+  with_server(() => {
+    team = hire_team()
+    (book, _) = team.set_up("今日\n山")
+    edition = team.add_edition(book, 1)
+    expect team.settle(book, 1, 1, "きょう").status() == 200
+    expect team.inspect(edition, team.pages(edition)).status() == 204
+
+    expect team.settle(book, 1, 1, "こんにち").status() == 200
+    expect team.awaiting(edition) == "[2]"
+    expect team.editor.put("/grades/1", `{"kanji":"山"}`).status() == 200
+    expect team.awaiting(edition) == "[2,3]"
+
+    expect team.inspect(edition, team.pages(edition)).status() == 204
+    taller = `{"grade":1,"column_height":9,"columns_per_page":1,"first_page":2}`
+    expect team.editor.put(edition, taller).status() == 200
+    expect team.awaiting(edition) == "[2,3]"
   })
 }

@@ -13,6 +13,8 @@ import ./words { Appearance, Glossary, Settlement }
 
 pub fn add_routes(edit router: http.Router<Text>) {
   router.read("GET /books/:id/editions/:name/words", list_words)
+
+  // allow(mass-assignment): a proofreader chooses every field of a settlement
   router.write("POST /books/:id/settlements", settle)
 }
 

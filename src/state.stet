@@ -3,6 +3,7 @@ import json { Json }
 import server/saved_state { Tx }
 import server/store
 import ./access { Role }
+import ./fingerprints { Fingerprint }
 import ./japanese
 import ./layout { ColumnCount, ColumnHeight, PageNumber }
 import ./words { Entry, Settlement }
@@ -50,6 +51,12 @@ pub data Edition is Json {
 // A book's id, and the name of one of its editions.
 pub type EditionKey = (Text, Text)
 
+// An edition's key, and the number of one of its pages.
+pub type PageKey = (Text, Text, Int)
+
+// The last time that a proofreader signed off a page, and what it then was.
+pub data Inspection { fingerprint: Fingerprint, by: Text, at: Moment }
+
 pub type State {
   pub grades: store.Table<Int, KanjiList> = store.Table(),  // The kanji that each grade learns.
 
@@ -59,6 +66,7 @@ pub type State {
   pub settlements: store.Table<Text, List<Settlement>> = store.Table(),  // For the approved text.
 
   pub editions: store.Table<EditionKey, Edition> = store.Table(),
+  pub inspections: store.Table<PageKey, Inspection> = store.Table(),
 }
 
 pub State is store.Tables
@@ -73,7 +81,7 @@ pub State is saved_state.Stored {
   // This runs after every change, whichever route made it. If a rule is broken, nothing is saved.
   fn rules(before: State, after: State, edit tx: Tx) {
     // A new table won't compile until it's listed here.
-    State { grades, drafts, approved, settlements, editions } = after
+    State { grades, drafts, approved, settlements, editions, inspections } = after
 
     is_editor = tx.role == Role.editor.number
     editors_edit = grades.all_changes(before.grades, (_, _, _) => is_editor)
@@ -84,6 +92,7 @@ pub State is saved_state.Stored {
     is_proofreader = tx.role == Role.proofreader.number
     proofreaders_check = approved.all_changes(before.approved, (_, _, _) => is_proofreader)
       and settlements.all_changes(before.settlements, (_, _, _) => is_proofreader)
+      and inspections.all_changes(before.inspections, (_, _, _) => is_proofreader)
     tx.guard_rule("only a proofreader approves, settles and inspects", proofreaders_check)
 
     approves_draft =

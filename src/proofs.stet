@@ -1,0 +1,118 @@
+// The routes by which a proofreader sees an edition's pages, and signs off each one.
+import error
+import json { Json }
+import server/http { Request, Response, SignedIn }
+import server/verbs { Verbs }
+import ./access { Proofreader }
+import ./books
+import ./editions
+import ./fingerprints { Fingerprint }
+import ./pages { Column, Page, Sources }
+import ./state { database, Inspection, State }
+
+pub fn add_routes(edit router: http.Router<Text>) {
+  router.read("GET /books/:id/editions/:name/pages", show)
+  router.write("POST /books/:id/editions/:name/inspections", inspect)
+}
+
+// An edition as it stands at one moment.
+pub data Proof {
+  sources: Sources,
+  revision: Int,
+  grade: Int,
+  pages: List<Page>,
+  page_prints: List<Fingerprint>,
+  fingerprint: Fingerprint,
+}
+
+pub fn current(state: State, id: Str, name: Str) -> Proof {
+  sources = editions.sources(state, id, name)
+  revision = books.approved_manuscript(state, id).revision
+  grade = error.found(state.editions.get((id, name))).grade
+  all = editions.typeset(sources)
+  page_prints = fingerprints.of_pages(all, sources.format)
+  fingerprint = fingerprints.of_edition(revision, grade, page_prints)
+  Proof { sources, revision, grade, pages: all, page_prints, fingerprint }
+}
+
+// A page is `shifted` if it has changed since it was last inspected.
+type Status = uninspected | shifted | inspected
+
+fn status(last: Inspection?, fingerprint: Fingerprint) -> Status {
+  inspection = last else return :uninspected
+  if inspection.fingerprint == fingerprint { :inspected } else { :shifted }
+}
+
+// The numbers of the pages that a proofreader has yet to inspect as they are in this proof.
+pub fn Proof.awaiting(self, state: State, id: Str, name: Str) -> List<Int> {
+  var numbers = List<Int>()
+  for at, page in @pages {
+    last = state.inspections.get((id, name, page.number))
+    if status(last, @page_prints[at]) is not :inspected { numbers.push(page.number) }
+  }
+
+  numbers
+}
+
+data Wanted is http.Query { awaiting: Bool = false }
+
+data PageView { number: Int, spread: Int, status: Status, fingerprint: Text, columns: List<Column> }
+
+data ProofView is Json {
+  revision: Int,
+  fingerprint: Text,
+  awaiting: List<Int>,
+  pages: List<PageView>,
+}
+
+fn show(_: SignedIn<Text>, request: Request, id: Str, name: Str, wanted: Wanted) -> ProofView {
+  database.read(request, state => {
+    proof = current(state, id, name)
+    awaiting = proof.awaiting(state, id, name)
+    var views = List<PageView>()
+    for at, Page { number, spread, columns } in take proof.pages {
+      fingerprint = proof.page_prints[at]
+      page_status = status(state.inspections.get((id, name, number)), fingerprint)
+      if wanted.awaiting and page_status is :inspected { continue }
+      views.push(PageView { number, spread, status: page_status, fingerprint, columns })
+    }
+
+    ProofView { revision: proof.revision, fingerprint: proof.fingerprint, awaiting, pages: views }
+  })
+}
+
+data SeenPage { number: Int, fingerprint: Fingerprint }
+type SeenPages = List<SeenPage> where 1 <= it.size <= pages.max_pages, "must have 1 to 10,000 pages"
+data NewInspections is Json { pages: SeenPages }
+
+// An edit may be saved between the read and the write. That's safe, since the pages that it shifts
+// no longer have the fingerprints that are saved here.
+fn inspect(
+  proofreader: Proofreader,
+  request: Request,
+  id: Str,
+  name: Str,
+  seen: NewInspections,
+) -> Response {
+  database.read(request, state => {
+    proof = current(state, id, name)
+    for page in seen.pages {
+      at = page.number.checked_sub(proof.sources.format.first_page)
+      if at is not some(index) or proof.page_prints.get(index) != page.fingerprint {
+        fail error.conflict("page {page.number} isn't as it was seen", code: "stale_page")
+      }
+    }
+  })
+
+  database.write(request, proofreader.caller, (state, tx) => {
+    for SeenPage { number, fingerprint } in seen.pages {
+      state.inspections.put((id, name, number), Inspection {
+        fingerprint,
+        by: tx.user_id,
+        at: tx.now,
+      })
+    }
+
+    http.empty(204)
+  })
+}
