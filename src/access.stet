@@ -42,3 +42,13 @@ pub Proofreader is verbs.Caller<Text> {
     Proofreader { caller: by }
   }
 }
+
+pub check Publisher { pub readonly caller: SignedIn<Text> }
+
+pub Publisher is verbs.Caller<Text> {
+  checks = ["publisher"]
+  fn admit(take by: SignedIn<Text>, _given: (), edit _tx: NoDatabase) -> Publisher {
+    require_role(by, :publisher)
+    Publisher { caller: by }
+  }
+}

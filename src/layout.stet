@@ -3,12 +3,13 @@
 // The two depend on each other: an aid can make its word longer, which moves a break, which changes
 // what comes first on a spread. So both are decided in one pass, in reading order, and a piece's
 // aid is only decided once its column is known.
+import json { Json }
 
 pub type ColumnHeight = Int where 2 <= it <= 100
 pub type ColumnCount = Int where 1 <= it <= 100
 pub type PageNumber = Int where 1 <= it <= 10_000
 
-pub data Format {
+pub data Format is Json {
   column_height: ColumnHeight,  // In cells, each of which holds one character.
   columns_per_page: ColumnCount,
   first_page: PageNumber,

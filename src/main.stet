@@ -17,6 +17,7 @@ import ./editions
 import ./grades
 import ./proofs
 import ./readings
+import ./releases
 import ./state { database }
 
 fn add_routes(edit router: http.Router<Text>) {
@@ -29,6 +30,7 @@ fn add_routes(edit router: http.Router<Text>) {
     editions.add_routes(edit group)
     readings.add_routes(edit group)
     proofs.add_routes(edit group)
+    releases.add_routes(edit group)
   })
 
   router.health("/healthz", () => true)
@@ -45,7 +47,7 @@ fn main() {
   http_config = http.Config {
     max_body: 65_536,
     staff_role: Role.admin.number,
-    logged_params: ["id", "grade"],
+    logged_params: ["id", "name", "grade"],
   }
 
   // Check the settings first, since opening the data may upgrade it, and that can't be undone.

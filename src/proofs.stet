@@ -35,6 +35,13 @@ pub fn current(state: State, id: Str, name: Str) -> Proof {
   Proof { sources, revision, grade, pages: all, page_prints, fingerprint }
 }
 
+// Whether `current` would still return this proof. That's much quicker to tell than to make one.
+pub fn Proof.is_current(self, state: State, id: Str, name: Str) -> Bool {
+  editions.sources(state, id, name) == @sources
+    and books.approved_manuscript(state, id).revision == @revision
+    and state.editions.get((id, name))?.grade == @grade
+}
+
 // A page is `shifted` if it has changed since it was last inspected.
 type Status = uninspected | shifted | inspected
 

@@ -5,7 +5,8 @@ import server/store
 import ./access { Role }
 import ./fingerprints { Fingerprint }
 import ./japanese
-import ./layout { ColumnCount, ColumnHeight, PageNumber }
+import ./layout { ColumnCount, ColumnHeight, Format, PageNumber }
+import ./pages { Page }
 import ./words { Entry, Settlement }
 
 // The years of school, from the first of elementary school to the last of high school.
@@ -57,6 +58,22 @@ pub type PageKey = (Text, Text, Int)
 // The last time that a proofreader signed off a page, and what it then was.
 pub data Inspection { fingerprint: Fingerprint, by: Text, at: Moment }
 
+// An edition's key, and the number of one of its releases.
+pub type ReleaseKey = (Text, Text, Int)
+
+// This keeps its pages, so that no later change to the sources or to the layout's code can alter
+// it.
+pub data Release {
+  title: Text,
+  revision: Int,
+  grade: Int,
+  format: Format,
+  pages: List<Page>,
+  fingerprint: Fingerprint,
+  by: Text,
+  at: Moment,
+}
+
 pub type State {
   pub grades: store.Table<Int, KanjiList> = store.Table(),  // The kanji that each grade learns.
 
@@ -67,11 +84,23 @@ pub type State {
 
   pub editions: store.Table<EditionKey, Edition> = store.Table(),
   pub inspections: store.Table<PageKey, Inspection> = store.Table(),
+  pub releases: store.Table<ReleaseKey, Release> = store.Table(),
 }
 
 pub State is store.Tables
 
 pub fn State.settlements_of(self, id: Str) -> List<Settlement> { @settlements.get(id) else [] }
+
+// This works the fingerprints out again, from the very pages that are being saved.
+fn State.has_inspected(self, key: ReleaseKey, release: Release) -> Bool {
+  (id, name, _) = key
+  for at, fingerprint in fingerprints.of_pages(release.pages, release.format) {
+    inspection = @inspections.get((id, name, release.pages[at].number))
+    if inspection?.fingerprint != fingerprint { return false }
+  }
+
+  true
+}
 
 pub const database = saved_state.Database<State>.new()
 
@@ -81,7 +110,7 @@ pub State is saved_state.Stored {
   // This runs after every change, whichever route made it. If a rule is broken, nothing is saved.
   fn rules(before: State, after: State, edit tx: Tx) {
     // A new table won't compile until it's listed here.
-    State { grades, drafts, approved, settlements, editions, inspections } = after
+    State { grades, drafts, approved, settlements, editions, inspections, releases } = after
 
     is_editor = tx.role == Role.editor.number
     editors_edit = grades.all_changes(before.grades, (_, _, _) => is_editor)
@@ -94,6 +123,25 @@ pub State is saved_state.Stored {
       and settlements.all_changes(before.settlements, (_, _, _) => is_proofreader)
       and inspections.all_changes(before.inspections, (_, _, _) => is_proofreader)
     tx.guard_rule("only a proofreader approves, settles and inspects", proofreaders_check)
+
+    is_publisher = tx.role == Role.publisher.number
+    publishers_release = releases.all_changes(before.releases, (_, _, _) => is_publisher)
+    tx.guard_rule("only a publisher releases", publishers_release)
+
+    releases_stay = releases.all_old_rows(before.releases, _ => false)
+    tx.guard_rule("a release never changes", releases_stay)
+
+    has_approved_text = releases.all_changes(before.releases, ((id, _, _), _, new) => {
+      new is some(release) and approved.get(id)?.text == pages.without_aids(release.pages)
+    })
+
+    tx.guard_rule("a release without its aids is the approved text", has_approved_text)
+
+    is_inspected = releases.all_changes(before.releases, (key, _, new) => {
+      new is some(release) and after.has_inspected(key, release)
+    })
+
+    tx.guard_rule("each page of a release was inspected as it stands", is_inspected)
 
     approves_draft =
       approved.all_changes(before.approved, (id, _, new) => new == before.drafts.get(id))

@@ -1,5 +1,6 @@
 // These tests break each rule in `State.rules` on purpose. The routes never do, so nothing else
 // would notice if a rule were weakened or removed.
+import ./pages { Column, Run }
 
 // Returns the roles that may make this edit to `before`.
 fn roles_allowed(before: State, make_edit: fn(edit State)) -> List<Role> {
@@ -50,4 +51,56 @@ test "a book has at most 100,000 settlements" {
   (most, too_many) = (List.filled(100_000, one), List.filled(100_001, one))
   expect roles_allowed(with_book(), state => state.settlements.put("book", most)) == [:proofreader]
   expect roles_allowed(with_book(), state => state.settlements.put("book", too_many)).is_empty()
+}
+
+const release_key: ReleaseKey = ("book", "first", 1)
+
+fn release_of(text: Str, aid: Text? = none) -> Release {
+  column = Column { runs: [Run { text, aid, row: 0, cells: 3 }] }
+  Release {
+    title: "山",
+    revision: 1,
+    grade: 1,
+    format: Format { column_height: 10, columns_per_page: 5, first_page: 1 },
+    pages: [Page { number: 1, spread: 0, columns: [column] }],
+    fingerprint: "0".repeat(32),
+    by: "someone",
+    at: Moment.epoch(),
+  }
+}
+
+fn with_inspected(release: Release) -> State {
+  var state = with_book()
+  fingerprint = fingerprints.of_pages(release.pages, release.format)[0]
+  state.inspections.put(("book", "first", 1), Inspection {
+    fingerprint,
+    by: "someone",
+    at: Moment.epoch(),
+  })
+
+  state
+}
+
+fn may_release(before: State, release: Release) -> List<Role> {
+  roles_allowed(before, state => state.releases.put(release_key, release))
+}
+
+test "only a publisher releases" {
+  expect may_release(with_inspected(release_of("山だ。")), release_of("山だ。")) == [:publisher]
+}
+
+test "a release without its aids is the approved text" {
+  expect may_release(with_inspected(release_of("川だ。")), release_of("川だ。")).is_empty()
+}
+
+test "each page of a release was inspected as it stands" {
+  expect may_release(with_book(), release_of("山だ。")).is_empty()
+  expect may_release(with_inspected(release_of("山だ。")), release_of("山だ。", "さん")).is_empty()
+}
+
+test "a release never changes" {
+  var released = with_inspected(release_of("山だ。"))
+  released.releases.put(release_key, release_of("山だ。"))
+  expect may_release(released, Release { ..release_of("山だ。"), title: "川" }).is_empty()
+  expect roles_allowed(released, state => state.releases.remove(release_key)).is_empty()
 }

@@ -1,0 +1,106 @@
+// The routes by which a publisher releases an edition, and anyone reads what's been released.
+import error
+import json { Json }
+import server/http { Anyone, Created, Reply, Request, Response }
+import server/verbs { Verbs }
+import ./access { Publisher }
+import ./books { Wanted }
+import ./fingerprints { Fingerprint }
+import ./layout { Format }
+import ./pages { Page }
+import ./proofs { Proof }
+import ./state { database, Release, ReleaseKey, State }
+
+pub fn add_routes(edit router: http.Router<Text>) {
+  router.write("POST /books/:id/editions/:name/releases", create)
+  router.read("GET /releases", list)
+  router.read("GET /releases/:id/:name", show_latest)
+  router.read("GET /releases/:id/:name/:number", show)
+}
+
+// A list leaves out the pages.
+data ReleaseView is Json {
+  book: Text,
+  edition: Text,
+  number: Int,
+  title: Text,
+  revision: Int,
+  grade: Int,
+  format: Format,
+  released_at: Moment,
+  pages: List<Page>? = none,
+}
+
+fn summary(key: ReleaseKey, release: Release) -> ReleaseView {
+  (book, edition, number) = key
+  Release { title, revision, grade, format, at, .. } = release
+  ReleaseView { book, edition, number, title, revision, grade, format, released_at: at }
+}
+
+// An edition's releases are numbered from 1, so this is 0 if it has none.
+fn latest_number(state: State, id: Str, name: Str) -> Int { state.releases.count_under((id, name)) }
+
+// `fingerprint` is that of the proof which the publisher means to release.
+data NewRelease is Json { fingerprint: Fingerprint }
+
+// The pages are made before the change, since other writers would have to wait for that.
+fn create(publisher: Publisher, request: Request, id: Str, name: Str, new: NewRelease) -> Response {
+  proof = database.read(request, state => proofs.current(state, id, name))
+  database.write(request, publisher.caller, (state, tx) => {
+    if new.fingerprint != proof.fingerprint or not proof.is_current(state, id, name) {
+      fail error.conflict("the edition isn't as it was seen", code: "stale_proof")
+    }
+
+    awaiting = proof.awaiting(state, id, name)
+    if not awaiting.is_empty() {
+      fail error.conflict("pages to inspect: {awaiting.size}", code: "not_inspected")
+    }
+
+    latest = latest_number(state, id, name)
+    if state.releases.read((id, name, latest), last => last.fingerprint) == proof.fingerprint {
+      fail error.conflict("this is already release {latest}", code: "already_released")
+    }
+
+    key: ReleaseKey = (id, name, latest + 1)
+    release = Release {
+      title: books.approved_manuscript(state, id).title,
+      revision: proof.revision,
+      grade: proof.grade,
+      format: proof.sources.format,
+      pages: proof.pages,
+      fingerprint: proof.fingerprint,
+      by: tx.user_id,
+      at: tx.now,
+    }
+
+    view = summary(key, release)
+    state.releases.insert(key, release)
+    Created(view).respond()
+  })
+}
+
+data ReleaseList is Json { releases: List<ReleaseView>, next: Text? }
+
+fn list(_: Anyone, request: Request, wanted: Wanted) -> ReleaseList {
+  database.read(request, state => {
+    page = state.releases.all().page(wanted.from, wanted.limit, (key, each) => summary(key, each))
+    ReleaseList { releases: page.items, next: page.next }
+  })
+}
+
+fn whole(state: State, key: ReleaseKey) -> Response {
+  view = state.releases.read(key, release => ReleaseView {
+    ..summary(key, release),
+    pages: release.pages,
+  })
+
+  http.json_of(200, error.found(view))
+}
+
+fn show_latest(_: Anyone, request: Request, id: Str, name: Str) -> Response {
+  database.read(request, state => whole(state, (id, name, latest_number(state, id, name))))
+}
+
+fn show(_: Anyone, request: Request, id: Str, name: Str, number: Int) -> Response {
+  database.read(request, state => whole(state, (id, name, number)))
+}
