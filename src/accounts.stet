@@ -1,5 +1,7 @@
 // Logging in, and the admin's management of staff. Nobody signs up by themselves.
+import error
 import json { Json }
+import server/account
 import server/http { Anyone, Created, NoLimit, Request, Response, SignedIn, Staff }
 import server/members
 import server/verbs { Verbs }
@@ -8,10 +10,13 @@ import ./state { database }
 
 pub fn add_routes(edit router: http.Router<Text>) {
   router.write("POST /logout", log_out)
+  router.read("GET /staff", list)
+  router.write("DELETE /staff/:id", disable)
 
   // These hash a password, so they get a longer time limit.
   router.with(members.slow, group => {
     group.write("POST /login", log_in)
+    group.write("POST /password", change_password)
     group.write("POST /staff", add)
   })
 }
@@ -25,8 +30,42 @@ fn log_out(caller: SignedIn<Text>, request: Request) -> Response {
   members.log_out(request, caller, database)
 }
 
+data PasswordChange is Json { old_password: account.Password, password: account.Password }
+
+// The admin chooses a first password, so this is how someone gets one that only they know.
+fn change_password(caller: SignedIn<Text>, request: Request, change: PasswordChange) -> Response {
+  members.new_password(
+    request,
+    caller,
+    change.old_password,
+    change.password,
+    database,
+    (_, member) => { http.json_of(200, view(member)) },
+  )
+}
+
 data NewAccount is Json { name: Text, password: Text, role: Role }
-data AccountView is Json { id: Text, name: Text, role: Role }
+data AccountView is Json { id: Text, name: Text, role: Role, is_disabled: Bool = false }
+data AccountList is Json { staff: List<AccountView> }
+
+fn view(member: members.Member) -> AccountView {
+  role =
+    Role.all.first_where(each => each.number == member.role) else panic("an account has no role")
+  AccountView { id: member.id, name: member.name, role, is_disabled: member.disabled }
+}
+
+fn list(_: Staff<Text>) -> AccountList {
+  AccountList { staff: database.members().list().items.map(member => view(member)) }
+}
+
+// The account is kept, since inspections and releases name it.
+fn disable(admin: Staff<Text>, request: Request, id: Str) -> Response {
+  database.write(request, admin, (_, tx) => {
+    _ = error.found(tx.members.get(id))
+    members.disable(edit tx, id, members.as_staff(admin), database)
+    http.empty(204)
+  })
+}
 
 fn add(admin: Staff<Text>, request: Request, new: NewAccount) -> Response {
   hash = members.hash_password(new.password, database)

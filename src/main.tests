@@ -1,6 +1,8 @@
 // These tests run the real server on a simulated network, disk and clock.
 import json { Json }
 import tasks
+import server/access_test { Customer }
+import server/request_search
 import server/scenarios { Reply, TestClient, anonymous, as_user }
 import ./pages { Page }
 
@@ -45,7 +47,7 @@ fn hire_team(name: Str = "kodama") -> Team {
   }
 }
 
-const glossary = `[{"word":"山","readings":["やま"]},{"word":"湖","readings":["みずうみ"]},{"word":"今日","readings":["きょう","こんにち"]}]`
+const glossary = `[{"word":"山","readings":["やま"]},{"word":"湖","readings":["みずうみ"]},{"word":"今日","readings":["きょう","こんにち"]},{"word":"生","followed_by":"き","readings":["い"]}]`
 
 // Returns the path of a new book.
 fn Team.draft(self, text: Str, title: Str = "山の本") -> Text {
@@ -76,7 +78,7 @@ test "an edit changes the approved text only once a proofreader approves it" wit
 
     expect team.revise(book, 1, "湖だ。").int_at("revision") == 2
     expect team.editor.get(book).text_at("text") == "湖だ。"
-    expect team.editor.get(book).int_at("glossary.size") == 3
+    expect team.editor.get(book).int_at("glossary.size") == 4
     expect team.editor.get("{book}/approved").text_at("text") == "山だ。"
     expect team.editor.get("/books").int_at("books.0.approved_revision") == 1
 
@@ -374,4 +376,67 @@ test "whatever fails, an acknowledged release is kept, and a retry doesn't make 
     expect anonymous().get("/releases").int_at("releases.size") == 1
     expect shown(anonymous().get(released(edition))) == "山(やま)だ"
   })
+}
+
+test "staff change their own passwords, and the admin shuts out one who leaves" with scenarios {
+  with_server(() => {
+    admin = log_in("root")
+    id = add_account(admin, "eri", "editor").text_at("id")
+    change = `{"old_password":"eri password","password":"only eri knows this"}`
+    editor = as_user("eri").with_login(log_in("eri").post("/password", change))
+    expect editor.get("/books").status() == 200
+    expect anonymous().post("/login", "name=eri&password=eri+password", :form).status() == 401
+
+    expect admin.delete("/staff/{id}").status() == 204
+    expect editor.get("/books").status() == 401
+    expect admin.get("/staff").contains(`"role":"editor","is_disabled":true`)
+  })
+}
+
+// Takes a book all the way to its release. The next two tests find each route by themselves, and
+// copy the requests that are made here.
+fn set_up_house(name: Str) -> Customer {
+  (admin, team) = (log_in("root"), hire_team(name))
+  expect team.editor.put("/grades/1", `{"kanji":"山"}`).status() == 200
+  book = team.draft("山の{name}", title: name)
+  expect team.revise(book, 1, "今日の山\n{name}").status() == 200
+  expect team.editor.patch(book, `{"revision":2,"glossary":` + glossary + "}").status() == 200
+  expect team.approve(book, 3).status() == 200
+  expect team.settle(book, 3, 1, "きょう").status() == 200
+  edition = team.add_edition(book)
+  proof = team.pages(edition)
+  expect team.inspect(edition, proof).status() == 204
+  expect team.release(edition, proof).status() == 201
+
+  expect add_account(admin, "{name}_spare", "editor").status() == 201
+  change = json.object()
+    .put("old_password", "{name}_spare password")
+    .put("password", "a new password for {name}")
+  expect log_in("{name}_spare").post("/password", change.finish()).status() == 200
+
+  own = "/login /logout /password"
+  edits = "/grades/:grade /books /books/:id /books/:id/editions/:name"
+  checks = "/books/:id/approved /books/:id/settlements /books/:id/editions/:name/inspections"
+  Customer {
+    people: [team.editor, team.proofreader, team.publisher],
+    staff: [admin],
+    staff_only: ["/staff/*"],
+    refused: [
+      (team.editor, "POST PUT PATCH DELETE /* except {own} {edits}"),
+      (team.proofreader, "POST PUT PATCH DELETE /* except {own} {checks}"),
+      (team.publisher, "POST PUT PATCH DELETE /* except {own} /books/:id/editions/:name/releases"),
+      (admin, "POST PUT PATCH DELETE /* except {own} /staff/*"),
+    ],
+  }
+}
+
+// All staff work for one house, and share its books.
+test "each role can do only its own job, and a stranger sees only releases" with scenarios {
+  set_time_limit(5m)
+  access_test.run(with_server, set_up_house, [:shared("/*"), :shared_reply("GET /releases/*")])
+}
+
+test "no sequence of requests breaks a rule" (seed: request_search.Seed) with scenarios {
+  set_time_limit(5m)
+  request_search.run(with_server, seed, set_up_house)
 }
