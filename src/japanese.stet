@@ -27,7 +27,7 @@ pub type Spelling = Text
     "must be 1 to 32 kanji, without kana"
 
 pub type Reading = Text
-  where 1 <= it.char_count() <= 64 and it.chars.all(c => is_kana(c)), "must be 1 to 64 kana"
+  where 1 <= it.char_count() <= 32 and it.chars.all(c => is_kana(c)), "must be 1 to 32 kana"
 
 expect "山𠮷〇".chars.all(c => is_kanji(c))
 expect not "々やヤー、A".chars.any(c => is_kanji(c))

@@ -20,7 +20,7 @@ pub data Proof {
   sources: Sources,
   revision: Int,
   grade: Int,
-  pages: List<Page>,
+  pages: Frozen<List<Page>>,  // A release shares these, and so needn't copy a whole book.
   page_prints: List<Fingerprint>,
   fingerprint: Fingerprint,
 }
@@ -32,7 +32,7 @@ pub fn current(state: State, id: Str, name: Str) -> Proof {
   all = editions.typeset(sources)
   page_prints = fingerprints.of_pages(all, sources.format)
   fingerprint = fingerprints.of_edition(revision, grade, page_prints)
-  Proof { sources, revision, grade, pages: all, page_prints, fingerprint }
+  Proof { sources, revision, grade, pages: Frozen.of(all), page_prints, fingerprint }
 }
 
 // Whether `current` would still return this proof. That's much quicker to tell than to make one.
@@ -77,7 +77,7 @@ fn show(_: SignedIn<Text>, request: Request, id: Str, name: Str, wanted: Wanted)
     proof = current(state, id, name)
     awaiting = proof.awaiting(state, id, name)
     var views = List<PageView>()
-    for at, Page { number, spread, columns } in take proof.pages {
+    for at, Page { number, spread, columns } in proof.pages {
       fingerprint = proof.page_prints[at]
       page_status = status(state.inspections.get((id, name, number)), fingerprint)
       if wanted.awaiting and page_status is :inspected { continue }

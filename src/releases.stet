@@ -28,7 +28,7 @@ data ReleaseView is Json {
   grade: Int,
   format: Format,
   released_at: Moment,
-  pages: List<Page>? = none,
+  pages: Frozen<List<Page>>? = none,
 }
 
 fn summary(key: ReleaseKey, release: Release) -> ReleaseView {

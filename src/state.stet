@@ -68,7 +68,7 @@ pub data Release {
   revision: Int,
   grade: Int,
   format: Format,
-  pages: List<Page>,
+  pages: Frozen<List<Page>>,
   fingerprint: Fingerprint,
   by: Text,
   at: Moment,

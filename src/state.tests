@@ -62,7 +62,7 @@ fn release_of(text: Str, aid: Text? = none) -> Release {
     revision: 1,
     grade: 1,
     format: Format { column_height: 10, columns_per_page: 5, first_page: 1 },
-    pages: [Page { number: 1, spread: 0, columns: [column] }],
+    pages: Frozen.of([Page { number: 1, spread: 0, columns: [column] }]),
     fingerprint: "0".repeat(32),
     by: "someone",
     at: Moment.epoch(),

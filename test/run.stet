@@ -1,0 +1,100 @@
+// Takes the longest book through the built server, from its draft to its release, and reads that
+// back after a crash. Every other character is a word with the longest reading.
+import exec
+import json { Json }
+import settings
+import web
+
+data Login is Json { name: Text, password: Text }
+data Account is Json { name: Text, password: Text, role: Text }
+data Session is Json { token: Text }
+data Entry { word: Text, readings: List<Text> }
+data NewBook is Json { title: Text, text: Text, glossary: List<Entry> }
+data Book is Json { id: Text }
+data SeenPage { number: Int, fingerprint: Text }
+data Proof is Json { fingerprint: Text, pages: List<SeenPage> }
+data Seen is Json { pages: List<SeenPage> }
+data Run { text: Text, aid: Text? }
+data Column { runs: List<Run> }
+data Page { columns: List<Column> }
+data Release is Json { pages: List<Page> }
+
+const admin = Login { name: "root", password: "a long password" }
+
+// Starts the server, and waits until it says that it's ready.
+fn start() -> exec.Child {
+  program = settings.program("PROGRAM") else panic("PROGRAM isn't set")
+  options = exec.Start {
+    output: :pipe,
+    error: :inherit,
+    env: [
+      exec.Variable { name: "ADMIN_NAME", value: admin.name },
+      exec.Variable { name: "ADMIN_PASSWORD", value: admin.password },
+    ],
+    overrides: exec.any_environment(),
+  }
+
+  :started(server) = exec.start(program, options) else panic("the server didn't start")
+  if Exec.stream(server, :output)?.next() is none { panic("the server didn't start") }
+  server
+}
+
+fn log_in(url: Url, login: Login) -> web.Client {
+  session = web.Client { site: web.site(url) }.post_json<Session>("/login", json.encode(login))
+  web.Client { site: web.site(url), auth: web.bearer_from_secret(copy session.token, url) }
+}
+
+fn hire(url: Url, role: Str) -> web.Client {
+  account = Account { name: "the_{role}", password: "another long password", role }
+  send(log_in(url, admin), "POST", "/staff", json.encode(account))
+  log_in(url, Login { name: account.name, password: account.password })
+}
+
+fn send(client: web.Client, method: Str, path: Url, body: Str) {
+  _ = client.request(path, web.Request { method, body: :bytes("application/json", body.bytes) })
+}
+
+fn get_large<T: Json + Owned>(client: web.Client, path: Url) -> T {
+  json.decode<T>(client.request(path, web.Request { max_body: 100 << 20 }).body)
+}
+
+fn longest_book() -> NewBook {
+  kanji = List.filled_by(20_000, at => "{Char.of(u32(0x4e00 + at)) else panic("it's a kanji")}")
+  NewBook {
+    title: "長い本",
+    text: List.filled_by(250_000, at => "{kanji[at % kanji.size]}の").join(""),
+    glossary: kanji.map(word => Entry { word, readings: ["あ".repeat(32)] }),
+  }
+}
+
+// No word comes twice on a spread of this book, so each needs its aid.
+fn check_release(release: Release, book: NewBook) {
+  runs = release.pages.flat_map(page => page.columns.flat_map(column => column.runs))
+  if runs.map(run => run.text).join("") != book.text { panic("the text has changed") }
+  if runs.count(run => run.aid is not none) != 250_000 { panic("a word has lost its aid") }
+}
+
+fn main() {
+  url = settings.url("URL") else panic("URL isn't set")
+  var server = start()
+  editor = hire(url, "editor")
+  proofreader = hire(url, "proofreader")
+  publisher = hire(url, "publisher")
+
+  book = longest_book()
+  id = editor.post_json<Book>("/books", json.encode(book)).id
+  send(proofreader, "PUT", "/books/{id}/approved", `{"revision":1}`)
+  format = `{"grade":0,"column_height":100,"columns_per_page":5}`
+  send(editor, "PUT", "/books/{id}/editions/all", format)
+
+  proof = get_large<Proof>(proofreader, "/books/{id}/editions/all/pages")
+  seen = json.encode(Seen { pages: proof.pages })
+  send(proofreader, "POST", "/books/{id}/editions/all/inspections", seen)
+  chosen = json.object().put("fingerprint", proof.fingerprint).finish()
+  send(publisher, "POST", "/books/{id}/editions/all/releases", chosen)
+
+  _ = exec.stop(server, :kill, 0s)
+  server = start()
+  check_release(get_large<Release>(web.Client { site: web.site(url) }, "/releases/{id}/all"), book)
+  if exec.stop(server, :term, 10s) is not :exited(0) { panic("the server didn't stop cleanly") }
+}
