@@ -129,7 +129,8 @@ pub State is saved_state.Stored {
     tx.guard_rule("only a publisher releases", publishers_release)
 
     releases_stay = releases.all_old_rows(before.releases, _ => false)
-    tx.guard_rule("a release never changes", releases_stay)
+    kept_releases_stay = tx.keeps_rule("a release never changes", releases_stay)
+    proved require kept_releases_stay
 
     has_approved_text = releases.all_changes(before.releases, ((id, _, _), _, new) => {
       new is some(release) and approved.get(id)?.text == pages.without_aids(release.pages)
@@ -145,7 +146,8 @@ pub State is saved_state.Stored {
 
     approves_draft =
       approved.all_changes(before.approved, (id, _, new) => new == before.drafts.get(id))
-    tx.guard_rule("what's approved is the editor's draft", approves_draft)
+    kept_approves_draft = tx.keeps_rule("what's approved is the editor's draft", approves_draft)
+    proved require kept_approves_draft
 
     tx.guard_rule(
       "a book has at most 100,000 settlements",
