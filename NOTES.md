@@ -18,3 +18,43 @@
 6. Nothing is released until a proofreader has inspected each page as it now stands, and a release
    never changes afterward.
 7. Only editors edit, only proofreaders approve, settle and inspect, and only publishers release.
+
+## Other rules
+Words and readings:
+- A word is a whole run of kanji (with 々, 〻, 〆, ヵ and ヶ), without the kana after it. It's
+  unfamiliar if any of its kanji is, and then the aid covers all of it.
+- A run that isn't in the glossary is an open question, and is never read from its parts. A
+  proofreader can settle part of a run, and the rest is then looked up by itself.
+- The glossary entry with the longest matching `followed_by` wins, and one with none matches anywhere.
+  Entries for the same word and ending are pooled.
+- The same kanji with another reading are another word, and get their own aid.
+- A kanji with a variation selector is always unfamiliar. A grade with no list teaches nothing.
+- An edition has no pages while one of its unfamiliar words is open. Familiar words need no reading.
+- A settlement is for one place, holds in all of the book's editions, and overrides the glossary. A
+  later one replaces any that it overlaps.
+- Approving an edit drops the settlements of each paragraph that it changes, and of any repeated
+  paragraph between its first change and its last.
+
+Layout:
+- Each character takes one cell, even a Latin letter or a digit. An aid has two letters to a cell,
+  and stretches its word if it needs more room.
+- An unfamiliar word is never broken, even where it has no aid. A familiar one may be, and a column
+  may end between a word and the kana after it.
+- Page 1 stands alone, and then 2 faces 3, and so on. Each paragraph starts a column, and an empty one
+  leaves it blank. No indent is added, and the title isn't laid out.
+- The punctuation rules don't apply at a paragraph's own start or end. An edition that leaves out a
+  rule gets the usual strict one, which its settings show.
+- If the rules tie together more than a column holds, the edition is refused, and no rule is bent.
+
+Staff and releases:
+- An account has one role, which never changes. An admin only manages accounts and reads, and can't
+  disable another admin. Someone who forgets their password needs a new account.
+- A page has to be inspected again if its contents, its number, the page's size, or whether it's the
+  last page has changed. An inspection stays valid after its proofreader leaves.
+- Books, editions and releases can't be deleted. Releasing an unchanged edition again is refused.
+
+Sizes:
+- A text has up to 500,000 characters, with no control character but `\n`, and is never normalized.
+- A glossary has up to 50,000 entries. A word has up to 32 kanji and 32 readings, each of up to 32 kana.
+- A book has up to 100,000 settlements, sent up to 5,000 at a time.
+- An edition has up to 10,000 pages, each of 1 to 100 columns of 2 to 100 cells.

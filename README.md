@@ -1,4 +1,113 @@
 # Reading aids by school grade
 
 An HTTP service that lays out vertical Japanese text with pronunciation aids (furigana), in an
-edition for each school grade. SPEC.md is the brief, and NOTES.md has the rules.
+edition for each school grade. A word that the readers haven't learned gets its aid the first time
+it appears on each pair of facing pages. Editors supply the text, proofreaders settle readings and
+inspect pages, and a publisher releases the columns as JSON. NOTES.md has the finer rules.
+
+## Running it
+
+    stet build
+    ADMIN_NAME=root ADMIN_PASSWORD='a long password' tmp/main
+
+It listens on `HOST`:`PORT` (127.0.0.1:8080), and keeps its data in the folder `DATA` (data/).
+This takes a book from its draft to its release:
+
+```sh
+call() { curl -s -X "$2" "127.0.0.1:8080$3" -H "Authorization: Bearer $1" ${4:+--json "$4"}; }
+field() { grep -o "\"$1\":\"[^\"]*" | head -1 | cut -d'"' -f4; }
+log_in() { curl -s 127.0.0.1:8080/login -d "name=$1&password=a+long+password" | field token; }
+
+admin=$(log_in root)
+for role in editor proofreader publisher; do
+  call $admin POST /staff '{"name":"'$role'","password":"a long password","role":"'$role'"}'
+done
+editor=$(log_in editor) proofreader=$(log_in proofreader) publisher=$(log_in publisher)
+
+call $editor PUT /grades/1 '{"kanji":"山川日"}'
+id=$(call $editor POST /books '{"title":"みずうみ","text":"今日は山の湖へ。湖は青い。","glossary":[
+  {"word":"湖","readings":["みずうみ"]}, {"word":"青","followed_by":"い","readings":["あお"]},
+  {"word":"今日","readings":["きょう","こんにち"]}]}' | field id)
+edition=/books/$id/editions/first
+call $editor PUT $edition '{"grade":1,"column_height":8,"columns_per_page":4}'
+
+call $proofreader PUT /books/$id/approved '{"revision":1}'
+call $proofreader GET "$edition/words?open=true"
+call $proofreader POST /books/$id/settlements \
+  '{"revision":1,"settlements":[{"paragraph":1,"position":1,"word":"今日","reading":"きょう"}]}'
+proof=$(call $proofreader GET $edition/pages)
+page=$(echo "${proof#*\"pages\"}" | field fingerprint)
+call $proofreader POST $edition/inspections '{"pages":[{"number":1,"fingerprint":"'$page'"}]}'
+
+call $publisher POST $edition/releases '{"fingerprint":"'$(echo "$proof" | field fingerprint)'"}'
+curl -s 127.0.0.1:8080/releases/$id/first
+```
+
+The release's `pages` are:
+
+```json
+[{"number":1,"spread":0,"columns":[
+  {"runs":[{"text":"今日","aid":"きょう","row":0,"cells":2},{"text":"は山の","row":2,"cells":3},
+           {"text":"湖","aid":"みずうみ","row":5,"cells":2},{"text":"へ。","row":7,"cells":2}]},
+  {"runs":[{"text":"湖は","row":0,"cells":2},{"text":"青","aid":"あお","row":2,"cells":1},
+           {"text":"い。","row":3,"cells":2}]}]}]
+```
+
+Columns go from right to left. A run starts `row` cells from the top of its column, and takes `cells`
+of them. Here the first 。 hangs below its column. A paragraph's `\n` stays in the text and takes no
+cell, so joining every `text` gives the approved text.
+
+## Routes
+
+`…` stands for `/books/:id/editions/:name`, and a name has 1 to 64 of `a-z`, `0-9` and `-`.
+
+| Route | Who | What |
+|-|-|-|
+| `POST /login` | anyone | `name`, `password`. Returns a bearer `token` |
+| `POST /logout`, `POST /password` | staff | The second takes `old_password`, `password` |
+| `GET /staff`, `POST /staff`, `DELETE /staff/:id` | admin | List, add (`name`, `password`, `role`) or disable accounts |
+| `GET /grades` | staff | The kanji lists |
+| `PUT /grades/:grade` | editor | `kanji` that are learned in grade 1 to 12 |
+| `GET /books`, `GET /books/:id`, `GET /books/:id/approved` | staff | The books, a draft, or what's approved |
+| `POST /books` | editor | `title`, `text`, `glossary` |
+| `PATCH /books/:id` | editor | Any of those, and the `revision` that was edited |
+| `PUT /books/:id/approved` | proofreader | Approves the draft's `revision`. Returns any `dropped_settlements` |
+| `GET /books/:id/editions` | staff | The editions' settings |
+| `PUT …` | editor | `grade` (0 to 12), `column_height`, `columns_per_page`, and optionally `first_page` and `punctuation`, which has the strings `not_at_start`, `not_at_end` and `may_hang` |
+| `GET …/words` | staff | Each unfamiliar word's place, reading and candidates. Takes `?open=true`, `skip`, `limit` |
+| `POST /books/:id/settlements` | proofreader | The approved `revision`, and `settlements`, whose places count from 1 |
+| `GET …/pages` | staff | The pages, each `uninspected`, `shifted` or `inspected`. `?awaiting=true` leaves out the last kind |
+| `POST …/inspections` | proofreader | `pages`, each with the `number` and `fingerprint` that were seen |
+| `POST …/releases` | publisher | The `fingerprint` at the top of `…/pages` |
+| `GET /releases` | anyone | What's been released |
+| `GET /releases/:id/:name`, `GET /releases/:id/:name/:number` | anyone | The latest release or an earlier one, with its pages |
+
+`/books` and `/releases` take `limit`, and `from`, which is the last reply's `next`. An error is
+`{"error": code, "message": …}`. The codes of a 409 are `not_approved`, `open_questions`, `too_long`,
+`too_many_pages`, `not_inspected`, `already_released`, and `stale_revision`, `stale_page` or
+`stale_proof` if something has changed since the caller looked.
+
+## What's proved, and what isn't
+
+**Proved,** of the step that gives each character and unfamiliar word its place, whenever it gives
+an answer:
+- A word has its aid exactly at its first appearance on each spread.
+- A word is whole in one column, with room for its aid.
+- Nothing overflows a column but one hanging mark, nothing overlaps, and no break inside a paragraph
+  goes against the punctuation rules.
+
+Finding and measuring the unfamiliar words, and gathering the places into pages, are only tested. So
+is that columns are filled as far as they can be, and that a text is refused only if it can't be laid
+out. Those tests compare the pages with a separate slow model, on generated texts.
+
+**Also proved:** no route changes or removes a release, and none approves anything but the current
+draft. Given a word's settlement and candidates, its reading is the settled one, or else the only
+candidate, or else it has none. Looking those up is only tested.
+
+**Checked on every call:** pages without their aids are exactly the approved text. The store checks
+that again as it saves a release, along with each page's inspection. It also checks the role behind
+every change to a list, a book, an edition or a release.
+
+**Only tested:** that settlements follow their paragraphs, that shifted pages are noticed, who may
+read what, racing requests, crashes, and the longest book (500,000 characters), whose release takes
+under a second.
