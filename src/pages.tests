@@ -152,12 +152,7 @@ fn shown_columns(pages: [Page]) -> List<Text> {
 type Phrases = List<Phrase> where it.size <= 40
 type Few = Int where 1 <= it <= 3
 
-test "the pages are the model's" (
-  phrases: List<Phrase>,
-  copies: Few,
-  columns: Few,
-  first_page: Few,
-) {
+test "the pages are the model's" (phrases: Phrases, copies: Few, columns: Few, first_page: Few) {
   learned = Set.of(each("", "山学", "学校生").char_list().map(c => "{c}"))
   format = Format { column_height: each(2, 3, 4, 7), columns_per_page: columns, first_page }
   story = List.filled(copies, copy phrases).flat_map(part => part)
