@@ -42,6 +42,8 @@ Layout:
   may end between a word and the kana after it.
 - Page 1 stands alone, and then 2 faces 3, and so on. Each paragraph starts a column, and an empty one
   leaves it blank. No indent is added, and the title isn't laid out.
+- The punctuation rules cover an unfamiliar word's first and last characters too, as in ３ヶ月. Such
+  a word never hangs.
 - The punctuation rules don't apply at a paragraph's own start or end. An edition that leaves out a
   rule gets the usual strict one, which its settings show.
 - If the rules tie together more than a column holds, the edition is refused, and no rule is bent.

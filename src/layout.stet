@@ -33,7 +33,7 @@ pub data Punctuation {
 }
 
 // A word that the reader can't read yet. The same kanji with another reading are another word.
-pub data Word { text: Text, length: Size, reading: Text, reading_length: Size }
+pub data Word { characters: List<Text>, reading: Text }
 
 // What the layout never divides.
 pub type Piece = character(Text) | word(Word) | paragraph_end
@@ -50,9 +50,9 @@ fn Piece.cells(self, has_aid: Bool) -> Size {
   match self {
     :character(_) => 1
     :word(word) => if has_aid {
-      max(word.length, word.reading_length.ceil_div(2))
+      max(word.characters.size, word.reading.char_count().ceil_div(2))
     } else {
-      word.length
+      word.characters.size
     }
     :paragraph_end => 0
   }
@@ -60,18 +60,32 @@ fn Piece.cells(self, has_aid: Bool) -> Size {
 
 fn Piece.needs_aid(self, seen: Set<Word>) -> Bool { self is :word(word) and not seen.has(word) }
 
-fn Piece.is_in(self, characters: Set<Text>) -> Bool {
-  self is :character(text) and characters.has(text)
+fn Piece.starts_with(self, marks: Set<Text>) -> Bool {
+  match self {
+    :character(text) => marks.has(text)
+    :word(word) => word.characters.first() is some(first) and marks.has(first)
+    :paragraph_end => false
+  }
+}
+
+fn Piece.ends_with(self, marks: Set<Text>) -> Bool {
+  match self {
+    :character(text) => marks.has(text)
+    :word(word) => word.characters.last() is some(last) and marks.has(last)
+    :paragraph_end => false
+  }
 }
 
 // Whether a column may end between two pieces of a paragraph.
 fn Punctuation.allows_break(self, before: Piece, after: Piece) -> Bool {
-  after is not :paragraph_end and not before.is_in(@not_at_end) and not after.is_in(@not_at_start)
+  after is not :paragraph_end
+    and not before.ends_with(@not_at_end)
+    and not after.starts_with(@not_at_start)
 }
 
 // The last row that a piece may reach. A paragraph's end takes no room, so it can follow anything.
 fn lowest_end(piece: Piece, format: Format, punctuation: Punctuation) -> Int {
-  hangs = piece is :paragraph_end or piece.is_in(punctuation.may_hang)
+  hangs = piece is :paragraph_end or (piece is :character(text) and punctuation.may_hang.has(text))
   if hangs { format.column_height + 1 } else { format.column_height }
 }
 
@@ -79,12 +93,21 @@ spec fn spread_at(column: Int, format: Format) -> Int {
   (format.first_page + column / format.columns_per_page) / 2
 }
 
+// The characters of the text that a piece stands for.
+pub spec fn characters_of(piece: Piece) -> [Text] {
+  match piece {
+    :character(text) => [text]
+    :word(word) => word.characters
+    :paragraph_end => ["\n"]
+  }
+}
+
 // Whether a spot holds all of its piece, and all of the aid at two letters to a cell.
 spec fn has_room(piece: Piece, spot: Spot) -> Bool {
   match piece {
     :character(_) => spot.cells == 1
-    :word(word) =>
-      spot.cells >= word.length and (not spot.has_aid or 2 * spot.cells >= word.reading_length)
+    :word(word) => spot.cells >= word.characters.size
+      and (not spot.has_aid or 2 * spot.cells >= word.reading.char_count())
     :paragraph_end => spot.cells == 0
   }
 }
@@ -98,7 +121,7 @@ spec fn is_in_column(piece: Piece, spot: Spot, format: Format, punctuation: Punc
 }
 
 // Whether `next` is straight below `spot`, or else at the top of the next column after a fair
-// break.
+// break. The rules are about the characters on each side of it, whether or not they're in a word.
 spec fn follows(
   piece: Piece,
   spot: Spot,
@@ -108,8 +131,8 @@ spec fn follows(
 ) -> Bool {
   is_below = next.column == spot.column and next.row == spot.row + spot.cells
   is_on_top = next.column == spot.column + 1 and next.row == 0
-  is_forbidden = (piece is :character(last) and punctuation.not_at_end.has(last))
-    or (next_piece is :character(first) and punctuation.not_at_start.has(first))
+  is_forbidden = (characters_of(piece).last() is some(last) and punctuation.not_at_end.has(last))
+    or (characters_of(next_piece).first() is some(first) and punctuation.not_at_start.has(first))
 
   if piece is :paragraph_end { is_on_top } else { is_below or (is_on_top and not is_forbidden) }
 }

@@ -11,7 +11,7 @@ fn pieces_of(text: Str) -> List<Piece> {
 }
 
 fn word(text: Str, reading: Str) -> Piece {
-  :word(Word { text, length: text.char_count(), reading, reading_length: reading.char_count() })
+  :word(Word { characters: text.char_list().map(c => "{c}"), reading })
 }
 
 const usual = Punctuation {

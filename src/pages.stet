@@ -62,14 +62,7 @@ fn cut_into_pieces(characters: [Str], unfamiliar: [Appearance]) -> List<Piece> {
   for Appearance { start, end, reading: found, .. } in unfamiliar {
     reading = found else fail Refusal.open_questions(unfamiliar.count(each => each.reading is none))
     for character in characters[done..start] { pieces.push(plain_piece(character)) }
-    text = characters[start..end].join("")
-    pieces.push(:word(Word {
-      text,
-      length: end - start,
-      reading,
-      reading_length: reading.char_count(),
-    }))
-
+    pieces.push(:word(Word { characters: characters[start..end].map(each => Text(each)), reading }))
     done = end
   }
 
@@ -100,9 +93,9 @@ fn gather(pieces: [Piece], spots: [Spot], format: Format) -> List<Page> {
 }
 
 fn Column.add(edit self, piece: Piece, spot: Spot) {
-  text: Str = match piece {
+  text: Text = match piece {
     :character(character) => character
-    :word(word) => word.text
+    :word(word) => word.characters.join("")
     :paragraph_end => "\n"
   }
 

@@ -42,6 +42,38 @@ test "what outgrows a column is refused, with its paragraph" {
   expect typeset(sources_for("山\n\n「「湖」", small)) fails :too_long(3)
 }
 
+fn column_texts(sources: Sources) -> List<Text> {
+  typeset(sources)
+    .flat_map(page => page.columns.map(column => column.runs.map(run => run.text).join("")))
+}
+
+test "a rule's character counts at the start of an unfamiliar word" {
+  var months = sources_for("あれは３ヶ月だ", small)
+  months.glossary.push(Entry { word: "ヶ月", readings: ["かげつ"] })
+  expect column_texts(months) == ["あれは３", "ヶ月だ"]
+  months.punctuation.not_at_start.add("ヶ")
+  expect column_texts(months) == ["あれは", "３ヶ月だ"]
+}
+
+test "a rule's character counts at the end of an unfamiliar word" {
+  var school = sources_for("あの学校だ", small)
+  school.punctuation.not_at_end.add("学")
+  expect column_texts(school) == ["あの学校", "だ"]
+  school.punctuation.not_at_end.add("校")
+  expect column_texts(school) == ["あの", "学校だ"]
+}
+
+test "a settlement doesn't leave 々 at the top of a column" {
+  var rain = sources_for("あすは時々雨", small)
+  rain.punctuation.not_at_start.add("々")
+  rain.settlements = [
+    Settlement { paragraph: 1, position: 4, word: "時", reading: "とき" },
+    Settlement { paragraph: 1, position: 5, word: "々雨", reading: "どきあめ" },
+  ]
+
+  expect column_texts(rain) == ["あすは", "時々雨"]
+}
+
 test "an edition has at most 10,000 pages" {
   expect typeset(sources_for("\n".repeat(20_000), small)).size == 10_000
   expect typeset(sources_for("\n".repeat(20_001), small)) fails :too_many_pages
