@@ -44,6 +44,8 @@ Layout:
   leaves it blank. No indent is added, and the title isn't laid out.
 - The punctuation rules cover an unfamiliar word's first and last characters too, as in ３ヶ月. Such
   a word never hangs.
+- A rule's mark matches just as it's written, so one with a variation selector is listed separately.
+  The half-width ﾞ and ﾟ always stay with the character before them.
 - The punctuation rules don't apply at a paragraph's own start or end. An edition that leaves out a
   rule gets the usual strict one, which its settings show.
 - If the rules tie together more than a column holds, the edition is refused, and no rule is bent.

@@ -33,9 +33,9 @@ pub fn sources(state: State, id: Str, name: Str) -> Sources {
     learned: character_set(state.grades.all().through(grade).values().join("")),
     format: Format { column_height, columns_per_page, first_page },
     punctuation: Punctuation {
-      not_at_start: character_set(punctuation.not_at_start),
-      not_at_end: character_set(punctuation.not_at_end),
-      may_hang: character_set(punctuation.may_hang),
+      not_at_start: mark_set(punctuation.not_at_start),
+      not_at_end: mark_set(punctuation.not_at_end),
+      may_hang: mark_set(punctuation.may_hang),
     },
   }
 }
@@ -44,6 +44,12 @@ fn character_set(text: Str) -> Set<Text> {
   var set = Set<Text>()
   for character in japanese.characters(text) { set.add(character) }
   set
+}
+
+// Lists of marks often have the half-width ﾞ and ﾟ. Those join whatever is listed before them into
+// one character, and that mark has to count by itself too.
+fn mark_set(marks: Str) -> Set<Text> {
+  character_set(marks).union(character_set(marks.replace("ﾞ", "").replace("ﾟ", "")))
 }
 
 // Fails with a 409 that says what to mend, if the edition can't be laid out.

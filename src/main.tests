@@ -174,6 +174,17 @@ test "an editor's punctuation rules replace the usual ones" with scenarios {
   })
 }
 
+test "a mark that's listed just before a half-width voicing mark still counts" with scenarios {
+  with_server(() => {
+    team = hire_team()
+    (_, edition) = team.set_up("ｱｲｶﾞ･ｴ")
+    half =
+      `{"grade":0,"column_height":3,"columns_per_page":1,"punctuation":{"not_at_start":"､･ﾞﾟ"}}`
+    expect team.editor.put(edition, half).status() == 200
+    expect shown(team.pages(edition)) == "ｱｲ|ｶﾞ･ｴ"
+  })
+}
+
 test "an edition has no pages until its text is approved and its readings are known"
     with scenarios {
   with_server(() => {
