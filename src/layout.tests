@@ -99,3 +99,9 @@ test "marks that can't be parted, and outgrow a column, are refused" {
   expect shown("あわーー", small) == "あ|わーー"
   expect shown("あわーーー", small) fails TooLong { piece: 4 }
 }
+
+test "a word that's tied to its own repeat needs room for only one aid" {
+  tied = Punctuation { not_at_end: Set.of(["湖"]) }
+  spots = place(pieces_of("あ湖湖"), Format { ..small, column_height: 4 }, tied)
+  expect spots.all(spot => spot.column == 0)
+}

@@ -1,3 +1,6 @@
+import ./model { Book, Phrase, Rules, Sound }
+import ./settlements
+
 fn sources_for(text: Str, format: Format, learned: Set<Text> = Set()) -> Sources {
   Sources {
     text,
@@ -85,113 +88,63 @@ test "any text comes back from its pages" (text: Text, format: Format) {
   expect without_aids(typeset(sources)) == text
 }
 
-// The rest is a slow model, written from the spec, which calls nothing of the layout's. It tries
-// every length for each column, and takes the longest that keeps the rules.
+fn set_of(characters: Str) -> Set<Text> { Set.of(characters.char_list().map(c => "{c}")) }
 
-table Phrase | kanji: Str | reading: Str | kana: Str {
-  mountain   | "山"       | "やま"       | "の"
-  lake       | "湖"       | "みずうみ"   | "。"
-  school     | "学校"     | "がっこう"   | "」"
-  lives      | "生"       | "い"         | "き"
-  is_born    | "生"       | "う"         | "ま"
-  letter     | ""         | ""           | "あ"
-  stop       | ""         | ""           | "。"
-  opening    | ""         | ""           | "「"
-  newline    | ""         | ""           | "\n"
-}
-
-// A character, or an unfamiliar word if it has a reading.
-data Unit { text: Text, reading: Text = "" }
-
-fn model_units(phrases: [Phrase], learned: Set<Text>) -> List<Unit> {
-  var units = List<Unit>()
-  for phrase in phrases {
-    if phrase.kanji.chars.all(c => learned.has("{c}")) {
-      for c in phrase.kanji.chars { units.push(Unit { text: "{c}" }) }
-    } else {
-      units.push(Unit { text: phrase.kanji, reading: phrase.reading })
-    }
-
-    units.push(Unit { text: phrase.kana })
+fn expect_as_in_model(
+  book: Book,
+  settled: [Settlement],
+  learned: Str,
+  format: Format,
+  rules: Rules,
+) {
+  sources = Sources {
+    text: book.text(),
+    glossary: model.glossary,
+    settlements: settled,
+    learned: set_of(learned),
+    format,
+    punctuation: Punctuation {
+      not_at_start: set_of(rules.not_at_start),
+      not_at_end: set_of(rules.not_at_end),
+      may_hang: set_of(rules.may_hang),
+    },
   }
 
-  units
-}
-
-// Shows the units in `start..end` as a column, with its length. Its spread begins at
-// `spread_start`.
-fn model_column(units: [Unit], spread_start: Int, start: Int, end: Int) -> (Text, Int) {
-  var shown = "", cells = 0
-  for at in start..end {
-    unit = units[at]
-    var length: Int = if unit.text == "\n" { 0 } else { unit.text.char_count() }
-    if unit.reading != "" and not units[spread_start..at].has(unit) {
-      while 2 * length < unit.reading.char_count() { length += 1 }
-      shown.add("[{cells}:{unit.text}={unit.reading}]")
-    } else {
-      shown.add(unit.text)
-    }
-
-    cells += length
+  expected = model.pages_of(book.units(model.glossary, learned), format, rules) catch refusal {
+    expect typeset(sources) fails found and found == refusal
+    return
   }
 
-  (shown, cells)
-}
-
-// Returns each column with its page and spread, or none if the text can't be laid out.
-fn model(units: [Unit], format: Format) -> List<Text>? {
-  var columns = List<Text>(), start = 0, spread_start = 0
-  var page: Int = format.first_page, spread = page / 2, columns_on_page = 0
-  while start < units.size {
-    var longest: Int? = none
-    for end in start + 1..=units.size {
-      (shown, cells) = model_column(units, spread_start, start, end)
-      hangs = shown.trim_suffix("\n").ends_with("。") and cells == format.column_height + 1
-      (last, next) = (units[end - 1].text, units.get(end)?.text else "")
-      may_end = last == "\n" or next == "" or (last != "「" and next is not "。" | "」" | "\n")
-      if may_end and (cells <= format.column_height or hangs) { longest = end }
-      if last == "\n" { break }
-    }
-
-    end = try longest
-    (shown, cells) = model_column(units, spread_start, start, end)
-    columns.push("{spread} {page} {cells} {shown}")
-    start = end
-    columns_on_page += 1
-    if columns_on_page == format.columns_per_page {
-      page += 1
-      columns_on_page = 0
-      if page % 2 == 0 {
-        spread += 1
-        spread_start = start
-      }
-    }
-  }
-
-  columns
-}
-
-fn shown_columns(pages: [Page]) -> List<Text> {
-  pages.flat_map(page => page.columns.map(column => {
-    runs = column.runs.map(run => {
-      if run.aid is some(aid) { "[{run.row}:{run.text}={aid}]" } else { run.text }
-    })
-
-    "{page.spread} {page.number} {column.runs.sum(run => run.cells)} {runs.join("")}"
-  }))
+  expect typeset(sources) == expected
 }
 
 type Phrases = List<Phrase> where it.size <= 40
 type Few = Int where 1 <= it <= 3
+type Choices = List<(u8, Few, Sound)> where it.size <= 8
 
-test "the pages are the model's" (phrases: Phrases, copies: Few, columns: Few, first_page: Few) {
-  learned = Set.of(each("", "山学", "学校生").char_list().map(c => "{c}"))
-  format = Format { column_height: each(2, 3, 4, 7), columns_per_page: columns, first_page }
-  story = List.filled(copies, copy phrases).flat_map(part => part)
-  sources =
-    sources_for(story.map(phrase => "{phrase.kanji}{phrase.kana}").join(""), format, learned)
-  match model(model_units(story, learned), format) {
-    some(expected) => expect shown_columns(typeset(sources)) == expected
-    none => expect typeset(sources) fails :too_long(_)
+// Each of the proofreader's choices has a place, a length and a reading.
+test "the pages are the model's" (
+  phrases: Phrases,
+  copies: Few,
+  choices: Choices,
+  sound: Sound,
+  rules: Rules,
+  columns: Few,
+  first_page: Few,
+) {
+  learned = each("", "山学", "学校生", "時月日")
+  var book = Book.of(model.characters_of(List.filled(copies, copy phrases).flat_map(part => part)))
+  var settled = List<Settlement>()
+  for (place, length, chosen) in choices {
+    one = book.settle(place % (book.cells.size + 1), length, chosen) else continue
+    settled = settlements.add(book.text(), settled, [one])
+  }
+
+  format = Format { column_height: 7, columns_per_page: columns, first_page }
+  expect_as_in_model(book, settled, learned, format, rules)
+
+  settled = settlements.add(book.text(), settled, book.settle_open(model.glossary, learned, sound))
+  for column_height in [2, 3, 4, 7] {
+    expect_as_in_model(book, settled, learned, Format { ..format, column_height }, rules)
   }
 }

@@ -1,0 +1,243 @@
+// A slow model of a book and its pages, written from SPEC.md and NOTES.md. It shares types with the
+// real code, and calls none of it.
+import ./layout { Format }
+import ./pages { Column, Page, Refusal, Run }
+import ./words { Entry, Settlement }
+
+// Generated texts are made of these. Some end in a kanji, so that runs form which no entry has.
+pub table Phrase | text: Str {
+  mountain       | "山の"
+  lake           | "湖。"
+  school         | "学校」"
+  lives          | "生き"
+  is_born        | "生まれ"
+  raw            | "生ま"
+  today          | "今日は"
+  sometimes      | "時々"
+  months         | "３ヶ月の"
+  again          | "々"
+  bare_mountain  | "山"
+  bare_life      | "生"
+  variant        | "山\u{e0100}の"
+  rare           | "𠮷の"
+  letter         | "あ"
+  voiced         | "き\u{3099}"
+  stop           | "。"
+  opening        | "「"
+  newline        | "\n"
+}
+
+// A selector or a voicing mark belongs to the character before it.
+pub fn characters_of(phrases: [Phrase]) -> List<Text> {
+  var characters = List<Text>()
+  for phrase in phrases {
+    for c in phrase.text.chars {
+      if c is not '\u{e0100}' | '\u{3099}' { characters.push("") }
+      characters[characters.size - 1].push_char(c)
+    }
+  }
+
+  characters
+}
+
+fn is_kanji(character: Str) -> Bool {
+  character.chars.any(c => "山湖学校生今日時月𠮷".contains("{c}"))
+}
+
+fn is_in_words(character: Str) -> Bool { is_kanji(character) or character is "々" | "ヶ" }
+
+fn is_listed(character: Str, list: Str) -> Bool { list.chars.any(c => "{c}" == character) }
+
+pub const glossary: List<Entry> = [
+  Entry { word: "山", readings: ["やま"] },
+  Entry { word: "山", readings: ["やま"] },
+  Entry { word: "山\u{e0100}", readings: ["やま"] },
+  Entry { word: "湖", readings: ["みずうみ"] },
+  Entry { word: "学校", readings: ["がっこう"] },
+  Entry { word: "生", followed_by: "まれ", readings: ["う"] },
+  Entry { word: "生", readings: ["なま"] },
+  Entry { word: "生", followed_by: "き", readings: ["い"] },
+  Entry { word: "生", followed_by: "ま", readings: ["な", "は"] },
+  Entry { word: "今日", readings: ["きょう"] },
+  Entry { word: "今日", readings: ["こんにち"] },
+  Entry { word: "時々", readings: ["ときどき"] },
+  Entry { word: "ヶ月", readings: ["かげつ"] },
+  Entry { word: "月", readings: ["つき"] },
+]
+
+pub table Rules | not_at_start: Str | not_at_end: Str | may_hang: Str {
+  plain         | "。」"            | "「"            | "。"
+  in_words      | "。」々ヶ"        | "「校"          | "。々"
+  hanging       | ""                | "山"            | "。」湖"
+  free          | ""                | ""              | ""
+}
+
+pub table Sound | text: Str {
+  short         | "ひ"
+  usual         | "やま"
+  long          | "こんにちは"
+}
+
+// A settlement is kept on each character that it covers, so the model has no places to keep right.
+pub data Settled { serial: Int, sound: Sound }
+pub data Cell { character: Text, settled: Settled? = none }
+pub data Book { cells: List<Cell> = [], settled_so_far: Int = 0 }
+
+pub fn Book.of(characters: [Text]) -> Book {
+  Book { cells: characters.map(character => Cell { character }) }
+}
+
+fn text_of(cells: [Cell]) -> Text { cells.map(cell => cell.character).join("") }
+
+pub fn Book.text(self) -> Text { text_of(@cells) }
+
+// The paragraph and the position of a cell.
+fn Book.place(self, at: Int) -> (Int, Int) {
+  last_break = @cells[..at].find_last_where(cell => cell.character == "\n") else -1
+  (1 + @cells[..at].count(cell => cell.character == "\n"), at - last_break)
+}
+
+// Settles up to `length` characters, from the first at or after `from` that can be in a word.
+// Returns what a proofreader would send for that.
+pub fn Book.settle(edit self, from: Int, length: Int, sound: Sound) -> Settlement? {
+  start = from + try @cells[from..].find_where(cell => is_in_words(cell.character))
+  var end = start
+  while end < min(start + length, @cells.size) and is_in_words(@cells[end].character) { end += 1 }
+
+  replaced = @cells[start..end].map(cell => cell.settled)
+  for edit cell in @cells {
+    if replaced.has(cell.settled) { cell.settled = none }
+  }
+
+  @settled_so_far += 1
+  for at in start..end {
+    @cells[at].settled = Settled { serial: @settled_so_far, sound }
+  }
+
+  (paragraph, position) = @place(start)
+  Settlement { paragraph, position, word: text_of(@cells[start..end]), reading: sound.text }
+}
+
+// An unfamiliar word, or else one character. It starts at the cell `start`.
+pub data Unit { start: Int, characters: List<Text>, is_word: Bool = false, reading: Text? = none }
+
+fn Unit.text(self) -> Text { @characters.join("") }
+
+fn look_up(entries: [Entry], word: Str, after: [Cell]) -> Text? {
+  matching = entries.filter(entry => {
+    entry.word == word
+      and text_of(after.first_items(entry.followed_by.char_count())) == entry.followed_by
+  })
+
+  longest = try matching.map(entry => entry.followed_by.size).max()
+  readings =
+    matching.filter(entry => entry.followed_by.size == longest).flat_map(entry => entry.readings)
+  if readings.all(reading => reading == readings[0]) { readings[0] } else { none }
+}
+
+pub fn Book.units(self, entries: [Entry], learned: Str) -> List<Unit> {
+  var units = List<Unit>(), start = 0
+  for run in @cells.chunks_by(cell => (is_in_words(cell.character), cell.settled)) {
+    characters = run.map(cell => cell.character)
+    if characters.any(character => is_kanji(character) and not is_listed(character, learned)) {
+      reading: Text? = match run[0].settled {
+        some(settled) => settled.sound.text
+        none => look_up(entries, text_of(run), @cells[start + run.size..])
+      }
+
+      units.push(Unit { start, characters, is_word: true, reading })
+    } else {
+      for at, character in characters {
+        units.push(Unit { start: start + at, characters: [character] })
+      }
+    }
+
+    start += run.size
+  }
+
+  units
+}
+
+// Settles every open question, a few characters at a time, and returns what was sent.
+pub fn Book.settle_open(
+  edit self,
+  entries: [Entry],
+  learned: Str,
+  sound: Sound,
+) -> List<Settlement> {
+  var sent = List<Settlement>()
+  loop {
+    units = @units(entries, learned)
+    open = units.first_where(unit => unit.is_word and unit.reading is none) else return sent
+    sent.push(@settle(open.start, min(open.characters.size, 2), sound) else panic("it's a word"))
+  }
+}
+
+// The units in `start..end` as a column, on a spread that begins at `spread_start`.
+fn column_of(units: [Unit], spread_start: Int, start: Int, end: Int) -> Column {
+  var runs = List<Run>(), row = 0
+  for at in start..end {
+    unit = units[at]
+    is_repeat = units[spread_start..at].any(earlier => {
+      earlier.characters == unit.characters and earlier.reading == unit.reading
+    })
+
+    aid = if is_repeat { none } else { unit.reading }
+    var cells: Int = if unit.text() == "\n" { 0 } else { unit.characters.size }
+    while 2 * cells < (aid?.char_count() else 0) { cells += 1 }
+    if aid is none and runs.last() is some(Run { aid: none, .. }) {
+      runs[runs.size - 1].text.add(unit.text())
+      runs[runs.size - 1].cells += cells
+    } else {
+      runs.push(Run { text: unit.text(), aid, row, cells })
+    }
+
+    row += cells
+  }
+
+  Column { runs }
+}
+
+// Tries every length for the column at `start`, and returns the end of the longest that keeps the
+// rules.
+fn longest_column(units: [Unit], spread_start: Int, start: Int, height: Int, rules: Rules) -> Int? {
+  var longest: Int? = none
+  for end in start + 1..=min(units.size, start + height + 2) {
+    cells = column_of(units, spread_start, start, end).runs.sum(run => run.cells)
+    lowest = units[start..end].last_where(unit => unit.text() != "\n")
+    hangs = lowest is some(mark) and not mark.is_word and is_listed(mark.text(), rules.may_hang)
+
+    last = units[end - 1].characters.last() else panic("a unit has a character")
+    next: Text = units.get(end)?.characters.first() else ""
+    is_forbidden = is_listed(last, rules.not_at_end) or is_listed(next, rules.not_at_start)
+    may_end = last == "\n" or next == "" or (next != "\n" and not is_forbidden)
+    if may_end and cells <= height + (if hangs { 1 } else { 0 }) { longest = end }
+    if last == "\n" { break }
+  }
+
+  longest
+}
+
+pub fn pages_of(units: [Unit], format: Format, rules: Rules) -> List<Page> fails Refusal {
+  open = units.count(unit => unit.is_word and unit.reading is none)
+  if open > 0 { fail Refusal.open_questions(open) }
+
+  var all = List<Page>(), start = 0, spread_start = 0, spread = format.first_page / 2
+  while start < units.size {
+    number = format.first_page + all.size
+    if number % 2 == 0 and start > 0 { (spread, spread_start) = (spread + 1, start) }
+
+    var columns = List<Column>()
+    while start < units.size and columns.size < format.columns_per_page {
+      end = longest_column(units, spread_start, start, format.column_height, rules)
+        else fail Refusal.too_long(paragraph: 1 + units[..start].count(unit => unit.text() == "\n"))
+
+      columns.push(column_of(units, spread_start, start, end))
+      start = end
+    }
+
+    all.push(Page { number, spread, columns })
+  }
+
+  all
+}
