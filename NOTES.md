@@ -13,7 +13,8 @@
    however an edit has moved the breaks.
 2. A word is never separated from its aid: both are whole, in one column, with room for the aid.
 3. Taking the aids out of an edition gives exactly the approved text.
-4. Nobody guesses a reading for me. One that's ambiguous or missing waits for a proofreader.
+4. Nobody guesses a reading for me. One that's ambiguous or missing waits for a proofreader, and
+   what they settle is never put on other characters.
 5. A column never overflows, and never breaks where the editor's punctuation rules forbid it.
 6. Nothing is released until a proofreader has inspected each page as it now stands, and a release
    never changes afterward.

@@ -102,6 +102,28 @@ fn State.has_inspected(self, key: ReleaseKey, release: Release) -> Bool {
   true
 }
 
+// Whether each of a book's settlements names the word at its place in the approved text, and none
+// overlaps another. This shares nothing with src/settlements.stet, whose work it checks.
+fn State.settlements_fit(self, id: Str) -> Bool {
+  all = @settlements_of(id).sorted_by(each => (Int(each.paragraph), Int(each.position)))
+  if all.is_empty() { return true }
+
+  text = @approved.read(id, approved => approved.text) else return false
+  paragraphs = text.split('\n').list()
+  for group in all.chunks_by(each => each.paragraph) {
+    characters = japanese.characters(paragraphs.get(group[0].paragraph - 1) else return false)
+    var end = 0
+    for Settlement { position, word, .. } in group {
+      (start, spelled) = (position - 1, japanese.characters(word))
+      if start < end { return false }
+      end = start + spelled.size
+      if end > characters.size or characters[start..end] != spelled { return false }
+    }
+  }
+
+  true
+}
+
 pub const database = saved_state.Database<State>.new()
 
 pub State is saved_state.Stored {
@@ -148,6 +170,12 @@ pub State is saved_state.Stored {
       approved.all_changes(before.approved, (id, _, new) => new == before.drafts.get(id))
     kept_approves_draft = tx.keeps_rule("what's approved is the editor's draft", approves_draft)
     proved require kept_approves_draft
+
+    settlements_fit = settlements.all_changes(
+      before.settlements,
+      (id, _, _) => after.settlements_fit(id),
+    ) and approved.all_changes(before.approved, (id, _, _) => after.settlements_fit(id))
+    tx.guard_rule("each settlement names the word at its place", settlements_fit)
 
     tx.guard_rule(
       "a book has at most 100,000 settlements",

@@ -1,5 +1,6 @@
 // Takes the longest book through the built server, from its draft to its release, and reads that
-// back after a crash. Every other character is a word with the longest reading.
+// back after a crash. Every other character is a word with the longest reading, and the book has
+// as many settlements as it may.
 import exec
 import json { Json }
 import settings
@@ -11,6 +12,8 @@ data Session is Json { token: Text }
 data Entry { word: Text, readings: List<Text> }
 data NewBook is Json { title: Text, text: Text, glossary: List<Entry> }
 data Book is Json { id: Text }
+data Settlement { paragraph: Int, position: Int, word: Text, reading: Text }
+data NewSettlements is Json { revision: Int, settlements: List<Settlement> }
 data SeenPage { number: Int, fingerprint: Text }
 data Proof is Json { fingerprint: Text, pages: List<SeenPage> }
 data Seen is Json { pages: List<SeenPage> }
@@ -67,11 +70,28 @@ fn longest_book() -> NewBook {
   }
 }
 
+const settled_reading = "い".repeat(32)
+
+fn settle_most(proofreader: web.Client, id: Str, book: NewBook) {
+  all = List.filled_by(100_000, at => Settlement {
+    paragraph: 1,
+    position: 2 * at + 1,
+    word: book.glossary[at % book.glossary.size].word,
+    reading: settled_reading,
+  })
+
+  for batch in all.chunks(5_000) {
+    body = json.encode(NewSettlements { revision: 1, settlements: copy batch })
+    send(proofreader, "POST", "/books/{id}/settlements", body)
+  }
+}
+
 // No word comes twice on a spread of this book, so each needs its aid.
 fn check_release(release: Release, book: NewBook) {
   runs = release.pages.flat_map(page => page.columns.flat_map(column => column.runs))
   if runs.map(run => run.text).join("") != book.text { panic("the text has changed") }
   if runs.count(run => run.aid is not none) != 250_000 { panic("a word has lost its aid") }
+  if runs.count(run => run.aid == settled_reading) != 100_000 { panic("a settlement was lost") }
 }
 
 fn main() {
@@ -84,6 +104,9 @@ fn main() {
   book = longest_book()
   id = editor.post_json<Book>("/books", json.encode(book)).id
   send(proofreader, "PUT", "/books/{id}/approved", `{"revision":1}`)
+  settle_most(proofreader, id, book)
+  send(editor, "PATCH", "/books/{id}", `{"revision":1,"title":"とても長い本"}`)
+  send(proofreader, "PUT", "/books/{id}/approved", `{"revision":2}`)
   format = `{"grade":0,"column_height":100,"columns_per_page":5}`
   send(editor, "PUT", "/books/{id}/editions/all", format)
 
