@@ -3,8 +3,11 @@ import json { Json }
 import tasks
 import server/access_test { Customer }
 import server/request_search
-import server/scenarios { Reply, TestClient, anonymous, as_user }
+import server/scenarios { Reply, TestClient, anonymous, as_user, kill, start }
+import ./layout { Format }
+import ./model { Book, Phrase, Rules, Sound, Unit }
 import ./pages { Page }
+import ./words { Entry, Settlement }
 
 fn with_server(scenario: fn()) {
   scenarios.run(main, settings: ["ADMIN_NAME=root", "ADMIN_PASSWORD=root password"], scenario)
@@ -312,6 +315,18 @@ test "a change of a reading, a grade's list or the format shifts pages too" with
   })
 }
 
+test "a page with room for more columns has shifted, even if it holds the same ones"
+    with scenarios {
+  with_server(() => {
+    team = hire_team()
+    (_, edition) = team.set_up("山")
+    expect team.inspect(edition, team.pages(edition)).status() == 204
+    wider = `{"grade":0,"column_height":4,"columns_per_page":2,"first_page":2}`
+    expect team.editor.put(edition, wider).status() == 200
+    expect team.pages(edition).text_at("pages.0.status") == "shifted"
+  })
+}
+
 fn Team.release(self, edition: Str, proof: Reply) -> Reply {
   body = json.object().put("fingerprint", proof.text_at("fingerprint")).finish()
   @publisher.post("{edition}/releases", body)
@@ -450,4 +465,357 @@ test "each role can do only its own job, and a stranger sees only releases" with
 test "no sequence of requests breaks a rule" (seed: request_search.Seed) with scenarios {
   set_time_limit(5m)
   request_search.run(with_server, seed, set_up_house)
+}
+
+// The rest follows a drawn history of one book with two editions, on the server and in the model.
+
+type Few = Int where 1 <= it <= 3
+type Which = first | second
+type Height = Int where 3 <= it <= 8
+type Year = Int where 0 <= it <= 3
+
+data Setting { grade: Year, height: Height, columns: Few, first_page: Few, rules: Rules }
+
+fn Setting.format(self) -> Format {
+  Format { column_height: @height, columns_per_page: @columns, first_page: @first_page }
+}
+
+table Kanji | text: Str {
+  empty     | ""
+  easy      | "山学"
+  school    | "学校生"
+  calendar  | "時月今日"
+}
+
+// A u8 is a place in the text or a page's index, and wraps round if it's past the end.
+type Edit =
+  | insert(u8, Phrase)
+  | delete(u8, Few)
+  | repeat_paragraph(u8)
+  | move_paragraph(u8)
+  | cut_ending
+  | drop_entry(u8)
+
+type Step =
+  | draft(Edit)
+  | draft_and_approve(Edit)
+  | settle(u8, Few, Sound)
+  | set_list(Few, Kanji)
+  | set_edition(Which, Setting)
+  | heighten(Which)
+  | inspect(Which, u8)
+  | inspect_all(Which)
+  | release(Which)
+  | crash
+
+data Draft { revision: Int, characters: List<Text>, entries: List<Entry> }
+
+fn Draft.edited(self, change: Edit) -> Draft {
+  var characters = copy @characters, entries = copy @entries
+  var paragraphs = characters.split_where(each => each == "\n").map(each => copy each)
+  match change {
+    :insert(place, phrase) => {
+      at = place % (characters.size + 1)
+      characters = characters[..at] + model.characters_of([phrase]) + characters[at..]
+    }
+    :delete(place, length) => {
+      at = place % characters.size
+      characters.remove_range(at, min(at + length, characters.size))
+    }
+    :repeat_paragraph(place) => characters += ["\n"] + paragraphs[place % paragraphs.size]
+    :move_paragraph(place) => {
+      paragraphs.insert(0, paragraphs.remove(place % paragraphs.size))
+      characters = paragraphs.join(["\n"])
+    }
+    :cut_ending =>
+      characters.truncate((characters.find_last_where(each => each == "\n") else -1) + 1)
+    :drop_entry(index) => if not entries.is_empty() { _ = entries.remove(index % entries.size) }
+  }
+
+  Draft { revision: @revision + 1, characters, entries }
+}
+
+// All that a proofreader saw of a page. The model keeps this itself, and no fingerprint.
+data Sight { page: Page, height: Int, columns: Int, is_last: Bool }
+data Released { revision: Int, grade: Int, format: Format, pages: List<Page> }
+
+data ModelEdition {
+  path: Text,
+  setting: Setting,
+  seen: Map<Int, Sight> = Map(),
+  releases: List<Released> = [],
+}
+
+data House {
+  team: Team,
+  path: Text,
+  draft: Draft,
+  approved: Draft,
+  book: Book = Book {},
+  lists: List<Kanji> = [:empty, :empty, :empty],
+  editions: List<ModelEdition> = [],
+}
+
+fn House.learned(self, edition: ModelEdition) -> Text {
+  @lists[..edition.setting.grade].map(list => list.text).join("")
+}
+
+fn House.units(self, edition: ModelEdition) -> List<Unit> {
+  @book.units(@approved.entries, @learned(edition))
+}
+
+fn House.sights(self, edition: ModelEdition) -> List<Sight> {
+  Setting { height, columns, rules, .. } = edition.setting
+  all = model.pages_of(@units(edition), edition.setting.format(), rules)
+  all.map(page => Sight { page, height, columns, is_last: page == all.last() })
+}
+
+fn ModelEdition.status(self, sight: Sight) -> Str {
+  seen = @seen.get(sight.page.number) else return "uninspected"
+  if seen == sight { "inspected" } else { "shifted" }
+}
+
+data Revision is Json { revision: Int, text: Text, glossary: List<Entry> }
+
+fn House.revise(edit self, draft: Draft) {
+  text = draft.characters.join("")
+  body = Revision { revision: @draft.revision, text, glossary: draft.entries }
+  is_blank = text.chars.all(c => c == '\n')
+  expect @team.editor.patch(@path, json.encode(body)).status() == if is_blank { 400 } else { 200 }
+  if not is_blank { @draft = draft }
+}
+
+fn House.approve(edit self) {
+  expect @team.approve(@path, @draft.revision).status() == 200
+  @book = @book.revised(@draft.characters)
+  @approved = @draft
+}
+
+data Settling is Json { revision: Int, settlements: List<Settlement> }
+
+fn House.send(self, settlements: [Settlement]) {
+  body = json.encode(Settling { revision: @approved.revision, settlements: copy settlements })
+  expect @team.proofreader.post("{@path}/settlements", body).status() == 200
+}
+
+fn House.set_edition(edit self, which: Which, setting: Setting) {
+  Setting { grade, height, columns, first_page, rules } = setting
+  punctuation = json.object()
+    .put("not_at_start", rules.not_at_start)
+    .put("not_at_end", rules.not_at_end)
+    .put("may_hang", rules.may_hang)
+  body = json.object()
+    .put("grade", grade)
+    .put("column_height", height)
+    .put("columns_per_page", columns)
+    .put("first_page", first_page)
+    .object("punctuation", punctuation)
+  expect @team.editor.put(@editions[Int(which)].path, body.finish()).status() == 200
+  @editions[Int(which)].setting = setting
+}
+
+// Signs off one page, or all of them.
+fn House.inspect(edit self, which: Which, only: u8?) {
+  var sights = @sights(@editions[Int(which)]) catch _ { return }
+  edit edition = @editions[Int(which)]
+  var seen = json.decode<Seen>(@team.pages(edition.path).body)
+  if only is some(index) {
+    at = index % sights.size
+    (sights, seen.pages) = ([sights[at]], [seen.pages[at]])
+  }
+
+  expect @team.proofreader.post("{edition.path}/inspections", json.encode(seen)).status() == 204
+  for sight in sights { edition.seen[sight.page.number] = sight }
+}
+
+fn House.release(edit self, which: Which) {
+  sights = @sights(@editions[Int(which)]) catch _ { return }
+  edit edition = @editions[Int(which)]
+  release = Released {
+    revision: @approved.revision,
+    grade: edition.setting.grade,
+    format: edition.setting.format(),
+    pages: sights.map(sight => sight.page),
+  }
+
+  reply = @team.release(edition.path, @team.pages(edition.path))
+  if sights.any(sight => edition.status(sight) != "inspected") {
+    expect reply.text_at("error") == "not_inspected"
+  } else if edition.releases.last() == release {
+    expect reply.text_at("error") == "already_released"
+  } else {
+    edition.releases.push(release)
+    expect reply.int_at("number") == edition.releases.size
+  }
+}
+
+fn House.take_step(edit self, step: Step) {
+  match step {
+    :draft(change) => @revise(@draft.edited(change))
+    :draft_and_approve(change) => {
+      @revise(@draft.edited(change))
+      @approve()
+    }
+    :settle(place, length, sound) => {
+      if @book.settle(place % @book.cells.size, length, sound) is some(one) { @send([one]) }
+    }
+    :set_list(grade, list) => {
+      body = json.object().put("kanji", list.text).finish()
+      expect @team.editor.put("/grades/{grade}", body).status() == 200
+      @lists[grade - 1] = list
+    }
+    :set_edition(which, setting) => @set_edition(which, setting)
+    :heighten(which) => {
+      setting = @editions[Int(which)].setting
+      @set_edition(which, Setting { ..setting, height: min(setting.height + 1, 8) })
+    }
+    :inspect(which, index) => @inspect(which, index)
+    :inspect_all(which) => @inspect(which, none)
+    :release(which) => @release(which)
+    :crash => {
+      kill()
+      start([])
+    }
+  }
+}
+
+data ListedWord is Json {
+  paragraph: Int,
+  position: Int,
+  word: Text,
+  reading: Text?,
+  is_settled: Bool,
+}
+
+data PageStatus is Json { status: Text }
+Released is Json
+
+fn House.expect_words(self, edition: ModelEdition) {
+  expected = @units(edition).filter(unit => unit.is_word).map(unit => {
+    (paragraph, position) = @book.place(unit.start)
+    is_settled = @book.cells[unit.start].settled is not none
+    ListedWord { paragraph, position, word: unit.text(), reading: unit.reading, is_settled }
+  })
+
+  listed = @team.proofreader.get("{edition.path}/words?limit=5000").json_at("words")
+  expect json.decode<List<ListedWord>>(listed) == expected
+}
+
+fn House.expect_pages(self, edition: ModelEdition) {
+  proof = @team.pages(edition.path)
+  sights = @sights(edition) catch refusal {
+    expect proof.text_at("error") == match refusal {
+      :open_questions(_) => "open_questions"
+      :too_long(_) => "too_long"
+      :too_many_pages => "too_many_pages"
+    }
+
+    return
+  }
+
+  expect json.decode<List<Page>>(proof.json_at("pages")) == sights.map(sight => sight.page)
+  statuses = json.decode<List<PageStatus>>(proof.json_at("pages")).map(page => page.status)
+  expect statuses == sights.map(sight => "{edition.status(sight)}")
+
+  awaiting = sights.filter(sight => edition.status(sight) != "inspected")
+  expect json.decode<List<Int>>(proof.json_at("awaiting"))
+    == awaiting.map(sight => sight.page.number)
+}
+
+// Compares both editions with the model, before and after their open questions are settled.
+fn House.compare(edit self, sound: Sound) {
+  for at in 0..@editions.size {
+    @expect_words(@editions[at])
+    @expect_pages(@editions[at])
+    answers = @book.settle_open(@approved.entries, @learned(@editions[at]), sound)
+    if not answers.is_empty() {
+      @send(answers)
+      @expect_pages(@editions[at])
+    }
+  }
+}
+
+// This fills several spreads, and has a repeated paragraph.
+const story: List<Phrase> = [
+  :today,
+  :mountain,
+  :lake,
+  :newline,
+  :mountain,
+  :opening,
+  :school,
+  :lives,
+  :mountain,
+  :sometimes,
+  :letter,
+  :lake,
+  :newline,
+  :today,
+  :mountain,
+  :lake,
+  :newline,
+  :months,
+  :variant,
+  :is_born,
+  :mountain,
+  :lake,
+  :newline,
+  :raw,
+  :letter,
+  :mountain,
+]
+
+// Returns a house whose editions have both been inspected and released.
+fn open_house() -> House {
+  team = hire_team()
+  draft = Draft { revision: 1, characters: ["山"], entries: [] }
+  var house = House { team, path: team.draft("山"), draft, approved: draft }
+  house.revise(Draft {
+    revision: 2,
+    characters: model.characters_of(story),
+    entries: model.glossary,
+  })
+
+  house.approve()
+  for which, setting in [
+    Setting { grade: 0, height: 4, columns: 1, first_page: 1, rules: :plain },
+    Setting { grade: 2, height: 6, columns: 2, first_page: 2, rules: :in_words },
+  ] {
+    house.editions.push(ModelEdition { path: "{house.path}/editions/{which}", setting })
+    house.set_edition(Which.all[which], setting)
+  }
+
+  house.compare(:usual)
+  for which in Which.all {
+    house.inspect(which, none)
+    house.release(which)
+  }
+
+  expect house.editions.all(edition => edition.releases.size == 1)
+  house
+}
+
+type Steps = List<(Step, Sound)> where 8 <= it.size <= 24
+
+test "through any history, the words, pages, statuses and releases are the model's" (steps: Steps)
+    with scenarios {
+  set_time_limit(5m)
+  with_server(() => {
+    var house = open_house()
+    for (step, sound) in steps {
+      house.take_step(step)
+      house.compare(sound)
+    }
+
+    for which in Which.all {
+      house.release(which)
+      house.inspect(which, none)
+      house.release(which)
+      edition = house.editions[Int(which)]
+      for at, release in edition.releases {
+        expect json.decode<Released>(anonymous().get("{released(edition.path)}/{at + 1}").body)
+          == release
+      }
+    }
+  })
 }

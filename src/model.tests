@@ -92,7 +92,7 @@ fn text_of(cells: [Cell]) -> Text { cells.map(cell => cell.character).join("") }
 pub fn Book.text(self) -> Text { text_of(@cells) }
 
 // The paragraph and the position of a cell.
-fn Book.place(self, at: Int) -> (Int, Int) {
+pub fn Book.place(self, at: Int) -> (Int, Int) {
   last_break = @cells[..at].find_last_where(cell => cell.character == "\n") else -1
   (1 + @cells[..at].count(cell => cell.character == "\n"), at - last_break)
 }
@@ -118,10 +118,38 @@ pub fn Book.settle(edit self, from: Int, length: Int, sound: Sound) -> Settlemen
   Settlement { paragraph, position, word: text_of(@cells[start..end]), reading: sound.text }
 }
 
+fn Book.paragraphs(self) -> List<List<Cell>> {
+  @cells.split_where(cell => cell.character == "\n").map(paragraph => copy paragraph)
+}
+
+// A paragraph keeps its settlements if it's before the first change or after the last, or if it's
+// between them just once in each text.
+pub fn Book.revised(self, characters: [Text]) -> Book {
+  var before = @paragraphs(), after = Book.of(characters).paragraphs()
+  var head = List<List<Cell>>(), tail = List<List<Cell>>()
+  while before.first() is some(a) and after.first() is some(b) and text_of(a) == text_of(b) {
+    head.push(before.remove(0))
+    _ = after.remove(0)
+  }
+
+  while before.last() is some(a) and after.last() is some(b) and text_of(a) == text_of(b) {
+    tail.insert(0, before.remove(before.size - 1))
+    _ = after.pop()
+  }
+
+  between = after.map(paragraph => {
+    same = before.filter(other => text_of(other) == text_of(paragraph))
+    copies = after.count(other => text_of(other) == text_of(paragraph))
+    if same.size == 1 and copies == 1 { same[0] } else { paragraph }
+  })
+
+  Book { ..self, cells: (head + between + tail).join([Cell { character: "\n" }]) }
+}
+
 // An unfamiliar word, or else one character. It starts at the cell `start`.
 pub data Unit { start: Int, characters: List<Text>, is_word: Bool = false, reading: Text? = none }
 
-fn Unit.text(self) -> Text { @characters.join("") }
+pub fn Unit.text(self) -> Text { @characters.join("") }
 
 fn look_up(entries: [Entry], word: Str, after: [Cell]) -> Text? {
   matching = entries.filter(entry => {
