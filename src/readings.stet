@@ -41,7 +41,7 @@ fn view(found: Appearance, characters: [Str], glossary: Glossary) -> WordView {
   word = characters[start..end].join("")
   before = characters[..start].last_items(context_size).join("")
   after = characters[end..].first_items(context_size).join("")
-  candidates = glossary.candidates(word, characters[end..])
+  candidates = glossary.candidates(characters[start..end], characters[end..])
   WordView {
     paragraph,
     position,

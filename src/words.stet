@@ -38,8 +38,8 @@ pub fn Glossary.new(entries: [Entry]) -> Glossary {
 }
 
 // Returns the readings of `word` from the entry that matches most of the characters after it.
-pub fn Glossary.candidates(self, word: Str, after: [Str]) -> List<Text> {
-  var key: Text = word, best: Text = word
+pub fn Glossary.candidates(self, word: [Str], after: [Str]) -> List<Text> {
+  var key = word.join(""), best = key
   for character in after.first_items(8) {
     if not character.chars.all(c => japanese.is_hiragana(c)) { break }
     key.add(character)
@@ -59,11 +59,16 @@ fn choose_reading(settled: Text?, candidates: [Text]) -> Text? {
   if candidates.size == 1 { candidates[0] } else { none }
 }
 
+// A proof can't see Unicode's tables, so this and `is_unlearned` rule out the newline by name.
+fn can_be_in_word(character: Str) -> Bool {
+  character != "\n" and japanese.is_part_of_word(character)
+}
+
 // A variant shape of a kanji counts as one that hasn't been learned.
-fn is_unfamiliar(word: [Str], learned: Set<Text>) -> Bool {
-  word.any(
-    character => character.chars.any(c => japanese.is_kanji(c)) and not learned.has(character)
-  )
+pub fn is_unlearned(character: Str, learned: Set<Text>) -> Bool {
+  character != "\n"
+    and character.chars.any(c => japanese.is_kanji(c))
+    and not learned.has(character)
 }
 
 // One appearance of an unfamiliar word, which is at `start..end` among the text's characters.
@@ -76,6 +81,44 @@ pub data Appearance {
   is_settled: Bool,
 }
 
+spec fn paragraph_at(characters: [Str], at: Int) -> Int {
+  if at <= 0 { return 1 }
+  paragraph_at(characters, at - 1) + if characters.get(at - 1) == "\n" { 1 } else { 0 }
+}
+
+spec fn position_at(characters: [Str], at: Int) -> Int {
+  if at <= 0 or characters.get(at - 1) == "\n" { 1 } else { position_at(characters, at - 1) + 1 }
+}
+
+spec fn starts_at(settlement: Settlement, characters: [Str], at: Int) -> Bool {
+  settlement.paragraph == paragraph_at(characters, at)
+    and settlement.position == position_at(characters, at)
+}
+
+spec fn is_in_word(characters: [Str], at: Int) -> Bool {
+  characters.get(at) is some(character) and can_be_in_word(character)
+}
+
+// Whether a word may start or end just before `at`. Only a settlement divides a run of kanji.
+spec fn is_boundary(characters: [Str], settlements: [Settlement], at: Int) -> Bool {
+  not is_in_word(characters, at - 1)
+    or not is_in_word(characters, at)
+    or any settlement in settlements {
+      starts_at(settlement, characters, at) or any start in 0..at {
+        starts_at(settlement, characters, start)
+          and at <= characters.size
+          and characters[start..at].join("") == settlement.word
+      }
+    }
+}
+
+// Whether the words are within a text of this size, in order, and don't overlap.
+pub spec fn are_in_order(found: [Appearance], size: Int) -> Bool {
+  every j in 0..found.size {
+    found[j].start < found[j].end <= size and every i in 0..j { found[i].end <= found[j].start }
+  }
+}
+
 // Returns the unfamiliar words in order. The settlements have to be for this text.
 pub fn find_unfamiliar(
   characters: [Str],
@@ -83,29 +126,102 @@ pub fn find_unfamiliar(
   settlements: [Settlement],
   learned: Set<Text>,
 ) -> List<Appearance> {
+  claim are_in_order(result, characters.size)
+
+  // No kanji that the reader hasn't learned is missed.
+  claim every at in 0..characters.size {
+    if is_unlearned(characters[at], learned) {
+      any word in result { word.start <= at < word.end }
+    }
+  }
+
+  // Each word has such a kanji, is whole, and is listed at its own place.
+  claim every word in result {
+    characters[word.start..word.end].any(character => is_unlearned(character, learned))
+      and (every at in word.start..word.end { is_in_word(characters, at) })
+      and is_boundary(characters, settlements, word.start)
+      and is_boundary(characters, settlements, word.end)
+      and word.paragraph == paragraph_at(characters, word.start)
+      and word.position == position_at(characters, word.start)
+  }
+
+  // A settled word has the reading that was given for those very characters, at that place.
+  claim every word in result {
+    if word.is_settled {
+      any settlement in settlements {
+        starts_at(settlement, characters, word.start)
+          and characters[word.start..word.end].join("") == settlement.word
+          and word.reading == settlement.reading
+      }
+    }
+  }
+
+  // Any other word passes over no settlement, and has a reading only if the glossary gives just
+  // one.
+  claim every word in result {
+    if not word.is_settled {
+      candidates = glossary.candidates(characters[word.start..word.end], characters[word.end..])
+      (if word.reading is some(reading) { candidates == [reading] } else { candidates.size != 1 })
+        and every at in word.start..word.end {
+          every settlement in settlements { not starts_at(settlement, characters, at) }
+        }
+    }
+  }
+
   by_place = Map.of(settlements, each => ((Int(each.paragraph), Int(each.position)), each))
   var found = List<Appearance>(), paragraph = 1, paragraph_start = 0, start: Size = 0
   while start < characters.size {
+    invariant start <= characters.size and are_in_order(found, start)
+    invariant paragraph == paragraph_at(characters, start)
+    invariant start - paragraph_start + 1 == position_at(characters, start)
+    invariant is_boundary(characters, settlements, start)
+
+    invariant every at in 0..start {
+      if is_unlearned(characters[at], learned) {
+        any word in found { word.start <= at < word.end }
+      }
+    }
+
+    prove if is_unlearned(characters[start], learned) { can_be_in_word(characters[start]) }
+
     var end: Size = start + 1
     if characters[start] == "\n" {
       paragraph += 1
       paragraph_start = end
-    } else if japanese.is_part_of_word(characters[start]) {
+    } else if can_be_in_word(characters[start]) {
       position = start - paragraph_start + 1
       settlement = by_place.get((paragraph, position))
       if settlement is some(settled) {
-        end = start + japanese.characters(settled.word).size
+        end = end_of_settled(characters, start, settled.word)
       } else {
         while end < characters.size
-            and japanese.is_part_of_word(characters[end])
+            and can_be_in_word(characters[end])
             and not by_place.has((paragraph, end - paragraph_start + 1)) {
+          invariant start < end <= characters.size
+          invariant every at in start..end {
+            is_in_word(characters, at)
+              and every each in settlements { not starts_at(each, characters, at) }
+          }
+
+          invariant paragraph == paragraph_at(characters, end)
+          invariant end - paragraph_start + 1 == position_at(characters, end)
+
           end += 1
         }
       }
 
+      prove every at in start..end { is_in_word(characters, at) }
+      prove every at in start..end + 1 {
+        paragraph == paragraph_at(characters, at)
+          and at - paragraph_start + 1 == position_at(characters, at)
+      } by {
+        stays_in_paragraph(characters, start, at)
+      }
+
+      prove is_boundary(characters, settlements, end)
       word = characters[start..end]
-      if is_unfamiliar(word, learned) {
-        candidates = glossary.candidates(word.join(""), characters[end..])
+      if word.any(character => is_unlearned(character, learned)) {
+        candidates = glossary.candidates(word, characters[end..])
         reading = choose_reading(settlement?.reading, candidates)
         is_settled = settlement is not none
         found.push(Appearance { start, end, paragraph, position, reading, is_settled })
@@ -116,4 +232,27 @@ pub fn find_unfamiliar(
   }
 
   found
+}
+
+// A reading must never land on other characters, so this doesn't take the settlement on trust.
+fn end_of_settled(characters: [Str], start: Size, word: Str) -> Size {
+  claim start < result <= characters.size and characters[start..result].join("") == word
+  claim every at in start..result { is_in_word(characters, at) }
+
+  end = start + japanese.characters(word).size
+  found = characters[start..end]
+  if found.is_empty() or found.join("") != word or not found.all(each => can_be_in_word(each)) {
+    panic("a settlement isn't at its word")
+  }
+
+  end
+}
+
+proof fn stays_in_paragraph(characters: [Str], start: Int, end: Int) {
+  require 0 <= start <= end and every at in start..end { characters.get(at) != "\n" }
+  decreases end - start
+  claim paragraph_at(characters, end) == paragraph_at(characters, start)
+  claim position_at(characters, end) == position_at(characters, start) + end - start
+
+  if start < end { stays_in_paragraph(characters, start, end - 1) }
 }

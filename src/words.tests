@@ -1,3 +1,6 @@
+import sim
+import tasks
+
 const entries: List<Entry> = [
   Entry { word: "山", readings: ["やま"] },
   Entry { word: "火", readings: ["ひ"] },
@@ -53,4 +56,12 @@ test "a settlement divides a run of kanji, and the rest is looked up by itself" 
 
   school = Settlement { paragraph: 1, position: 2, word: "校", reading: "こう" }
   expect found_in("学校", settlements: [school]) == "学=? 校=こう"
+}
+
+test "a stale settlement is never put on other characters" {
+  sim.allow_panics(1)
+  stale = Settlement { paragraph: 1, position: 1, word: "山", reading: "さん" }
+  expect tasks.isolated(() => found_in("火の山", settlements: [stale])) fails tasks.StopReport {
+    ..,
+  }
 }
