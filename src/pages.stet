@@ -42,10 +42,7 @@ pub fn without_aids(pages: [Page]) -> Text {
 pub fn typeset(sources: Sources) -> List<Page> {
   claim if succeeds { without_aids(result) == sources.text }
 
-  characters = japanese.characters(sources.text)
-  glossary = Glossary(sources.glossary)
-  unfamiliar = words.find_unfamiliar(characters, glossary, sources.settlements, sources.learned)
-  pieces = cut_into_pieces(characters, unfamiliar)
+  pieces = pieces_of(sources)
   spots = layout.place(pieces, sources.format, sources.punctuation) catch e {
     fail Refusal.too_long(paragraph: 1 + pieces[..e.piece].count(piece => piece is :paragraph_end))
   }
@@ -55,18 +52,91 @@ pub fn typeset(sources: Sources) -> List<Page> {
   pages
 }
 
+fn pieces_of(sources: Sources) -> List<Piece> {
+  // A kanji that the reader hasn't learned is never set as plain text, which could have no aid.
+  claim if succeeds {
+    every piece in result {
+      if piece is :character(text) { not words.is_unlearned(text, sources.learned) }
+    }
+  }
+
+  claim if succeeds {
+    characters = japanese.characters(sources.text)
+    unfamiliar = words.find_unfamiliar(
+      characters,
+      Glossary(sources.glossary),
+      sources.settlements,
+      sources.learned,
+    )
+    is_cut(result, characters, unfamiliar)
+  }
+
+  all = japanese.characters(sources.text)
+  glossary = Glossary(sources.glossary)
+  cut_into_pieces(all, words.find_unfamiliar(all, glossary, sources.settlements, sources.learned))
+}
+
+// How many characters of the text these pieces stand for.
+spec fn length_of(pieces: [Piece]) -> Int { pieces.sum(piece => layout.characters_of(piece).size) }
+
+// Whether this is the piece for the text at `start`: the word that was found there, with its
+// reading, or else one character that's in no such word.
+spec fn stands_for(piece: Piece, start: Int, characters: [Str], unfamiliar: [Appearance]) -> Bool {
+  is_plain = every found in unfamiliar { not (found.start <= start < found.end) }
+  match piece {
+    :word(word) => any found in unfamiliar {
+      found.start == start
+        and found.end == start + word.characters.size
+        and found.reading == word.reading
+        and every at, character in word.characters { characters.get(start + at) == character }
+    }
+    :character(text) => is_plain and text != "\n" and characters.get(start) == text
+    :paragraph_end => is_plain and characters.get(start) == "\n"
+  }
+}
+
+spec fn is_cut_up_to(
+  end: Int,
+  pieces: [Piece],
+  characters: [Str],
+  unfamiliar: [Appearance],
+) -> Bool {
+  length_of(pieces) == end and every at, piece in pieces {
+    stands_for(piece, length_of(pieces[..at]), characters, unfamiliar)
+  }
+}
+
+spec fn is_cut(pieces: [Piece], characters: [Str], unfamiliar: [Appearance]) -> Bool {
+  is_cut_up_to(characters.size, pieces, characters, unfamiliar)
+}
+
 fn cut_into_pieces(characters: [Str], unfamiliar: [Appearance]) -> List<Piece> {
+  proved require words.are_in_order(unfamiliar, characters.size)
   claim fails == unfamiliar.any(each => each.reading is none)
+  claim if succeeds { is_cut(result, characters, unfamiliar) }
 
   var pieces = List<Piece>(), done: Size = 0
-  for Appearance { start, end, reading: found, .. } in unfamiliar {
+  for index, Appearance { start, end, reading: found, .. } in unfamiliar {
+    invariant done == if index == 0 { 0 } else { unfamiliar[index - 1].end }
+    invariant is_cut_up_to(done, pieces, characters, unfamiliar)
+
     reading = found else fail Refusal.open_questions(unfamiliar.count(each => each.reading is none))
-    for character in characters[done..start] { pieces.push(plain_piece(character)) }
+    for at in done..start {
+      invariant is_cut_up_to(at, pieces, characters, unfamiliar)
+
+      pieces.push(plain_piece(characters[at]))
+    }
+
     pieces.push(:word(Word { characters: characters[start..end].map(each => Text(each)), reading }))
     done = end
   }
 
-  for character in characters[done..] { pieces.push(plain_piece(character)) }
+  for at in done..characters.size {
+    invariant is_cut_up_to(at, pieces, characters, unfamiliar)
+
+    pieces.push(plain_piece(characters[at]))
+  }
+
   pieces
 }
 
