@@ -89,7 +89,7 @@ fn lowest_end(piece: Piece, format: Format, punctuation: Punctuation) -> Int {
   if hangs { format.column_height + 1 } else { format.column_height }
 }
 
-spec fn spread_at(column: Int, format: Format) -> Int {
+pub spec fn spread_at(column: Int, format: Format) -> Int {
   (format.first_page + column / format.columns_per_page) / 2
 }
 
@@ -137,9 +137,22 @@ spec fn follows(
   if piece is :paragraph_end { is_on_top } else { is_below or (is_on_top and not is_forbidden) }
 }
 
+// Whether the spots start at the top of the first column, and leave no gaps.
+pub spec fn are_stacked(spots: [Spot]) -> Bool {
+  every at, spot in spots {
+    if at == 0 {
+      spot.column == 0 and spot.row == 0
+    } else {
+      above = spots[at - 1]
+      (spot.column == above.column and spot.row == above.row + above.cells)
+        or (spot.column == above.column + 1 and spot.row == 0)
+    }
+  }
+}
+
 // Returns a spot for each piece.
 pub fn place(pieces: [Piece], format: Format, punctuation: Punctuation) -> List<Spot> {
-  claim if succeeds { result.size == pieces.size }
+  claim if succeeds { result.size == pieces.size and are_stacked(result) }
 
   // A reader never meets a word without an aid, unless it had one earlier on the same spread.
   claim if succeeds {

@@ -42,12 +42,18 @@ pub fn without_aids(pages: [Page]) -> Text {
 pub fn typeset(sources: Sources) -> List<Page> {
   claim if succeeds { without_aids(result) == sources.text }
 
+  // So all that's proved of the pieces and their spots is true of the pages.
+  claim if succeeds {
+    all = pieces_of(sources)
+    shows(result, all, layout.place(all, sources.format, sources.punctuation), sources.format)
+  }
+
   pieces = pieces_of(sources)
   spots = layout.place(pieces, sources.format, sources.punctuation) catch e {
     fail Refusal.too_long(paragraph: 1 + pieces[..e.piece].count(piece => piece is :paragraph_end))
   }
 
-  pages = gather(pieces, spots, sources.format)
+  pages = paginate(gather(pieces, spots), sources.format)
   if without_aids(pages) != sources.text { panic("the pages don't hold the text") }
   pages
 }
@@ -144,25 +150,154 @@ fn plain_piece(character: Str) -> Piece {
   if character == "\n" { :paragraph_end } else { :character(character) }
 }
 
-fn gather(pieces: [Piece], spots: [Spot], format: Format) -> List<Page> {
-  var pages = List<Page>(), column = Column { runs: [] }
-  for at, spot in spots {
-    column.add(pieces[at], spot)
-    if spots.get(at + 1)?.column == spot.column { continue }
+// What a reader meets on the way down a column: text without an aid, a byte at a time since runs
+// join it up, or a word with its aid.
+spec type Mark = plain(u8) | aided(text: List<u8>, aid: Text, row: Int, cells: Int)
 
-    number = format.page_of(spot.column)
-    if pages.last()?.number != number {
-      if pages.size == max_pages { fail Refusal.too_many_pages }
-      pages.push(Page { number, spread: layout.spread_of(number), columns: [] })
+spec fn marks_of(text: [u8], aid: Text?, row: Int, cells: Int) -> [Mark] {
+  if aid is some(reading) {
+    [:aided(text, reading, row, cells)]
+  } else {
+    text.map(byte => Mark.plain(byte))
+  }
+}
+
+spec fn printed(runs: [Run]) -> [Mark] {
+  run = runs.last() else return []
+  printed(runs[..runs.size - 1]) + marks_of(run.text.bytes, run.aid, run.row, run.cells)
+}
+
+spec fn intended(piece: Piece, spot: Spot) -> [Mark] {
+  aid: Text? = if spot.has_aid and piece is :word(word) { word.reading } else { none }
+  marks_of(layout.characters_of(piece).join(""), aid, spot.row, spot.cells)
+}
+
+// What the first `count` spots put in a column.
+spec fn placed_in(column: Int, count: Int, pieces: [Piece], spots: [Spot]) -> [Mark] {
+  if count <= 0 or count > pieces.size or count > spots.size { return [] }
+  (piece, spot) = (pieces[count - 1], spots[count - 1])
+  placed_in(column, count - 1, pieces, spots)
+    + if spot.column == column { intended(piece, spot) } else { [] }
+}
+
+// How far down a column the first `count` spots reach.
+spec fn depth_in(column: Int, count: Int, spots: [Spot]) -> Int {
+  if count <= 0 or count > spots.size { return 0 }
+  spot = spots[count - 1]
+  if spot.column == column { spot.row + spot.cells } else { depth_in(column, count - 1, spots) }
+}
+
+spec fn depth_of(runs: [Run]) -> Int {
+  if runs.last() is some(run) { run.row + run.cells } else { 0 }
+}
+
+// Whether the first run is at the top, and each other starts where the one above it ends.
+spec fn is_stacked(runs: [Run]) -> Bool {
+  every at in 0..runs.size { runs[at].row == depth_of(runs[..at]) }
+}
+
+// Whether a column has just what the first `count` spots put in the one with this number.
+spec fn holds(column: Column, number: Int, count: Int, pieces: [Piece], spots: [Spot]) -> Bool {
+  printed(column.runs) == placed_in(number, count, pieces, spots)
+    and is_stacked(column.runs)
+    and depth_of(column.runs) == depth_in(number, count, spots)
+}
+
+spec fn column_count(spots: [Spot]) -> Int {
+  if spots.last() is some(last) { last.column + 1 } else { 0 }
+}
+
+// Whether the pages have each piece, and its aid if it has one, in the column that its spot names,
+// and have nothing else.
+spec fn shows(pages: [Page], pieces: [Piece], spots: [Spot], format: Format) -> Bool {
+  width = format.columns_per_page
+  pages.size == column_count(spots).ceil_div(width) and every at, page in pages {
+    page.number == format.first_page + at
+      and page.spread == page.number / 2
+      and page.columns.size == min(width, column_count(spots) - at * width)
+      and every across, column in page.columns {
+        holds(column, at * width + across, spots.size, pieces, spots)
+          and page.spread == layout.spread_at(at * width + across, format)
+      }
+  }
+}
+
+fn gather(pieces: [Piece], spots: [Spot]) -> List<Column> {
+  proved require pieces.size == spots.size and layout.are_stacked(spots)
+  claim result.size == column_count(spots)
+  claim every number, column in result { holds(column, number, spots.size, pieces, spots) }
+
+  var columns = List<Column>()
+  for at, spot in spots {
+    invariant columns.size == column_count(spots[..at])
+    invariant every number, column in columns { holds(column, number, at, pieces, spots) }
+
+    proof nothing_beyond(columns.size, at, pieces, spots)
+    if spot.column == columns.size { columns.push(Column { runs: [] }) }
+    columns[spot.column].add(pieces[at], spot)
+  }
+
+  columns
+}
+
+proof fn nothing_beyond(column: Int, count: Int, pieces: [Piece], spots: [Spot]) {
+  require 0 <= count <= spots.size
+    and layout.are_stacked(spots)
+    and column >= column_count(spots[..count])
+  decreases count
+  claim placed_in(column, count, pieces, spots) == [] and depth_in(column, count, spots) == 0
+
+  if count > 0 { nothing_beyond(column, count - 1, pieces, spots) }
+}
+
+fn paginate(take columns: List<Column>, format: Format) -> List<Page> {
+  spec width = format.columns_per_page
+  claim fails == ((old columns).size > max_pages * width)
+  claim if succeeds {
+    result.size == (old columns).size.ceil_div(width) and every at, page in result {
+      page.number == format.first_page + at
+        and page.spread == page.number / 2
+        and page.columns == (old columns)[at * width..min(at * width + width, (old columns).size)]
+    }
+  }
+
+  count = columns.size.ceil_div(format.columns_per_page)
+  if count > max_pages { fail Refusal.too_many_pages }
+
+  var pages = List<Page>()
+  for at in 0..count {
+    invariant columns.size == (old columns).size
+    invariant every k in at * width..columns.size { columns[k] == (old columns)[k] }
+    invariant pages.size == at and every index, page in pages {
+      page.number == format.first_page + index
+        and page.spread == page.number / 2
+        and page.columns
+          == (old columns)[index * width..min(index * width + width, (old columns).size)]
     }
 
-    pages[pages.size - 1].columns.push(replace(edit column, Column { runs: [] }))
+    start = at * format.columns_per_page
+    number = format.page_of(start)
+    var page = Page { number, spread: layout.spread_of(number), columns: [] }
+    for index in start..min(start + format.columns_per_page, columns.size) {
+      invariant columns.size == (old columns).size
+      invariant page.columns == (old columns)[start..index]
+      invariant every k in index..columns.size { columns[k] == (old columns)[k] }
+
+      page.columns.push(replace(edit columns[index], Column { runs: [] }))
+    }
+
+    pages.push(page)
   }
 
   pages
 }
 
 fn Column.add(edit self, piece: Piece, spot: Spot) {
+  claim printed(@runs) == printed(old @runs) + intended(piece, spot)
+  claim if is_stacked(old @runs) and spot.row == depth_of(old @runs) {
+    is_stacked(@runs) and depth_of(@runs) == spot.row + spot.cells
+  }
+
   text: Text = match piece {
     :character(character) => character
     :word(word) => word.characters.join("")
