@@ -48,12 +48,37 @@ pub fn typeset(sources: Sources) -> List<Page> {
     shows(result, all, layout.place(all, sources.format, sources.punctuation), sources.format)
   }
 
+  // Wherever a reader meets an unfamiliar word, that spread has it with its aid, no later on.
+  claim if succeeds {
+    all = pieces_of(sources)
+    placed = layout.place(all, sources.format, sources.punctuation)
+    every at, piece in all {
+      if piece is :word(word) { is_aided_by(placed[at].column, word, result, sources.format) }
+    }
+  }
+
   pieces = pieces_of(sources)
   spots = layout.place(pieces, sources.format, sources.punctuation) catch e {
     fail Refusal.too_long(paragraph: 1 + pieces[..e.piece].count(piece => piece is :paragraph_end))
   }
 
   pages = paginate(gather(pieces, spots), sources.format)
+  prove every at, piece in pieces {
+    if piece is :word(word) { is_aided_by(spots[at].column, word, pages, sources.format) }
+  } by {
+    prove every first in 0..at + 1 {
+      if pieces[first] is :word(word)
+          and pieces[first] == piece
+          and spots[first].has_aid
+          and layout.spread_at(spots[first].column, sources.format)
+            == layout.spread_at(spots[at].column, sources.format) {
+        is_aided_by(spots[at].column, word, pages, sources.format)
+      }
+    } by {
+      aid_is_printed(first, at, pages, pieces, spots, sources.format)
+    }
+  }
+
   if without_aids(pages) != sources.text { panic("the pages don't hold the text") }
   pages
 }
@@ -220,6 +245,83 @@ spec fn shows(pages: [Page], pieces: [Piece], spots: [Spot], format: Format) -> 
           and page.spread == layout.spread_at(at * width + across, format)
       }
   }
+}
+
+spec fn has_aid_for(word: Word, runs: [Run]) -> Bool {
+  any run in runs {
+    run.text == word.characters.join("") and run.aid == word.reading
+  }
+}
+
+// Whether the column with this number, or an earlier one on its spread, has the word with its aid.
+spec fn is_aided_by(number: Int, word: Word, pages: [Page], format: Format) -> Bool {
+  width = format.columns_per_page
+  pages.get(number / width) is some(own) and any earlier in 0..number + 1 {
+    pages.get(earlier / width) is some(page)
+      and page.spread == own.spread
+      and page.columns.get(earlier % width) is some(column)
+      and has_aid_for(word, column.runs)
+  }
+}
+
+proof fn aid_is_printed(
+  first: Int,
+  at: Int,
+  pages: [Page],
+  pieces: [Piece],
+  spots: [Spot],
+  format: Format,
+) {
+  require 0 <= first <= at < pieces.size and pieces.size == spots.size
+  require layout.are_stacked(spots) and shows(pages, pieces, spots, format)
+  claim if pieces[first] is :word(word)
+      and spots[first].has_aid
+      and layout.spread_at(spots[first].column, format)
+        == layout.spread_at(spots[at].column, format) {
+    is_aided_by(spots[at].column, word, pages, format)
+  }
+
+  columns_rise(first, at, spots)
+  columns_rise(at, spots.size - 1, spots)
+  (spot, width) = (spots[first], format.columns_per_page)
+  if pieces[first] is :word(word) and spot.has_aid {
+    prove spots[at].column / width < pages.size and spot.column / width < pages.size
+    page = pages[spot.column / width]
+    prove spot.column % width < page.columns.size
+    column = page.columns[spot.column % width]
+    prove holds(column, spot.column, spots.size, pieces, spots)
+    aid_is_placed(first, spots.size, word, pieces, spots)
+    mark_is_a_run(word, spot, column.runs)
+    prove has_aid_for(word, column.runs)
+  }
+}
+
+proof fn columns_rise(from: Int, to: Int, spots: [Spot]) {
+  require 0 <= from <= to < spots.size and layout.are_stacked(spots)
+  decreases to
+  claim spots[from].column <= spots[to].column
+
+  if from < to { columns_rise(from, to - 1, spots) }
+}
+
+spec fn mark_for(word: Word, spot: Spot) -> Mark {
+  :aided(word.characters.join(""), word.reading, spot.row, spot.cells)
+}
+
+proof fn aid_is_placed(at: Int, count: Int, word: Word, pieces: [Piece], spots: [Spot]) {
+  require 0 <= at < count <= pieces.size and pieces.size == spots.size
+  require pieces[at] == :word(word) and spots[at].has_aid
+  decreases count
+  claim placed_in(spots[at].column, count, pieces, spots).has(mark_for(word, spots[at]))
+
+  if at < count - 1 { aid_is_placed(at, count - 1, word, pieces, spots) }
+}
+
+proof fn mark_is_a_run(word: Word, spot: Spot, runs: [Run]) {
+  decreases runs.size
+  claim if printed(runs).has(mark_for(word, spot)) { has_aid_for(word, runs) }
+
+  if not runs.is_empty() { mark_is_a_run(word, spot, runs[..runs.size - 1]) }
 }
 
 fn gather(pieces: [Piece], spots: [Spot]) -> List<Column> {
