@@ -20,7 +20,14 @@ pub fn add_routes(edit router: http.Router<Text>) {
 // Returns what an edition is made from, as things stand.
 pub fn sources(state: State, id: Str, name: Str) -> Sources {
   claim if succeeds {
-    state.approved.row(id) is some(approved) and result.text == approved.text
+    state.approved.row(id) is some(approved)
+      and result.text == approved.text
+      and result.glossary == approved.glossary
+      and result.settlements == (state.settlements.row(id) else [])
+      and state.editions.row((id, name)) is some(settings)
+      and result.format.column_height == settings.column_height
+      and result.format.columns_per_page == settings.columns_per_page
+      and result.format.first_page == settings.first_page
   }
 
   edition = error.found(state.editions.get((id, name)))

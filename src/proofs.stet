@@ -16,16 +16,22 @@ pub fn add_routes(edit router: http.Router<Text>) {
 }
 
 // An edition as it stands at one moment.
-pub data Proof {
-  sources: Sources,
-  revision: Int,
-  grade: Int,
-  pages: Frozen<List<Page>>,  // A release shares these, and so needn't copy a whole book.
+pub type Proof {
+  pub readonly sources: Sources,
+  pub readonly revision: Int,
+  pub readonly grade: Int,
+  // A release shares these, and so needn't copy a whole book.
+  pub readonly pages: Frozen<List<Page>>,
   page_prints: List<Fingerprint>,
-  fingerprint: Fingerprint,
+  pub readonly fingerprint: Fingerprint,
 }
+  // No code can make a proof of any pages but those that its sources are typeset to.
+  claim pages.typeset(@sources) returns laid_out and @pages == laid_out
+  claim @page_prints == fingerprints.of_pages(@pages, @sources.format)
 
 pub fn current(state: State, id: Str, name: Str) -> Proof {
+  claim if succeeds { result.sources == editions.sources(state, id, name) }
+
   sources = editions.sources(state, id, name)
   revision = books.approved_manuscript(state, id).revision
   grade = error.found(state.editions.get((id, name))).grade
@@ -50,8 +56,19 @@ fn status(last: Inspection?, fingerprint: Fingerprint) -> Status {
   if inspection.fingerprint == fingerprint { :inspected } else { :shifted }
 }
 
+// Whether the page at this index was last signed off with the fingerprint that it has now.
+pub spec fn Proof.is_inspected(self, at: Int, state: State, id: Str, name: Str) -> Bool {
+  @pages.get(at) is some(page)
+    and state.inspections.row((id, name, page.number)) is some(last)
+    and @page_prints.get(at) == last.fingerprint
+}
+
 // The numbers of the pages that a proofreader has yet to inspect as they are in this proof.
 pub fn Proof.awaiting(self, state: State, id: Str, name: Str) -> List<Int> {
+  claim every at, page in @pages {
+    @is_inspected(at, state, id, name) or result.has(page.number)
+  }
+
   var numbers = List<Int>()
   for at, page in @pages {
     last = state.inspections.get((id, name, page.number))
@@ -73,19 +90,45 @@ data ProofView is Json {
 }
 
 fn show(_: SignedIn<Text>, request: Request, id: Str, name: Str, wanted: Wanted) -> ProofView {
-  database.read(request, state => {
-    proof = current(state, id, name)
-    awaiting = proof.awaiting(state, id, name)
-    var views = List<PageView>()
-    for at, Page { number, spread, columns } in proof.pages {
-      fingerprint = proof.page_prints[at]
-      page_status = status(state.inspections.get((id, name, number)), fingerprint)
-      if wanted.awaiting and page_status is :inspected { continue }
-      views.push(PageView { number, spread, status: page_status, fingerprint, columns })
-    }
+  database.read(request, state => current(state, id, name).view(state, id, name, wanted))
+}
 
-    ProofView { revision: proof.revision, fingerprint: proof.fingerprint, awaiting, pages: views }
-  })
+spec fn Proof.is_shown_by(self, at: Int, view: PageView, state: State, id: Str, name: Str) -> Bool {
+  @pages.get(at) is some(page)
+    and view.number == page.number
+    and view.spread == page.spread
+    and view.columns == page.columns
+    and @page_prints.get(at) == view.fingerprint
+    and (view.status is :inspected) == @is_inspected(at, state, id, name)
+    and (view.status is :uninspected) == (state.inspections.row((id, name, page.number)) is none)
+}
+
+fn Proof.view(self, state: State, id: Str, name: Str, wanted: Wanted) -> ProofView {
+  // The proofreader is shown the very pages of the proof, each with its true status.
+  claim wanted.awaiting
+    or (result.pages.size == @pages.size
+      and every at, view in result.pages { @is_shown_by(at, view, state, id, name) })
+
+  // Asking for less shows no other page, and hides none that's still to be inspected.
+  claim every view in result.pages {
+    any at in 0..@pages.size { @is_shown_by(at, view, state, id, name) }
+  }
+
+  claim every at in 0..@pages.size {
+    @is_inspected(at, state, id, name)
+      or any view in result.pages { @is_shown_by(at, view, state, id, name) }
+  }
+
+  awaiting = @awaiting(state, id, name)
+  var views = List<PageView>()
+  for at, Page { number, spread, columns } in @pages {
+    fingerprint = @page_prints[at]
+    page_status = status(state.inspections.get((id, name, number)), fingerprint)
+    if wanted.awaiting and page_status is :inspected { continue }
+    views.push(PageView { number, spread, status: page_status, fingerprint, columns })
+  }
+
+  ProofView { revision: @revision, fingerprint: @fingerprint, awaiting, pages: views }
 }
 
 data SeenPage { number: Int, fingerprint: Fingerprint }
