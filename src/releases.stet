@@ -5,6 +5,7 @@ import server/http { Anyone, Created, Reply, Request, Response }
 import server/verbs { Verbs }
 import ./access { Publisher }
 import ./books { Wanted }
+import ./editions
 import ./fingerprints { Fingerprint }
 import ./layout { Format }
 import ./pages { Page }
@@ -47,36 +48,56 @@ data NewRelease is Json { fingerprint: Fingerprint }
 fn create(publisher: Publisher, request: Request, id: Str, name: Str, new: NewRelease) -> Response {
   proof = database.read(request, state => proofs.current(state, id, name))
   database.write(request, publisher.caller, (state, tx) => {
-    if new.fingerprint != proof.fingerprint or not proof.is_current(state, id, name) {
-      fail error.conflict("the edition isn't as it was seen", code: "stale_proof")
-    }
-
-    awaiting = proof.awaiting(state, id, name)
-    if not awaiting.is_empty() {
-      fail error.conflict("pages to inspect: {awaiting.size}", code: "not_inspected")
-    }
-
-    latest = latest_number(state, id, name)
-    if state.releases.read((id, name, latest), last => last.fingerprint) == proof.fingerprint {
-      fail error.conflict("this is already release {latest}", code: "already_released")
-    }
-
-    key: ReleaseKey = (id, name, latest + 1)
-    release = Release {
-      title: books.approved_manuscript(state, id).title,
-      revision: proof.revision,
-      grade: proof.grade,
-      format: proof.sources.format,
-      pages: proof.pages,
-      fingerprint: proof.fingerprint,
-      by: tx.user_id,
-      at: tx.now,
-    }
-
-    view = summary(key, release)
-    state.releases.insert(key, release)
-    Created(view).respond()
+    if new.fingerprint != proof.fingerprint { fail stale_proof() }
+    Created(add(edit state, proof, id, name, tx.user_id, tx.now)).respond()
   })
+}
+
+fn stale_proof() -> error.Error {
+  error.conflict("the edition isn't as it was seen", code: "stale_proof")
+}
+
+fn add(edit state: State, proof: Proof, id: Str, name: Str, by: Str, at: Moment) -> ReleaseView {
+  // What's saved is the proof's pages, which are typeset from the edition's sources as they are
+  // now.
+  claim if succeeds {
+    proof.sources == editions.sources(old state, id, name)
+      and state.releases.row((id, name, result.number)) is some(release)
+      and release.pages == proof.pages
+      and release.format == proof.sources.format
+  }
+
+  claim if succeeds {
+    every index in 0..proof.pages.size { proof.is_inspected(index, old state, id, name) }
+  }
+
+  if not proof.is_current(state, id, name) { fail stale_proof() }
+
+  awaiting = proof.awaiting(state, id, name)
+  if not awaiting.is_empty() {
+    fail error.conflict("pages to inspect: {awaiting.size}", code: "not_inspected")
+  }
+
+  latest = latest_number(state, id, name)
+  if state.releases.read((id, name, latest), last => last.fingerprint) == proof.fingerprint {
+    fail error.conflict("this is already release {latest}", code: "already_released")
+  }
+
+  key: ReleaseKey = (id, name, latest + 1)
+  release = Release {
+    title: books.approved_manuscript(state, id).title,
+    revision: proof.revision,
+    grade: proof.grade,
+    format: proof.sources.format,
+    pages: proof.pages,
+    fingerprint: proof.fingerprint,
+    by,
+    at,
+  }
+
+  view = summary(key, release)
+  state.releases.insert(key, release)
+  view
 }
 
 data ReleaseList is Json { releases: List<ReleaseView>, next: Text? }
@@ -89,12 +110,17 @@ fn list(_: Anyone, request: Request, wanted: Wanted) -> ReleaseList {
 }
 
 fn whole(state: State, key: ReleaseKey) -> Response {
-  view = state.releases.read(key, release => ReleaseView {
-    ..summary(key, release),
-    pages: release.pages,
-  })
+  http.json_of(200, error.found(with_pages(state, key)))
+}
 
-  http.json_of(200, error.found(view))
+fn with_pages(state: State, key: ReleaseKey) -> ReleaseView? {
+  claim match state.releases.row(key) {
+    some(release) =>
+      result is some(view) and view.pages == release.pages and view.format == release.format
+    none => result is none
+  }
+
+  state.releases.read(key, release => ReleaseView { ..summary(key, release), pages: release.pages })
 }
 
 fn show_latest(_: Anyone, request: Request, id: Str, name: Str) -> Response {
