@@ -38,9 +38,24 @@ pub data Carried { kept: List<Settlement>, dropped: List<Settlement> }
 // Moves settlements from one text to its next revision. Any edit of a paragraph may change how its
 // words are read, so only an unchanged paragraph keeps them.
 pub fn carry_over(settlements: [Settlement], old_text: Str, new_text: Str) -> Carried {
+  // A settlement that's kept has only moved, and to a paragraph with the very same text.
+  claim every moved in result.kept {
+    any original in settlements {
+      Settlement { ..moved, paragraph: original.paragraph } == original
+        and new_text.parts('\n').get(moved.paragraph - 1) is some(paragraph)
+        and old_text.parts('\n').get(original.paragraph - 1) == paragraph
+    }
+  }
+
+  // Each of the others is reported, and approving the same text again drops none.
+  claim result.kept.size + result.dropped.size == settlements.size
+  claim if new_text == old_text { result.kept == settlements }
+
   moves = match_paragraphs(old_text.split('\n').list(), new_text.split('\n').list())
   var kept = List<Settlement>(), dropped = List<Settlement>()
-  for settlement in settlements {
+  for at, settlement in settlements {
+    invariant if new_text == old_text { kept == settlements[..at] }
+
     match moves[settlement.paragraph - 1] {
       some(index) => kept.push(Settlement { ..settlement, paragraph: Ordinal(index + 1) })
       none => dropped.push(settlement)
@@ -53,6 +68,20 @@ pub fn carry_over(settlements: [Settlement], old_text: Str, new_text: Str) -> Ca
 // Returns the new index of each old paragraph that's unchanged. Between the first edit and the
 // last, a paragraph that's repeated has none, since there's no telling which copy became which.
 fn match_paragraphs(before: [Str], after: [Str]) -> List<Int?> {
+  claim result.size == before.size
+  claim every at, move in result {
+    if move is some(index) { after.get(index) == before[at] }
+  }
+
+  claim if before == after {
+    every at, move in result { move == at }
+  }
+
+  // Two paragraphs never become one, which would pool their settlements.
+  claim every later in 0..result.size {
+    every at in 0..later { result[at] is none or result[at] != result[later] }
+  }
+
   shorter = min(before.size, after.size)
   var head = 0, tail = 0
   while head < shorter and before[head] == after[head] { head += 1 }
@@ -72,8 +101,24 @@ fn match_paragraphs(before: [Str], after: [Str]) -> List<Int?> {
 
 // The index of each paragraph that appears just once.
 fn only_indexes(paragraphs: [Str]) -> Map<Text, Int> {
+  claim every paragraph, at in result {
+    paragraphs.get(at) == paragraph
+      and every other in 0..paragraphs.size { other == at or paragraphs[other] != paragraph }
+  }
+
   var counts = Map<Text, Int>(), indexes = Map<Text, Int>()
-  for paragraph in paragraphs { counts.increment(paragraph) }
+  for at, paragraph in paragraphs {
+    invariant every first in 0..at { counts.get(paragraphs[first]) is some(count) and count >= 1 }
+    invariant every _, count in counts { count >= 1 }
+    invariant every second in 0..at {
+      every first in 0..second {
+        paragraphs[first] != paragraphs[second] or counts.get(paragraphs[first]) != 1
+      }
+    }
+
+    counts.increment(paragraph)
+  }
+
   for at, paragraph in paragraphs {
     if counts.get(paragraph) == 1 { indexes[paragraph] = at }
   }
