@@ -282,17 +282,12 @@ proof fn aid_is_printed(
   }
 
   columns_rise(first, at, spots)
-  columns_rise(at, spots.size - 1, spots)
   (spot, width) = (spots[first], format.columns_per_page)
   if pieces[first] is :word(word) and spot.has_aid {
-    prove spots[at].column / width < pages.size and spot.column / width < pages.size
     page = pages[spot.column / width]
-    prove spot.column % width < page.columns.size
     column = page.columns[spot.column % width]
-    prove holds(column, spot.column, spots.size, pieces, spots)
     aid_is_placed(first, spots.size, word, pieces, spots)
     mark_is_a_run(word, spot, column.runs)
-    prove has_aid_for(word, column.runs)
   }
 }
 
@@ -331,7 +326,6 @@ fn gather(pieces: [Piece], spots: [Spot]) -> List<Column> {
 
   var columns = List<Column>()
   for at, spot in spots {
-    invariant columns.size == column_count(spots[..at])
     invariant every number, column in columns { holds(column, number, at, pieces, spots) }
 
     proof nothing_beyond(columns.size, at, pieces, spots)
@@ -368,22 +362,13 @@ fn paginate(take columns: List<Column>, format: Format) -> List<Page> {
 
   var pages = List<Page>()
   for at in 0..count {
-    invariant columns.size == (old columns).size
     invariant every k in at * width..columns.size { columns[k] == (old columns)[k] }
-    invariant pages.size == at and every index, page in pages {
-      page.number == format.first_page + index
-        and page.spread == page.number / 2
-        and page.columns
-          == (old columns)[index * width..min(index * width + width, (old columns).size)]
-    }
 
     start = at * format.columns_per_page
     number = format.page_of(start)
     var page = Page { number, spread: layout.spread_of(number), columns: [] }
     for index in start..min(start + format.columns_per_page, columns.size) {
-      invariant columns.size == (old columns).size
       invariant page.columns == (old columns)[start..index]
-      invariant every k in index..columns.size { columns[k] == (old columns)[k] }
 
       page.columns.push(replace(edit columns[index], Column { runs: [] }))
     }

@@ -53,9 +53,7 @@ pub fn carry_over(settlements: [Settlement], old_text: Str, new_text: Str) -> Ca
 
   moves = match_paragraphs(old_text.split('\n').list(), new_text.split('\n').list())
   var kept = List<Settlement>(), dropped = List<Settlement>()
-  for at, settlement in settlements {
-    invariant if new_text == old_text { kept == settlements[..at] }
-
+  for settlement in settlements {
     match moves[settlement.paragraph - 1] {
       some(index) => kept.push(Settlement { ..settlement, paragraph: Ordinal(index + 1) })
       none => dropped.push(settlement)

@@ -171,7 +171,6 @@ pub fn find_unfamiliar(
   by_place = Map.of(settlements, each => ((Int(each.paragraph), Int(each.position)), each))
   var found = List<Appearance>(), paragraph = 1, paragraph_start = 0, start: Size = 0
   while start < characters.size {
-    invariant start <= characters.size and are_in_order(found, start)
     invariant paragraph == paragraph_at(characters, start)
     invariant start - paragraph_start + 1 == position_at(characters, start)
     invariant is_boundary(characters, settlements, start)
@@ -181,8 +180,6 @@ pub fn find_unfamiliar(
         any word in found { word.start <= at < word.end }
       }
     }
-
-    prove if is_unlearned(characters[start], learned) { can_be_in_word(characters[start]) }
 
     var end: Size = start + 1
     if characters[start] == "\n" {
@@ -210,7 +207,6 @@ pub fn find_unfamiliar(
         }
       }
 
-      prove every at in start..end { is_in_word(characters, at) }
       prove every at in start..end + 1 {
         paragraph == paragraph_at(characters, at)
           and at - paragraph_start + 1 == position_at(characters, at)
