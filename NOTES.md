@@ -33,8 +33,8 @@ Words and readings:
 - An edition has no pages while one of its unfamiliar words is open. Familiar words need no reading.
 - A settlement is for one place, holds in all of the book's editions, and overrides the glossary. A
   later one replaces any that it overlaps.
-- Approving an edit drops the settlements of each paragraph that it changes, and of any repeated
-  paragraph between its first change and its last.
+- Approving an edit drops the settlements of each paragraph that it changes, and of any paragraph
+  that comes twice between its first change and its last, in either text.
 
 Layout:
 - Each character takes one cell, even a Latin letter or a digit. An aid has two letters to a cell,
@@ -50,6 +50,7 @@ Layout:
 - The punctuation rules don't apply at a paragraph's own start or end. An edition that leaves out a
   rule gets the usual strict one, which its settings show.
 - If the rules tie together more than a column holds, the edition is refused, and no rule is bent.
+  That counts the aids where they fall, and no earlier column is cut short to spare a word its aid.
 
 Staff and releases:
 - An account has one role, which never changes. An admin only manages accounts and reads, and can't

@@ -89,25 +89,49 @@ cell, so joining every `text` gives the approved text.
 
 ## What's proved, and what isn't
 
-**Proved,** of the step that gives each character and unfamiliar word its place, whenever it gives
-an answer:
-- A word has its aid exactly at its first appearance on each spread.
+**Proved of the pages,** whenever an edition has any:
+- Every kanji that isn't among the learned ones is in an unfamiliar word. Such a word is a whole run
+  of kanji, unless a settlement divides the run.
+- A word's reading is the one that was settled for its place, or else the glossary's only candidate.
+  If one has neither, there are no pages.
+- A word has its aid exactly at its first appearance on each spread, and nothing else has an aid.
 - A word is whole in one column, with room for its aid.
-- Nothing overflows a column but one hanging mark, nothing overlaps, and no break inside a paragraph
-  goes against the punctuation rules.
+- Nothing overflows a column but one hanging mark, and nothing overlaps. No break inside a paragraph
+  goes against the punctuation rules, even beside an unfamiliar word.
+- Pages are numbered on from the first, and each has its spread's number.
 
-Finding and measuring the unfamiliar words, and gathering the places into pages, are only tested. So
-is that columns are filled as far as they can be, and that a text is refused only if it can't be laid
-out. Those tests compare the pages with a separate slow model, on generated texts.
+**Proved of what's shown and released:**
+- A proofreader is shown those very pages, made from the approved text and glossary and the stored
+  settlements and format. A page is shown as inspected exactly when its last inspection has the
+  fingerprint that it has now, and `?awaiting=true` hides no other page.
+- The step that saves a release saves those pages, only if their sources are still current and each
+  is inspected. Reading a release gives the pages that were saved.
+- No route changes or removes a release, and none approves anything but the current draft.
+- Approving an edit carries a settlement only to the same position in an identical paragraph.
 
-**Also proved:** no route changes or removes a release, and none approves anything but the current
-draft. Given a word's settlement and candidates, its reading is the settled one, or else the only
-candidate, or else it has none. Looking those up is only tested.
+**Where the proofs stop.** They assume that Stet's libraries, such as the store, do as they say.
+They'd hold of a service that refused every text, and they take these jobs as done right, so all of
+these are only tested:
+- Dividing text into characters, telling which are kanji, and looking up a word's candidates.
+- Turning the grades' lists into the learned kanji, and the editor's marks into the rules.
+- That a page's fingerprint changes whenever the page does, and that an inspection saves the right one.
+- That the routes pass the right book to the proved steps, and write their answers as JSON. A new
+  route that saved a release by itself would meet the store's checks, which don't look at the aids.
 
-**Checked on every call:** pages without their aids are exactly the approved text. The store checks
-that again as it saves a release, along with each page's inspection. It also checks the role behind
-every change to a list, a book, an edition or a release.
+**Checked on every call:** pages without their aids are exactly the approved text, and a settlement
+that's used names the characters at its place.
 
-**Only tested:** that settlements follow their paragraphs, that shifted pages are noticed, who may
-read what, racing requests, crashes, and the longest book (500,000 characters), whose release takes
-under a second.
+**Checked by the store at every change:**
+- A release without its aids is the approved text, and each of its pages was inspected.
+- Each settlement names the word at its place in the approved text, and overlaps no other.
+- Whoever changes a list, a book, an edition, an inspection or a release has the role for it.
+
+**Also only tested:** that columns are filled as far as they can be, that a text is refused only when
+its next column can't end anywhere, which settlements an edit keeps or a later one replaces, who may
+read what, racing requests, crashes, and the longest book (500,000 characters, with 100,000
+settlements). Its release took under a second when timed by hand.
+
+Two tests compare the service with a separate slow model, in src/model.tests. One lays out generated
+texts with settlements, divided runs, 々, ヶ and variation selectors. The other takes the server
+through drawn series of edits, settlements, lists, formats, inspections, releases and crashes, and
+compares the words, the pages and each page's status after every step.
