@@ -259,6 +259,19 @@ test "an edit reopens only the readings in the paragraphs that it changes" with 
   })
 }
 
+test "cutting one copy of a repeated line doesn't give its reading to the other" with scenarios {
+  with_server(() => {
+    team = hire_team()
+    (book, edition) = team.set_up("今日は\nあめだ\n今日は\nとあいさつした")
+    expect team.settle(book, 1, 1, "きょう").status() == 200
+    expect team.settle(book, 1, 3, "こんにち").status() == 200
+
+    expect team.revise(book, 1, "今日は\nとあいさつした").status() == 200
+    expect team.approve(book, 2).int_at("dropped_settlements.size") == 2
+    expect team.pages(edition).text_at("error") == "open_questions"
+  })
+}
+
 data SeenPage { number: Int, fingerprint: Text }
 data Seen is Json { pages: List<SeenPage> }
 
