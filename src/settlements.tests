@@ -47,3 +47,49 @@ test "paragraphs are matched one to one, and only with their equals" (
 
   expect match_paragraphs(before, before) == List.filled_by(before.size, index => some(index))
 }
+
+// A paragraph as the editor knows it. `origin` is its number before the edit, if it was there.
+data Paragraph { line: Line, origin: Int? }
+
+fn text_of(paragraphs: [Paragraph]) -> Text {
+  paragraphs.map(paragraph => "山{paragraph.line.name}").join("\n")
+}
+
+type Change = cut | paste | move_down
+
+// Cuts the paragraphs in `start..end`, pastes copies of them at `to`, or moves them down to there.
+fn edited(all: [Paragraph], change: Change, start: Int, end: Int, to: Int) -> List<Paragraph> {
+  match change {
+    :cut => all[..start] + all[end..]
+    :paste =>
+      all[..to] + all[start..end].map(each => Paragraph { ..each, origin: none }) + all[to..]
+    :move_down => all[..start] + all[end..max(end, to)] + all[start..end] + all[max(end, to)..]
+  }
+}
+
+type Lines = List<Line> where 1 <= it.size <= 8
+
+// This knows which paragraph became which, though `carry_over` is given only the two texts.
+test "a settlement stays with the very paragraph that it was made for, or is dropped" (
+  lines: Lines,
+  change: Change,
+) {
+  before = List.filled_by(lines.size, index => Paragraph { line: lines[index], origin: index + 1 })
+  for end in 1..=before.size {
+    for start in 0..end {
+      for to in 0..=before.size {
+        after = edited(before, change, start, end, to)
+        if text_of(after) == text_of(before) { continue }  // Nobody could see this edit.
+
+        for origin in 1..=before.size {
+          kept = carry_over([at(origin, 1, "山")], text_of(before), text_of(after)).kept
+          for settlement in kept { expect after[settlement.paragraph - 1].origin == origin }
+
+          is_unique =
+            [before, after].all(all => all.count(each => each.line == lines[origin - 1]) == 1)
+          if is_unique { expect kept.size == 1 }
+        }
+      }
+    }
+  }
+}
