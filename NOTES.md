@@ -34,7 +34,8 @@ Words and readings:
 - A settlement is for one place, holds in all of the book's editions, and overrides the glossary. A
   later one replaces any that it overlaps.
 - Approving an edit drops the settlements of each paragraph that it changes, and of any paragraph
-  that comes twice between its first change and its last, in either text.
+  that comes twice between its first change and its last, in either text. A copy of one of the
+  paragraphs there counts as there too if it's next to them, since either might be the one that was cut.
 
 Layout:
 - Each character takes one cell, even a Latin letter or a digit. An aid has two letters to a cell,

@@ -123,7 +123,8 @@ fn Book.paragraphs(self) -> List<List<Cell>> {
 }
 
 // A paragraph keeps its settlements if it's before the first change or after the last, or if it's
-// between them just once in each text.
+// between them just once in each text. The changes take in any copies of their paragraphs that are
+// next to them.
 pub fn Book.revised(self, characters: [Text]) -> Book {
   var before = @paragraphs(), after = Book.of(characters).paragraphs()
   var head = List<List<Cell>>(), tail = List<List<Cell>>()
@@ -135,6 +136,19 @@ pub fn Book.revised(self, characters: [Text]) -> Book {
   while before.last() is some(a) and after.last() is some(b) and text_of(a) == text_of(b) {
     tail.insert(0, before.remove(before.size - 1))
     _ = after.pop()
+  }
+
+  changed = (before + after).map(paragraph => text_of(paragraph))
+  while head.last() is some(above) and changed.has(text_of(above)) {
+    before.insert(0, above)
+    after.insert(0, Book.of(above.map(cell => cell.character)).cells)
+    _ = head.pop()
+  }
+
+  while tail.first() is some(below) and changed.has(text_of(below)) {
+    before.push(below)
+    after.push(Book.of(below.map(cell => cell.character)).cells)
+    _ = tail.remove(0)
   }
 
   between = after.map(paragraph => {

@@ -80,13 +80,7 @@ fn match_paragraphs(before: [Str], after: [Str]) -> List<Int?> {
     every at in 0..later { result[at] is none or result[at] != result[later] }
   }
 
-  shorter = min(before.size, after.size)
-  var head = 0, tail = 0
-  while head < shorter and before[head] == after[head] { head += 1 }
-  while head + tail < shorter and before[before.size - 1 - tail] == after[after.size - 1 - tail] {
-    tail += 1
-  }
-
+  (head, tail) = untouched_ends(before, after)
   only_before = only_indexes(before[head..before.size - tail])
   only_after = only_indexes(after[head..after.size - tail])
   List.filled_by(before.size, at => {
@@ -95,6 +89,32 @@ fn match_paragraphs(before: [Str], after: [Str]) -> List<Int?> {
     if not only_before.has(before[at]) { return none }
     only_after.get(before[at]).map(index => head + index)
   })
+}
+
+// How many paragraphs come before the first edit, and how many after the last.
+fn untouched_ends(before: [Str], after: [Str]) -> (Size, Size) {
+  claim result.0 + result.1 <= min(before.size, after.size)
+  claim every at in 0..result.0 { before[at] == after[at] }
+  claim every at in before.size - result.1..before.size {
+    before[at] == after[at + after.size - before.size]
+  }
+
+  claim if before == after { result.0 == before.size }
+
+  shorter = min(before.size, after.size)
+  var head = 0, tail = 0
+  while head < shorter and before[head] == after[head] { head += 1 }
+  while head + tail < shorter and before[before.size - 1 - tail] == after[after.size - 1 - tail] {
+    tail += 1
+  }
+
+  // A copy of a changed paragraph may be the one that was really cut, added or moved. So where such
+  // copies stand next to the edits, they count as part of them.
+  changed = Set.of(before[head..before.size - tail] + after[head..after.size - tail])
+  while head > 0 and changed.has(before[head - 1]) { head -= 1 }
+  while tail > 0 and changed.has(before[before.size - tail]) { tail -= 1 }
+
+  (head, tail)
 }
 
 // The index of each paragraph that appears just once.

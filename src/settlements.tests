@@ -31,6 +31,11 @@ test "a repeated paragraph is followed only outside the edits" {
   expect match_paragraphs(["b", "a", "c"], ["d", "a", "a", "e"]).all(index => index is none)
 }
 
+test "a copy that's next to the edits is among them, and one beyond another paragraph isn't" {
+  expect match_paragraphs(["a", "b", "a", "c", "a"], ["a", "b", "a"])
+    == [some(0), some(1), none, none, none]
+}
+
 type Line = a | b | c | d
 
 test "paragraphs are matched one to one, and only with their equals" (
