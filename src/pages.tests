@@ -77,6 +77,22 @@ test "a settlement doesn't leave 々 at the top of a column" {
   expect column_texts(rain) == ["あすは", "時々雨"]
 }
 
+test "a 々 that's settled by itself has its aid, unless the kanji that it repeats is learned" {
+  var people = sources_for("人々が", small)
+  people.settlements = [
+    Settlement { paragraph: 1, position: 1, word: "人", reading: "ひと" },
+    Settlement { paragraph: 1, position: 2, word: "々", reading: "びと" },
+  ]
+
+  expect typeset(people)[0].columns[0].runs.filter_map(run => run.aid) == ["ひと", "びと"]
+  expect typeset(Sources { ..people, settlements: [people.settlements[0]] }) fails :open_questions(
+    1
+  )
+
+  people.learned.add("人")
+  expect typeset(people)[0].columns[0].runs.all(run => run.aid is none)
+}
+
 test "an edition has at most 10,000 pages" {
   expect typeset(sources_for("\n".repeat(20_000), small)).size == 10_000
   expect typeset(sources_for("\n".repeat(20_001), small)) fails :too_many_pages
