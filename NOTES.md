@@ -25,7 +25,8 @@ Words and readings:
 - A word is a whole run of kanji (with 々, 〻, 〆, ヵ and ヶ), without the kana after it. It's
   unfamiliar if any of its kanji is, and then the aid covers all of it.
 - A run that isn't in the glossary is an open question, and is never read from its parts. A
-  proofreader can settle part of a run, and the rest is then looked up by itself.
+  proofreader can settle part of a run, and the rest is then looked up by itself. A 々 or 〻 is
+  unfamiliar if the kanji before it is, even where a settlement parts the two.
 - The glossary entry with the longest matching `followed_by` wins, and one with none matches anywhere.
   Entries for the same word and ending are pooled.
 - The same kanji with another reading are another word, and get their own aid.

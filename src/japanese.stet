@@ -7,6 +7,8 @@ pub fn characters(text: Str) -> List<Str> { unicode.graphemes(text).list() }
 // The marks that repeat a kanji, as in 人々, aren't on any grade's list, so they don't count.
 pub fn is_kanji(c: Char) -> Bool { unicode.script(c) is :han and c is not '々' | '〻' }
 
+pub fn is_repeat_mark(character: Str) -> Bool { character.chars.any(c => c is '々' | '〻') }
+
 pub fn is_hiragana(c: Char) -> Bool { c is 'ぁ'..='ゖ' | 'ゝ' | 'ゞ' }
 
 fn is_kana(c: Char) -> Bool { is_hiragana(c) or c is 'ァ'..='ヺ' | 'ー' | 'ヽ' | 'ヾ' }

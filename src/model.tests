@@ -177,11 +177,17 @@ fn look_up(entries: [Entry], word: Str, after: [Cell]) -> Text? {
   if readings.all(reading => reading == readings[0]) { readings[0] } else { none }
 }
 
+// The character at a cell, or for 々 the one that it repeats.
+fn Book.meaning(self, at: Int) -> Text {
+  @cells[..at + 1].last_where(cell => cell.character != "々")?.character else "々"
+}
+
 pub fn Book.units(self, entries: [Entry], learned: Str) -> List<Unit> {
   var units = List<Unit>(), start = 0
   for run in @cells.chunks_by(cell => (is_in_words(cell.character), cell.settled)) {
     characters = run.map(cell => cell.character)
-    if characters.any(character => is_kanji(character) and not is_listed(character, learned)) {
+    meant = List.filled_by(run.size, at => @meaning(start + at))
+    if meant.any(character => is_kanji(character) and not is_listed(character, learned)) {
       reading: Text? = match run[0].settled {
         some(settled) => settled.sound.text
         none => look_up(entries, text_of(run), @cells[start + run.size..])

@@ -99,6 +99,15 @@ spec fn is_in_word(characters: [Str], at: Int) -> Bool {
   characters.get(at) is some(character) and can_be_in_word(character)
 }
 
+// Whether the character at `at` is a kanji that hasn't been learned, or a mark that repeats one.
+spec fn is_unreadable(characters: [Str], at: Int, learned: Set<Text>) -> Bool {
+  at < characters.size and any kanji in 0..at + 1 {
+    is_unlearned(characters[kanji], learned) and every mark in kanji + 1..at + 1 {
+      characters[mark] != "\n" and japanese.is_repeat_mark(characters[mark])
+    }
+  }
+}
+
 // Whether a word may start or end just before `at`. Only a settlement divides a run of kanji.
 spec fn is_boundary(characters: [Str], settlements: [Settlement], at: Int) -> Bool {
   not is_in_word(characters, at - 1)
@@ -135,9 +144,16 @@ pub fn find_unfamiliar(
     }
   }
 
-  // Each word has such a kanji, is whole, and is listed at its own place.
+  // Nor is a mark that repeats one, however the settlements divide its run.
+  claim every at in 0..characters.size {
+    if is_unreadable(characters, at, learned) {
+      any word in result { word.start <= at < word.end }
+    }
+  }
+
+  // Each word has such a character, is whole, and is listed at its own place.
   claim every word in result {
-    characters[word.start..word.end].any(character => is_unlearned(character, learned))
+    (any at in word.start..word.end { is_unreadable(characters, at, learned) })
       and (every at in word.start..word.end { is_in_word(characters, at) })
       and is_boundary(characters, settlements, word.start)
       and is_boundary(characters, settlements, word.end)
