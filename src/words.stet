@@ -184,6 +184,7 @@ pub fn find_unfamiliar(
     }
   }
 
+  unreadable = mark_unreadable(characters, learned)
   by_place = Map.of(settlements, each => ((Int(each.paragraph), Int(each.position)), each))
   var found = List<Appearance>(), paragraph = 1, paragraph_start = 0, start: Size = 0
   while start < characters.size {
@@ -192,7 +193,7 @@ pub fn find_unfamiliar(
     invariant is_boundary(characters, settlements, start)
 
     invariant every at in 0..start {
-      if is_unlearned(characters[at], learned) {
+      if unreadable[at] {
         any word in found { word.start <= at < word.end }
       }
     }
@@ -231,9 +232,8 @@ pub fn find_unfamiliar(
       }
 
       prove is_boundary(characters, settlements, end)
-      word = characters[start..end]
-      if word.any(character => is_unlearned(character, learned)) {
-        candidates = glossary.candidates(word, characters[end..])
+      if unreadable[start..end].has(true) {
+        candidates = glossary.candidates(characters[start..end], characters[end..])
         reading = choose_reading(settlement?.reading, candidates)
         is_settled = settlement is not none
         found.push(Appearance { start, end, paragraph, position, reading, is_settled })
@@ -244,6 +244,20 @@ pub fn find_unfamiliar(
   }
 
   found
+}
+
+// Says of each character whether it makes its word unfamiliar.
+fn mark_unreadable(characters: [Str], learned: Set<Text>) -> List<Bool> {
+  claim result.size == characters.size
+  claim every at in 0..characters.size { result[at] == is_unreadable(characters, at, learned) }
+
+  var marks = List<Bool>()
+  for character in characters {
+    repeats = character != "\n" and japanese.is_repeat_mark(character) and marks.last() == true
+    marks.push(repeats or is_unlearned(character, learned))
+  }
+
+  marks
 }
 
 // A reading must never land on other characters, so this doesn't take the settlement on trust.
