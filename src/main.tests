@@ -188,6 +188,19 @@ test "a mark that's listed just before a half-width voicing mark still counts" w
   })
 }
 
+test "a voiced mark keeps its rule, as one code point or as two" with scenarios {
+  with_server(() => {
+    team = hire_team()
+    (_, edition) = team.set_up("あのいすゞ\nあのいすゝ\u{3099}")
+    for mark in ["ゞ", "ゝ\u{3099}"] {
+      settings = json.object().put("grade", 0).put("column_height", 4).put("columns_per_page", 1)
+      body = settings.object("punctuation", json.object().put("not_at_start", mark)).finish()
+      expect team.editor.put(edition, body).status() == 200
+      expect shown(team.pages(edition)) == "あのい|すゞ\n|あのい|すゝ\u{3099}"
+    }
+  })
+}
+
 test "an edition has no pages until its text is approved and its readings are known"
     with scenarios {
   with_server(() => {

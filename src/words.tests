@@ -40,6 +40,17 @@ test "the entry with the longest matching ending wins" {
   expect found_in("生きる、生まれる、生まで、生") == "生=い 生=う 生=なま 生=なま"
 }
 
+test "an ending matches a kana whose voicing mark is a code point of its own" {
+  rises = Glossary([
+    Entry { word: "上", readings: ["うえ"] },
+    Entry { word: "上", followed_by: "がる", readings: ["あ"] },
+    Entry { word: "上", followed_by: "か", readings: ["かみ"] },
+  ])
+
+  expect rises.candidates(["上"], [each("が", "か\u{3099}"), "る"]) == ["あ"]
+  expect rises.candidates(["上"], [each("が", "か\u{3099}"), "ら"]) == ["うえ"]
+}
+
 test "a settlement applies to one place, even against the glossary" {
   settlements = [
     Settlement { paragraph: 2, position: 2, word: "今日", reading: "きょう" },
