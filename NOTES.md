@@ -29,6 +29,8 @@ Words and readings:
   unfamiliar if the kanji before it is, even where a settlement parts the two.
 - The glossary entry with the longest matching `followed_by` wins, and one with none matches anywhere.
   Entries for the same word and ending are pooled.
+- A voiced kana in the text, such as が, matches an ending or a rule's mark whether it's one code
+  point or two.
 - The same kanji with another reading are another word, and get their own aid.
 - A kanji with a variation selector is always unfamiliar. A grade with no list teaches nothing.
 - An edition has no pages while one of its unfamiliar words is open. Familiar words need no reading.
@@ -47,7 +49,7 @@ Layout:
   leaves it blank. No indent is added, and the title isn't laid out.
 - The punctuation rules cover an unfamiliar word's first and last characters too, as in ３ヶ月. Such
   a word never hangs.
-- A rule's mark matches just as it's written, so one with a variation selector is listed separately.
+- A rule's mark with a variation selector is another mark, and is listed separately.
   The half-width ﾞ and ﾟ always stay with the character before them.
 - The punctuation rules don't apply at a paragraph's own start or end. An edition that leaves out a
   rule gets the usual strict one, which its settings show.

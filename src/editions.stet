@@ -1,6 +1,7 @@
 // The routes for a book's editions, and the gathering of what each one is made from.
 import error
 import json { Json }
+import unicode
 import server/http { Request, Response, SignedIn }
 import server/verbs { Verbs }
 import ./access { Editor }
@@ -54,9 +55,19 @@ fn character_set(text: Str) -> Set<Text> {
 }
 
 // Lists of marks often have the half-width ﾞ and ﾟ. Those join whatever is listed before them into
-// one character, and that mark has to count by itself too.
+// one character, and that mark has to count by itself too. A text may have a mark such as ゞ as one
+// code point or as two.
 fn mark_set(marks: Str) -> Set<Text> {
-  character_set(marks).union(character_set(marks.replace("ﾞ", "").replace("ﾟ", "")))
+  var set = character_set(marks)
+  for spelling in [
+    marks.replace("ﾞ", "").replace("ﾟ", ""),
+    unicode.nfc(marks),
+    unicode.nfd(marks),
+  ] {
+    set.add_all(character_set(spelling))
+  }
+
+  set
 }
 
 // Fails with a 409 that says what to mend, if the edition can't be laid out.

@@ -57,6 +57,7 @@ pub const glossary: List<Entry> = [
   Entry { word: "生", followed_by: "まれ", readings: ["う"] },
   Entry { word: "生", readings: ["なま"] },
   Entry { word: "生", followed_by: "き", readings: ["い"] },
+  Entry { word: "生", followed_by: "ぎ", readings: ["は"] },
   Entry { word: "生", followed_by: "ま", readings: ["な", "は"] },
   Entry { word: "今日", readings: ["きょう"] },
   Entry { word: "今日", readings: ["こんにち"] },
@@ -167,8 +168,8 @@ pub fn Unit.text(self) -> Text { @characters.join("") }
 
 fn look_up(entries: [Entry], word: Str, after: [Cell]) -> Text? {
   matching = entries.filter(entry => {
-    entry.word == word
-      and text_of(after.first_items(entry.followed_by.char_count())) == entry.followed_by
+    ending = text_of(after.first_items(entry.followed_by.char_count()))
+    entry.word == word and ending.replace("き\u{3099}", "ぎ") == entry.followed_by
   })
 
   longest = try matching.map(entry => entry.followed_by.size).max()

@@ -3,6 +3,7 @@
 // A word is a whole run of kanji, unless a proofreader has settled part of the run. It's never put
 // together from shorter entries, since 火 (ひ) and 山 (やま) would make 火山 (かざん) wrong.
 import json { Json }
+import unicode
 import ./japanese { Reading, Spelling }
 
 pub type Ending = Text
@@ -41,8 +42,9 @@ pub fn Glossary.new(entries: [Entry]) -> Glossary {
 pub fn Glossary.candidates(self, word: [Str], after: [Str]) -> List<Text> {
   var key = word.join(""), best = key
   for character in after.first_items(8) {
-    if not character.chars.all(c => japanese.is_hiragana(c)) { break }
-    key.add(character)
+    kana = unicode.nfc(character)  // The text may have が as か and a voicing mark.
+    if not kana.chars.all(c => japanese.is_hiragana(c)) { break }
+    key.add(kana)
     if @readings.has(key) { best = key }
   }
 
