@@ -11,6 +11,7 @@ data Account is Json { name: Text, password: Text, role: Text }
 data Session is Json { token: Text }
 data Entry { word: Text, readings: List<Text> }
 data NewBook is Json { title: Text, text: Text, glossary: List<Entry> }
+data NewGlossary is Json { revision: Int, glossary: List<Entry> }
 data Book is Json { id: Text }
 data Settlement { paragraph: Int, position: Int, word: Text, reading: Text }
 data NewSettlements is Json { revision: Int, settlements: List<Settlement> }
@@ -62,12 +63,33 @@ fn get_large<T: Json + Owned>(client: web.Client, path: Url) -> T {
 }
 
 fn longest_book() -> NewBook {
-  kanji = List.filled_by(20_000, at => "{Char.of(u32(0x4e00 + at)) else panic("it's a kanji")}")
+  words = List.filled_by(20_000, at => kanji(at))
   NewBook {
     title: "長い本",
-    text: List.filled_by(250_000, at => "{kanji[at % kanji.size]}の").join(""),
-    glossary: kanji.map(word => Entry { word, readings: ["あ".repeat(32)] }),
+    text: List.filled_by(250_000, at => "{words[at % words.size]}の").join(""),
+    glossary: words.map(word => Entry { word, readings: ["あ".repeat(32)] }),
   }
+}
+
+fn kanji(at: Int) -> Text { "{Char.of(u32(0x4e00 + at)) else panic("it's a kanji")}" }
+
+// These have as many readings as an entry may.
+fn full_entries(count: Int) -> List<Entry> {
+  readings =
+    "あいうえおかきくけこさしすせそたちつてとなにぬねのはひふへほまみ".chars.map(c => "{c}")
+  List.filled_by(count, at => Entry { word: kanji(at / 1_000) + kanji(at % 1_000), readings })
+}
+
+fn revise_largest_glossary(editor: web.Client, proofreader: web.Client) {
+  book = NewBook { title: "辞書", text: "あ", glossary: full_entries(50_000) }
+  id = editor.post_json<Book>("/books", json.encode(book)).id
+  send(proofreader, "PUT", "/books/{id}/approved", `{"revision":1}`)
+  send(editor, "PATCH", "/books/{id}", json.encode(NewGlossary {
+    revision: 1,
+    glossary: book.glossary,
+  }))
+
+  send(proofreader, "PUT", "/books/{id}/approved", `{"revision":2}`)
 }
 
 const settled_reading = "い".repeat(32)
@@ -100,6 +122,8 @@ fn main() {
   editor = hire(url, "editor")
   proofreader = hire(url, "proofreader")
   publisher = hire(url, "publisher")
+
+  revise_largest_glossary(editor, proofreader)
 
   book = longest_book()
   id = editor.post_json<Book>("/books", json.encode(book)).id
