@@ -1,6 +1,6 @@
 // Takes the longest book through the built server, from its draft to its release, and reads that
 // back after a crash. Every other character is a word with the longest reading, and the book has
-// as many settlements as it may.
+// as many settlements, glossary entries and readings as it may.
 import exec
 import json { Json }
 import settings
@@ -11,7 +11,7 @@ data Account is Json { name: Text, password: Text, role: Text }
 data Session is Json { token: Text }
 data Entry { word: Text, readings: List<Text> }
 data NewBook is Json { title: Text, text: Text, glossary: List<Entry> }
-data NewGlossary is Json { revision: Int, glossary: List<Entry> }
+data Edit is Json { revision: Int, title: Text, text: Text, glossary: List<Entry> }
 data Book is Json { id: Text }
 data Settlement { paragraph: Int, position: Int, word: Text, reading: Text }
 data NewSettlements is Json { revision: Int, settlements: List<Settlement> }
@@ -62,15 +62,6 @@ fn get_large<T: Json + Owned>(client: web.Client, path: Url) -> T {
   json.decode<T>(client.request(path, web.Request { max_body: 100 << 20 }).body)
 }
 
-fn longest_book() -> NewBook {
-  words = List.filled_by(20_000, at => kanji(at))
-  NewBook {
-    title: "長い本",
-    text: List.filled_by(250_000, at => "{words[at % words.size]}の").join(""),
-    glossary: words.map(word => Entry { word, readings: ["あ".repeat(32)] }),
-  }
-}
-
 fn kanji(at: Int) -> Text { "{Char.of(u32(0x4e00 + at)) else panic("it's a kanji")}" }
 
 // These have as many readings as an entry may.
@@ -80,16 +71,13 @@ fn full_entries(count: Int) -> List<Entry> {
   List.filled_by(count, at => Entry { word: kanji(at / 1_000) + kanji(at % 1_000), readings })
 }
 
-fn revise_largest_glossary(editor: web.Client, proofreader: web.Client) {
-  book = NewBook { title: "辞書", text: "あ", glossary: full_entries(50_000) }
-  id = editor.post_json<Book>("/books", json.encode(book)).id
-  send(proofreader, "PUT", "/books/{id}/approved", `{"revision":1}`)
-  send(editor, "PATCH", "/books/{id}", json.encode(NewGlossary {
-    revision: 1,
-    glossary: book.glossary,
-  }))
-
-  send(proofreader, "PUT", "/books/{id}/approved", `{"revision":2}`)
+fn longest_book() -> NewBook {
+  words = List.filled_by(1_000, at => kanji(at))
+  NewBook {
+    title: "長い本",
+    text: List.filled_by(250_000, at => "{words[at % words.size]}の").join(""),
+    glossary: words.map(word => Entry { word, readings: ["あ".repeat(32)] }) + full_entries(49_000),
+  }
 }
 
 const settled_reading = "い".repeat(32)
@@ -98,7 +86,7 @@ fn settle_most(proofreader: web.Client, id: Str, book: NewBook) {
   all = List.filled_by(100_000, at => Settlement {
     paragraph: 1,
     position: 2 * at + 1,
-    word: book.glossary[at % book.glossary.size].word,
+    word: book.glossary[at % 1_000].word,
     reading: settled_reading,
   })
 
@@ -123,17 +111,18 @@ fn main() {
   proofreader = hire(url, "proofreader")
   publisher = hire(url, "publisher")
 
-  revise_largest_glossary(editor, proofreader)
-
   book = longest_book()
   id = editor.post_json<Book>("/books", json.encode(book)).id
   send(proofreader, "PUT", "/books/{id}/approved", `{"revision":1}`)
   settle_most(proofreader, id, book)
-  send(editor, "PATCH", "/books/{id}", `{"revision":1,"title":"とても長い本"}`)
+  change = Edit { revision: 1, title: "とても長い本", text: book.text, glossary: book.glossary }
+  send(editor, "PATCH", "/books/{id}", json.encode(change))
   send(proofreader, "PUT", "/books/{id}/approved", `{"revision":2}`)
   format = `{"grade":0,"column_height":100,"columns_per_page":5}`
   send(editor, "PUT", "/books/{id}/editions/all", format)
 
+  _ = get_large<json.RawJson>(editor, "/books/{id}")
+  _ = get_large<json.RawJson>(proofreader, "/books/{id}/editions/all/words?limit=5000")
   proof = get_large<Proof>(proofreader, "/books/{id}/editions/all/pages")
   seen = json.encode(Seen { pages: proof.pages })
   send(proofreader, "POST", "/books/{id}/editions/all/inspections", seen)
