@@ -25,7 +25,7 @@ fn add_routes(edit router: http.Router<Text>) {
   grades.add_routes(edit router)
 
   // These work on a whole book at once.
-  router.with(http.Options { max_body: 16 << 20, cpu: 5s }, group => {
+  router.with(http.Options { max_body: 16 << 20, cpu: 5s, memory: 1 << 30 }, group => {
     books.add_routes(edit group)
     editions.add_routes(edit group)
     readings.add_routes(edit group)
