@@ -102,6 +102,20 @@ test "a text that's blank or has a control character is refused" with scenarios 
   })
 }
 
+test "a word can't get more than 32 readings by having several entries" with scenarios {
+  with_server(() => {
+    team = hire_team()
+    entries = List.filled_by(33, at => Entry {
+      word: "山",
+      readings: ["や".repeat(at / 6 + 1) + "ま".repeat(at % 6)],
+    })
+
+    book = team.draft("山だ。")
+    change = json.object().put("revision", 1).put("glossary", entries).finish()
+    expect team.editor.patch(book, change).status() == 400
+  })
+}
+
 test "of two edits to the same revision, only one is saved" with scenarios {
   with_server(() => {
     team = hire_team()
