@@ -65,7 +65,8 @@ Staff and releases:
 
 Sizes:
 - A text has up to 500,000 characters, with no control character but `\n`, and is never normalized.
-- A glossary has up to 50,000 entries. A word has up to 32 kanji and 32 readings, each of up to 32 kana.
+- A glossary has up to 50,000 entries. A word has up to 32 kanji, and for each ending up to 32 readings
+  over all of its entries, each of up to 32 kana.
 - A request has up to 16 MiB, and a glossary has to fit in one.
 - A book has up to 100,000 settlements, sent up to 5,000 at a time.
 - An edition has up to 10,000 pages, each of 1 to 100 columns of 2 to 100 cells.

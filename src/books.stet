@@ -6,7 +6,7 @@ import server/verbs { Verbs }
 import ./access { Editor, Proofreader }
 import ./settlements
 import ./state { BookText, database, Entries, Manuscript, State, Title }
-import ./words { Entry, Settlement }
+import ./words { Entry, Glossary, Settlement }
 
 pub fn add_routes(edit router: http.Router<Text>) {
   router.read("GET /books", list)
@@ -65,7 +65,11 @@ fn show_approved(_: SignedIn<Text>, request: Request, id: Str) -> ManuscriptView
   database.read(request, state => view(approved_manuscript(state, id)))
 }
 
-data NewBook is Json { title: Title, text: BookText, glossary: Entries = [] }
+// The stored type doesn't have this limit, since a saved glossary may be over it.
+type NewEntries = Entries
+  where Glossary(it).is_within_limit(), "must have at most 32 readings for a word and its ending"
+
+data NewBook is Json { title: Title, text: BookText, glossary: NewEntries = [] }
 
 fn create(editor: Editor, request: Request, new: NewBook) -> Response {
   database.write(request, editor.caller, (state, tx) => {
@@ -77,7 +81,7 @@ fn create(editor: Editor, request: Request, new: NewBook) -> Response {
 }
 
 // `revision` is the one that the editor started from. What's left out stays as it is.
-data Edit is Json { revision: Int, title: Title?, text: BookText?, glossary: Entries? }
+data Edit is Json { revision: Int, title: Title?, text: BookText?, glossary: NewEntries? }
 
 fn revise(editor: Editor, request: Request, id: Str, change: Edit) -> Response {
   database.write(request, editor.caller, (state, _) => {

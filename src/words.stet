@@ -38,6 +38,8 @@ pub fn Glossary.new(entries: [Entry]) -> Glossary {
   Glossary { readings }
 }
 
+pub fn Glossary.is_within_limit(self) -> Bool { @readings.all((_, pooled) => pooled.size <= 32) }
+
 // Returns the readings of `word` from the entry that matches most of the characters after it.
 pub fn Glossary.candidates(self, word: [Str], after: [Str]) -> List<Text> {
   var key = word.join(""), best = key
