@@ -7,6 +7,20 @@
   revision that it carries. The edition's proof moves to the new text at once.
 - **Who approves a text?** The spec doesn't say. Here a proofreader does.
 - **Who may read a release?** Here anyone who can reach the service. All else needs an account.
+- **Should a dropped settlement hold up the pages?** Here not if the glossary has just one reading. So
+  a 山 that was settled as さん goes back to やま when its paragraph is edited. The approval's reply
+  lists it, and its page has to be inspected again, but nobody is asked. It could be an open question.
+- **Should 〆 and ヶ count as unlearned?** Here they don't, so 〆切 has no aid once 切 is learned, and
+  a reading that's settled for the ヶ of 一ヶ月 alone isn't printed.
+- **Should a word beside a digit, a full-size ケ or an invisible character wait for a proofreader?**
+  Here it doesn't, so ３日 gets the glossary's ひ and 一ケ月 its いち and つき, unless someone notices.
+- **Should an aid come again when a spelling changes its reading?** Here it doesn't, so in 方 (かた),
+  方 (ほう), 方 (かた) on one spread, the third has none, and a child may read it like the second.
+- **Should the usual punctuation rules have more marks?** They lack 〝 〟 ‼ ⁉ 〻 ヵ ヶ and the
+  half-width marks, so a column may start with 〟 unless the editor lists it.
+- **Should a page be inspected again when it becomes the first?** Here it isn't. If an edit cuts the
+  first two pages and `first_page` goes up by 2, no page is left to inspect.
+- **Who shuts out an admin who leaves?** Here nobody can, not even one who's added at startup.
 
 ## Rules that must always hold
 1. A word that I haven't learned has its aid the first time I meet it on a pair of facing pages,

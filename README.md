@@ -90,12 +90,13 @@ cell, so joining every `text` gives the approved text.
 ## What's proved, and what isn't
 
 **Proved of the pages,** whenever an edition has any:
-- Every kanji that isn't among the learned ones is in an unfamiliar word. Such a word is a whole run
-  of kanji, unless a settlement divides the run.
-- A word's reading is the one that was settled for its place, or else the glossary's only candidate.
-  If one has neither, there are no pages.
-- A word has its aid exactly at its first appearance on each spread, and nothing else has an aid.
-- A word is whole in one column, with room for its aid.
+- Every kanji that isn't among the learned ones is in an unfamiliar word, and so is a 々 that repeats
+  one. Such a word is a whole run of kanji, unless a settlement divides the run.
+- An unfamiliar word's reading is the one that was settled for its place, or else the glossary's only
+  candidate. If one has neither, there are no pages.
+- It has its aid exactly at its first appearance with that reading on each spread, and nothing else
+  has an aid.
+- It's whole in one column, with room for its aid.
 - Nothing overflows a column but one hanging mark, and nothing overlaps. No break inside a paragraph
   goes against the punctuation rules, even beside an unfamiliar word.
 - Pages are numbered on from the first, and each has its spread's number.
@@ -107,12 +108,13 @@ cell, so joining every `text` gives the approved text.
 - The step that saves a release saves those pages, only if their sources are still current and each
   is inspected. Reading a release gives the pages that were saved.
 - No route changes or removes a release, and none approves anything but the current draft.
-- Approving an edit carries a settlement only to the same position in an identical paragraph.
+- Approving an edit carries a settlement only to the same position in an identical paragraph. Where
+  a paragraph is repeated, telling its copies apart is only tested.
 
 **Where the proofs stop.** They assume that Stet's libraries, such as the store, do as they say.
 They'd hold of a service that refused every text, and they take these jobs as done right, so all of
 these are only tested:
-- Dividing text into characters, telling which are kanji, and looking up a word's candidates.
+- Dividing text into characters, telling which are kanji or 々, and looking up a word's candidates.
 - Turning the grades' lists into the learned kanji, and the editor's marks into the rules.
 - That a page's fingerprint changes whenever the page does, and that an inspection saves the right one.
 - That the routes pass the right book to the proved steps, and write their answers as JSON. A new
@@ -127,9 +129,10 @@ that's used names the characters at its place.
 - Whoever changes a list, a book, an edition, an inspection or a release has the role for it.
 
 **Also only tested:** that columns are filled as far as they can be, that a text is refused only when
-its next column can't end anywhere, which settlements an edit keeps or a later one replaces, who may
-read what, racing requests, crashes, and the longest book (500,000 characters, with 100,000
-settlements). Its release took under a second when timed by hand.
+its next column can't end anywhere, which settlements an edit keeps or a later one replaces, what
+`…/words` lists, which release is the latest, who may read what, racing requests, crashes, and the
+longest book (500,000 characters, with 100,000 settlements and 50,000 glossary entries). Its release
+took under a second when timed by hand.
 
 Two tests compare the service with a separate slow model, in src/model.tests. One lays out generated
 texts with settlements, divided runs, 々, ヶ and variation selectors. The other takes the server
