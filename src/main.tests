@@ -4,6 +4,7 @@ import tasks
 import server/access_test { Customer }
 import server/request_search
 import server/scenarios { Reply, TestClient, anonymous, as_user, kill, start }
+import ./japanese { Reading, Spelling }
 import ./layout { Format }
 import ./model { Book, Phrase, Rules, Sound, Unit }
 import ./pages { Page }
@@ -53,14 +54,9 @@ fn hire_team(name: Str = "kodama") -> Team {
 const glossary = `[{"word":"山","readings":["やま"]},{"word":"湖","readings":["みずうみ"]},{"word":"今日","readings":["きょう","こんにち"]},{"word":"生","followed_by":"き","readings":["い"]}]`
 
 // Returns the path of a new book.
-fn Team.draft(self, text: Str, title: Str = "山の本") -> Text {
-  body = `{"title":`
-    + json.quote(title)
-    + `,"text":`
-    + json.quote(text)
-    + `,"glossary":`
-    + glossary
-    + "}"
+fn Team.draft(self, text: Str, title: Str = "山の本", entries: Str = glossary) -> Text {
+  body =
+    `{"title":` + json.quote(title) + `,"text":` + json.quote(text) + `,"glossary":` + entries + "}"
   "/books/{@editor.post("/books", body).text_at("id")}"
 }
 
@@ -296,6 +292,115 @@ test "cutting one copy of a repeated line doesn't give its reading to the other"
     expect team.revise(book, 1, "今日は\nとあいさつした").status() == 200
     expect team.approve(book, 2).int_at("dropped_settlements.size") == 2
     expect team.pages(edition).text_at("error") == "open_questions"
+  })
+}
+
+// Like `set_up`, with one reading for each of some words, and pages of 4 columns of 20 cells.
+fn Team.set_up_with(self, text: Str, readings: [(Spelling, Reading)]) -> (Text, Text) {
+  entries = readings.map(((word, reading)) => Entry { word, readings: [reading] })
+  book = @draft(text, entries: json.encode(entries))
+  expect @approve(book, 1).status() == 200
+  edition = "{book}/editions/wide"
+  expect @editor.put(edition, `{"grade":0,"column_height":20,"columns_per_page":4}`).status() == 200
+  (book, edition)
+}
+
+// Has a new text drafted and approved, and returns the approval's reply.
+fn Team.rewrite(self, book: Str, text: Str) -> Reply {
+  @approve(book, @revise(book, @editor.get(book).int_at("revision"), text).int_at("revision"))
+}
+
+data Settling is Json { revision: Int, settlements: List<Settlement> }
+
+fn Team.settle_at(self, book: Str, place: (Int, Int), word: Spelling, reading: Reading) {
+  revision = @proofreader.get("{book}/approved").int_at("revision")
+  settlements = [Settlement { paragraph: place.0, position: place.1, word, reading }]
+  body = json.encode(Settling { revision, settlements: copy settlements })
+  expect @proofreader.post("{book}/settlements", body).status() == 200
+}
+
+data ListedWord is Json {
+  paragraph: Int,
+  position: Int,
+  word: Text,
+  reading: Text?,
+  is_settled: Bool,
+}
+
+// Shows each open word with its paragraph and position.
+fn Team.open_words(self, edition: Str) -> Text {
+  json.decode<List<ListedWord>>(@proofreader.get("{edition}/words?open=true").json_at("words"))
+    .map(each => "{each.word}({each.paragraph},{each.position})")
+    .join(" ")
+}
+
+// Returns a book in which the first 湖 is settled against the glossary, and its edition.
+fn Team.set_up_lake(self) -> (Text, Text) {
+  (book, edition) = @set_up_with("あの湖へいく。\n湖はひろい。", [("湖", "みずうみ")])
+  @settle_at(book, (1, 3), "湖", "うみ")
+  (book, edition)
+}
+
+test "a word whose settlement is dropped waits for a proofreader, through later edits too"
+    with scenarios {
+  with_server(() => {
+    team = hire_team()
+    (book, edition) = team.set_up_lake()
+    expect team.rewrite(book, "あの湖へゆく。\n湖はひろい。").json_at("dropped_settlements")
+      == `[{"paragraph":1,"position":3,"word":"湖","reading":"うみ"}]`
+    refusal = team.pages(edition)
+    expect refusal.status() == 409 and refusal.text_at("error") == "open_questions"
+    expect team.open_words(edition) == "湖(1,3)"
+    listed = team.proofreader.get("{edition}/words")
+    expect listed.json_at("words.0.candidates") == `["みずうみ"]`
+    expect listed.text_at("words.1.reading") == "みずうみ"
+
+    kill()
+    start([])
+    expect team.rewrite(book, "むかし。\nその湖へゆく。\n湖はひろい。")
+        .json_at("dropped_settlements")
+      == "[]"
+    expect team.open_words(edition) == "湖(2,3)"
+    team.settle_at(book, (2, 3), "湖", "うみ")
+    expect shown(team.pages(edition)) == "むかし。\n|その湖(うみ)へゆく。\n|湖(みずうみ)はひろい。"
+  })
+}
+
+test "cutting a settled word holds nothing in the paragraphs that are left" with scenarios {
+  with_server(() => {
+    team = hire_team()
+    (book, edition) = team.set_up_lake()
+    expect team.rewrite(book, "湖はひろい。").int_at("dropped_settlements.size") == 1
+    expect team.open_words(edition) == ""
+    expect shown(team.pages(edition)) == "湖(みずうみ)はひろい。"
+  })
+}
+
+// Returns a book with one run that's settled as two words, and its edition.
+fn Team.set_up_shrine(self) -> (Text, Text) {
+  (book, edition) = @set_up_with("毎日神社へいく。", [("毎日", "まいにち"), ("神社", "じんじゃ")])
+  @settle_at(book, (1, 1), "毎日", "まいにち")
+  @settle_at(book, (1, 3), "神社", "やしろ")
+  (book, edition)
+}
+
+test "the rest of a held run waits too, once part of it is settled" with scenarios {
+  with_server(() => {
+    team = hire_team()
+    (book, edition) = team.set_up_shrine()
+    expect team.rewrite(book, "毎日神社へゆく。").status() == 200
+    expect team.open_words(edition) == "毎日神社(1,1)"
+    team.settle_at(book, (1, 1), "毎日", "まいにち")
+    expect team.open_words(edition) == "神社(1,3)"
+  })
+}
+
+test "settled words wait when an edit makes each a run of its own" with scenarios {
+  with_server(() => {
+    team = hire_team()
+    (book, edition) = team.set_up_shrine()
+    expect team.rewrite(book, "毎日、神社へゆく。").status() == 200
+    expect team.open_words(edition) == "毎日(1,1) 神社(1,4)"
   })
 }
 
@@ -631,8 +736,6 @@ fn House.approve(edit self) {
   @approved = @draft
 }
 
-data Settling is Json { revision: Int, settlements: List<Settlement> }
-
 fn House.send(self, settlements: [Settlement]) {
   body = json.encode(Settling { revision: @approved.revision, settlements: copy settlements })
   expect @team.proofreader.post("{@path}/settlements", body).status() == 200
@@ -717,14 +820,6 @@ fn House.take_step(edit self, step: Step) {
       start([])
     }
   }
-}
-
-data ListedWord is Json {
-  paragraph: Int,
-  position: Int,
-  word: Text,
-  reading: Text?,
-  is_settled: Bool,
 }
 
 data PageStatus is Json { status: Text }
