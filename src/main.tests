@@ -404,6 +404,96 @@ test "settled words wait when an edit makes each a run of its own" with scenario
   })
 }
 
+// A stretch of text, and the word at its start that a proofreader may correct. Each run of kanji
+// has a kana after it, so no edit of whole stretches respells one.
+table Stretch | text: Str | word: Str {
+  lake        | "湖へ"    | "湖"
+  mountain    | "山の"    | "山"
+  two_words   | "山湖の"  | "山"
+  letter      | "あ"      | ""
+  newline     | "\n"      | ""
+}
+
+// A stretch as the editor knows it, wherever it's moved.
+data Followed { stretch: Stretch, is_corrected: Bool = false }
+
+// A u8 is the index of a stretch or a paragraph, and wraps round if it's past the end.
+type Rewording =
+  | insert(u8, Stretch)
+  | delete(u8)
+  | cut_paragraph(u8)
+  | paste_paragraph(u8, u8)
+  | move_paragraph(u8, u8)
+
+fn reworded(all: [Followed], change: Rewording) -> List<Followed> {
+  var paragraphs = all.split_where(each => each.stretch is :newline).map(each => copy each)
+  count = paragraphs.size
+  match change {
+    :insert(place, stretch) => {
+      at = place % (all.size + 1)
+      return all[..at] + [Followed { stretch }] + all[at..]
+    }
+    :delete(place) => return all[..place % all.size] + all[place % all.size + 1..]
+    :cut_paragraph(from) => _ = paragraphs.remove(from % count)
+    :paste_paragraph(from, to) => {
+      pasted = paragraphs[from % count].map(each => Followed { stretch: each.stretch })
+      paragraphs.insert(to % (count + 1), pasted)
+    }
+    :move_paragraph(from, to) => paragraphs.insert(to % count, paragraphs.remove(from % count))
+  }
+
+  paragraphs.join([Followed { stretch: :newline }])
+}
+
+fn text_of(all: [Followed]) -> Text { all.map(each => each.stretch.text).join("") }
+
+// The paragraph and position of each corrected word, and the word.
+fn corrections(all: [Followed]) -> List<((Int, Int), Str)> {
+  List.filled_by(all.size, at => at).filter(at => all[at].is_corrected).map(at => {
+    above = text_of(all[..at])
+    lines = above.split('\n').list()
+    ((lines.size, lines[lines.size - 1].char_count() + 1), all[at].stretch.word)
+  })
+}
+
+type Stretches = List<(Stretch, Bool)> where 4 <= it.size <= 12
+type Rewordings = List<Rewording> where 1 <= it.size <= 8
+
+// This knows which word became which, though the server is given only the texts.
+test "no series of edits puts the glossary's reading back on a corrected word" (
+  stretches: Stretches,
+  changes: Rewordings,
+) with scenarios {
+  set_time_limit(2m)
+  with_server(() => {
+    team = hire_team()
+    var all = [Followed { stretch: :lake, is_corrected: true }]
+      + stretches.map(((stretch, is_chosen)) => Followed {
+        stretch,
+        is_corrected: is_chosen and stretch.word != "",
+      })
+
+    readings: List<(Spelling, Reading)> = [("湖", "みずうみ"), ("山", "やま"), ("山湖", "さんこ")]
+    (book, edition) = team.set_up_with(text_of(all), readings)
+    for (place, word) in corrections(all) { team.settle_at(book, place, word, "よみ") }
+
+    for change in changes {
+      next = reworded(all, change)
+
+      // A blank text is refused, and nobody could see an edit that leaves the text as it was.
+      if text_of(next).is_blank() or text_of(next) == text_of(all) { continue }
+
+      all = next
+      expect team.rewrite(book, text_of(all)).status() == 200
+      listed = json.decode<List<ListedWord>>(team.editor.get("{edition}/words").json_at("words"))
+      for (place, _) in corrections(all) {
+        expect listed.first_where(each => (each.paragraph, each.position) == place) is some(word)
+          and word.reading == if word.is_settled { some("よみ") } else { none }
+      }
+    }
+  })
+}
+
 data SeenPage { number: Int, fingerprint: Text }
 data Seen is Json { pages: List<SeenPage> }
 

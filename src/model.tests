@@ -79,9 +79,10 @@ pub table Sound | text: Str {
   long          | "こんにちは"
 }
 
-// A settlement is kept on each character that it covers, so the model has no places to keep right.
+// A settlement or a hold is kept on each character that it covers, so the model has no places to
+// keep right.
 pub data Settled { serial: Int, sound: Sound }
-pub data Cell { character: Text, settled: Settled? = none }
+pub data Cell { character: Text, settled: Settled? = none, is_held: Bool = false }
 pub data Book { cells: List<Cell> = [], settled_so_far: Int = 0 }
 
 pub fn Book.of(characters: [Text]) -> Book {
@@ -123,9 +124,29 @@ fn Book.paragraphs(self) -> List<List<Cell>> {
   @cells.split_where(cell => cell.character == "\n").map(paragraph => copy paragraph)
 }
 
-// A paragraph keeps its settlements if it's before the first change or after the last, or if it's
-// between them just once in each text. The changes take in any copies of their paragraphs that are
-// next to them.
+// Each settled word of a paragraph, and each whole run that's held or has one.
+fn spellings_to_hold(paragraph: [Cell]) -> List<Text> {
+  words = paragraph.chunks_by(cell => cell.settled).filter(word => word[0].settled is not none)
+  runs = paragraph
+    .chunks_by(cell => is_in_words(cell.character))
+    .filter(run => run.any(cell => cell.is_held or cell.settled is not none))
+  words.map(word => text_of(word)) + runs.map(run => text_of(run))
+}
+
+fn with_holds(paragraph: [Cell], spellings: [Text]) -> List<Cell> {
+  paragraph
+    .chunks_by(cell => is_in_words(cell.character))
+    .flat_map(run => run.map(cell => Cell { ..cell, is_held: spellings.has(text_of(run)) }))
+}
+
+fn is_once_in_each(paragraph: [Cell], before: [List<Cell>], after: [List<Cell>]) -> Bool {
+  before.count(other => text_of(other) == text_of(paragraph)) == 1
+    and after.count(other => text_of(other) == text_of(paragraph)) == 1
+}
+
+// A paragraph keeps its settlements and holds if it's before the first change or after the last, or
+// if it's between them just once in each text. The changes take in any copies of their paragraphs
+// that are next to them. What the other old paragraphs had is held in the other new ones.
 pub fn Book.revised(self, characters: [Text]) -> Book {
   var before = @paragraphs(), after = Book.of(characters).paragraphs()
   var head = List<List<Cell>>(), tail = List<List<Cell>>()
@@ -152,10 +173,12 @@ pub fn Book.revised(self, characters: [Text]) -> Book {
     _ = tail.remove(0)
   }
 
+  lost = before
+    .filter(paragraph => not is_once_in_each(paragraph, before, after))
+    .flat_map(paragraph => spellings_to_hold(paragraph))
   between = after.map(paragraph => {
     same = before.filter(other => text_of(other) == text_of(paragraph))
-    copies = after.count(other => text_of(other) == text_of(paragraph))
-    if same.size == 1 and copies == 1 { same[0] } else { paragraph }
+    if is_once_in_each(paragraph, before, after) { same[0] } else { with_holds(paragraph, lost) }
   })
 
   Book { ..self, cells: (head + between + tail).join([Cell { character: "\n" }]) }
@@ -191,6 +214,7 @@ pub fn Book.units(self, entries: [Entry], learned: Str) -> List<Unit> {
     if meant.any(character => is_kanji(character) and not is_listed(character, learned)) {
       reading: Text? = match run[0].settled {
         some(settled) => settled.sound.text
+        none if run[0].is_held => none
         none => look_up(entries, text_of(run), @cells[start + run.size..])
       }
 
