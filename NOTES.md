@@ -7,9 +7,6 @@
   revision that it carries. The edition's proof moves to the new text at once.
 - **Who approves a text?** The spec doesn't say. Here a proofreader does.
 - **Who may read a release?** Here anyone who can reach the service. All else needs an account.
-- **Should a dropped settlement hold up the pages?** Here not if the glossary has just one reading. So
-  a 山 that was settled as さん goes back to やま when its paragraph is edited. The approval's reply
-  lists it, and its page has to be inspected again, but nobody is asked. It could be an open question.
 - **Should 〆 and ヶ count as unlearned?** Here they don't, so 〆切 has no aid once 切 is learned, and
   a reading that's settled for the ヶ of 一ヶ月 alone isn't printed.
 - **Should a word beside a digit, a full-size ケ or an invisible character wait for a proofreader?**
@@ -33,6 +30,9 @@
 6. Nothing is released until a proofreader has inspected each page as it now stands, and a release
    never changes afterward.
 7. Only editors edit, only proofreaders approve, settle and inspect, and only publishers release.
+8. An edit never puts the glossary's reading back on a word that a proofreader has settled, so long
+   as each approved text keeps its run of kanji.
+9. A word that waits for a proofreader keeps its edition from having pages or a new release.
 
 ## Other rules
 Words and readings:
@@ -53,6 +53,13 @@ Words and readings:
 - Approving an edit drops the settlements of each paragraph that it changes, and of any paragraph
   that comes twice between its first change and its last, in either text. A copy of one of the
   paragraphs there counts as there too if it's next to them, since either might be the one that was cut.
+- A dropped settlement *holds* each run of kanji that's spelled like its word, or like the whole run
+  that the word was in, but only in paragraphs that the edit added or changed, or that can't be told
+  from their copies. A word in a held run gets its reading only from a settlement, even if the rest of
+  the run is settled.
+- A run stays held in all editions, whether or not it's settled again or the glossary changes, and
+  moves with its paragraph as a settlement does. Where a settlement would be dropped, the hold passes
+  on as if the whole run had been settled, but isn't listed in `dropped_settlements`.
 
 Layout:
 - Each character takes one cell, even a Latin letter or a digit. An aid has two letters to a cell,

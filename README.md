@@ -87,6 +87,17 @@ cell, so joining every `text` gives the approved text.
 `too_many_pages`, `not_inspected`, `already_released`, and `stale_revision`, `stale_page` or
 `stale_proof` if something has changed since the caller looked.
 
+## Words that wait for a proofreader
+
+An unfamiliar word is an open question if the glossary doesn't give it just one reading. Its edition
+has no pages, and no new release, until a proofreader settles it.
+
+Editing a paragraph drops its settlements. Those words are then *held*: they're open questions again,
+whatever the glossary says, and stay so through later edits. A hold finds its word by its spelling,
+in the paragraphs that the edit changed or added. So a word that's respelled, or cut in one approval
+and put back in a later one, starts afresh with the glossary's reading. Settlements that were dropped
+before the service had holds hold nothing.
+
 ## What's proved, and what isn't
 
 **Proved of the pages,** whenever an edition has any:

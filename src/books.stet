@@ -4,6 +4,7 @@ import json { Json }
 import server/http { Created, Reply, Request, Response, SignedIn }
 import server/verbs { Verbs }
 import ./access { Editor, Proofreader }
+import ./holds
 import ./settlements
 import ./state { BookText, database, Entries, Manuscript, State, Title }
 import ./words { Entry, Glossary, Settlement }
@@ -110,8 +111,10 @@ fn approve(proofreader: Proofreader, request: Request, id: Str, approval: Approv
     require_revision(draft, approval.revision)
     old_text = state.approved.read(id, approved => approved.text) else ""
     carried = settlements.carry_over(state.settlements_of(id), old_text, draft.text)
+    held = holds.carry_over(state.holds_of(id), carried.dropped, old_text, draft.text)
     state.approved.put(id, draft)
     state.settlements.put(id, carried.kept)
+    state.holds.put(id, held)
     http.json_of(200, Approved {
       approved_revision: draft.revision,
       dropped_settlements: carried.dropped,

@@ -25,6 +25,7 @@ pub fn sources(state: State, id: Str, name: Str) -> Sources {
       and result.text == approved.text
       and result.glossary == approved.glossary
       and result.settlements == (state.settlements.row(id) else [])
+      and result.holds == (state.holds.row(id) else [])
       and state.editions.row((id, name)) is some(settings)
       and result.format.column_height == settings.column_height
       and result.format.columns_per_page == settings.columns_per_page
@@ -38,6 +39,7 @@ pub fn sources(state: State, id: Str, name: Str) -> Sources {
     text: manuscript.text,
     glossary: manuscript.glossary,
     settlements: state.settlements_of(id),
+    holds: state.holds_of(id),
     learned: character_set(state.grades.all().through(grade).values().join("")),
     format: Format { column_height, columns_per_page, first_page },
     punctuation: Punctuation {

@@ -599,6 +599,27 @@ test "a release waits for every page's inspection, and then stays as it was" wit
   })
 }
 
+test "a held word stops each edition that doesn't know it, whatever the glossary becomes"
+    with scenarios {
+  with_server(() => {
+    team = hire_team()
+    (book, edition) = team.set_up_lake()
+    proof = team.pages(edition)
+    expect team.inspect(edition, proof).status() == 204
+    expect team.release(edition, proof).status() == 201
+
+    expect team.rewrite(book, "あの湖へゆく。\n湖はひろい。").status() == 200
+    expect team.editor.patch(book, `{"revision":2,"glossary":` + glossary + "}").status() == 200
+    expect team.approve(book, 3).status() == 200
+    expect team.release(edition, proof).text_at("error") == "open_questions"
+    expect shown(anonymous().get(released(edition))) == shown(proof)
+
+    expect team.editor.put("/grades/2", `{"kanji":"湖"}`).status() == 200
+    expect team.open_words(team.add_edition(book, 1)) == "湖(1,3)"
+    expect team.pages(team.add_edition(book, 2)).status() == 200
+  })
+}
+
 test "a release that races an approval or another release is made at most once, of the right text"
     with scenarios {
   with_server(() => {

@@ -5,7 +5,7 @@ part pages_terms, pages_lemmas
 import json { Json }
 import ./japanese
 import ./layout { Format, Piece, Punctuation, Spot, Word }
-import ./words { Appearance, Entry, Glossary, Settlement }
+import ./words { Appearance, Entry, Glossary, Hold, Settlement }
 
 pub const max_pages = 10_000
 
@@ -14,6 +14,7 @@ pub data Sources {
   text: Text,
   glossary: List<Entry>,
   settlements: List<Settlement>,
+  holds: List<Hold>,
   learned: Set<Text>,
   format: Format,
   punctuation: Punctuation,
@@ -99,6 +100,7 @@ fn pieces_of(sources: Sources) -> List<Piece> {
       characters,
       Glossary(sources.glossary),
       sources.settlements,
+      sources.holds,
       sources.learned,
     )
     is_cut(result, characters, unfamiliar)
@@ -106,7 +108,8 @@ fn pieces_of(sources: Sources) -> List<Piece> {
 
   all = japanese.characters(sources.text)
   glossary = Glossary(sources.glossary)
-  cut_into_pieces(all, words.find_unfamiliar(all, glossary, sources.settlements, sources.learned))
+  found = words.find_unfamiliar(all, glossary, sources.settlements, sources.holds, sources.learned)
+  cut_into_pieces(all, found)
 }
 
 fn cut_into_pieces(characters: [Str], unfamiliar: [Appearance]) -> List<Piece> {

@@ -12,6 +12,7 @@ fn sources_for(text: Str, format: Format, learned: Set<Text> = Set()) -> Sources
       Entry { word: "生", followed_by: "ま", readings: ["う"] },
     ],
     settlements: [],
+    holds: [],
     learned,
     format,
     punctuation: Punctuation {
@@ -117,6 +118,7 @@ fn expect_as_in_model(
     text: book.text(),
     glossary: model.glossary,
     settlements: settled,
+    holds: [],
     learned: set_of(learned),
     format,
     punctuation: Punctuation {

@@ -60,7 +60,9 @@ fn list_words(_: SignedIn<Text>, request: Request, id: Str, name: Str, wanted: W
     sources = editions.sources(state, id, name)
     characters = japanese.characters(sources.text)
     glossary = Glossary(sources.glossary)
-    var found = words.find_unfamiliar(characters, glossary, sources.settlements, sources.learned)
+    var found = words.find_unfamiliar(
+      characters, glossary, sources.settlements, sources.holds, sources.learned,
+    )
     if wanted.open { found.retain(each => each.reading is none) }
 
     listed = found[min(wanted.skip, found.size)..].first_items(wanted.limit)

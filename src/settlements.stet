@@ -65,7 +65,7 @@ pub fn carry_over(settlements: [Settlement], old_text: Str, new_text: Str) -> Ca
 
 // Returns the new index of each old paragraph that's unchanged. Between the first edit and the
 // last, a paragraph that's repeated has none, since there's no telling which copy became which.
-fn match_paragraphs(before: [Str], after: [Str]) -> List<Int?> {
+pub fn match_paragraphs(before: [Str], after: [Str]) -> List<Int?> {
   claim result.size == before.size
   claim every at, move in result {
     if move is some(index) { after.get(index) == before[at] }

@@ -7,7 +7,7 @@ import ./fingerprints { Fingerprint }
 import ./japanese
 import ./layout { ColumnCount, ColumnHeight, Format, PageNumber }
 import ./pages { Page }
-import ./words { Entry, Settlement }
+import ./words { Entry, Hold, Settlement }
 
 // The years of school, from the first of elementary school to the last of high school.
 pub type Grade = Int where 1 <= it <= 12
@@ -81,6 +81,7 @@ pub type State {
   pub drafts: store.Table<Text, Manuscript> = store.Table(),
   pub approved: store.Table<Text, Manuscript> = store.Table(),
   pub settlements: store.Table<Text, List<Settlement>> = store.Table(),  // For the approved text.
+  pub holds: store.Table<Text, List<Hold>> = store.Table(),              // For the approved text.
 
   pub editions: store.Table<EditionKey, Edition> = store.Table(),
   pub inspections: store.Table<PageKey, Inspection> = store.Table(),
@@ -90,6 +91,8 @@ pub type State {
 pub State is store.Tables
 
 pub fn State.settlements_of(self, id: Str) -> List<Settlement> { @settlements.get(id) else [] }
+
+pub fn State.holds_of(self, id: Str) -> List<Hold> { @holds.get(id) else [] }
 
 // This works the fingerprints out again, from the very pages that are being saved.
 fn State.has_inspected(self, key: ReleaseKey, release: Release) -> Bool {
@@ -132,7 +135,7 @@ pub State is saved_state.Stored {
   // This runs after every change, whichever route made it. If a rule is broken, nothing is saved.
   fn rules(before: State, after: State, edit tx: Tx) {
     // A new table won't compile until it's listed here.
-    State { grades, drafts, approved, settlements, editions, inspections, releases } = after
+    State { grades, drafts, approved, settlements, holds, editions, inspections, releases } = after
 
     is_editor = tx.role == Role.editor.number
     editors_edit = grades.all_changes(before.grades, (_, _, _) => is_editor)
@@ -143,6 +146,7 @@ pub State is saved_state.Stored {
     is_proofreader = tx.role == Role.proofreader.number
     proofreaders_check = approved.all_changes(before.approved, (_, _, _) => is_proofreader)
       and settlements.all_changes(before.settlements, (_, _, _) => is_proofreader)
+      and holds.all_changes(before.holds, (_, _, _) => is_proofreader)
       and inspections.all_changes(before.inspections, (_, _, _) => is_proofreader)
     tx.guard_rule("only a proofreader approves, settles and inspects", proofreaders_check)
 

@@ -37,6 +37,7 @@ test "only an editor edits" {
 test "only a proofreader approves, settles and inspects" {
   expect roles_allowed(with_book(), state => state.approved.put("book", second)) == [:proofreader]
   expect roles_allowed(with_book(), state => state.settlements.put("book", [])) == [:proofreader]
+  expect roles_allowed(with_book(), state => state.holds.put("book", [])) == [:proofreader]
 
   seen = Inspection { fingerprint: "0".repeat(32), by: "someone", at: Moment.epoch() }
   expect roles_allowed(with_book(), state => state.inspections.put(("book", "first", 1), seen))

@@ -25,6 +25,9 @@ pub data Settlement is Json {
   reading: Reading,
 }
 
+// A whole run of kanji whose words get their readings only from settlements (src/holds.stet).
+pub data Hold { paragraph: Ordinal, position: Ordinal, length: Ordinal }
+
 // The readings for each word with its ending, such as 生き.
 pub type Glossary { readings: Map<Text, Set<Text>> }
 
@@ -53,14 +56,18 @@ pub fn Glossary.candidates(self, word: [Str], after: [Str]) -> List<Text> {
   if @readings.get(best) is some(found) { found.keys() } else { [] }
 }
 
-// A settlement decides. Without one, there's a reading only if the glossary leaves no choice.
-fn choose_reading(settled: Text?, candidates: [Text]) -> Text? {
+// A settlement decides. Without one, there's a reading only if the word needn't wait for one, and
+// the glossary leaves no choice.
+fn choose_reading(settled: Text?, must_wait: Bool, candidates: [Text]) -> Text? {
   claim if settled is not none { result == settled }
-  claim if settled is none { (result is not none) == (candidates.size == 1) }
+  claim if settled is none {
+    (result is not none) == (not must_wait and candidates.size == 1)
+  }
+
   claim if settled is none and result is some(reading) { candidates.has(reading) }
 
   if settled is not none { return settled }
-  if candidates.size == 1 { candidates[0] } else { none }
+  if not must_wait and candidates.size == 1 { candidates[0] } else { none }
 }
 
 // A proof can't see Unicode's tables, so this and `is_unlearned` rule out the newline by name.
@@ -125,6 +132,15 @@ spec fn is_boundary(characters: [Str], settlements: [Settlement], at: Int) -> Bo
     }
 }
 
+pub spec fn Hold.covers(self, paragraph: Int, position: Int) -> Bool {
+  paragraph == @paragraph and @position <= position < @position + @length
+}
+
+// Whether only a settlement may give this word its reading.
+spec fn needs_settlement(word: Appearance, holds: [Hold]) -> Bool {
+  any hold in holds { hold.covers(word.paragraph, word.position) }
+}
+
 // Whether the words are within a text of this size, in order, and don't overlap.
 pub spec fn are_in_order(found: [Appearance], size: Int) -> Bool {
   every j in 0..found.size {
@@ -132,11 +148,12 @@ pub spec fn are_in_order(found: [Appearance], size: Int) -> Bool {
   }
 }
 
-// Returns the unfamiliar words in order. The settlements have to be for this text.
+// Returns the unfamiliar words in order. The settlements and holds have to be for this text.
 pub fn find_unfamiliar(
   characters: [Str],
   glossary: Glossary,
   settlements: [Settlement],
+  holds: [Hold],
   learned: Set<Text>,
 ) -> List<Appearance> {
   claim are_in_order(result, characters.size)
@@ -176,12 +193,17 @@ pub fn find_unfamiliar(
     }
   }
 
-  // Any other word passes over no settlement, and has a reading only if the glossary gives just
-  // one.
+  // Any other word passes over no settlement, and has a reading only if it needs none and the
+  // glossary gives just one.
   claim every word in result {
     if not word.is_settled {
       candidates = glossary.candidates(characters[word.start..word.end], characters[word.end..])
-      (if word.reading is some(reading) { candidates == [reading] } else { candidates.size != 1 })
+      is_open = needs_settlement(word, holds) or candidates.size != 1
+      (if word.reading is some(reading) {
+        not is_open and candidates == [reading]
+      } else {
+        is_open
+      })
         and every at in word.start..word.end {
           every settlement in settlements { not starts_at(settlement, characters, at) }
         }
@@ -190,6 +212,7 @@ pub fn find_unfamiliar(
 
   unreadable = mark_unreadable(characters, learned)
   by_place = Map.of(settlements, each => ((Int(each.paragraph), Int(each.position)), each))
+  held = held_places(holds)
   var found = List<Appearance>(), paragraph = 1, paragraph_start = 0, start: Size = 0
   while start < characters.size {
     invariant paragraph == paragraph_at(characters, start)
@@ -238,7 +261,7 @@ pub fn find_unfamiliar(
       prove is_boundary(characters, settlements, end)
       if unreadable[start..end].has(true) {
         candidates = glossary.candidates(characters[start..end], characters[end..])
-        reading = choose_reading(settlement?.reading, candidates)
+        reading = choose_reading(settlement?.reading, held.has((paragraph, position)), candidates)
         is_settled = settlement is not none
         found.push(Appearance { start, end, paragraph, position, reading, is_settled })
       }
@@ -262,6 +285,18 @@ fn mark_unreadable(characters: [Str], learned: Set<Text>) -> List<Bool> {
   }
 
   marks
+}
+
+// The paragraph and position of each character that's held.
+fn held_places(holds: [Hold]) -> Set<(Int, Int)> {
+  var places = Set<(Int, Int)>()
+  for hold in holds {
+    for position in hold.position..hold.position + hold.length {
+      places.add((hold.paragraph, position))
+    }
+  }
+
+  places
 }
 
 // A reading must never land on other characters, so this doesn't take the settlement on trust.

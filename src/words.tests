@@ -18,7 +18,7 @@ const entries: List<Entry> = [
 fn found_in(text: Str, learned: Str = "", settlements: [Settlement] = []) -> Text {
   characters = japanese.characters(text)
   known = Set.of(learned.char_list().map(c => "{c}"))
-  find_unfamiliar(characters, Glossary(entries), settlements, known)
+  find_unfamiliar(characters, Glossary(entries), settlements, [], known)
     .map(each => "{characters[each.start..each.end].join("")}={each.reading else "?"}")
     .join(" ")
 }

@@ -1,0 +1,74 @@
+import ./japanese { Spelling }
+import ./model { Book, Phrase, Sound }
+
+fn settled(paragraph: Ordinal, position: Ordinal, word: Spelling) -> Settlement {
+  Settlement { paragraph, position, word, reading: "よみ" }
+}
+
+fn held(paragraph: Ordinal, position: Ordinal, length: Ordinal) -> Hold {
+  Hold { paragraph, position, length }
+}
+
+test "a dropped settlement holds the runs that are spelled like its word or its whole run" {
+  expect carry_over(
+    [],
+    [settled(1, 3, "神社")],
+    "毎日神社へ\n神社",
+    "神社と毎日と毎日神社と神社前\n神社\nあ神社",
+  ) == [held(1, 1, 2), held(1, 7, 4), held(3, 2, 2)]
+}
+
+test "a hold moves with its paragraph, and passes on as its whole run" {
+  expect carry_over([held(1, 1, 4)], [], "毎日神社へ\n山", "あ\n毎日神社へ\n毎日神社")
+    == [held(2, 1, 4)]
+  expect carry_over([held(1, 1, 4)], [], "毎日神社へ", "神社と毎日神社") == [held(1, 4, 4)]
+}
+
+test "a run that's longer than any word can be is held whole" {
+  long = "山".repeat(40)
+  expect carry_over([], [settled(1, 40, "山")], long, "あ{long}") == [held(1, 2, 40)]
+}
+
+test "a word that's respelled or cut starts afresh" {
+  expect carry_over([held(1, 1, 1)], [], "山へ", each("山\u{e0100}へ", "火山へ", "へ")).is_empty()
+}
+
+type Paragraph = List<Phrase> where it.size <= 4
+type Paragraphs = List<Paragraph> where 1 <= it.size <= 5
+type Few = Int where 1 <= it <= 3
+
+// Each revision has the proofreader's choices, and then picks the paragraphs of its new text.
+type Revisions = List<(List<(u8, Few)>, List<u8>)> where it.size <= 6
+
+fn characters_of(paragraphs: [List<Phrase>]) -> List<Text> {
+  model.characters_of(paragraphs.join([Phrase.newline]))
+}
+
+// Unlike the server's drawn histories, this leaves questions open from one edit to the next.
+test "the held characters are the model's" (paragraphs: Paragraphs, revisions: Revisions) {
+  var book = Book.of(characters_of(paragraphs.map(paragraph => copy paragraph[..])))
+  var all = List<Settlement>(), holds = List<Hold>()
+  for (choices, picks) in revisions {
+    for (place, length) in choices.first_items(4) {
+      one = book.settle(place % (book.cells.size + 1), length, :usual) else continue
+      all = settlements.add(book.text(), all, [one])
+    }
+
+    // Half of the picks have a letter put before them, which changes the paragraph.
+    picked = picks.first_items(6).map(pick => {
+      List.filled(pick % 2, Phrase.letter) + paragraphs[pick / 2 % paragraphs.size]
+    })
+
+    next = book.revised(characters_of(picked))
+    carried = settlements.carry_over(all, book.text(), next.text())
+    holds = carry_over(holds, carried.dropped, book.text(), next.text())
+    (book, all) = (next, carried.kept)
+
+    places = holds.flat_map(hold => {
+      List.filled_by(hold.length, at => (Int(hold.paragraph), hold.position + at))
+    })
+
+    expected = List.filled_by(book.cells.size, at => at).filter(at => book.cells[at].is_held)
+    expect places.sorted() == expected.map(at => book.place(at))
+  }
+}
