@@ -404,6 +404,22 @@ test "settled words wait when an edit makes each a run of its own" with scenario
   })
 }
 
+test "a word after a digit or a full-size ケ waits for a proofreader" with scenarios {
+  with_server(() => {
+    team = hire_team()
+    (book, edition) = team.set_up_with("３日と5日と３ケ月とその日", [("日", "ひ"), ("月", "つき")])
+    expect team.open_words(edition) == "日(1,2) 日(1,5) 月(1,9)"
+    expect team.pages(edition).text_at("error") == "open_questions"
+    expect team.editor.put("/grades/1", `{"kanji":"日月"}`).status() == 200
+    expect team.pages(team.add_edition(book, 1)).status() == 200
+
+    team.settle_at(book, (1, 2), "日", "か")
+    team.settle_at(book, (1, 5), "日", "か")
+    team.settle_at(book, (1, 9), "月", "げつ")
+    expect shown(team.pages(edition)) == "３日(か)と5日と３ケ月(げつ)とその日(ひ)"
+  })
+}
+
 // A stretch of text, and the word at its start that a proofreader may correct. Each run of kanji
 // has a kana after it, so no edit of whole stretches respells one.
 table Stretch | text: Str | word: Str {
