@@ -23,6 +23,12 @@ pub fn is_part_of_word(character: Str) -> Bool {
   character.chars.any(c => is_kanji(c) or c is '々' | '〻' | '〆' | 'ヵ' | 'ヶ')
 }
 
+// Whether a word after this character may count something, and so be read another way (３日,
+// ３ケ月).
+pub fn leads_to_counter(character: Str) -> Bool {
+  character.char_count() == 1 and character.chars.all(c => c is '0'..='9' | '０'..='９' | 'ケ')
+}
+
 // A word as an aid covers it, which leaves out any kana that follow its kanji.
 pub type Spelling = Text
   where 1 <= it.char_count() <= 32 and characters(it).all(character => is_part_of_word(character)),

@@ -15,6 +15,10 @@ pub table Phrase | text: Str {
   today          | "今日は"
   sometimes      | "時々"
   months         | "３ヶ月の"
+  digit          | "5"
+  wide_digit     | "３"
+  full_size_ke   | "ケ"
+  voiced_ke      | "ケ\u{3099}"
   again          | "々"
   bare_mountain  | "山"
   bare_life      | "生"
@@ -206,6 +210,8 @@ fn Book.meaning(self, at: Int) -> Text {
   @cells[..at + 1].last_where(cell => cell.character != "々")?.character else "々"
 }
 
+const digits_and_ke = "0123456789０１２３４５６７８９ケ"
+
 pub fn Book.units(self, entries: [Entry], learned: Str) -> List<Unit> {
   var units = List<Unit>(), start = 0
   for run in @cells.chunks_by(cell => (is_in_words(cell.character), cell.settled)) {
@@ -215,6 +221,7 @@ pub fn Book.units(self, entries: [Entry], learned: Str) -> List<Unit> {
       reading: Text? = match run[0].settled {
         some(settled) => settled.sound.text
         none if run[0].is_held => none
+        none if start > 0 and is_listed(@cells[start - 1].character, digits_and_ke) => none
         none => look_up(entries, text_of(run), @cells[start + run.size..])
       }
 

@@ -137,8 +137,9 @@ pub spec fn Hold.covers(self, paragraph: Int, position: Int) -> Bool {
 }
 
 // Whether only a settlement may give this word its reading.
-spec fn needs_settlement(word: Appearance, holds: [Hold]) -> Bool {
-  any hold in holds { hold.covers(word.paragraph, word.position) }
+spec fn needs_settlement(word: Appearance, characters: [Str], holds: [Hold]) -> Bool {
+  (any hold in holds { hold.covers(word.paragraph, word.position) })
+    or (characters.get(word.start - 1) is some(before) and japanese.leads_to_counter(before))
 }
 
 // Whether the words are within a text of this size, in order, and don't overlap.
@@ -198,7 +199,7 @@ pub fn find_unfamiliar(
   claim every word in result {
     if not word.is_settled {
       candidates = glossary.candidates(characters[word.start..word.end], characters[word.end..])
-      is_open = needs_settlement(word, holds) or candidates.size != 1
+      is_open = needs_settlement(word, characters, holds) or candidates.size != 1
       (if word.reading is some(reading) {
         not is_open and candidates == [reading]
       } else {
