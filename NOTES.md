@@ -9,8 +9,6 @@
 - **Who may read a release?** Here anyone who can reach the service. All else needs an account.
 - **Should 〆 and ヶ count as unlearned?** Here they don't, so 〆切 has no aid once 切 is learned, and
   a reading that's settled for the ヶ of 一ヶ月 alone isn't printed.
-- **Should a word beside a digit, a full-size ケ or an invisible character wait for a proofreader?**
-  Here it doesn't, so ３日 gets the glossary's ひ and 一ケ月 its いち and つき, unless someone notices.
 - **Should an aid come again when a spelling changes its reading?** Here it doesn't, so in 方 (かた),
   方 (ほう), 方 (かた) on one spread, the third has none, and a child may read it like the second.
 - **Should the usual punctuation rules have more marks?** They lack 〝 〟 ‼ ⁉ 〻 ヵ ヶ and the
@@ -43,6 +41,8 @@ Words and readings:
   unfamiliar if the kanji before it is, even where a settlement parts the two.
 - The glossary entry with the longest matching `followed_by` wins, and one with none matches anywhere.
   Entries for the same word and ending are pooled.
+- A word that comes directly after a digit (0 to 9, or ０ to ９) or a full-size ケ gets its reading only
+  from a settlement. That includes the ヶ月 of ３ヶ月.
 - A voiced kana in the text, such as が, matches an ending or a rule's mark whether it's one code
   point or two.
 - The same kanji with another reading are another word, and get their own aid.

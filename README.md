@@ -92,6 +92,10 @@ cell, so joining every `text` gives the approved text.
 An unfamiliar word is an open question if the glossary doesn't give it just one reading. Its edition
 has no pages, and no new release, until a proofreader settles it.
 
+It's also open if it comes directly after a digit or a full-size ケ, as in ３日 and ３ケ月, whatever
+the glossary says. The word before a ケ, and words that are parted by an invisible character, are
+still looked up as usual.
+
 Editing a paragraph drops its settlements. Those words are then *held*: they're open questions again,
 whatever the glossary says, and stay so through later edits. A hold finds its word by its spelling,
 in the paragraphs that the edit changed or added. So a word that's respelled, or cut in one approval

@@ -53,7 +53,7 @@ fn column_texts(sources: Sources) -> List<Text> {
 
 test "a rule's character counts at the start of an unfamiliar word" {
   var months = sources_for("あれは３ヶ月だ", small)
-  months.glossary.push(Entry { word: "ヶ月", readings: ["かげつ"] })
+  months.settlements = [Settlement { paragraph: 1, position: 5, word: "ヶ月", reading: "かげつ" }]
   expect column_texts(months) == ["あれは３", "ヶ月だ"]
   months.punctuation.not_at_start.add("ヶ")
   expect column_texts(months) == ["あれは", "３ヶ月だ"]

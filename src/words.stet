@@ -132,13 +132,18 @@ spec fn is_boundary(characters: [Str], settlements: [Settlement], at: Int) -> Bo
     }
 }
 
-pub spec fn Hold.covers(self, paragraph: Int, position: Int) -> Bool {
-  paragraph == @paragraph and @position <= position < @position + @length
+// A place is a paragraph and a position.
+pub spec fn Hold.covers(self, place: (Int, Int)) -> Bool {
+  place.0 == @paragraph and @position <= place.1 < @position + @length
+}
+
+spec fn is_held(place: (Int, Int), holds: [Hold]) -> Bool {
+  any hold in holds { hold.covers(place) }
 }
 
 // Whether only a settlement may give this word its reading.
 spec fn needs_settlement(word: Appearance, characters: [Str], holds: [Hold]) -> Bool {
-  (any hold in holds { hold.covers(word.paragraph, word.position) })
+  is_held((word.paragraph, word.position), holds)
     or (characters.get(word.start - 1) is some(before) and japanese.leads_to_counter(before))
 }
 
@@ -262,7 +267,9 @@ pub fn find_unfamiliar(
       prove is_boundary(characters, settlements, end)
       if unreadable[start..end].has(true) {
         candidates = glossary.candidates(characters[start..end], characters[end..])
-        reading = choose_reading(settlement?.reading, held.has((paragraph, position)), candidates)
+        must_wait = held.has((paragraph, position))
+          or (start > 0 and japanese.leads_to_counter(characters[start - 1]))
+        reading = choose_reading(settlement?.reading, must_wait, candidates)
         is_settled = settlement is not none
         found.push(Appearance { start, end, paragraph, position, reading, is_settled })
       }
@@ -290,9 +297,18 @@ fn mark_unreadable(characters: [Str], learned: Set<Text>) -> List<Bool> {
 
 // The paragraph and position of each character that's held.
 fn held_places(holds: [Hold]) -> Set<(Int, Int)> {
+  claim every place: (Int, Int) { result.has(place) == is_held(place, holds) }
+
   var places = Set<(Int, Int)>()
-  for hold in holds {
+  for index, hold in holds {
+    invariant every place: (Int, Int) { places.has(place) == is_held(place, holds[..index]) }
+
     for position in hold.position..hold.position + hold.length {
+      invariant every place: (Int, Int) {
+        places.has(place)
+          == (is_held(place, holds[..index]) or (hold.covers(place) and place.1 < position))
+      }
+
       places.add((hold.paragraph, position))
     }
   }

@@ -34,6 +34,18 @@ test "an ambiguous or missing reading is left open" {
   expect found_in("今日、川の方へ") == "今日=? 川=? 方=?"
 }
 
+test "a word is left open only if the digit or the full-size ケ is directly before it" {
+  for before in "0123456789０１２３４５６７８９ケ".chars { expect found_in("{before}山") == "山=?" }
+  for before in ["３\u{200b}", "３\u{200d}", "３\n", "３の", "ｹ", "ケ\u{3099}", "/", ":"] {
+    expect found_in("{before}山") == "山=やま"
+  }
+
+  expect found_in("火ケ山と火３") == "火=ひ 山=? 火=ひ"
+
+  fire = Settlement { paragraph: 1, position: 2, word: "火", reading: "か" }
+  expect found_in("３火山", settlements: [fire]) == "火=か 山=やま"
+}
+
 test "a compound isn't guessed from its parts" { expect found_in("火山") == "火山=?" }
 
 test "the entry with the longest matching ending wins" {
