@@ -187,6 +187,15 @@ test "an editor's punctuation rules replace the usual ones" with scenarios {
   })
 }
 
+test "the usual rules keep double prime quotes and ‼ with their text" with scenarios {
+  with_server(() => {
+    team = hire_team()
+    (_, edition) = team.set_up("\u{301d}あいう\u{301f}と\nあいうえ‼\nあいう\u{301d}え\u{301f}")
+    expect shown(team.pages(edition))
+      == "\u{301d}あい|う\u{301f}と\n|あいう|え‼\n|あいう|\u{301d}え\u{301f}"
+  })
+}
+
 test "a mark that's listed just before a half-width voicing mark still counts" with scenarios {
   with_server(() => {
     team = hire_team()
