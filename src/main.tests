@@ -196,6 +196,36 @@ test "the usual rules keep double prime quotes and ‼ with their text" with sce
   })
 }
 
+// The usual marks, by the kind that typesetters know them as. Each bracket is beside its partner.
+const brackets = "「」『』（）［］\u{ff5b}\u{ff5d}〈〉《》【】〔〕“”‘’\u{301d}\u{301f}()｢｣"
+const stops = "、。，．｡､・･：；？！?!‼⁉"
+const lengtheners = "ーｰ〜～…‥"
+const repeat_marks = "々〻ゝゞヽヾ"
+const small_kana = "ぁぃぅぇぉっゃゅょゎァィゥェォッャュョヮヵヶｧｨｩｪｫｯｬｭｮ"
+
+test "the usual rules keep every kind of mark from the wrong end of a column, and nothing else"
+    with scenarios {
+  with_server(() => {
+    team = hire_team()
+    pairs = brackets.char_list().chunks(2).map(pair => (pair[0], pair[1]))
+    opening = pairs.map(pair => pair.0)
+    closing =
+      pairs.map(pair => pair.1) + (stops + lengtheners + repeat_marks + small_kana).char_list()
+
+    // Each paragraph has a mark at the foot of a full column, or just past it.
+    paragraphs = opening.map(mark => "あいう{mark}え") + closing.map(mark => "あいうえ{mark}」")
+    expected = opening.map(mark => "あいう|{mark}え") + closing.map(mark => "あいう|え{mark}」")
+    (book, edition) = team.set_up(paragraphs.join("\n"))
+    expect shown(team.pages(edition)) == expected.join("\n|")
+
+    usual = team.editor.get("{book}/editions")
+    for (rule, marks) in [("not_at_start", closing), ("not_at_end", opening)] {
+      expect usual.text_at("editions.0.settings.punctuation.{rule}").char_list().sorted()
+        == marks.sorted()
+    }
+  })
+}
+
 test "a mark that's listed just before a half-width voicing mark still counts" with scenarios {
   with_server(() => {
     team = hire_team()
