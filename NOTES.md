@@ -11,8 +11,6 @@
   a reading that's settled for the ヶ of 一ヶ月 alone isn't printed.
 - **Should an aid come again when a spelling changes its reading?** Here it doesn't, so in 方 (かた),
   方 (ほう), 方 (かた) on one spread, the third has none, and a child may read it like the second.
-- **Should the usual punctuation rules have more marks?** They lack 〝 〟 ‼ ⁉ 〻 ヵ ヶ and the
-  half-width marks, so a column may start with 〟 unless the editor lists it.
 - **Should a page be inspected again when it becomes the first?** Here it isn't. If an edit cuts the
   first two pages and `first_page` goes up by 2, no page is left to inspect.
 - **Who shuts out an admin who leaves?** Here nobody can, not even one who's added at startup.
@@ -73,7 +71,8 @@ Layout:
 - A rule's mark with a variation selector is another mark, and is listed separately.
   The half-width ﾞ and ﾟ always stay with the character before them.
 - The punctuation rules don't apply at a paragraph's own start or end. An edition that leaves out a
-  rule gets the usual strict one, which its settings show.
+  rule gets the usual strict one, which its settings show. It's saved with them, so it changes only
+  when an editor sends the settings again.
 - If the rules tie together more than a column holds, the edition is refused, and no rule is bent.
   That counts the aids where they fall, and no earlier column is cut short to spare a word its aid.
 

@@ -715,6 +715,31 @@ test "whatever fails, an acknowledged release is kept, and a retry doesn't make 
   })
 }
 
+// The store of a server from before there were holds, whose usual rules had fewer marks. It has two
+// books, each with an edition named old, for which no rules were given. The second's 湖 was settled
+// as うみ and then edited, and it was released after that.
+const old_data = embed "../test/old_data/"
+
+test "older data keeps its punctuation rules and its releases, and holds nothing" with scenarios {
+  scenarios.run(main, autostart: false, () => {
+    for (name, bytes) in old_data { scenarios.write_file("data/{name}", bytes) }
+    start(["ADMIN_NAME=heir", "ADMIN_PASSWORD=heir password"])
+    expect add_account(log_in("heir"), "eri", "editor").status() == 201
+    editor = log_in("eri")
+    team = Team { editor, proofreader: editor, publisher: editor }
+    books = editor.get("/books")
+    quoted = "/books/{books.text_at("books.0.id")}/editions/old"
+    lake = "/books/{books.text_at("books.1.id")}/editions/old"
+
+    expect shown(team.pages(quoted)) == "\u{301d}あいう|\u{301f}と"
+    expect editor.put(quoted, `{"grade":0,"column_height":4,"columns_per_page":4}`).status() == 200
+    expect shown(team.pages(quoted)) == "\u{301d}あい|う\u{301f}と"
+
+    expect team.open_words(lake) == "日(1,2)"
+    expect shown(anonymous().get(released(lake))) == "３日(ひ)に湖(みずうみ)へゆく。"
+  })
+}
+
 test "staff change their own passwords, and the admin shuts out one who leaves" with scenarios {
   with_server(() => {
     admin = log_in("root")

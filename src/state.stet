@@ -33,8 +33,8 @@ pub type Marks = Text where it.char_count() <= 1_000, "must be at most 1,000 cha
 
 // The defaults are the usual strict rules of Japanese typesetting.
 pub data PunctuationRules is Json {
-  not_at_start: Marks = "、。，．・：；？！ー〜～…‥」』）］\u{ff5d}〉》】〕”’々ゝゞヽヾぁぃぅぇぉっゃゅょゎァィゥェォッャュョヮ",
-  not_at_end: Marks = "「『（［\u{ff5b}〈《【〔“‘",
+  not_at_start: Marks = "、。，．・：；？！ー〜～…‥」』）］\u{ff5d}〉》】〕”’々ゝゞヽヾぁぃぅぇぉっゃゅょゎァィゥェォッャュョヮ\u{301f}‼⁉〻ヵヶ!?)｡､｣･ｰｧｨｩｪｫｯｬｭｮ",
+  not_at_end: Marks = "「『（［\u{ff5b}〈《【〔“‘\u{301d}(｢",
   may_hang: Marks = "、。，．",
 }
 
