@@ -755,6 +755,49 @@ test "staff change their own passwords, and the admin shuts out one who leaves" 
   })
 }
 
+fn id_of(name: Str, admin: TestClient) -> Text {
+  staff = json.decode<List<ListedAccount>>(admin.get("/staff").json_at("staff"))
+  staff.first_where(each => each.name == name)?.id else panic("there's no such account")
+}
+
+data ListedAccount is Json { id: Text, name: Text, is_disabled: Bool }
+
+fn login_status(name: Str) -> Int {
+  anonymous().post("/login", "name={name}&password={name}+password", :form).status()
+}
+
+test "an admin shuts out another admin, but not themselves" with scenarios {
+  with_server(() => {
+    (root, leaver) = (log_in("root"), hire("aki", "admin"))
+    expect root.delete("/staff/{id_of("aki", root)}").status() == 204
+    expect leaver.get("/staff").status() == 401
+    expect add_account(leaver, "pia", "publisher").status() == 401
+    expect login_status("aki") == 403
+
+    refusal = root.delete("/staff/{id_of("root", root)}")
+    expect refusal.status() == 403 and refusal.text_at("error") == "outranked"
+    expect root.get("/staff").status() == 200
+  })
+}
+
+test "of two admins who disable each other at once, just one is left" with scenarios {
+  with_server(() => {
+    admins = [log_in("root"), hire("aki", "admin")]
+    others = [id_of("aki", admins[0]), id_of("root", admins[0])]
+    statuses = simulate(
+      only: [],
+      () => tasks.map_index(2, i => admins[i].delete("/staff/{others[i]}").status()),
+    )
+
+    // The loser gets 403 if their request had got past signing in.
+    expect statuses.sorted() == [204, 401] or statuses.sorted() == [204, 403]
+    for i, admin in admins {
+      expect add_account(admin, "new_{i}", "editor").status()
+        == if statuses[i] == 204 { 201 } else { 401 }
+    }
+  })
+}
+
 // Takes a book all the way to its release. The next two tests find each route by themselves, and
 // copy the requests that are made here.
 fn set_up_house(name: Str) -> Customer {
