@@ -798,6 +798,52 @@ test "of two admins who disable each other at once, just one is left" with scena
   })
 }
 
+type Account = Int where 0 <= it <= 4
+
+// In each round, some accounts ask at the same time to disable others.
+type Round = List<(Account, Account)> where 1 <= it.size <= 4
+type Rounds = List<Round> where 1 <= it.size <= 4
+
+test "an admin can disable anyone else, nobody who's disabled can act, and an admin remains" (
+  rounds: Rounds,
+) with scenarios {
+  set_time_limit(2m)
+  with_server(() => {
+    // All but the last are admins.
+    names = ["root", "aki", "ben", "cho", "eri"]
+    clients = [log_in("root")]
+      + names[1..].map(name => hire(name, if name == "eri" { "editor" } else { "admin" }))
+    ids = names.map(name => id_of(name, clients[0]))
+    var disabled = Set<Int>()
+    for round in rounds {
+      statuses = tasks.map_index(round.size, at => {
+        (by, whom) = round[at]
+        clients[by].delete("/staff/{ids[whom]}").status()
+      })
+
+      before = copy disabled
+      for at, (_, whom) in round {
+        if statuses[at] == 204 { disabled.add(whom) }
+      }
+
+      for at, (by, whom) in round {
+        if before.has(by) {
+          expect statuses[at] == 401
+        } else if by == whom or names[by] == "eri" {
+          expect statuses[at] == 403 or (disabled.has(by) and statuses[at] == 401)
+        } else {
+          expect statuses[at] == 204 or (disabled.has(by) and statuses[at] is 401 | 403)
+        }
+      }
+
+      expect not disabled.has_all(Set.of([0, 1, 2, 3]))
+      for at, client in clients {
+        expect client.get("/books").status() == if disabled.has(at) { 401 } else { 200 }
+      }
+    }
+  })
+}
+
 // Takes a book all the way to its release. The next two tests find each route by themselves, and
 // copy the requests that are made here.
 fn set_up_house(name: Str) -> Customer {

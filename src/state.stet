@@ -154,6 +154,12 @@ pub State is saved_state.Stored {
     publishers_release = releases.all_changes(before.releases, (_, _, _) => is_publisher)
     tx.guard_rule("only a publisher releases", publishers_release)
 
+    // Only an admin disables accounts, so this leaves at least the one who did it.
+    tx.guard_rule(
+      "an admin who makes a change isn't disabled when it ends",
+      tx.role != Role.admin.number or tx.members.get(tx.caller_id)?.disabled != true,
+    )
+
     releases_stay = releases.all_old_rows(before.releases, _ => false)
     kept_releases_stay = tx.keeps_rule("a release never changes", releases_stay)
     proved require kept_releases_stay

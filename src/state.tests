@@ -1,5 +1,6 @@
 // These tests break each rule in `State.rules` on purpose. The routes never do, so nothing else
 // would notice if a rule were weakened or removed.
+import server/members
 import ./japanese { Spelling }
 import ./pages { Column, Run }
 import ./words { Ordinal }
@@ -42,6 +43,23 @@ test "only a proofreader approves, settles and inspects" {
   seen = Inspection { fingerprint: "0".repeat(32), by: "someone", at: Moment.epoch() }
   expect roles_allowed(with_book(), state => state.inspections.put(("book", "first", 1), seen))
     == [:proofreader]
+}
+
+test "an admin who makes a change isn't disabled when it ends" {
+  var setup = saved_state.fake_tx("", Moment.epoch())
+  ids = ["root", "aki"].map(
+    name => members.add_account(edit setup, name, members.no_password(), database).id
+  )
+  members.disable(edit setup, ids[1], members.allowed_by_app(), database)
+
+  allowed = ids.filter(id => {
+    var tx = saved_state.fake_tx(id, Moment.epoch(), Role.admin.number)
+    tx.members = copy setup.members
+    saved_state.run_rules(State {}, State {}, edit tx)
+    tx.broken_rule is none
+  })
+
+  expect allowed == [ids[0]]
 }
 
 test "what's approved is the editor's draft" {
