@@ -13,7 +13,6 @@
   方 (ほう), 方 (かた) on one spread, the third has none, and a child may read it like the second.
 - **Should a page be inspected again when it becomes the first?** Here it isn't. If an edit cuts the
   first two pages and `first_page` goes up by 2, no page is left to inspect.
-- **Who shuts out an admin who leaves?** Here nobody can, not even one who's added at startup.
 
 ## Rules that must always hold
 1. A word that I haven't learned has its aid the first time I meet it on a pair of facing pages,
@@ -29,6 +28,7 @@
 8. An edit never puts the glossary's reading back on a word that a proofreader has settled, so long
    as each approved text keeps its run of kanji.
 9. A word that waits for a proofreader keeps its edition from having pages or a new release.
+10. A disabled admin can do nothing, and some admin always remains.
 
 ## Other rules
 Words and readings:
@@ -77,8 +77,8 @@ Layout:
   That counts the aids where they fall, and no earlier column is cut short to spare a word its aid.
 
 Staff and releases:
-- An account has one role, which never changes. An admin only manages accounts and reads, and can't
-  disable another admin. Someone who forgets their password needs a new account.
+- An account has one role, which never changes. An admin only manages accounts and reads, and can
+  disable any account but their own. Someone who forgets their password needs a new account.
 - A page has to be inspected again if its contents, its number, the page's size, or whether it's the
   last page has changed. An inspection stays valid after its proofreader leaves.
 - Books, editions and releases can't be deleted. Releasing an unchanged edition again is refused.

@@ -57,6 +57,17 @@ Columns go from right to left. A run starts `row` cells from the top of its colu
 of them. Here the first 。 hangs below its column. A paragraph's `\n` stays in the text and takes no
 cell, so joining every `text` gives the approved text.
 
+## Regaining control
+
+An admin can disable any account but their own, even another admin's. If no admin whom you trust can
+log in, start the service with a name that no account has:
+
+    ADMIN_NAME=new_root ADMIN_PASSWORD='another long password' tmp/main
+
+That adds an admin, who can disable the others. An old name doesn't work, since it neither resets a
+password nor enables an account again. The accounts that a disabled admin made stay as they are, so
+go through `GET /staff` for any that shouldn't.
+
 ## Routes
 
 `…` stands for `/books/:id/editions/:name`, and a name has 1 to 64 of `a-z`, `0-9` and `-`.

@@ -58,11 +58,16 @@ fn list(_: Staff<Text>) -> AccountList {
   AccountList { staff: database.members().list().items.map(member => view(member)) }
 }
 
-// The account is kept, since inspections and releases name it.
+// The account is kept, since inspections and releases name it. The store refuses the write if its
+// caller has been disabled meanwhile, so two admins can't both disable each other.
 fn disable(admin: Staff<Text>, request: Request, id: Str) -> Response {
   database.write(request, admin, (_, tx) => {
-    _ = error.found(tx.members.get(id))
-    members.disable(edit tx, id, members.as_staff(admin), database)
+    if error.found(tx.members.get(id)).id == tx.user_id {
+      fail error.forbidden("an admin can't disable their own account", code: "outranked")
+    }
+
+    // `as_staff` wouldn't cover another admin.
+    members.disable(edit tx, id, members.allowed_by_app(), database)
     http.empty(204)
   })
 }

@@ -760,7 +760,7 @@ fn id_of(name: Str, admin: TestClient) -> Text {
   staff.first_where(each => each.name == name)?.id else panic("there's no such account")
 }
 
-data ListedAccount is Json { id: Text, name: Text, is_disabled: Bool }
+data ListedAccount is Json { id: Text, name: Text }
 
 fn login_status(name: Str) -> Int {
   anonymous().post("/login", "name={name}&password={name}+password", :form).status()
@@ -795,6 +795,39 @@ test "of two admins who disable each other at once, just one is left" with scena
       expect add_account(admin, "new_{i}", "editor").status()
         == if statuses[i] == 204 { 201 } else { 401 }
     }
+  })
+}
+
+test "an admin who's disabled in the middle of a request adds no account" with scenarios {
+  // The library signs the caller in again once the body is in, and cancels a slower request first.
+  (sending, refusal) = each((1s, 401), (4s, 503))
+  with_server(() => {
+    (root, leaver) = (log_in("root"), hire("aki", "admin"))
+    id = id_of("aki", root)
+    statuses = tasks.map_index(2, i => {
+      if i == 0 {
+        return add_account(leaver.with_slow_body(sending), "pia", "publisher").status()
+      }
+
+      scenarios.wait(sending / 2)
+      root.delete("/staff/{id}").status()
+    })
+
+    expect statuses == [refusal, 204] and login_status("pia") == 401
+  })
+}
+
+test "starting with a new admin's name regains control, and an old name doesn't" with scenarios {
+  with_server(() => {
+    usurper = hire("aki", "admin")
+    expect usurper.delete("/staff/{id_of("root", usurper)}").status() == 204
+    start([])
+    expect login_status("root") == 403
+
+    start(["ADMIN_NAME=heir", "ADMIN_PASSWORD=heir password"])
+    heir = log_in("heir")
+    expect heir.delete("/staff/{id_of("aki", heir)}").status() == 204
+    expect usurper.get("/staff").status() == 401
   })
 }
 
