@@ -1,6 +1,6 @@
 // Takes the longest book through the built server, from its draft to its release, and reads that
 // back after a crash. Every other character is a word with the longest reading, and the book has
-// as many settlements, glossary entries and readings as it may.
+// as many settlements, glossary entries and readings as it may. Two edits then hold every word.
 import exec
 import json { Json }
 import settings
@@ -22,6 +22,7 @@ data Run { text: Text, aid: Text? }
 data Column { runs: List<Run> }
 data Page { columns: List<Column> }
 data Release is Json { pages: List<Page> }
+data WordList is Json { total: Int }
 
 const admin = Login { name: "root", password: "a long password" }
 
@@ -55,7 +56,11 @@ fn hire(url: Url, role: Str) -> web.Client {
 }
 
 fn send(client: web.Client, method: Str, path: Url, body: Str) {
-  _ = client.request(path, web.Request { method, body: :bytes("application/json", body.bytes) })
+  _ = client.request(path, web.Request {
+    method,
+    body: :bytes("application/json", body.bytes),
+    max_body: 100 << 20,
+  })
 }
 
 fn get_large<T: Json + Owned>(client: web.Client, path: Url) -> T {
@@ -96,6 +101,19 @@ fn settle_most(proofreader: web.Client, id: Str, book: NewBook) {
   }
 }
 
+// Changes the last letter of the book's one paragraph, and has that approved.
+fn reword(editor: web.Client, proofreader: web.Client, id: Str, book: NewBook, revision: Int) {
+  text = book.text.trim_suffix("の") + "{revision}"
+  send(
+    editor,
+    "PATCH",
+    "/books/{id}",
+    json.object().put("revision", revision).put("text", text).finish(),
+  )
+  approval = json.object().put("revision", revision + 1).finish()
+  send(proofreader, "PUT", "/books/{id}/approved", approval)
+}
+
 // No word comes twice on a spread of this book, so each needs its aid.
 fn check_release(release: Release, book: NewBook) {
   runs = release.pages.flat_map(page => page.columns.flat_map(column => column.runs))
@@ -129,8 +147,13 @@ fn main() {
   chosen = json.object().put("fingerprint", proof.fingerprint).finish()
   send(publisher, "POST", "/books/{id}/editions/all/releases", chosen)
 
+  // The first drops every settlement, and the second passes on every hold.
+  for revision in [2, 3] { reword(editor, proofreader, id, book, revision) }
+
   _ = exec.stop(server, :kill, 0s)
   server = start()
+  open = get_large<WordList>(proofreader, "/books/{id}/editions/all/words?open=true")
+  if open.total != 250_000 { panic("a word isn't held") }
   check_release(get_large<Release>(web.Client { site: web.site(url) }, "/releases/{id}/all"), book)
   if exec.stop(server, :term, 10s) is not :exited(0) { panic("the server didn't stop cleanly") }
 }
