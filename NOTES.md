@@ -1,18 +1,10 @@
 # Notes
 
 ## Open questions
-- **Does a third-grade reader know the third-grade list?** Here, yes: an edition for grade 3 takes
-  lists 1 to 3 as known. For readers who are only starting that year, make the edition for grade 2.
-- **What happens to a release when a newer text is approved?** Here it stays as it was, and names the
-  revision that it carries. The edition's proof moves to the new text at once.
-- **Who approves a text?** The spec doesn't say. Here a proofreader does.
-- **Who may read a release?** Here anyone who can reach the service. All else needs an account.
-- **Should 〆 and ヶ count as unlearned?** Here they don't, so 〆切 has no aid once 切 is learned, and
-  a reading that's settled for the ヶ of 一ヶ月 alone isn't printed.
-- **Should an aid come again when a spelling changes its reading?** Here it doesn't, so in 方 (かた),
-  方 (ほう), 方 (かた) on one spread, the third has none, and a child may read it like the second.
-- **Should a page be inspected again when it becomes the first?** Here it isn't. If an edit cuts the
-  first two pages and `first_page` goes up by 2, no page is left to inspect.
+- **What about an edit that looks just like another, which holds nothing?** One approval may reword a
+  settled paragraph into a copy of another and remove that other, which looks like a cut. Or it may
+  reword it and add its old wording elsewhere, which looks like a move. The service sees only the two
+  texts, so here the reworded paragraph gets the glossary's reading, though rule 8 would have it wait.
 
 ## Rules that must always hold
 1. A word that I haven't learned has its aid the first time I meet it on a pair of facing pages,
@@ -33,20 +25,24 @@
 ## Other rules
 Words and readings:
 - A word is a whole run of kanji (with 々, 〻, 〆, ヵ and ヶ), without the kana after it. It's
-  unfamiliar if any of its kanji is, and then the aid covers all of it.
+  unfamiliar if any of its kanji is, and then the aid covers all of it. 〆, ヵ and ヶ don't make a word
+  unfamiliar, so 〆切 has no aid once 切 is learned.
+- An edition for grade N takes lists 1 to N as known. For readers who are only starting that year,
+  make it for the grade before.
 - A run that isn't in the glossary is an open question, and is never read from its parts. A
-  proofreader can settle part of a run, and the rest is then looked up by itself. A 々 or 〻 is
-  unfamiliar if the kanji before it is, even where a settlement parts the two.
+  proofreader can settle part of a run, and the rest is then looked up by itself, unless it's held.
+  A 々 or 〻 is unfamiliar if the kanji before it is, even where a settlement parts the two.
 - The glossary entry with the longest matching `followed_by` wins, and one with none matches anywhere.
   Entries for the same word and ending are pooled.
 - A word that comes directly after a digit (0 to 9, or ０ to ９) or a full-size ケ gets its reading only
   from a settlement. That includes the ヶ月 of ３ヶ月.
 - A voiced kana in the text, such as が, matches an ending or a rule's mark whether it's one code
   point or two.
-- The same kanji with another reading are another word, and get their own aid.
+- An aid comes once on a spread for each spelling and reading. So in 方 (かた), 方 (ほう), 方 (かた),
+  the first two have one, and the third doesn't.
 - A kanji with a variation selector is always unfamiliar. A grade with no list teaches nothing.
 - An edition has no pages while one of its unfamiliar words is open. Familiar words need no reading.
-- A settlement is for one place, holds in all of the book's editions, and overrides the glossary. A
+- A settlement is for one place, applies in all of the book's editions, and overrides the glossary. A
   later one replaces any that it overlaps.
 - Approving an edit drops the settlements of each paragraph that it changes, and of any paragraph
   that comes twice between its first change and its last, in either text. A copy of one of the
@@ -80,7 +76,10 @@ Staff and releases:
 - An account has one role, which never changes. An admin only manages accounts and reads, and can
   disable any account but their own. Someone who forgets their password needs a new account.
 - A page has to be inspected again if its contents, its number, the page's size, or whether it's the
-  last page has changed. An inspection stays valid after its proofreader leaves.
+  last page has changed, but not just because it has become the first. An inspection stays valid after
+  its proofreader leaves.
+- A proofreader approves a text, and each edition's proof moves to it at once.
+- A release is public, and keeps its text, whose revision it names. All else needs an account.
 - Books, editions and releases can't be deleted. Releasing an unchanged edition again is refused.
 
 Sizes:
