@@ -110,8 +110,9 @@ still looked up as usual.
 Editing a paragraph drops its settlements. Those words are then *held*: they're open questions again,
 whatever the glossary says, and stay so through later edits. A hold finds its word by its spelling,
 in the paragraphs that the edit changed or added. So a word that's respelled, or cut in one approval
-and put back in a later one, starts afresh with the glossary's reading. Settlements that were dropped
-before the service had holds hold nothing.
+and put back in a later one, starts afresh with the glossary's reading. So does one whose paragraph
+is reworded in a way that looks just like a cut or a move, as NOTES.md's open question describes.
+Settlements that were dropped before the service had holds hold nothing.
 
 ## What's proved, and what isn't
 
@@ -119,7 +120,8 @@ before the service had holds hold nothing.
 - Every kanji that isn't among the learned ones is in an unfamiliar word, and so is a 々 that repeats
   one. Such a word is a whole run of kanji, unless a settlement divides the run.
 - An unfamiliar word's reading is the one that was settled for its place, or else the glossary's only
-  candidate. If one has neither, there are no pages.
+  candidate. A word that's under a hold, or directly after a digit or ケ, never has the glossary's. If
+  one has no reading, there are no pages.
 - It has its aid exactly at its first appearance with that reading on each spread, and nothing else
   has an aid.
 - It's whole in one column, with room for its aid.
@@ -129,7 +131,7 @@ before the service had holds hold nothing.
 
 **Proved of what's shown and released:**
 - A proofreader is shown those very pages, made from the approved text and glossary and the stored
-  settlements and format. A page is shown as inspected exactly when its last inspection has the
+  settlements, holds and format. A page is shown as inspected exactly when its last inspection has the
   fingerprint that it has now, and `?awaiting=true` hides no other page.
 - The step that saves a release saves those pages, only if their sources are still current and each
   is inspected. Reading a release gives the pages that were saved.
@@ -140,7 +142,10 @@ before the service had holds hold nothing.
 **Where the proofs stop.** They assume that Stet's libraries, such as the store, do as they say.
 They'd hold of a service that refused every text, and they take these jobs as done right, so all of
 these are only tested:
-- Dividing text into characters, telling which are kanji or 々, and looking up a word's candidates.
+- Dividing text into characters, telling which are kanji, 々, digits or ケ, and looking up a word's
+  candidates.
+- Working out which runs an approval holds, and moving holds with their paragraphs. So that an edit
+  never undoes a correction is only tested.
 - Turning the grades' lists into the learned kanji, and the editor's marks into the rules.
 - That a page's fingerprint changes whenever the page does, and that an inspection saves the right one.
 - That the routes pass the right book to the proved steps, and write their answers as JSON. A new
@@ -153,14 +158,17 @@ that's used names the characters at its place.
 - A release without its aids is the approved text, and each of its pages was inspected.
 - Each settlement names the word at its place in the approved text, and overlaps no other.
 - Whoever changes a list, a book, an edition, an inspection or a release has the role for it.
+- An admin who makes a change isn't disabled when it ends. Only admins disable accounts, so one remains.
 
 **Also only tested:** that columns are filled as far as they can be, that a text is refused only when
 its next column can't end anywhere, which settlements an edit keeps or a later one replaces, what
-`…/words` lists, which release is the latest, who may read what, racing requests, crashes, and the
-longest book (500,000 characters, with 100,000 settlements and 50,000 glossary entries). Its release
-took under a second when timed by hand.
+`…/words` lists, which marks the usual rules have, which release is the latest, who may read what,
+that a disabled account can do nothing, racing requests, crashes, opening older data, and the longest
+book (500,000 characters, with 100,000 settlements, 250,000 holds and 50,000 glossary entries). Its
+release took under a second when timed by hand, and an approval about one.
 
-Two tests compare the service with a separate slow model, in src/model.tests. One lays out generated
-texts with settlements, divided runs, 々, ヶ and variation selectors. The other takes the server
-through drawn series of edits, settlements, lists, formats, inspections, releases and crashes, and
-compares the words, the pages and each page's status after every step.
+Three tests compare the service with a separate slow model, in src/model.tests. One lays out generated
+texts with settlements, divided runs, 々, ヶ, digits and variation selectors. One follows the holds
+through drawn revisions. The third takes the server through drawn series of edits, settlements, lists,
+formats, inspections, releases and crashes, and compares the words, the pages and each page's status
+after every step.
