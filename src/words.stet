@@ -301,8 +301,6 @@ fn held_places(holds: [Hold]) -> Set<(Int, Int)> {
 
   var places = Set<(Int, Int)>()
   for index, hold in holds {
-    invariant every place: (Int, Int) { places.has(place) == is_held(place, holds[..index]) }
-
     for position in hold.position..hold.position + hold.length {
       invariant every place: (Int, Int) {
         places.has(place)
