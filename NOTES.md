@@ -1,10 +1,7 @@
 # Notes
 
 ## Open questions
-- **What about an edit that looks just like another, which holds nothing?** One approval may reword a
-  settled paragraph into a copy of another and remove that other, which looks like a cut. Or it may
-  reword it and add its old wording elsewhere, which looks like a move. The service sees only the two
-  texts, so here the reworded paragraph gets the glossary's reading, though rule 8 would have it wait.
+None.
 
 ## Rules that must always hold
 1. A word that I haven't learned has its aid the first time I meet it on a pair of facing pages,
@@ -18,20 +15,26 @@
    never changes afterward.
 7. Only editors edit, only proofreaders approve, settle and inspect, and only publishers release.
 8. An edit never puts the glossary's reading back on a word that a proofreader has settled, so long
-   as each approved text keeps its run of kanji.
+   as each approved text keeps its run of kanji. The service sees only the two texts, so an edit that
+   looks just like a cut or a move counts as one.
 9. A word that waits for a proofreader keeps its edition from having pages or a new release.
 10. A disabled admin can do nothing, and some admin always remains.
+11. A word whose reading is hard for my grade has its aid at its first appearance on each spread,
+    however easy its kanji.
+12. A word with an unlearned kanji is familiar only if a known line has exactly its spelling and
+    reading.
+13. With both vocabularies empty, the kanji alone decide every page.
 
 ## Other rules
 Words and readings:
-- A word is a whole run of kanji (with 々, 〻, 〆, ヵ and ヶ), without the kana after it. It's
-  unfamiliar if any of its kanji is, and then the aid covers all of it. 〆, ヵ and ヶ don't make a word
-  unfamiliar, so 〆切 has no aid once 切 is learned.
+- A word is a whole run of kanji (with 々, 〻, 〆, ヵ and ヶ), without the kana after it, and its
+  aid covers all of it. Its kanji make it unfamiliar if any of them is unlearned. 〆, ヵ and ヶ don't
+  count, so once 切 is learned, only a vocabulary gives 〆切 an aid.
 - An edition for grade N takes lists 1 to N as known. For readers who are only starting that year,
   make it for the grade before.
 - A run that isn't in the glossary is an open question, and is never read from its parts. A
   proofreader can settle part of a run, and the rest is then looked up by itself, unless it's held.
-  A 々 or 〻 is unfamiliar if the kanji before it is, even where a settlement parts the two.
+  A 々 or 〻 is unlearned if the kanji before it is, even where a settlement parts the two.
 - The glossary entry with the longest matching `followed_by` wins, and one with none matches anywhere.
   Entries for the same word and ending are pooled.
 - A word that comes directly after a digit (0 to 9, or ０ to ９) or a full-size ケ gets its reading only
@@ -39,8 +42,9 @@ Words and readings:
 - A voiced kana in the text, such as が, matches an ending or a rule's mark whether it's one code
   point or two.
 - An aid comes once on a spread for each spelling and reading. So in 方 (かた), 方 (ほう), 方 (かた),
-  the first two have one, and the third doesn't.
-- A kanji with a variation selector is always unfamiliar. A grade with no list teaches nothing.
+  the first two have one, and the third doesn't. But a word whose own line is hard and has
+  `every_time` has its aid at every appearance.
+- A kanji with a variation selector is always unlearned. A grade with no list teaches nothing.
 - An edition has no pages while one of its unfamiliar words is open. Familiar words need no reading.
 - A settlement is for one place, applies in all of the book's editions, and overrides the glossary. A
   later one replaces any that it overlaps.
@@ -54,6 +58,23 @@ Words and readings:
 - A run stays held in all editions, whether or not it's settled again or the glossary changes, and
   moves with its paragraph as a settlement does. Where a settlement would be dropped, the hold passes
   on as if the whole run had been settled, but isn't listed in `dropped_settlements`.
+
+Vocabularies:
+- A line is *hard* in editions for grades below its `known_from`, or in all if it has none, and *known*
+  in the rest. A book's line replaces the whole of the house's for the same word and reading. A
+  spelling is hard if any line that's then in force for it is.
+- If a word has a reading, and there's a line for that word and reading, the line alone says whether
+  it's familiar. A line never supplies a reading.
+- Any other word is unfamiliar if its kanji make it so, if it contains a shorter hard spelling of two
+  or more characters, or if it has no reading and its own spelling is hard.
+- A variation selector is part of its character. So 葛 with one is a single character, and doesn't
+  match a line's plain 葛.
+- Each part of a run that a settlement divides is judged alone, even if that splits a hard word. A 々
+  that's parted from its kanji goes by whether that's learned, and not by any line for it.
+- The house's lines take effect at once, and a book's when they're approved. Neither drops a
+  settlement, or alters a hold or a release.
+- A vocabulary is shown as it was sent, in order and with no defaults filled in. A null is as good as
+  leaving a field out.
 
 Layout:
 - Each character takes one cell, even a Latin letter or a digit. An aid has two letters to a cell,
@@ -86,6 +107,7 @@ Sizes:
 - A text has up to 500,000 characters, with no control character but `\n`, and is never normalized.
 - A glossary has up to 50,000 entries. A word has up to 32 kanji, and for each ending up to 32 readings
   over all of its entries, each of up to 32 kana.
-- A request has up to 16 MiB, and a glossary has to fit in one.
+- A vocabulary has up to 50,000 lines, and no two with the same word and reading.
+- A request has up to 16 MiB, and a glossary or a vocabulary has to fit in one.
 - A book has up to 100,000 settlements, sent up to 5,000 at a time.
 - An edition has up to 10,000 pages, each of 1 to 100 columns of 2 to 100 cells.
