@@ -79,6 +79,8 @@ go through `GET /staff` for any that shouldn't.
 | `GET /staff`, `POST /staff`, `DELETE /staff/:id` | admin | List, add (`name`, `password`, `role`) or disable accounts |
 | `GET /grades` | staff | The kanji lists |
 | `PUT /grades/:grade` | editor | `kanji` that are learned in grade 1 to 12 |
+| `GET /vocabulary` | staff | The house's `vocabulary`, as it was sent |
+| `PUT /vocabulary` | editor | Replaces that `vocabulary` |
 | `GET /books`, `GET /books/:id`, `GET /books/:id/approved` | staff | The books, a draft, or what's approved |
 | `POST /books` | editor | `title`, `text`, `glossary` |
 | `PATCH /books/:id` | editor | Any of those, and the `revision` that was edited |

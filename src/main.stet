@@ -15,6 +15,7 @@ import ./accounts
 import ./books
 import ./editions
 import ./grades
+import ./house
 import ./proofs
 import ./readings
 import ./releases
@@ -24,8 +25,9 @@ fn add_routes(edit router: http.Router<Text>) {
   accounts.add_routes(edit router)
   grades.add_routes(edit router)
 
-  // These work on a whole book at once.
+  // These work on a whole book or vocabulary at once.
   router.with(http.Options { max_body: 16 << 20, cpu: 5s, memory: 1 << 30 }, group => {
+    house.add_routes(edit group)
     books.add_routes(edit group)
     editions.add_routes(edit group)
     readings.add_routes(edit group)

@@ -715,6 +715,64 @@ test "whatever fails, an acknowledged release is kept, and a retry doesn't make 
   })
 }
 
+const house_lines = [
+  `{"word":"今日","reading":"きょう","known_from":3}`,
+  `{"word":"一日","reading":"ついたち","known_from":4}`,
+  `{"word":"角","reading":"つの","known_from":3}`,
+  `{"word":"友達","reading":"ともだち","known_from":2}`,
+  `{"word":"〆切","reading":"しめきり"}`,
+]
+
+fn vocabulary_of(lines: [Str]) -> Text { `{"vocabulary":[` + lines.join(",") + "]}" }
+
+fn Team.set_house_lines(self, lines: [Str]) -> Reply {
+  @editor.put("/vocabulary", vocabulary_of(lines))
+}
+
+test "only an editor replaces the house's vocabulary, and staff read it as it was sent"
+    with scenarios {
+  with_server(() => {
+    team = hire_team()
+    expect team.publisher.get("/vocabulary").body == vocabulary_of([])
+    saved = team.set_house_lines(house_lines)
+    expect saved.status() == 200 and saved.body == vocabulary_of(house_lines)
+
+    expect team.proofreader.put("/vocabulary", vocabulary_of([])).status() == 403
+    expect team.publisher.get("/vocabulary").body == vocabulary_of(house_lines)
+    expect anonymous().get("/vocabulary").status() == 401
+
+    others = [
+      `{"word":"角","reading":"つの","known_from":0,"every_time":false}`,
+      `{"word":"角","reading":"かど","known_from":12,"every_time":true}`,
+    ]
+
+    expect team.set_house_lines(others).status() == 200
+    expect team.publisher.get("/vocabulary").body == vocabulary_of(others)
+  })
+}
+
+// Each of these spoils a vocabulary that has the house's lines before it.
+const bad_lines = [
+  `{"word":"山","reading":"やま","known_from":13}`,
+  `{"word":"山","reading":"やま","known_from":-1}`,
+  `{"word":"食べる","reading":"たべる"}`,
+  `{"word":"山","reading":"yama"}`,
+  `{"word":"山"}`,
+  `{"word":"山","reading":"やま","every_time":1}`,
+  `{"word":"今日","reading":"きょう","known_from":2}`,
+]
+
+test "a bad or repeated line leaves the house's vocabulary as it was" with scenarios {
+  with_server(() => {
+    team = hire_team()
+    expect team.set_house_lines(house_lines).status() == 200
+    for body in bad_lines.map(line => vocabulary_of(house_lines + [line])) + ["\{}"] {
+      expect team.editor.put("/vocabulary", body).status() == 400
+      expect team.editor.get("/vocabulary").body == vocabulary_of(house_lines)
+    }
+  })
+}
+
 // The store of a server from before there were holds, whose usual rules had fewer marks. It has two
 // books, each with an edition named old, for which no rules were given. The second's 湖 was settled
 // as うみ and then edited, and it was released after that.
@@ -882,6 +940,7 @@ test "an admin can disable anyone else, nobody who's disabled can act, and an ad
 fn set_up_house(name: Str) -> Customer {
   (admin, team) = (log_in("root"), hire_team(name))
   expect team.editor.put("/grades/1", `{"kanji":"山"}`).status() == 200
+  expect team.set_house_lines([house_lines[0]]).status() == 200
   book = team.draft("山の{name}", title: name)
   expect team.revise(book, 1, "今日の山\n{name}").status() == 200
   expect team.editor.patch(book, `{"revision":2,"glossary":` + glossary + "}").status() == 200
@@ -899,7 +958,7 @@ fn set_up_house(name: Str) -> Customer {
   expect log_in("{name}_spare").post("/password", change.finish()).status() == 200
 
   own = "/login /logout /password"
-  edits = "/grades/:grade /books /books/:id /books/:id/editions/:name"
+  edits = "/grades/:grade /vocabulary /books /books/:id /books/:id/editions/:name"
   checks = "/books/:id/approved /books/:id/settlements /books/:id/editions/:name/inspections"
   Customer {
     people: [team.editor, team.proofreader, team.publisher],

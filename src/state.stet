@@ -7,6 +7,7 @@ import ./fingerprints { Fingerprint }
 import ./japanese
 import ./layout { ColumnCount, ColumnHeight, Format, PageNumber }
 import ./pages { Page }
+import ./vocabulary { Lines }
 import ./words { Entry, Hold, Settlement }
 
 // The years of school, from the first of elementary school to the last of high school.
@@ -74,8 +75,12 @@ pub data Release {
   at: Moment,
 }
 
+// The house's vocabulary is a table's only row, since every change copies what isn't in a table.
+pub const house_key = "house"
+
 pub type State {
   pub grades: store.Table<Int, KanjiList> = store.Table(),  // The kanji that each grade learns.
+  pub vocabulary: store.Table<Text, Lines> = store.Table(),
 
   // These are by the book's id. Editions are made only from the approved manuscript.
   pub drafts: store.Table<Text, Manuscript> = store.Table(),
@@ -89,6 +94,8 @@ pub type State {
 }
 
 pub State is store.Tables
+
+pub fn State.house_lines(self) -> Lines { @vocabulary.get(house_key) else [] }
 
 pub fn State.settlements_of(self, id: Str) -> List<Settlement> { @settlements.get(id) else [] }
 
@@ -135,10 +142,21 @@ pub State is saved_state.Stored {
   // This runs after every change, whichever route made it. If a rule is broken, nothing is saved.
   fn rules(before: State, after: State, edit tx: Tx) {
     // A new table won't compile until it's listed here.
-    State { grades, drafts, approved, settlements, holds, editions, inspections, releases } = after
+    State {
+      grades,
+      vocabulary,
+      drafts,
+      approved,
+      settlements,
+      holds,
+      editions,
+      inspections,
+      releases,
+    } = after
 
     is_editor = tx.role == Role.editor.number
     editors_edit = grades.all_changes(before.grades, (_, _, _) => is_editor)
+      and vocabulary.all_changes(before.vocabulary, (_, _, _) => is_editor)
       and drafts.all_changes(before.drafts, (_, _, _) => is_editor)
       and editions.all_changes(before.editions, (_, _, _) => is_editor)
     tx.guard_rule("only an editor edits", editors_edit)

@@ -31,6 +31,7 @@ fn with_book() -> State {
 
 test "only an editor edits" {
   expect roles_allowed(with_book(), state => state.grades.put(1, "山")) == [:editor]
+  expect roles_allowed(with_book(), state => state.vocabulary.put(house_key, [])) == [:editor]
   expect roles_allowed(with_book(), state => state.drafts.put("book", first)) == [:editor]
   expect roles_allowed(with_book(), state => state.editions.put(key, edition)) == [:editor]
 }
