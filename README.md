@@ -82,7 +82,7 @@ go through `GET /staff` for any that shouldn't.
 | `GET /vocabulary` | staff | The house's `vocabulary`, as it was sent |
 | `PUT /vocabulary` | editor | Replaces that `vocabulary` |
 | `GET /books`, `GET /books/:id`, `GET /books/:id/approved` | staff | The books, a draft, or what's approved |
-| `POST /books` | editor | `title`, `text`, `glossary` |
+| `POST /books` | editor | `title`, `text`, `glossary`, `vocabulary` |
 | `PATCH /books/:id` | editor | Any of those, and the `revision` that was edited |
 | `PUT /books/:id/approved` | proofreader | Approves the draft's `revision`. Returns any `dropped_settlements` |
 | `GET /books/:id/editions` | staff | The editions' settings |

@@ -7,12 +7,17 @@ import ./access { Editor, Proofreader }
 import ./holds
 import ./settlements
 import ./state { BookText, database, Entries, Manuscript, State, Title }
+import ./vocabulary { Line, Lines }
 import ./words { Entry, Glossary, Settlement }
 
 pub fn add_routes(edit router: http.Router<Text>) {
   router.read("GET /books", list)
+
+  // allow(mass-assignment): an editor chooses every field of a vocabulary's line
   router.write("POST /books", create)
   router.read("GET /books/:id", show_draft)
+
+  // allow(mass-assignment): an editor chooses every field of a vocabulary's line
   router.write("PATCH /books/:id", revise)
   router.read("GET /books/:id/approved", show_approved)
   router.write("PUT /books/:id/approved", approve)
@@ -51,11 +56,17 @@ fn list(_: SignedIn<Text>, request: Request, wanted: Wanted) -> BookList {
   })
 }
 
-data ManuscriptView is Json { revision: Int, title: Text, text: Text, glossary: List<Entry> }
+data ManuscriptView is Json {
+  revision: Int,
+  title: Text,
+  text: Text,
+  glossary: List<Entry>,
+  vocabulary: List<Line>,
+}
 
 fn view(manuscript: Manuscript) -> ManuscriptView {
-  Manuscript { revision, title, text, glossary } = manuscript
-  ManuscriptView { revision, title, text, glossary }
+  Manuscript { revision, title, text, glossary, vocabulary } = manuscript
+  ManuscriptView { revision, title, text, glossary, vocabulary }
 }
 
 fn show_draft(_: SignedIn<Text>, request: Request, id: Str) -> ManuscriptView {
@@ -70,19 +81,31 @@ fn show_approved(_: SignedIn<Text>, request: Request, id: Str) -> ManuscriptView
 type NewEntries = Entries
   where Glossary(it).is_within_limit(), "must have at most 32 readings for a word and its ending"
 
-data NewBook is Json { title: Title, text: BookText, glossary: NewEntries = [] }
+data NewBook is Json {
+  title: Title,
+  text: BookText,
+  glossary: NewEntries = [],
+  vocabulary: Lines = [],
+}
 
 fn create(editor: Editor, request: Request, new: NewBook) -> Response {
   database.write(request, editor.caller, (state, tx) => {
     id = tx.new_id()
-    draft = Manuscript { revision: 1, title: new.title, text: new.text, glossary: new.glossary }
+    NewBook { title, text, glossary, vocabulary } = new
+    draft = Manuscript { revision: 1, title, text, glossary, vocabulary }
     state.drafts.insert(id, draft)
     Created(summary(state, id, draft)).respond()
   })
 }
 
 // `revision` is the one that the editor started from. What's left out stays as it is.
-data Edit is Json { revision: Int, title: Title?, text: BookText?, glossary: NewEntries? }
+data Edit is Json {
+  revision: Int,
+  title: Title?,
+  text: BookText?,
+  glossary: NewEntries?,
+  vocabulary: Lines?,
+}
 
 fn revise(editor: Editor, request: Request, id: Str, change: Edit) -> Response {
   database.write(request, editor.caller, (state, _) => {
@@ -93,6 +116,7 @@ fn revise(editor: Editor, request: Request, id: Str, change: Edit) -> Response {
       title: change.title else current.title,
       text: change.text else current.text,
       glossary: change.glossary else current.glossary,
+      vocabulary: change.vocabulary else current.vocabulary,
     }
 
     state.drafts.put(id, draft)

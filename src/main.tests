@@ -54,9 +54,22 @@ fn hire_team(name: Str = "kodama") -> Team {
 const glossary = `[{"word":"山","readings":["やま"]},{"word":"湖","readings":["みずうみ"]},{"word":"今日","readings":["きょう","こんにち"]},{"word":"生","followed_by":"き","readings":["い"]}]`
 
 // Returns the path of a new book.
-fn Team.draft(self, text: Str, title: Str = "山の本", entries: Str = glossary) -> Text {
-  body =
-    `{"title":` + json.quote(title) + `,"text":` + json.quote(text) + `,"glossary":` + entries + "}"
+fn Team.draft(
+  self,
+  text: Str,
+  title: Str = "山の本",
+  entries: Str = glossary,
+  lines: [Str] = [],
+) -> Text {
+  body = `{"title":`
+    + json.quote(title)
+    + `,"text":`
+    + json.quote(text)
+    + `,"glossary":`
+    + entries
+    + `,"vocabulary":[`
+    + lines.join(",")
+    + "]}"
   "/books/{@editor.post("/books", body).text_at("id")}"
 }
 
@@ -773,15 +786,63 @@ test "a bad or repeated line leaves the house's vocabulary as it was" with scena
   })
 }
 
+// Drafts a book's own lines, and leaves the rest of it as it is.
+fn Team.draft_lines(self, book: Str, lines: [Str]) -> Reply {
+  revision = @editor.get(book).int_at("revision")
+  @editor.patch(book, "\{\"revision\":{revision},\"vocabulary\":[{lines.join(",")}]}")
+}
+
+test "a book's own lines are drafted and approved as its glossary is" with scenarios {
+  with_server(() => {
+    team = hire_team()
+    bare = team.editor.post("/books", `{"title":"山","text":"山"}`).text_at("id")
+    expect team.editor.get("/books/{bare}").json_at("vocabulary") == "[]"
+
+    (first, second) = ("[{house_lines[0]}]", "[{house_lines.join(",")}]")
+    book = team.draft("山", lines: house_lines[..1])
+    expect team.approve(book, 1).status() == 200
+    expect team.draft_lines(book, house_lines).int_at("revision") == 2
+    expect team.editor.patch(book, `{"revision":2,"title":"川"}`).status() == 200
+    expect team.editor.get(book).json_at("vocabulary") == second
+    expect team.editor.get("{book}/approved").json_at("vocabulary") == first
+
+    expect team.approve(book, 3).status() == 200
+    expect team.draft_lines(book, []).status() == 200
+    expect team.editor.get(book).json_at("vocabulary") == "[]"
+    expect team.editor.get("{book}/approved").json_at("vocabulary") == second
+    expect team.editor.get("/vocabulary").body == vocabulary_of([])
+  })
+}
+
+test "a book with a bad or repeated line isn't saved" with scenarios {
+  with_server(() => {
+    team = hire_team()
+    book = team.draft("山")
+    for line in bad_lines {
+      lines = house_lines[..] + [line]
+      expect team.draft_lines(book, lines).status() == 400
+      body = `{"title":"山","text":"山","vocabulary":[` + lines.join(",") + "]}"
+      expect team.editor.post("/books", body).status() == 400
+    }
+
+    books = team.editor.get("/books")
+    expect books.int_at("books.size") == 1 and books.int_at("books.0.revision") == 1
+  })
+}
+
 // The store of a server from before there were holds, whose usual rules had fewer marks. It has two
 // books, each with an edition named old, for which no rules were given. The second's 湖 was settled
 // as うみ and then edited, and it was released after that.
 const old_data = embed "../test/old_data/"
 
+fn start_on_old_data() {
+  for (name, bytes) in old_data { scenarios.write_file("data/{name}", bytes) }
+  start(["ADMIN_NAME=heir", "ADMIN_PASSWORD=heir password"])
+}
+
 test "older data keeps its punctuation rules and its releases, and holds nothing" with scenarios {
   scenarios.run(main, autostart: false, () => {
-    for (name, bytes) in old_data { scenarios.write_file("data/{name}", bytes) }
-    start(["ADMIN_NAME=heir", "ADMIN_PASSWORD=heir password"])
+    start_on_old_data()
     expect add_account(log_in("heir"), "eri", "editor").status() == 201
     editor = log_in("eri")
     team = Team { editor, proofreader: editor, publisher: editor }
@@ -795,6 +856,23 @@ test "older data keeps its punctuation rules and its releases, and holds nothing
 
     expect team.open_words(lake) == "日(1,2)"
     expect shown(anonymous().get(released(lake))) == "３日(ひ)に湖(みずうみ)へゆく。"
+  })
+}
+
+test "older data has empty vocabularies, and its inspections stay valid" with scenarios {
+  scenarios.run(main, autostart: false, () => {
+    start_on_old_data()
+    expect add_account(log_in("heir"), "pia", "proofreader").status() == 201
+    proofreader = log_in("pia")
+    team = Team { editor: proofreader, proofreader, publisher: proofreader }
+    lake = "/books/{proofreader.get("/books").text_at("books.1.id")}"
+    for path in ["/vocabulary", lake, "{lake}/approved"] {
+      expect proofreader.get(path).json_at("vocabulary") == "[]"
+    }
+
+    // This gives 日 the reading that it had when the page was inspected.
+    team.settle_at(lake, (1, 2), "日", "ひ")
+    expect team.pages("{lake}/editions/old").text_at("pages.0.status") == "inspected"
   })
 }
 
@@ -940,12 +1018,14 @@ test "an admin can disable anyone else, nobody who's disabled can act, and an ad
 fn set_up_house(name: Str) -> Customer {
   (admin, team) = (log_in("root"), hire_team(name))
   expect team.editor.put("/grades/1", `{"kanji":"山"}`).status() == 200
-  expect team.set_house_lines([house_lines[0]]).status() == 200
-  book = team.draft("山の{name}", title: name)
+  lines = [house_lines[0], `{"word":"山","reading":"やま","known_from":1,"every_time":true}`]
+  expect team.set_house_lines(lines).status() == 200
+  book = team.draft("山の{name}", title: name, lines: lines)
   expect team.revise(book, 1, "今日の山\n{name}").status() == 200
   expect team.editor.patch(book, `{"revision":2,"glossary":` + glossary + "}").status() == 200
-  expect team.approve(book, 3).status() == 200
-  expect team.settle(book, 3, 1, "きょう").status() == 200
+  expect team.draft_lines(book, lines).status() == 200
+  expect team.approve(book, 4).status() == 200
+  expect team.settle(book, 4, 1, "きょう").status() == 200
   edition = team.add_edition(book)
   proof = team.pages(edition)
   expect team.inspect(edition, proof).status() == 204

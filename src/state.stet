@@ -28,7 +28,13 @@ pub type BookText = Text
 pub type Entries = List<Entry> where it.size <= 50_000, "must have at most 50,000 entries"
 
 // What an editor supplies for a book. Each edit adds 1 to `revision`.
-pub data Manuscript { revision: Int, title: Title, text: BookText, glossary: Entries }
+pub data Manuscript {
+  revision: Int,
+  title: Title,
+  text: BookText,
+  glossary: Entries,
+  vocabulary: Lines = [],
+}
 
 pub type Marks = Text where it.char_count() <= 1_000, "must be at most 1,000 characters"
 
