@@ -37,7 +37,7 @@ data WordList is Json { revision: Int, total: Int, words: List<WordView> }
 const context_size = 12
 
 fn view(found: Appearance, characters: [Str], glossary: Glossary) -> WordView {
-  Appearance { start, end, paragraph, position, reading, is_settled } = found
+  Appearance { start, end, paragraph, position, reading, is_settled, .. } = found
   word = characters[start..end].join("")
   before = characters[..start].last_items(context_size).join("")
   after = characters[end..].first_items(context_size).join("")

@@ -82,14 +82,15 @@ pub fn is_unlearned(character: Str, learned: Set<Text>) -> Bool {
     and not learned.has(character)
 }
 
-// One appearance of an unfamiliar word, which is at `start..end` among the text's characters.
+// One appearance of a word, which is at `start..end` among the text's characters.
 pub data Appearance {
   start: Size,
   end: Size,
   paragraph: Int,
   position: Int,
-  reading: Text?,  // This is none while it's an open question.
+  reading: Text?,  // An unfamiliar word is an open question while this is none.
   is_settled: Bool,
+  has_unlearned_kanji: Bool,
 }
 
 spec fn paragraph_at(characters: [Str], at: Int) -> Int {
@@ -178,9 +179,34 @@ pub fn find_unfamiliar(
     }
   }
 
-  // Each word has such a character, is whole, and is listed at its own place.
+  claim result == find_all(characters, glossary, settlements, holds, learned)
+    .filter(word => word.has_unlearned_kanji)
+
+  find_all(characters, glossary, settlements, holds, learned)
+    .filter(word => word.has_unlearned_kanji)
+}
+
+// Returns every word in order, whether or not it's familiar.
+pub fn find_all(
+  characters: [Str],
+  glossary: Glossary,
+  settlements: [Settlement],
+  holds: [Hold],
+  learned: Set<Text>,
+) -> List<Appearance> {
+  claim are_in_order(result, characters.size)
+
+  // No character that can be in a word is missed.
+  claim every at in 0..characters.size {
+    if is_in_word(characters, at) {
+      any word in result { word.start <= at < word.end }
+    }
+  }
+
+  // Each word is whole, is listed at its own place, and says truly whether its kanji are learned.
   claim every word in result {
-    (any at in word.start..word.end { is_unreadable(characters, at, learned) })
+    word.has_unlearned_kanji
+        == (any at in word.start..word.end { is_unreadable(characters, at, learned) })
       and (every at in word.start..word.end { is_in_word(characters, at) })
       and is_boundary(characters, settlements, word.start)
       and is_boundary(characters, settlements, word.end)
@@ -226,7 +252,7 @@ pub fn find_unfamiliar(
     invariant is_boundary(characters, settlements, start)
 
     invariant every at in 0..start {
-      if unreadable[at] {
+      if is_in_word(characters, at) {
         any word in found { word.start <= at < word.end }
       }
     }
@@ -265,14 +291,18 @@ pub fn find_unfamiliar(
       }
 
       prove is_boundary(characters, settlements, end)
-      if unreadable[start..end].has(true) {
-        candidates = glossary.candidates(characters[start..end], characters[end..])
-        must_wait = held.has((paragraph, position))
-          or (start > 0 and japanese.leads_to_counter(characters[start - 1]))
-        reading = choose_reading(settlement?.reading, must_wait, candidates)
-        is_settled = settlement is not none
-        found.push(Appearance { start, end, paragraph, position, reading, is_settled })
-      }
+      candidates = glossary.candidates(characters[start..end], characters[end..])
+      must_wait = held.has((paragraph, position))
+        or (start > 0 and japanese.leads_to_counter(characters[start - 1]))
+      found.push(Appearance {
+        start,
+        end,
+        paragraph,
+        position,
+        reading: choose_reading(settlement?.reading, must_wait, candidates),
+        is_settled: settlement is not none,
+        has_unlearned_kanji: unreadable[start..end].has(true),
+      })
     }
 
     start = end
@@ -281,7 +311,7 @@ pub fn find_unfamiliar(
   found
 }
 
-// Says of each character whether it makes its word unfamiliar.
+// Says of each character whether it's an unlearned kanji, or repeats one.
 fn mark_unreadable(characters: [Str], learned: Set<Text>) -> List<Bool> {
   claim result.size == characters.size
   claim every at in 0..characters.size { result[at] == is_unreadable(characters, at, learned) }

@@ -88,3 +88,10 @@ test "a stale settlement is never put on other characters" {
     ..,
   }
 }
+
+test "a word whose kanji are learned is divided and read like any other" {
+  characters = japanese.characters("山と川と学校")
+  found = find_all(characters, Glossary(entries), [], [], Set.of(["山", "川", "学"]))
+  expect found.map(word => (word.position, word.reading else "?", word.has_unlearned_kanji))
+    == [(1, "やま", false), (3, "?", false), (5, "がっこう", true)]
+}
