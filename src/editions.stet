@@ -9,7 +9,7 @@ import ./books
 import ./japanese
 import ./layout { Format, Punctuation }
 import ./pages { Page, Sources }
-import ./state { database, Edition, State }
+import ./state { database, Edition, house_key, State }
 
 pub fn add_routes(edit router: http.Router<Text>) {
   router.read("GET /books/:id/editions", list)
@@ -26,7 +26,10 @@ pub fn sources(state: State, id: Str, name: Str) -> Sources {
       and result.glossary == approved.glossary
       and result.settlements == (state.settlements.row(id) else [])
       and result.holds == (state.holds.row(id) else [])
+      and result.house_lines == (state.vocabulary.row(house_key) else [])
+      and result.own_lines == approved.vocabulary
       and state.editions.row((id, name)) is some(settings)
+      and result.grade == settings.grade
       and result.format.column_height == settings.column_height
       and result.format.columns_per_page == settings.columns_per_page
       and result.format.first_page == settings.first_page
@@ -40,7 +43,10 @@ pub fn sources(state: State, id: Str, name: Str) -> Sources {
     glossary: manuscript.glossary,
     settlements: state.settlements_of(id),
     holds: state.holds_of(id),
+    grade,
     learned: character_set(state.grades.all().through(grade).values().join("")),
+    house_lines: state.house_lines(),
+    own_lines: manuscript.vocabulary,
     format: Format { column_height, columns_per_page, first_page },
     punctuation: Punctuation {
       not_at_start: mark_set(punctuation.not_at_start),

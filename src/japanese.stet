@@ -29,9 +29,12 @@ pub fn leads_to_counter(character: Str) -> Bool {
   character.char_count() == 1 and character.chars.all(c => c is '0'..='9' | '０'..='９' | 'ケ')
 }
 
+pub const longest_spelling = 32
+
 // A word as an aid covers it, which leaves out any kana that follow its kanji.
 pub type Spelling = Text
-  where 1 <= it.char_count() <= 32 and characters(it).all(character => is_part_of_word(character)),
+  where 1 <= it.char_count() <= longest_spelling
+      and characters(it).all(character => is_part_of_word(character)),
     "must be 1 to 32 kanji, without kana"
 
 pub type Reading = Text

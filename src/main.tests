@@ -377,6 +377,7 @@ data ListedWord is Json {
   word: Text,
   reading: Text?,
   is_settled: Bool,
+  reason: Text,
 }
 
 // Shows each open word with its paragraph and position.
@@ -827,6 +828,170 @@ test "a book with a bad or repeated line isn't saved" with scenarios {
 
     books = team.editor.get("/books")
     expect books.int_at("books.size") == 1 and books.int_at("books.0.revision") == 1
+  })
+}
+
+const graded_glossary = `[{"word":"今日","readings":["きょう"]},{"word":"一日","readings":["いちにち","ついたち"]},{"word":"角","readings":["かど","つの"]},{"word":"友達","readings":["ともだち"]},{"word":"〆切","readings":["しめきり"]},{"word":"山","readings":["やま"]},{"word":"湖","readings":["みずうみ"]},{"word":"歳","readings":["さい"]}]`
+
+// Returns a team whose house has its lines, and the lists of grades 1 and 2.
+fn hire_graded_team() -> Team {
+  team = hire_team()
+  expect team.editor.put("/grades/1", `{"kanji":"一三日山学校"}`).status() == 200
+  expect team.editor.put("/grades/2", `{"kanji":"今角切友"}`).status() == 200
+  expect team.set_house_lines(house_lines).status() == 200
+  team
+}
+
+// Returns the path of a new book with an approved text, and these lines of its own.
+fn Team.graded_book(self, text: Str, lines: [Str] = []) -> Text {
+  book = @draft(text, entries: graded_glossary, lines: lines)
+  expect @approve(book, 1).status() == 200
+  book
+}
+
+// Returns the path of an edition whose pages have 4 columns.
+fn Team.for_grade(self, book: Str, grade: Int, height: Int = 20) -> Text {
+  path = "{book}/editions/grade-{grade}"
+  settings = json.object().put("grade", grade).put("column_height", height)
+  expect @editor.put(path, settings.put("columns_per_page", 4).finish()).status() == 200
+  path
+}
+
+fn Team.shown_to(self, book: Str, grade: Int) -> Text { shown(@pages(@for_grade(book, grade))) }
+
+// Shows each listed word with its position and its reason.
+fn Team.reasons(self, edition: Str) -> Text {
+  json.decode<List<ListedWord>>(@proofreader.get("{edition}/words").json_at("words"))
+    .map(each => "{each.word}({each.position},{each.reason})")
+    .join(" ")
+}
+
+const outing = "今日は友達と山へ。今日が〆切。"
+
+test "a line makes a word unfamiliar or familiar, whatever its kanji" with scenarios {
+  with_server(() => {
+    team = hire_graded_team()
+    book = team.graded_book(outing)
+    expect team.shown_to(book, 1) == "今日(きょう)は友達(ともだち)と山へ。今日が〆切(しめきり)。"
+    expect team.reasons(team.for_grade(book, 1))
+      == "今日(1,kanji) 友達(4,kanji) 今日(10,kanji) 〆切(13,kanji)"
+
+    expect team.shown_to(book, 2) == "今日(きょう)は友達と山へ。今日が〆切(しめきり)。"
+    expect team.reasons(team.for_grade(book, 2))
+      == "今日(1,vocabulary) 今日(10,vocabulary) 〆切(13,vocabulary)"
+
+    for grade in [3, 12] {
+      expect team.shown_to(book, grade) == "今日は友達と山へ。今日が〆切(しめきり)。"
+    }
+  })
+}
+
+test "a word with a hard spelling is open until its reading says which word it is" with scenarios {
+  with_server(() => {
+    team = hire_graded_team()
+    book = team.graded_book("一日と一日と角と三角")
+    expect team.shown_to(book, 4) == "一日と一日と角と三角"
+    expect team.open_words(team.for_grade(book, 3)) == "一日(1,1) 一日(1,4)"
+    edition = team.for_grade(book, 2)
+    expect team.open_words(edition) == "一日(1,1) 一日(1,4) 角(1,7)"
+    expect team.pages(edition).text_at("error") == "open_questions"
+
+    team.settle_at(book, (1, 1), "一日", "いちにち")
+    team.settle_at(book, (1, 4), "一日", "ついたち")
+    team.settle_at(book, (1, 7), "角", "かど")
+    expect team.reasons(edition) == "一日(4,vocabulary)"
+    expect shown(team.pages(edition)) == "一日と一日(ついたち)と角と三角"
+  })
+}
+
+test "a run that contains a hard spelling is open until it's divided" with scenarios {
+  with_server(() => {
+    team = hire_graded_team()
+    book = team.graded_book("今日学校へ。")
+    expect team.shown_to(book, 3) == "今日学校へ。"
+    edition = team.for_grade(book, 2)
+    expect team.open_words(edition) == "今日学校(1,1)"
+    expect team.reasons(edition) == "今日学校(1,vocabulary)"
+    expect team.proofreader.get("{edition}/words").json_at("words.0.candidates") == "[]"
+
+    team.settle_at(book, (1, 1), "今日", "きょう")
+    expect team.open_words(edition) == ""
+    expect shown(team.pages(edition)) == "今日(きょう)学校へ。"
+  })
+}
+
+test "a known line doesn't cover another reading, or a word that waits for one" with scenarios {
+  with_server(() => {
+    team = hire_graded_team()
+    book = team.graded_book("友達といく。")
+    edition = team.for_grade(book, 2)
+    expect shown(team.pages(edition)) == "友達といく。"
+    team.settle_at(book, (1, 1), "友達", "とも")
+    expect shown(team.pages(edition)) == "友達(とも)といく。"
+
+    expect team.rewrite(book, "友達とゆく。").status() == 200
+    expect team.open_words(edition) == "友達(1,1)" and team.reasons(edition) == "友達(1,kanji)"
+    team.settle_at(book, (1, 1), "友達", "ともだち")
+    expect shown(team.pages(edition)) == "友達とゆく。"
+
+    age = team.graded_book("７歳", [`{"word":"歳","reading":"さい","known_from":1}`])
+    expect team.open_words(team.for_grade(age, 2)) == "歳(1,2)"
+    team.settle_at(age, (1, 2), "歳", "さい")
+    expect team.shown_to(age, 2) == "７歳"
+  })
+}
+
+test "a book's approved lines replace the house's, in that book alone" with scenarios {
+  with_server(() => {
+    team = hire_graded_team()
+    (book, other) = (team.graded_book(outing), team.graded_book(outing))
+    lines = [
+      `{"word":"今日","reading":"きょう","known_from":2}`,
+      `{"word":"友達","reading":"ともだち","known_from":5}`,
+    ]
+
+    by_house = "今日(きょう)は友達と山へ。今日が〆切(しめきり)。"
+    expect team.draft_lines(book, lines).status() == 200
+    expect team.editor.get(book).json_at("vocabulary") == "[{lines.join(",")}]"
+    expect team.shown_to(book, 2) == by_house
+
+    expect team.approve(book, 2).status() == 200
+    expect team.shown_to(book, 2) == "今日は友達(ともだち)と山へ。今日が〆切(しめきり)。"
+    expect team.shown_to(other, 2) == by_house
+
+    expect team.editor.patch(book, `{"revision":2,"title":"川"}`).status() == 200
+    expect team.editor.get(book).json_at("vocabulary") == "[{lines.join(",")}]"
+
+    // A line that's replaced doesn't make its spelling hard either.
+    expect team.shown_to(team.graded_book("今日学校へ。", lines), 2) == "今日学校へ。"
+  })
+}
+
+test "the house's lines shift only the pages that they change, and no release" with scenarios {
+  with_server(() => {
+    team = hire_graded_team()
+    edition = team.for_grade(team.graded_book("山へ。"), 2)
+    first = team.pages(edition)
+    expect team.inspect(edition, first).status() == 204
+    expect team.release(edition, first).status() == 201
+
+    with_lake = house_lines[..] + [`{"word":"湖","reading":"みずうみ"}`]
+    expect team.set_house_lines(with_lake).status() == 200
+    expect team.pages(edition).text_at("pages.0.status") == "inspected"
+
+    expect team.set_house_lines(with_lake + [`{"word":"山","reading":"やま"}`]).status() == 200
+    for _ in 0..2 {
+      second = team.pages(edition)
+      expect shown(second) == "山(やま)へ。" and second.text_at("pages.0.status") == "shifted"
+      for (proof, code) in [(first, "stale_proof"), (second, "not_inspected")] {
+        refusal = team.release(edition, proof)
+        expect refusal.status() == 409 and refusal.text_at("error") == code
+      }
+
+      expect shown(anonymous().get("{released(edition)}/1")) == "山へ。"
+      kill()
+      start([])
+    }
   })
 }
 
@@ -1281,7 +1446,14 @@ fn House.expect_words(self, edition: ModelEdition) {
   expected = @units(edition).filter(unit => unit.is_word).map(unit => {
     (paragraph, position) = @book.place(unit.start)
     is_settled = @book.cells[unit.start].settled is not none
-    ListedWord { paragraph, position, word: unit.text(), reading: unit.reading, is_settled }
+    ListedWord {
+      paragraph,
+      position,
+      word: unit.text(),
+      reading: unit.reading,
+      is_settled,
+      reason: "kanji",
+    }
   })
 
   listed = @team.proofreader.get("{edition.path}/words?limit=5000").json_at("words")

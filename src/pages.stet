@@ -5,6 +5,7 @@ part pages_terms, pages_lemmas
 import json { Json }
 import ./japanese
 import ./layout { Format, Piece, Punctuation, Spot, Word }
+import ./vocabulary { Line, Vocabulary }
 import ./words { Appearance, Entry, Glossary, Hold, Settlement }
 
 pub const max_pages = 10_000
@@ -15,7 +16,10 @@ pub data Sources {
   glossary: List<Entry>,
   settlements: List<Settlement>,
   holds: List<Hold>,
+  grade: Int,
   learned: Set<Text>,
+  house_lines: List<Line>,
+  own_lines: List<Line>,
   format: Format,
   punctuation: Punctuation,
 }
@@ -86,30 +90,42 @@ pub fn typeset(sources: Sources) -> List<Page> {
   pages
 }
 
-fn pieces_of(sources: Sources) -> List<Piece> {
-  // A kanji that the reader hasn't learned is never set as plain text, which could have no aid.
-  claim if succeeds {
-    every piece in result {
-      if piece is :character(text) { not words.is_unlearned(text, sources.learned) }
-    }
-  }
+// `characters` are those of the sources' text, and `glossary` is made from their entries.
+pub fn Sources.unfamiliar_words(self, characters: [Str], glossary: Glossary) -> List<Appearance> {
+  vocabulary = Vocabulary(@house_lines, @own_lines, @grade)
+  words.find_unfamiliar(characters, glossary, @settlements, @holds, @learned, vocabulary)
+}
 
+fn pieces_of(sources: Sources) -> List<Piece> {
+  // A kanji that the reader hasn't learned is never set as plain text, which could have no aid,
+  // unless a known line has its word's spelling and reading.
   claim if succeeds {
     characters = japanese.characters(sources.text)
-    unfamiliar = words.find_unfamiliar(
+    all = words.find_all(
       characters,
       Glossary(sources.glossary),
       sources.settlements,
       sources.holds,
       sources.learned,
     )
-    is_cut(result, characters, unfamiliar)
+    vocabulary = Vocabulary(sources.house_lines, sources.own_lines, sources.grade)
+    every at, piece in result {
+      if piece is :character(text) and words.is_unlearned(text, sources.learned) {
+        any word in all {
+          word.start <= length_of(result[..at]) < word.end
+            and vocabulary.is_known(characters[word.start..word.end], word.reading)
+        }
+      }
+    }
+  }
+
+  claim if succeeds {
+    characters = japanese.characters(sources.text)
+    is_cut(result, characters, sources.unfamiliar_words(characters, Glossary(sources.glossary)))
   }
 
   all = japanese.characters(sources.text)
-  glossary = Glossary(sources.glossary)
-  found = words.find_unfamiliar(all, glossary, sources.settlements, sources.holds, sources.learned)
-  cut_into_pieces(all, found)
+  cut_into_pieces(all, sources.unfamiliar_words(all, Glossary(sources.glossary)))
 }
 
 fn cut_into_pieces(characters: [Str], unfamiliar: [Appearance]) -> List<Piece> {

@@ -13,7 +13,10 @@ fn sources_for(text: Str, format: Format, learned: Set<Text> = Set()) -> Sources
     ],
     settlements: [],
     holds: [],
+    grade: 1,
     learned,
+    house_lines: [],
+    own_lines: [],
     format,
     punctuation: Punctuation {
       not_at_start: Set.of(["。", "」"]),
@@ -119,7 +122,10 @@ fn expect_as_in_model(
     glossary: model.glossary,
     settlements: settled,
     holds: [],
+    grade: 1,
     learned: set_of(learned),
+    house_lines: [],
+    own_lines: [],
     format,
     punctuation: Punctuation {
       not_at_start: set_of(rules.not_at_start),

@@ -19,7 +19,6 @@ pub fn add_routes(edit router: http.Router<Text>) {
 pub type Proof {
   pub readonly sources: Sources,
   pub readonly revision: Int,
-  pub readonly grade: Int,
   // A release shares these, and so needn't copy a whole book.
   pub readonly pages: Frozen<List<Page>>,
   page_prints: List<Fingerprint>,
@@ -34,18 +33,16 @@ pub fn current(state: State, id: Str, name: Str) -> Proof {
 
   sources = editions.sources(state, id, name)
   revision = books.approved_manuscript(state, id).revision
-  grade = error.found(state.editions.get((id, name))).grade
   all = editions.typeset(sources)
   page_prints = fingerprints.of_pages(all, sources.format)
-  fingerprint = fingerprints.of_edition(revision, grade, page_prints)
-  Proof { sources, revision, grade, pages: Frozen.of(all), page_prints, fingerprint }
+  fingerprint = fingerprints.of_edition(revision, sources.grade, page_prints)
+  Proof { sources, revision, pages: Frozen.of(all), page_prints, fingerprint }
 }
 
 // Whether `current` would still return this proof. That's much quicker to tell than to make one.
 pub fn Proof.is_current(self, state: State, id: Str, name: Str) -> Bool {
   editions.sources(state, id, name) == @sources
     and books.approved_manuscript(state, id).revision == @revision
-    and state.editions.get((id, name))?.grade == @grade
 }
 
 // A page is `shifted` if it has changed since it was last inspected.

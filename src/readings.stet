@@ -21,12 +21,16 @@ pub fn add_routes(edit router: http.Router<Text>) {
 type PageSize = Int where 1 <= it <= 5_000
 data Wanted is http.Query { open: Bool = false, skip: Size = 0, limit: PageSize = 200 }
 
+// Why a word is unfamiliar. It's `kanji` whenever those alone would make it so.
+type Reason = kanji | vocabulary
+
 data WordView is Json {
   paragraph: Int,
   position: Int,
   word: Text,
   reading: Text?,
   is_settled: Bool,
+  reason: Reason,
   candidates: List<Text>,
   context: Text,
 }
@@ -48,6 +52,7 @@ fn view(found: Appearance, characters: [Str], glossary: Glossary) -> WordView {
     word,
     reading,
     is_settled,
+    reason: if found.has_unlearned_kanji { :kanji } else { :vocabulary },
     candidates,
     context: "{before}【{word}】{after}",
   }
@@ -60,9 +65,7 @@ fn list_words(_: SignedIn<Text>, request: Request, id: Str, name: Str, wanted: W
     sources = editions.sources(state, id, name)
     characters = japanese.characters(sources.text)
     glossary = Glossary(sources.glossary)
-    var found = words.find_unfamiliar(
-      characters, glossary, sources.settlements, sources.holds, sources.learned,
-    )
+    var found = sources.unfamiliar_words(characters, glossary)
     if wanted.open { found.retain(each => each.reading is none) }
 
     listed = found[min(wanted.skip, found.size)..].first_items(wanted.limit)

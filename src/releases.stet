@@ -87,7 +87,7 @@ fn add(edit state: State, proof: Proof, id: Str, name: Str, by: Str, at: Moment)
   release = Release {
     title: books.approved_manuscript(state, id).title,
     revision: proof.revision,
-    grade: proof.grade,
+    grade: proof.sources.grade,
     format: proof.sources.format,
     pages: proof.pages,
     fingerprint: proof.fingerprint,

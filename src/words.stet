@@ -5,6 +5,7 @@
 import json { Json }
 import unicode
 import ./japanese { Reading, Spelling }
+import ./vocabulary { Vocabulary }
 
 pub type Ending = Text
   where it.char_count() <= 8 and it.chars.all(c => japanese.is_hiragana(c)),
@@ -162,28 +163,31 @@ pub fn find_unfamiliar(
   settlements: [Settlement],
   holds: [Hold],
   learned: Set<Text>,
+  vocabulary: Vocabulary,
 ) -> List<Appearance> {
   claim are_in_order(result, characters.size)
 
-  // No kanji that the reader hasn't learned is missed.
+  // No kanji that the reader hasn't learned is missed, and nor is a mark that repeats one, unless
+  // a known line has its word's spelling and reading.
   claim every at in 0..characters.size {
-    if is_unlearned(characters[at], learned) {
-      any word in result { word.start <= at < word.end }
+    if is_unlearned(characters[at], learned) or is_unreadable(characters, at, learned) {
+      any word in find_all(characters, glossary, settlements, holds, learned) {
+        word.start <= at < word.end
+          and (result.has(word)
+            or vocabulary.is_known(characters[word.start..word.end], word.reading))
+      }
     }
   }
 
-  // Nor is a mark that repeats one, however the settlements divide its run.
-  claim every at in 0..characters.size {
-    if is_unreadable(characters, at, learned) {
-      any word in result { word.start <= at < word.end }
+  var found = List<Appearance>()
+  for word in find_all(characters, glossary, settlements, holds, learned) {
+    spelled = characters[word.start..word.end]
+    if vocabulary.is_unfamiliar(spelled, word.reading, word.has_unlearned_kanji) {
+      found.push(word)
     }
   }
 
-  claim result == find_all(characters, glossary, settlements, holds, learned)
-    .filter(word => word.has_unlearned_kanji)
-
-  find_all(characters, glossary, settlements, holds, learned)
-    .filter(word => word.has_unlearned_kanji)
+  found
 }
 
 // Returns every word in order, whether or not it's familiar.

@@ -1,5 +1,6 @@
 import sim
 import tasks
+import ./vocabulary { Line }
 
 const entries: List<Entry> = [
   Entry { word: "山", readings: ["やま"] },
@@ -15,10 +16,15 @@ const entries: List<Entry> = [
 ]
 
 // Lists the unfamiliar words, each with its reading or a ?.
-fn found_in(text: Str, learned: Str = "", settlements: [Settlement] = []) -> Text {
+fn found_in(
+  text: Str,
+  learned: Str = "",
+  settlements: [Settlement] = [],
+  lines: [Line] = [],
+) -> Text {
   characters = japanese.characters(text)
   known = Set.of(learned.char_list().map(c => "{c}"))
-  find_unfamiliar(characters, Glossary(entries), settlements, [], known)
+  find_unfamiliar(characters, Glossary(entries), settlements, [], known, Vocabulary(lines, [], 2))
     .map(each => "{characters[each.start..each.end].join("")}={each.reading else "?"}")
     .join(" ")
 }
@@ -94,4 +100,52 @@ test "a word whose kanji are learned is divided and read like any other" {
   found = find_all(characters, Glossary(entries), [], [], Set.of(["山", "川", "学"]))
   expect found.map(word => (word.position, word.reading else "?", word.has_unlearned_kanji))
     == [(1, "やま", false), (3, "?", false), (5, "がっこう", true)]
+}
+
+test "a word's own line decides it, whatever it contains" {
+  lines = [
+    Line { word: "学校", reading: "がっこう" },
+    Line { word: "学校山", reading: "まなびやま", known_from: 2 },
+  ]
+
+  for (reading, found) in [("まなびやま", ""), ("がっこうやま", "学校山=がっこうやま")] {
+    settled = Settlement { paragraph: 1, position: 1, word: "学校山", reading }
+    expect found_in("学校山", each("", "学校山"), [settled], lines) == found
+  }
+}
+
+test "a line supplies no reading" {
+  expect found_in("川", lines: [Line { word: "川", reading: "かわ", known_from: each(2, 3) }])
+    == "川=?"
+}
+
+test "a hard spelling is found anywhere in a run, however long either is" {
+  lines = [Line { word: "火" + "川".repeat(each(1, 31)), reading: "よみ" }]
+  run = "山".repeat(each(0, 1, 40)) + lines[0].word + "山".repeat(each(0, 1, 40))
+  expect found_in(run, learned: "山火川", lines: lines) == "{run}=?"
+  expect found_in(run.replace("火", "火の"), learned: "山火川", lines: lines) == ""
+}
+
+test "a variation selector is part of its character, in a line as in the text" {
+  variant = "山\u{e0100}"
+  settled = [Settlement { paragraph: 1, position: 1, word: variant, reading: "やま" }]
+  plain = Line { word: "山", reading: "やま", known_from: 0 }
+  expect found_in(variant, "山", settled, [plain]) == "{variant}=やま"
+  expect found_in(variant, "山", settled, [Line { ..plain, word: variant }]) == ""
+
+  // This is two code points, but a single character.
+  mark = "〆\u{e0100}"
+  expect found_in("{mark}山", learned: "山", lines: [Line { word: mark, reading: "しめ" }]) == ""
+}
+
+test "each part of a divided run is judged alone, even if that splits a hard word" {
+  lines = [
+    Line { word: "学校", reading: "がっこう" },
+    Line { word: "人", reading: "ひと", known_from: 0 },
+  ]
+  half = Settlement { paragraph: 1, position: 1, word: "学", reading: "がっ" }
+  expect found_in("学校", "学校", [half], lines) == ""
+
+  person = Settlement { paragraph: 1, position: 1, word: "人", reading: "ひと" }
+  expect found_in("人々", "", [person], lines) == "々=?"
 }
