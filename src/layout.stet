@@ -33,7 +33,8 @@ pub data Punctuation {
 }
 
 // A word that the reader can't read yet. The same kanji with another reading are another word.
-pub data Word { characters: List<Text>, reading: Text }
+// With `every_time`, it has its aid at every appearance, and not just the first on a spread.
+pub data Word { characters: List<Text>, reading: Text, every_time: Bool = false }
 
 // What the layout never divides.
 pub type Piece = character(Text) | word(Word) | paragraph_end
@@ -58,7 +59,11 @@ fn Piece.cells(self, has_aid: Bool) -> Size {
   }
 }
 
-fn Piece.needs_aid(self, seen: Set<Word>) -> Bool { self is :word(word) and not seen.has(word) }
+// What comes before this piece on its spread is the words in `seen`, and then the pieces in
+// `since`.
+fn Piece.needs_aid(self, seen: Set<Word>, since: [Piece]) -> Bool {
+  self is :word(word) and (word.every_time or not (seen.has(word) or since.has(self)))
+}
 
 fn Piece.starts_with(self, marks: Set<Text>) -> Bool {
   match self {
@@ -167,14 +172,22 @@ pub fn place(pieces: [Piece], format: Format, punctuation: Punctuation) -> List<
     }
   }
 
-  // Only a word has an aid, and only at its first appearance on the spread.
+  // A word that's to have its aid every time does.
+  claim if succeeds {
+    every i in 0..pieces.size {
+      if pieces[i] is :word(word) and word.every_time { result[i].has_aid }
+    }
+  }
+
+  // Only a word has an aid, and any other has it only at its first appearance on the spread.
   claim if succeeds {
     every i in 0..pieces.size {
       if result[i].has_aid {
-        pieces[i] is :word(_) and every j in 0..i {
-          pieces[j] != pieces[i]
-            or spread_at(result[j].column, format) != spread_at(result[i].column, format)
-        }
+        pieces[i] is :word(word)
+          and (word.every_time or every j in 0..i {
+            pieces[j] != pieces[i]
+              or spread_at(result[j].column, format) != spread_at(result[i].column, format)
+          })
       }
     }
   }
@@ -230,7 +243,7 @@ pub fn place(pieces: [Piece], format: Format, punctuation: Punctuation) -> List<
       row = 0
     }
 
-    has_aid = piece.needs_aid(seen)
+    has_aid = piece.needs_aid(seen, [])
     cells = piece.cells(has_aid)
     if row + cells > lowest_end(piece, format, punctuation) { fail TooLong { piece: at } }
     if piece is :word(word) { seen.add(word) }
@@ -253,7 +266,7 @@ fn next_group_fits(
   for at, piece in pieces {
     if piece is :paragraph_end { break }
     if at > 0 and punctuation.allows_break(pieces[at - 1], piece) { break }
-    end += piece.cells(piece.needs_aid(seen) and not pieces[..at].has(piece))
+    end += piece.cells(piece.needs_aid(seen, pieces[..at]))
     if end > lowest_end(piece, format, punctuation) { return false }
   }
 

@@ -105,3 +105,11 @@ test "a word that's tied to its own repeat needs room for only one aid" {
   spots = place(pieces_of("あ湖湖"), Format { ..small, column_height: 4 }, tied)
   expect spots.all(spot => spot.column == 0)
 }
+
+test "a word that's tied to its own repeat needs room for both aids, if it has one every time" {
+  tied = Punctuation { not_at_end: Set.of(["湖"]) }
+  lake = Piece.word(Word { characters: ["湖"], reading: "みずうみ", every_time: true })
+  spots = place([:character("あ"), lake, lake], Format { ..small, column_height: 4 }, tied)
+  expect spots.map(spot => (spot.column, spot.cells, spot.has_aid))
+    == [(0, 1, false), (1, 2, true), (1, 2, true)]
+}

@@ -967,6 +967,45 @@ test "a book's approved lines replace the house's, in that book alone" with scen
   })
 }
 
+test "a hard line with every_time gives its word an aid, and room for it, at every appearance"
+    with scenarios {
+  with_server(() => {
+    team = hire_graded_team()
+    book = team.graded_book("湖と湖と湖")
+    edition = team.for_grade(book, 2, height: 5)
+    expect shown(team.pages(edition)) == "湖(みずうみ)と湖と|湖"
+
+    name = `{"word":"湖","reading":"みずうみ","known_from":3,"every_time":true}`
+    expect team.draft_lines(book, [name]).status() == 200
+    expect team.approve(book, 2).status() == 200
+    proof = team.pages(edition)
+    expect shown(proof) == "湖(みずうみ)と湖(みずうみ)|と湖(みずうみ)"
+    columns = json.decode<Page>(proof.json_at("pages.0")).columns
+    expect columns.map(column => column.runs.map(run => run.cells)) == [[2, 1, 2], [1, 2]]
+    expect shown(team.pages(team.for_grade(book, 3, height: 5))) == "湖と湖と湖"
+  })
+}
+
+test "every_time counts only on the line that decides a word" with scenarios {
+  with_server(() => {
+    team = hire_graded_team()
+    today = `{"word":"今日","reading":"きょう","every_time":true}`
+    expect team.set_house_lines([today]).status() == 200
+
+    book = team.graded_book("今日と今日と今日中と今日中と今日と今日")
+    for position in [7, 11] {
+      team.settle_at(book, (1, position), "今日中", "きょうじゅう")
+    }
+
+    for position in [15, 18] { team.settle_at(book, (1, position), "今日", "こんにち") }
+    expect team.shown_to(book, 1)
+      == "今日(きょう)と今日(きょう)と今日中(きょうじゅう)と今日中と今日(こんにち)と今日"
+
+    replaced = team.graded_book("今日と今日", [`{"word":"今日","reading":"きょう"}`])
+    expect team.shown_to(replaced, 1) == "今日(きょう)と今日"
+  })
+}
+
 test "the house's lines shift only the pages that they change, and no release" with scenarios {
   with_server(() => {
     team = hire_graded_team()

@@ -134,7 +134,7 @@ fn cut_into_pieces(characters: [Str], unfamiliar: [Appearance]) -> List<Piece> {
   claim if succeeds { is_cut(result, characters, unfamiliar) }
 
   var pieces = List<Piece>(), done: Size = 0
-  for index, Appearance { start, end, reading: found, .. } in unfamiliar {
+  for index, Appearance { start, end, reading: found, every_time, .. } in unfamiliar {
     invariant done == if index == 0 { 0 } else { unfamiliar[index - 1].end }
     invariant is_cut_up_to(done, pieces, characters, unfamiliar)
 
@@ -145,7 +145,8 @@ fn cut_into_pieces(characters: [Str], unfamiliar: [Appearance]) -> List<Piece> {
       pieces.push(plain_piece(characters[at]))
     }
 
-    pieces.push(:word(Word { characters: characters[start..end].map(each => Text(each)), reading }))
+    spelled = characters[start..end].map(each => Text(each))
+    pieces.push(:word(Word { characters: spelled, reading, every_time }))
     done = end
   }
 

@@ -13,6 +13,7 @@ spec fn stands_for(piece: Piece, start: Int, characters: [Str], unfamiliar: [App
       found.start == start
         and found.end == start + word.characters.size
         and found.reading == word.reading
+        and found.every_time == word.every_time
         and every at, character in word.characters { characters.get(start + at) == character }
     }
     :character(text) => is_plain and text != "\n" and characters.get(start) == text

@@ -24,22 +24,31 @@ pub type Lines = List<Line>
     "must have no two lines with the same word and reading"
 
 // What the lines that are in force say to the readers of one grade.
-pub type Vocabulary { hard: Set<Term>, known: Set<Term>, hard_spellings: Set<Text> }
+pub type Vocabulary {
+  hard: Set<Term>,
+  known: Set<Term>,
+  hard_spellings: Set<Text>,
+  every_time: Set<Term>,
+}
 
 // `own` is the book's lines.
 pub fn Vocabulary.new(house: [Line], own: [Line], grade: Int) -> Vocabulary {
   replaced = Set.of(own.map(line => line.term()))
-  var hard = Set<Term>(), known = Set<Term>(), hard_spellings = Set<Text>()
+  var hard = Set<Term>()
+  var known = Set<Term>()
+  var hard_spellings = Set<Text>()
+  var every_time = Set<Term>()
   for line in house.filter(each => not replaced.has(each.term())) + own {
     if line.known_from is some(first) and first <= grade {
       known.add(line.term())
     } else {
       hard.add(line.term())
       hard_spellings.add(line.word)
+      if line.every_time == true { every_time.add(line.term()) }
     }
   }
 
-  Vocabulary { hard, known, hard_spellings }
+  Vocabulary { hard, known, hard_spellings, every_time }
 }
 
 pub spec fn Vocabulary.is_known(self, word: [Str], reading: Text?) -> Bool {
@@ -60,6 +69,10 @@ pub fn Vocabulary.is_unfamiliar(
   }
 
   has_unlearned_kanji or @has_hard_part(word) or (reading is none and @hard_spellings.has(spelling))
+}
+
+pub fn Vocabulary.aids_every_time(self, word: [Str], reading: Text?) -> Bool {
+  reading is some(sound) and @every_time.has((word.join(""), sound))
 }
 
 // Whether a word contains a shorter hard spelling of two or more characters. A run of kanji may be

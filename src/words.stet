@@ -92,6 +92,7 @@ pub data Appearance {
   reading: Text?,  // An unfamiliar word is an open question while this is none.
   is_settled: Bool,
   has_unlearned_kanji: Bool,
+  every_time: Bool = false,  // Whether it has its aid even as a repeat. A vocabulary says so.
 }
 
 spec fn paragraph_at(characters: [Str], at: Int) -> Int {
@@ -173,7 +174,7 @@ pub fn find_unfamiliar(
     if is_unlearned(characters[at], learned) or is_unreadable(characters, at, learned) {
       any word in find_all(characters, glossary, settlements, holds, learned) {
         word.start <= at < word.end
-          and (result.has(word)
+          and (result.any(each => each.start == word.start and each.end == word.end)
             or vocabulary.is_known(characters[word.start..word.end], word.reading))
       }
     }
@@ -183,7 +184,8 @@ pub fn find_unfamiliar(
   for word in find_all(characters, glossary, settlements, holds, learned) {
     spelled = characters[word.start..word.end]
     if vocabulary.is_unfamiliar(spelled, word.reading, word.has_unlearned_kanji) {
-      found.push(word)
+      every_time = vocabulary.aids_every_time(spelled, word.reading)
+      found.push(Appearance { ..word, every_time })
     }
   }
 
