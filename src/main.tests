@@ -6,8 +6,9 @@ import server/request_search
 import server/scenarios { Reply, TestClient, anonymous, as_user, kill, start }
 import ./japanese { Reading, Spelling }
 import ./layout { Format }
-import ./model { Book, Phrase, Rules, Sound, Unit }
+import ./model { Book, DrawnLines, Phrase, Readers, Rules, Sound, Unit, Year }
 import ./pages { Page }
+import ./vocabulary { Line }
 import ./words { Entry, Settlement }
 
 fn with_server(scenario: fn()) {
@@ -712,6 +713,36 @@ test "a release that races an approval or another release is made at most once, 
   })
 }
 
+test "a release that races the house's lines has only pages that were inspected" with scenarios {
+  with_server(() => {
+    team = hire_graded_team()
+    edition = team.for_grade(team.graded_book("山と湖"), 2)
+    proof = team.pages(edition)
+    expect team.inspect(edition, proof).status() == 204
+
+    lines = [`{"word":"山","reading":"やま"}`, `{"word":"湖","reading":"みずうみ","known_from":0}`]
+    statuses = simulate(only: [], () => tasks.map_index(3, i => {
+      if i == 2 {
+        team.release(edition, proof).status()
+      } else {
+        team.set_house_lines([lines[i]]).status()
+      }
+    }))
+
+    // One editor's list replaces the other's whole.
+    saved = team.editor.get("/vocabulary").json_at("vocabulary")
+    expect (saved, shown(team.pages(edition))) == ("[{lines[0]}]", "山(やま)と湖(みずうみ)")
+      or (saved, shown(team.pages(edition))) == ("[{lines[1]}]", "山と湖")
+
+    latest = anonymous().get(released(edition))
+    if statuses[2] == 201 {
+      expect statuses == [200, 200, 201] and shown(latest) == "山と湖(みずうみ)"
+    } else {
+      expect statuses == [200, 200, 409] and latest.status() == 404
+    }
+  })
+}
+
 test "whatever fails, an acknowledged release is kept, and a retry doesn't make a second"
     with scenarios {
   with_server(() => {
@@ -983,6 +1014,27 @@ test "a hard line with every_time gives its word an aid, and room for it, at eve
     columns = json.decode<Page>(proof.json_at("pages.0")).columns
     expect columns.map(column => column.runs.map(run => run.cells)) == [[2, 1, 2], [1, 2]]
     expect shown(team.pages(team.for_grade(book, 3, height: 5))) == "湖と湖と湖"
+  })
+}
+
+test "a change of either vocabulary keeps every settlement and hold" with scenarios {
+  with_server(() => {
+    team = hire_graded_team()
+    book = team.graded_book("山へ\n湖へ")
+    edition = team.for_grade(book, 2)
+    team.settle_at(book, (1, 1), "山", "さん")
+    team.settle_at(book, (2, 1), "湖", "うみ")
+    expect team.rewrite(book, "山に\n湖へ").status() == 200
+    expect team.open_words(edition) == ""
+
+    lines = [`{"word":"山","reading":"やま"}`, `{"word":"湖","reading":"うみ","known_from":0}`]
+    expect team.set_house_lines(lines).status() == 200
+    expect team.reasons(edition) == "山(1,vocabulary)" and team.open_words(edition) == "山(1,1)"
+
+    expect team.draft_lines(book, [`{"word":"湖","reading":"うみ"}`]).status() == 200
+    expect team.approve(book, 3).json_at("dropped_settlements") == "[]"
+    expect team.open_words(edition) == "山(1,1)"
+    expect team.editor.get("{edition}/words").text_at("words.1.reading") == "うみ"
   })
 }
 
@@ -1273,7 +1325,6 @@ test "no sequence of requests breaks a rule" (seed: request_search.Seed) with sc
 type Few = Int where 1 <= it <= 3
 type Which = first | second
 type Height = Int where 3 <= it <= 8
-type Year = Int where 0 <= it <= 3
 
 data Setting { grade: Year, height: Height, columns: Few, first_page: Few, rules: Rules }
 
@@ -1286,6 +1337,7 @@ table Kanji | text: Str {
   easy      | "山学"
   school    | "学校生"
   calendar  | "時月今日"
+  most      | "山湖学校生今日時月"
 }
 
 // A u8 is a place in the text or a page's index, and wraps round if it's past the end.
@@ -1296,12 +1348,14 @@ type Edit =
   | move_paragraph(u8)
   | cut_ending
   | drop_entry(u8)
+  | set_own_lines(DrawnLines)
 
 type Step =
   | draft(Edit)
   | draft_and_approve(Edit)
   | settle(u8, Few, Sound)
   | set_list(Few, Kanji)
+  | set_house_lines(DrawnLines)
   | set_edition(Which, Setting)
   | heighten(Which)
   | inspect(Which, u8)
@@ -1309,10 +1363,10 @@ type Step =
   | release(Which)
   | crash
 
-data Draft { revision: Int, characters: List<Text>, entries: List<Entry> }
+data Draft { revision: Int, characters: List<Text>, entries: List<Entry>, lines: List<Line> = [] }
 
 fn Draft.edited(self, change: Edit) -> Draft {
-  var characters = copy @characters, entries = copy @entries
+  var characters = copy @characters, entries = copy @entries, lines = copy @lines
   var paragraphs = characters.split_where(each => each == "\n").map(each => copy each)
   match change {
     :insert(place, phrase) => {
@@ -1331,9 +1385,10 @@ fn Draft.edited(self, change: Edit) -> Draft {
     :cut_ending =>
       characters.truncate((characters.find_last_where(each => each == "\n") else -1) + 1)
     :drop_entry(index) => if not entries.is_empty() { _ = entries.remove(index % entries.size) }
+    :set_own_lines(drawn) => lines = model.lines_of(drawn)
   }
 
-  Draft { revision: @revision + 1, characters, entries }
+  Draft { revision: @revision + 1, characters, entries, lines }
 }
 
 // All that a proofreader saw of a page. The model keeps this itself, and no fingerprint.
@@ -1354,15 +1409,18 @@ data House {
   approved: Draft,
   book: Book = Book {},
   lists: List<Kanji> = [:empty, :empty, :empty],
+  lines: List<Line> = [],
   editions: List<ModelEdition> = [],
 }
 
-fn House.learned(self, edition: ModelEdition) -> Text {
-  @lists[..edition.setting.grade].map(list => list.text).join("")
+fn House.readers(self, edition: ModelEdition) -> Readers {
+  grade = edition.setting.grade
+  learned = @lists[..grade].map(list => list.text).join("")
+  Readers { grade, learned, house_lines: @lines, own_lines: @approved.lines }
 }
 
 fn House.units(self, edition: ModelEdition) -> List<Unit> {
-  @book.units(@approved.entries, @learned(edition))
+  @book.units(@approved.entries, @readers(edition))
 }
 
 fn House.sights(self, edition: ModelEdition) -> List<Sight> {
@@ -1376,11 +1434,17 @@ fn ModelEdition.status(self, sight: Sight) -> Str {
   if seen == sight { "inspected" } else { "shifted" }
 }
 
-data Revision is Json { revision: Int, text: Text, glossary: List<Entry> }
+data Revision is Json { revision: Int, text: Text, glossary: List<Entry>, vocabulary: List<Line> }
 
 fn House.revise(edit self, draft: Draft) {
   text = draft.characters.join("")
-  body = Revision { revision: @draft.revision, text, glossary: draft.entries }
+  body = Revision {
+    revision: @draft.revision,
+    text,
+    glossary: draft.entries,
+    vocabulary: draft.lines,
+  }
+
   is_blank = text.chars.all(c => c == '\n')
   expect @team.editor.patch(@path, json.encode(body)).status() == if is_blank { 400 } else { 200 }
   if not is_blank { @draft = draft }
@@ -1463,6 +1527,12 @@ fn House.take_step(edit self, step: Step) {
       expect @team.editor.put("/grades/{grade}", body).status() == 200
       @lists[grade - 1] = list
     }
+    :set_house_lines(drawn) => {
+      @lines = model.lines_of(drawn)
+      expect @team.set_house_lines(@lines.map(line => json.encode(line)).map(line => line[..]))
+          .status()
+        == 200
+    }
     :set_edition(which, setting) => @set_edition(which, setting)
     :heighten(which) => {
       setting = @editions[Int(which)].setting
@@ -1491,7 +1561,7 @@ fn House.expect_words(self, edition: ModelEdition) {
       word: unit.text(),
       reading: unit.reading,
       is_settled,
-      reason: "kanji",
+      reason: if unit.by_kanji { "kanji" } else { "vocabulary" },
     }
   })
 
@@ -1525,7 +1595,7 @@ fn House.compare(edit self, sound: Sound) {
   for at in 0..@editions.size {
     @expect_words(@editions[at])
     @expect_pages(@editions[at])
-    answers = @book.settle_open(@approved.entries, @learned(@editions[at]), sound)
+    answers = @book.settle_open(@approved.entries, @readers(@editions[at]), sound)
     if not answers.is_empty() {
       @send(answers)
       @expect_pages(@editions[at])

@@ -2,6 +2,7 @@
 // real code, and calls none of it.
 import ./layout { Format }
 import ./pages { Column, Page, Refusal, Run }
+import ./vocabulary { Line }
 import ./words { Entry, Settlement }
 
 // Generated texts are made of these. Some end in a kanji, so that runs form which no entry has.
@@ -81,6 +82,38 @@ pub table Sound | text: Str {
   short         | "ひ"
   usual         | "やま"
   long          | "こんにちは"
+}
+
+// Generated lines are for these. Some have the glossary's reading, and some one that's settled.
+pub table Term   | word: Str     | reading: Str {
+  mountain       | "山"          | "やま"
+  other_mountain | "山"          | "ひ"
+  variant        | "山\u{e0100}" | "やま"
+  lake           | "湖"          | "みずうみ"
+  school         | "学校"        | "がっこう"
+  lives          | "生"          | "い"
+  raw            | "生"          | "なま"
+  today          | "今日"        | "やま"
+  other_today    | "今日"        | "こんにちは"
+  sometimes      | "時々"        | "ときどき"
+  again          | "々"          | "ひ"
+  months         | "ヶ月"        | "やま"
+  joined         | "山生"        | "やま"
+  three          | "山学校"      | "ひ"
+}
+
+pub type Year = Int where 0 <= it <= 3
+pub type DrawnLines = List<(Term, Year?, Bool?)> where it.size <= 10
+
+// A vocabulary has one line for a word and its reading, so this leaves out any later ones.
+pub fn lines_of(drawn: DrawnLines) -> List<Line> {
+  var lines = List<Line>()
+  for at, (term, known_from, every_time) in drawn {
+    if drawn[..at].any(earlier => earlier.0 == term) { continue }
+    lines.push(Line { word: term.word, reading: term.reading, known_from, every_time })
+  }
+
+  lines
 }
 
 // A settlement or a hold is kept on each character that it covers, so the model has no places to
@@ -189,7 +222,14 @@ pub fn Book.revised(self, characters: [Text]) -> Book {
 }
 
 // An unfamiliar word, or else one character. It starts at the cell `start`.
-pub data Unit { start: Int, characters: List<Text>, is_word: Bool = false, reading: Text? = none }
+pub data Unit {
+  start: Int,
+  characters: List<Text>,
+  is_word: Bool = false,
+  reading: Text? = none,
+  by_kanji: Bool = false,
+  every_time: Bool = false,
+}
 
 pub fn Unit.text(self) -> Text { @characters.join("") }
 
@@ -212,20 +252,56 @@ fn Book.meaning(self, at: Int) -> Text {
 
 const digits_and_ke = "0123456789０１２３４５６７８９ケ"
 
-pub fn Book.units(self, entries: [Entry], learned: Str) -> List<Unit> {
+// What an edition's readers know.
+pub data Readers { grade: Int, learned: Text, house_lines: List<Line>, own_lines: List<Line> }
+
+fn Readers.line_for(self, word: Str, reading: Text?) -> Line? {
+  (@own_lines + @house_lines).first_where(line => line.word == word and line.reading == reading)
+}
+
+fn Readers.find_hard(self, line: Line) -> Bool { @grade < (line.known_from else 13) }
+
+fn Readers.have_hard_spelling(self, word: Str) -> Bool {
+  (@own_lines + @house_lines).any(line => {
+    line.word == word and @line_for(word, line.reading) == line and @find_hard(line)
+  })
+}
+
+fn Readers.have_hard_part(self, run: [Cell]) -> Bool {
+  for length in 2..run.size {
+    for start in 0..=run.size - length {
+      if @have_hard_spelling(text_of(run[start..start + length])) { return true }
+    }
+  }
+
+  false
+}
+
+pub fn Book.units(self, entries: [Entry], readers: Readers) -> List<Unit> {
   var units = List<Unit>(), start = 0
   for run in @cells.chunks_by(cell => (is_in_words(cell.character), cell.settled)) {
     characters = run.map(cell => cell.character)
-    meant = List.filled_by(run.size, at => @meaning(start + at))
-    if meant.any(character => is_kanji(character) and not is_listed(character, learned)) {
-      reading: Text? = match run[0].settled {
-        some(settled) => settled.sound.text
-        none if run[0].is_held => none
-        none if start > 0 and is_listed(@cells[start - 1].character, digits_and_ke) => none
-        none => look_up(entries, text_of(run), @cells[start + run.size..])
-      }
+    reading: Text? = match run[0].settled {
+      some(settled) => settled.sound.text
+      none if run[0].is_held => none
+      none if start > 0 and is_listed(@cells[start - 1].character, digits_and_ke) => none
+      none => look_up(entries, text_of(run), @cells[start + run.size..])
+    }
 
-      units.push(Unit { start, characters, is_word: true, reading })
+    by_kanji = List
+      .filled_by(run.size, at => @meaning(start + at))
+      .any(character => is_kanji(character) and not is_listed(character, readers.learned))
+    line = readers.line_for(text_of(run), reading)
+    is_unfamiliar = match line {
+      some(deciding) => readers.find_hard(deciding)
+      none => by_kanji
+        or readers.have_hard_part(run)
+        or (reading is none and readers.have_hard_spelling(text_of(run)))
+    }
+
+    if is_unfamiliar {
+      every_time = line?.every_time else false
+      units.push(Unit { start, characters, is_word: true, reading, by_kanji, every_time })
     } else {
       for at, character in characters {
         units.push(Unit { start: start + at, characters: [character] })
@@ -242,12 +318,12 @@ pub fn Book.units(self, entries: [Entry], learned: Str) -> List<Unit> {
 pub fn Book.settle_open(
   edit self,
   entries: [Entry],
-  learned: Str,
+  readers: Readers,
   sound: Sound,
 ) -> List<Settlement> {
   var sent = List<Settlement>()
   loop {
-    units = @units(entries, learned)
+    units = @units(entries, readers)
     open = units.first_where(unit => unit.is_word and unit.reading is none) else return sent
     sent.push(@settle(open.start, min(open.characters.size, 2), sound) else panic("it's a word"))
   }
@@ -262,7 +338,7 @@ fn column_of(units: [Unit], spread_start: Int, start: Int, end: Int) -> Column {
       earlier.characters == unit.characters and earlier.reading == unit.reading
     })
 
-    aid = if is_repeat { none } else { unit.reading }
+    aid = if is_repeat and not unit.every_time { none } else { unit.reading }
     var cells: Int = if unit.text() == "\n" { 0 } else { unit.characters.size }
     while 2 * cells < (aid?.char_count() else 0) { cells += 1 }
     if aid is none and runs.last() is some(Run { aid: none, .. }) {

@@ -1,4 +1,4 @@
-import ./model { Book, Phrase, Rules, Sound }
+import ./model { Book, DrawnLines, Phrase, Readers, Rules, Sound, Year }
 import ./settlements
 
 fn sources_for(text: Str, format: Format, learned: Set<Text> = Set()) -> Sources {
@@ -113,7 +113,7 @@ fn set_of(characters: Str) -> Set<Text> { Set.of(characters.char_list().map(c =>
 fn expect_as_in_model(
   book: Book,
   settled: [Settlement],
-  learned: Str,
+  readers: Readers,
   format: Format,
   rules: Rules,
 ) {
@@ -122,10 +122,10 @@ fn expect_as_in_model(
     glossary: model.glossary,
     settlements: settled,
     holds: [],
-    grade: 1,
-    learned: set_of(learned),
-    house_lines: [],
-    own_lines: [],
+    grade: readers.grade,
+    learned: set_of(readers.learned),
+    house_lines: readers.house_lines,
+    own_lines: readers.own_lines,
     format,
     punctuation: Punctuation {
       not_at_start: set_of(rules.not_at_start),
@@ -134,7 +134,7 @@ fn expect_as_in_model(
     },
   }
 
-  expected = model.pages_of(book.units(model.glossary, learned), format, rules) catch refusal {
+  expected = model.pages_of(book.units(model.glossary, readers), format, rules) catch refusal {
     expect typeset(sources) fails found and found == refusal
     return
   }
@@ -155,8 +155,13 @@ test "the pages are the model's" (
   rules: Rules,
   columns: Few,
   first_page: Few,
+  grade: Year,
+  house: DrawnLines,
+  own: DrawnLines,
 ) {
-  learned = each("", "山学", "学校生", "時月日")
+  learned = each("", "山学", "学校生", "時月日", "山湖学校生今日時月")
+  (house_lines, own_lines) = each(([], []), (model.lines_of(house), model.lines_of(own)))
+  readers = Readers { grade, learned, house_lines, own_lines }
   var book = Book.of(model.characters_of(List.filled(copies, copy phrases).flat_map(part => part)))
   var settled = List<Settlement>()
   for (place, length, chosen) in choices {
@@ -165,10 +170,10 @@ test "the pages are the model's" (
   }
 
   format = Format { column_height: 7, columns_per_page: columns, first_page }
-  expect_as_in_model(book, settled, learned, format, rules)
+  expect_as_in_model(book, settled, readers, format, rules)
 
-  settled = settlements.add(book.text(), settled, book.settle_open(model.glossary, learned, sound))
+  settled = settlements.add(book.text(), settled, book.settle_open(model.glossary, readers, sound))
   for column_height in [2, 3, 4, 7] {
-    expect_as_in_model(book, settled, learned, Format { ..format, column_height }, rules)
+    expect_as_in_model(book, settled, readers, Format { ..format, column_height }, rules)
   }
 }
