@@ -1,6 +1,7 @@
 // Takes the longest book through the built server, from its draft to its release, and reads that
 // back after a crash. Every other character is a word with the longest reading, and the book has
 // as many settlements, glossary entries and readings as it may. Two edits then hold every word.
+// Another book, as long, is released with both vocabularies full.
 import exec
 import json { Json }
 import settings
@@ -12,6 +13,9 @@ data Session is Json { token: Text }
 data Entry { word: Text, readings: List<Text> }
 data NewBook is Json { title: Text, text: Text, glossary: List<Entry> }
 data Edit is Json { revision: Int, title: Text, text: Text, glossary: List<Entry> }
+data Line { word: Text, reading: Text, known_from: Int, every_time: Bool }
+data Vocabulary is Json { vocabulary: List<Line> }
+data OwnLines is Json { revision: Int, vocabulary: List<Line> }
 data Book is Json { id: Text }
 data Settlement { paragraph: Int, position: Int, word: Text, reading: Text }
 data NewSettlements is Json { revision: Int, settlements: List<Settlement> }
@@ -114,9 +118,69 @@ fn reword(editor: web.Client, proofreader: web.Client, id: Str, book: NewBook, r
   send(proofreader, "PUT", "/books/{id}/approved", approval)
 }
 
+fn inspect_and_release(proofreader: web.Client, publisher: web.Client, id: Str) {
+  proof = get_large<Proof>(proofreader, "/books/{id}/editions/all/pages")
+  seen = json.encode(Seen { pages: proof.pages })
+  send(proofreader, "POST", "/books/{id}/editions/all/inspections", seen)
+  chosen = json.object().put("fingerprint", proof.fingerprint).finish()
+  send(publisher, "POST", "/books/{id}/editions/all/releases", chosen)
+}
+
+// Returns 50,000 hard lines: one for `word`, and others as long as a line can be that start with
+// it.
+fn full_vocabulary(word: Str, every_time: Bool) -> List<Line> {
+  List.filled_by(50_000, at => Line {
+    word: if at == 0 { word } else { word.repeat(30) + kanji(at / 1_000) + kanji(at % 1_000) },
+    reading: "あ".repeat(32),
+    known_from: 2,
+    every_time,
+  })
+}
+
+// The readers have learned every kanji here, so only the vocabularies give any aid. The first half
+// of the text is one run, all of which has to be searched for a hard spelling.
+fn release_graded_book(editor: web.Client, proofreader: web.Client, publisher: web.Client) {
+  send(editor, "PUT", "/grades/1", `{"kanji":"山川"}`)
+  house = Vocabulary { vocabulary: full_vocabulary("山", every_time: false) }
+  send(editor, "PUT", "/vocabulary", json.encode(house))
+  if get_large<Vocabulary>(editor, "/vocabulary") != house { panic("the lines aren't as sent") }
+
+  book = NewBook {
+    title: "学年の本",
+    text: "山".repeat(250_000) + "の山の川".repeat(62_500),
+    glossary: ["山", "川"].map(word => Entry { word, readings: ["あ".repeat(32)] })[..]
+      + full_entries(49_998),
+  }
+
+  id = editor.post_json<Book>("/books", json.encode(book)).id
+  own = OwnLines { revision: 1, vocabulary: full_vocabulary("川", every_time: true) }
+  send(editor, "PATCH", "/books/{id}", json.encode(own))
+  send(proofreader, "PUT", "/books/{id}/approved", `{"revision":2}`)
+  format = `{"grade":1,"column_height":100,"columns_per_page":5}`
+  send(editor, "PUT", "/books/{id}/editions/all", format)
+  inspect_and_release(proofreader, publisher, id)
+
+  pages = get_large<Release>(editor, "/releases/{id}/all").pages
+  if runs_of(pages).map(run => run.text).join("") != book.text { panic("the text has changed") }
+  if count_aided("川", pages) != 62_500 { panic("the book's word lacks its aid every time") }
+
+  // The run fills 500 pages, and 501 ends their last spread.
+  for spread in pages[501..pages.size - 1].chunks(2) {
+    if count_aided("山", spread) != 1 { panic("the house's word isn't aided once a spread") }
+  }
+}
+
+fn runs_of(pages: [Page]) -> List<Run> {
+  pages.flat_map(page => page.columns.flat_map(column => column.runs))
+}
+
+fn count_aided(word: Str, pages: [Page]) -> Int {
+  runs_of(pages).count(run => run.text == word and run.aid is not none)
+}
+
 // No word comes twice on a spread of this book, so each needs its aid.
 fn check_release(release: Release, book: NewBook) {
-  runs = release.pages.flat_map(page => page.columns.flat_map(column => column.runs))
+  runs = runs_of(release.pages)
   if runs.map(run => run.text).join("") != book.text { panic("the text has changed") }
   if runs.count(run => run.aid is not none) != 250_000 { panic("a word has lost its aid") }
   if runs.count(run => run.aid == settled_reading) != 100_000 { panic("a settlement was lost") }
@@ -141,11 +205,8 @@ fn main() {
 
   _ = get_large<json.RawJson>(editor, "/books/{id}")
   _ = get_large<json.RawJson>(proofreader, "/books/{id}/editions/all/words?limit=5000")
-  proof = get_large<Proof>(proofreader, "/books/{id}/editions/all/pages")
-  seen = json.encode(Seen { pages: proof.pages })
-  send(proofreader, "POST", "/books/{id}/editions/all/inspections", seen)
-  chosen = json.object().put("fingerprint", proof.fingerprint).finish()
-  send(publisher, "POST", "/books/{id}/editions/all/releases", chosen)
+  inspect_and_release(proofreader, publisher, id)
+  release_graded_book(editor, proofreader, publisher)
 
   // The first drops every settlement, and the second passes on every hold.
   for revision in [2, 3] { reword(editor, proofreader, id, book, revision) }
