@@ -97,21 +97,18 @@ pub fn Sources.unfamiliar_words(self, characters: [Str], glossary: Glossary) -> 
 }
 
 fn pieces_of(sources: Sources) -> List<Piece> {
+  spec characters = japanese.characters(sources.text)
+  spec glossary = Glossary(sources.glossary)
+  spec every_word =
+    words.find_all(characters, glossary, sources.settlements, sources.holds, sources.learned)
+  spec vocabulary = Vocabulary(sources.house_lines, sources.own_lines, sources.grade)
+
   // A kanji that the reader hasn't learned is never set as plain text, which could have no aid,
   // unless a known line has its word's spelling and reading.
   claim if succeeds {
-    characters = japanese.characters(sources.text)
-    all = words.find_all(
-      characters,
-      Glossary(sources.glossary),
-      sources.settlements,
-      sources.holds,
-      sources.learned,
-    )
-    vocabulary = Vocabulary(sources.house_lines, sources.own_lines, sources.grade)
     every at, piece in result {
       if piece is :character(text) and words.is_unlearned(text, sources.learned) {
-        any word in all {
+        any word in every_word {
           word.start <= length_of(result[..at]) < word.end
             and vocabulary.is_known(characters[word.start..word.end], word.reading)
         }
@@ -119,9 +116,20 @@ fn pieces_of(sources: Sources) -> List<Piece> {
     }
   }
 
+  // Nor is any part of a word whose reading is hard.
   claim if succeeds {
-    characters = japanese.characters(sources.text)
-    is_cut(result, characters, sources.unfamiliar_words(characters, Glossary(sources.glossary)))
+    every at, piece in result {
+      every word in every_word {
+        if word.start <= length_of(result[..at]) < word.end
+            and vocabulary.is_hard(characters[word.start..word.end], word.reading) {
+          piece is :word(_)
+        }
+      }
+    }
+  }
+
+  claim if succeeds {
+    is_cut(result, characters, sources.unfamiliar_words(characters, glossary))
   }
 
   all = japanese.characters(sources.text)

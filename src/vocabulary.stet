@@ -23,36 +23,122 @@ pub type Lines = List<Line>
     Set.of(it.map(line => line.term())).size == it.size,
     "must have no two lines with the same word and reading"
 
+spec fn Line.is_for(self, term: Term) -> Bool { @word == term.0 and @reading == term.1 }
+
+spec fn Line.is_hard_in(self, grade: Int) -> Bool {
+  if @known_from is some(first) { grade < first } else { true }
+}
+
+spec fn Line.is_replaced_by(self, own: [Line]) -> Bool {
+  any line in own { line.word == @word and line.reading == @reading }
+}
+
+fn lines_in_force(house: [Line], own: [Line]) -> List<Line> {
+  claim every line in own { result.has(line) }
+  claim every line in house { result.has(line) or line.is_replaced_by(own) }
+  claim every line in result {
+    own.has(line) or (house.has(line) and not line.is_replaced_by(own))
+  }
+
+  replaced = Set.of(own.map(line => line.term()))
+  house.filter(line => not replaced.has(line.term())) + own
+}
+
 // What the lines that are in force say to the readers of one grade.
 pub type Vocabulary {
-  hard: Set<Term>,
-  known: Set<Term>,
-  hard_spellings: Set<Text>,
-  every_time: Set<Term>,
+  hard: Set<Term> = Set(),
+  known: Set<Term> = Set(),
+  hard_spellings: Set<Text> = Set(),
+  every_time: Set<Term> = Set(),
+}
+
+// Whether the sets have what these lines say to this grade, and nothing else.
+spec fn Vocabulary.agrees_with(self, lines: [Line], grade: Int) -> Bool {
+  (every line in lines {
+    if line.is_hard_in(grade) {
+      @hard.has(line.term())
+        and @hard_spellings.has(line.word)
+        and (line.every_time != true or @every_time.has(line.term()))
+    } else {
+      @known.has(line.term())
+    }
+  })
+    and (every term in @hard {
+      any line in lines { line.is_for(term) and line.is_hard_in(grade) }
+    })
+    and (every term in @known {
+      any line in lines { line.is_for(term) and not line.is_hard_in(grade) }
+    })
+    and (every word in @hard_spellings {
+      any line in lines { line.word == word and line.is_hard_in(grade) }
+    })
+    and every term in @every_time {
+      any line in lines {
+        line.is_for(term) and line.is_hard_in(grade) and line.every_time == true
+      }
+    }
 }
 
 // `own` is the book's lines.
 pub fn Vocabulary.new(house: [Line], own: [Line], grade: Int) -> Vocabulary {
-  replaced = Set.of(own.map(line => line.term()))
-  var hard = Set<Term>()
-  var known = Set<Term>()
-  var hard_spellings = Set<Text>()
-  var every_time = Set<Term>()
-  for line in house.filter(each => not replaced.has(each.term())) + own {
+  claim result.agrees_with(lines_in_force(house, own), grade)
+  claim if house.is_empty() and own.is_empty() { result.is_empty() }
+
+  var vocabulary = Vocabulary {}
+  lines = lines_in_force(house, own)
+  for at, line in lines {
+    invariant vocabulary.agrees_with(lines[..at], grade)
+
     if line.known_from is some(first) and first <= grade {
-      known.add(line.term())
+      vocabulary.known.add(line.term())
     } else {
-      hard.add(line.term())
-      hard_spellings.add(line.word)
-      if line.every_time == true { every_time.add(line.term()) }
+      vocabulary.hard.add(line.term())
+      vocabulary.hard_spellings.add(line.word)
+      if line.every_time == true { vocabulary.every_time.add(line.term()) }
     }
   }
 
-  Vocabulary { hard, known, hard_spellings, every_time }
+  vocabulary
+}
+
+pub spec fn Vocabulary.is_hard(self, word: [Str], reading: Text?) -> Bool {
+  any term in @hard { term.0 == word.join("") and term.1 == reading }
 }
 
 pub spec fn Vocabulary.is_known(self, word: [Str], reading: Text?) -> Bool {
   any term in @known { term.0 == word.join("") and term.1 == reading }
+}
+
+pub spec fn Vocabulary.is_empty(self) -> Bool {
+  @hard.is_empty() and @known.is_empty() and @hard_spellings.is_empty() and @every_time.is_empty()
+}
+
+spec fn Vocabulary.is_hard_spelling(self, word: [Str]) -> Bool {
+  any spelling in @hard_spellings { spelling == word.join("") }
+}
+
+spec fn Vocabulary.is_hard_part(self, word: [Str], start: Int, end: Int) -> Bool {
+  0 <= start
+    and end <= word.size
+    and 2 <= end - start <= 32
+    and end - start < word.size
+    and @is_hard_spelling(word[start..end])
+}
+
+// A line for a word and its reading decides alone, and a word without one has three ways to be
+// unfamiliar.
+pub spec fn Vocabulary.makes_unfamiliar(
+  self,
+  word: [Str],
+  reading: Text?,
+  has_unlearned_kanji: Bool,
+) -> Bool {
+  if @is_hard(word, reading) or @is_known(word, reading) { return @is_hard(word, reading) }
+  has_unlearned_kanji
+    or (any start in 0..word.size {
+      any end in 0..word.size + 1 { @is_hard_part(word, start, end) }
+    })
+    or (reading is none and @is_hard_spelling(word))
 }
 
 pub fn Vocabulary.is_unfamiliar(
@@ -61,6 +147,8 @@ pub fn Vocabulary.is_unfamiliar(
   reading: Text?,
   has_unlearned_kanji: Bool,
 ) -> Bool {
+  claim result == @makes_unfamiliar(word, reading, has_unlearned_kanji)
+
   spelling = word.join("")
   if reading is some(sound) {
     term: Term = (spelling, sound)
@@ -72,19 +160,35 @@ pub fn Vocabulary.is_unfamiliar(
 }
 
 pub fn Vocabulary.aids_every_time(self, word: [Str], reading: Text?) -> Bool {
+  claim result == any term in @every_time { term.0 == word.join("") and term.1 == reading }
+
   reading is some(sound) and @every_time.has((word.join(""), sound))
 }
 
 // Whether a word contains a shorter hard spelling of two or more characters. A run of kanji may be
 // as long as the book, so this tries no part that's longer than a line's word can be.
 fn Vocabulary.has_hard_part(self, word: [Str]) -> Bool {
+  claim result == any start in 0..word.size {
+    any end in 0..word.size + 1 { @is_hard_part(word, start, end) }
+  }
+
   if @hard_spellings.is_empty() { return false }
 
   for start in 0..word.size {
+    invariant every first in 0..start {
+      every end in 0..word.size + 1 { not @is_hard_part(word, first, end) }
+    }
+
     var part = ""
     for at in start..min(start + japanese.longest_spelling, word.size) {
+      invariant part == word[start..at].join("")
+      invariant every end in 0..at + 1 { not @is_hard_part(word, start, end) }
+
       part.add(word[at])
-      if 2 <= at + 1 - start < word.size and @hard_spellings.has(part) { return true }
+      if 2 <= at + 1 - start < word.size and @hard_spellings.has(part) {
+        prove @is_hard_part(word, start, at + 1)
+        return true
+      }
     }
   }
 

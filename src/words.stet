@@ -95,6 +95,11 @@ pub data Appearance {
   every_time: Bool = false,  // Whether it has its aid even as a repeat. A vocabulary says so.
 }
 
+// Whether the two are one appearance, and differ at most in what a vocabulary adds.
+spec fn Appearance.is_same_as(self, other: Appearance) -> Bool {
+  Appearance { ..self, every_time: other.every_time } == other
+}
+
 spec fn paragraph_at(characters: [Str], at: Int) -> Int {
   if at <= 0 { return 1 }
   paragraph_at(characters, at - 1) + if characters.get(at - 1) == "\n" { 1 } else { 0 }
@@ -168,13 +173,47 @@ pub fn find_unfamiliar(
 ) -> List<Appearance> {
   claim are_in_order(result, characters.size)
 
+  // These are just the text's words that the vocabulary finds unfamiliar, each as it was found.
+  spec all = find_all(characters, glossary, settlements, holds, learned)
+  claim every word in all {
+    if vocabulary.makes_unfamiliar(
+      characters[word.start..word.end],
+      word.reading,
+      word.has_unlearned_kanji,
+    ) {
+      any listed in result { listed.is_same_as(word) }
+    }
+  }
+
+  claim every listed in result {
+    spelled = characters[listed.start..listed.end]
+    (any word in all { listed.is_same_as(word) })
+      and vocabulary.makes_unfamiliar(spelled, listed.reading, listed.has_unlearned_kanji)
+      and listed.every_time == vocabulary.aids_every_time(spelled, listed.reading)
+  }
+
+  // No word whose reading is hard is missed, however easy its kanji.
+  claim every word in all {
+    if vocabulary.is_hard(characters[word.start..word.end], word.reading) {
+      any listed in result { listed.is_same_as(word) }
+    }
+  }
+
+  // Without any lines, the kanji alone decide.
+  claim if vocabulary.is_empty() {
+    (every listed in result { listed.has_unlearned_kanji and not listed.every_time })
+      and every word in all {
+        not word.has_unlearned_kanji or any listed in result { listed.is_same_as(word) }
+      }
+  }
+
   // No kanji that the reader hasn't learned is missed, and nor is a mark that repeats one, unless
   // a known line has its word's spelling and reading.
   claim every at in 0..characters.size {
     if is_unlearned(characters[at], learned) or is_unreadable(characters, at, learned) {
-      any word in find_all(characters, glossary, settlements, holds, learned) {
+      any word in all {
         word.start <= at < word.end
-          and (result.any(each => each.start == word.start and each.end == word.end)
+          and (result.any(each => each.is_same_as(word))
             or vocabulary.is_known(characters[word.start..word.end], word.reading))
       }
     }
