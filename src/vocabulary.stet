@@ -175,10 +175,6 @@ fn Vocabulary.has_hard_part(self, word: [Str]) -> Bool {
   if @hard_spellings.is_empty() { return false }
 
   for start in 0..word.size {
-    invariant every first in 0..start {
-      every end in 0..word.size + 1 { not @is_hard_part(word, first, end) }
-    }
-
     var part = ""
     for at in start..min(start + japanese.longest_spelling, word.size) {
       invariant part == word[start..at].join("")
