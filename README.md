@@ -87,7 +87,7 @@ go through `GET /staff` for any that shouldn't.
 | `PUT /books/:id/approved` | proofreader | Approves the draft's `revision`. Returns any `dropped_settlements` |
 | `GET /books/:id/editions` | staff | The editions' settings |
 | `PUT …` | editor | `grade` (0 to 12), `column_height`, `columns_per_page`, and optionally `first_page` and `punctuation`, which has the strings `not_at_start`, `not_at_end` and `may_hang` |
-| `GET …/words` | staff | Each unfamiliar word's place, reading and candidates. Takes `?open=true`, `skip`, `limit` |
+| `GET …/words` | staff | Each unfamiliar word's place, reading, candidates and `reason`. Takes `?open=true`, `skip`, `limit` |
 | `POST /books/:id/settlements` | proofreader | The approved `revision`, and `settlements`, whose places count from 1 |
 | `GET …/pages` | staff | The pages, each `uninspected`, `shifted` or `inspected`. `?awaiting=true` leaves out the last kind |
 | `POST …/inspections` | proofreader | `pages`, each with the `number` and `fingerprint` that were seen |
@@ -99,6 +99,33 @@ go through `GET /staff` for any that shouldn't.
 `{"error": code, "message": …}`. The codes of a 409 are `not_approved`, `open_questions`, `too_long`,
 `too_many_pages`, `not_inspected`, `already_released`, and `stale_revision`, `stale_page` or
 `stale_proof` if something has changed since the caller looked.
+
+## Vocabularies
+
+Readers may know 今 and 日, but not that 今日 is きょう. Or they may know 友達 before they learn 達. A
+vocabulary says so, in up to 50,000 lines:
+
+```json
+{"vocabulary":[{"word":"今日","reading":"きょう","known_from":3},
+               {"word":"友達","reading":"ともだち","known_from":2},
+               {"word":"小鳥遊","reading":"たかなし","every_time":true}]}
+```
+
+A line is *hard* in editions for grades below its `known_from` (0 to 12), or in all if it has none,
+and *known* in the rest. The house's vocabulary serves all books, and takes effect at once. A book's
+own is approved with its text, and its line replaces the house's for the same word and reading.
+
+- If there's a line for a word and its reading, that alone decides whether the word is familiar. If
+  it's hard and has `every_time`, the word has its aid at every appearance, and not once on a spread.
+- Any other word is unfamiliar if it has an unlearned kanji, if it contains a shorter hard spelling of
+  two or more characters (今日学校), or if it has no reading yet and its own spelling is hard.
+- A line never supplies a reading, so it makes no word familiar until that has one.
+
+`…/words` gives each word's `reason`, which is `kanji` if those alone would make it unfamiliar, and
+otherwise `vocabulary`.
+
+**A limit:** when a settlement divides a run, each part is judged alone, even if that splits a hard
+word. If the 今 of 今日 is settled by itself, readers who know both kanji get no aid for either.
 
 ## Words that wait for a proofreader
 
@@ -112,29 +139,33 @@ still looked up as usual.
 Editing a paragraph drops its settlements. Those words are then *held*: they're open questions again,
 whatever the glossary says, and stay so through later edits. A hold finds its word by its spelling,
 in the paragraphs that the edit changed or added. So a word that's respelled, or cut in one approval
-and put back in a later one, starts afresh with the glossary's reading. So does one whose paragraph
-is reworded in a way that looks just like a cut or a move, as NOTES.md's open question describes.
+and put back in a later one, starts afresh with the glossary's reading. An edit that looks just like
+a cut or a move counts as one, as when it rewords a paragraph and adds the old wording elsewhere.
 Settlements that were dropped before the service had holds hold nothing.
 
 ## What's proved, and what isn't
 
 **Proved of the pages,** whenever an edition has any:
-- Every kanji that isn't among the learned ones is in an unfamiliar word, and so is a 々 that repeats
-  one. Such a word is a whole run of kanji, unless a settlement divides the run.
-- An unfamiliar word's reading is the one that was settled for its place, or else the glossary's only
+- A word is a whole run of kanji, unless a settlement divides the run. It's unfamiliar exactly when
+  the rules under Vocabularies say so, given the lines that are in force for the edition's grade.
+- So a word whose reading is hard is unfamiliar. So is one with a kanji that isn't among the learned
+  ones, or a 々 that repeats such a kanji, unless a known line has its very spelling and reading. With
+  both vocabularies empty, the kanji alone decide, and no word has its aid every time.
+- A word's reading is the one that was settled for its place, or else the glossary's only
   candidate. A word that's under a hold, or directly after a digit or ケ, never has the glossary's. If
-  one has no reading, there are no pages.
-- It has its aid exactly at its first appearance with that reading on each spread, and nothing else
-  has an aid.
+  an unfamiliar word has no reading, there are no pages.
+- An unfamiliar word has its aid exactly at its first appearance with that reading on each spread, or
+  at every appearance if its line is hard and has `every_time`. Nothing else has an aid.
 - It's whole in one column, with room for its aid.
 - Nothing overflows a column but one hanging mark, and nothing overlaps. No break inside a paragraph
   goes against the punctuation rules, even beside an unfamiliar word.
 - Pages are numbered on from the first, and each has its spread's number.
 
 **Proved of what's shown and released:**
-- A proofreader is shown those very pages, made from the approved text and glossary and the stored
-  settlements, holds and format. A page is shown as inspected exactly when its last inspection has the
-  fingerprint that it has now, and `?awaiting=true` hides no other page.
+- A proofreader is shown those very pages, made from the approved text, glossary and vocabulary, and
+  the stored house's vocabulary, settlements, holds, grade and format. A page is shown as inspected
+  exactly when its last inspection has the fingerprint that it has now, and `?awaiting=true` hides no
+  other page.
 - The step that saves a release saves those pages, only if their sources are still current and each
   is inspected. Reading a release gives the pages that were saved.
 - No route changes or removes a release, and none approves anything but the current draft.
@@ -159,18 +190,20 @@ that's used names the characters at its place.
 **Checked by the store at every change:**
 - A release without its aids is the approved text, and each of its pages was inspected.
 - Each settlement names the word at its place in the approved text, and overlaps no other.
-- Whoever changes a list, a book, an edition, an inspection or a release has the role for it.
+- Whoever changes a list, a vocabulary, a book, an edition, an inspection or a release has the role
+  for it.
 - An admin who makes a change isn't disabled when it ends. Only admins disable accounts, so one remains.
 
 **Also only tested:** that columns are filled as far as they can be, that a text is refused only when
 its next column can't end anywhere, which settlements an edit keeps or a later one replaces, what
-`…/words` lists, which marks the usual rules have, which release is the latest, who may read what,
-that a disabled account can do nothing, racing requests, crashes, opening older data, and the longest
-book (500,000 characters, with 100,000 settlements, 250,000 holds and 50,000 glossary entries). Its
-release took under a second when timed by hand, and an approval about one.
+`…/words` lists, which lines are refused, that changing a vocabulary alters no hold, which marks the
+usual rules have, which release is the latest, who may read what, that a disabled account can do
+nothing, racing requests, crashes, opening older data, and the longest book (500,000 characters, with
+100,000 settlements, 250,000 holds and 50,000 glossary entries, or with both vocabularies full). Timed
+by hand, its release and an approval each took a second at most.
 
 Three tests compare the service with a separate slow model, in src/model.tests. One lays out generated
-texts with settlements, divided runs, 々, ヶ, digits and variation selectors. One follows the holds
-through drawn revisions. The third takes the server through drawn series of edits, settlements, lists,
-formats, inspections, releases and crashes, and compares the words, the pages and each page's status
-after every step.
+texts with vocabularies, settlements, divided runs, 々, ヶ, digits and variation selectors. One follows
+the holds through drawn revisions. The third takes the server through drawn series of edits,
+settlements, lists, vocabularies, formats, inspections, releases and crashes, and compares the words,
+the pages and each page's status after every step.
