@@ -10,6 +10,7 @@ pub table Phrase | text: Str {
   mountain       | "山の"
   lake           | "湖。"
   school         | "学校」"
+  hill_school    | "山学校へ"
   lives          | "生き"
   is_born        | "生まれ"
   raw            | "生ま"
@@ -103,14 +104,17 @@ pub table Term   | word: Str     | reading: Str {
 }
 
 pub type Year = Int where 0 <= it <= 3
-pub type DrawnLines = List<(Term, Year?, Bool?)> where it.size <= 10
 
-// A vocabulary has one line for a word and its reading, so this leaves out any later ones.
+// For each Term in turn: whether it has a line, and that line's `known_from` and `every_time`.
+pub type DrawnLines = [(Bool, Year?, Bool?); 14]
+
 pub fn lines_of(drawn: DrawnLines) -> List<Line> {
   var lines = List<Line>()
-  for at, (term, known_from, every_time) in drawn {
-    if drawn[..at].any(earlier => earlier.0 == term) { continue }
-    lines.push(Line { word: term.word, reading: term.reading, known_from, every_time })
+  for term in Term.all {
+    (has_line, known_from, every_time) = drawn[Int(term)]
+    if has_line {
+      lines.push(Line { word: term.word, reading: term.reading, known_from, every_time })
+    }
   }
 
   lines
