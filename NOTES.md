@@ -1,11 +1,17 @@
 # Notes
 
 ## Open questions
-None.
+- Is it right to refuse a `first_page` that would cost a word its aid? The ticket asks for any number,
+  with just the released columns. But a move by an odd number of pages parts the pages that faced each
+  other, and a word on the second may have had its aid only on the first. Rule 1 outranks the ticket,
+  so that request gets 400. Most long books will therefore take only odd numbers, or only even ones.
+  Adding the aid would break rule 15, and could move the breaks on pages that nobody has inspected.
+- Should a release also save where its unaided words are? It doesn't, so the refusal goes by spelling,
+  and can't tell such a word from a familiar one that has the same characters in it.
 
 ## Rules that must always hold
 1. A word that I haven't learned has its aid the first time I meet it on a pair of facing pages,
-   however an edit has moved the breaks.
+   however an edit has moved the breaks, and whatever page a release is numbered from.
 2. A word is never separated from its aid: both are whole, in one column, with room for the aid.
 3. Taking the aids out of an edition gives exactly the approved text.
 4. Nobody guesses a reading for me. One that's ambiguous or missing waits for a proofreader, and
@@ -24,6 +30,8 @@ None.
 12. A word with an unlearned kanji is familiar only if a known line has exactly its spelling and
     reading.
 13. With both vocabularies empty, the kanji alone decide every page.
+14. Asking for other page numbers never changes a release, for me or for anyone else.
+15. A renumbered release has just the columns that were released, page for page.
 
 ## Other rules
 Words and readings:
@@ -102,6 +110,15 @@ Staff and releases:
 - A proofreader approves a text, and each edition's proof moves to it at once.
 - A release is public, and keeps its text, whose revision it names. All else needs an account.
 - Books, editions and releases can't be deleted. Releasing an unchanged edition again is refused.
+
+Other page numbers:
+- Anyone can read a release with a `first_page` from 1 to 10,000. Only that field of its format, and
+  each page's number and spread, then differ. The numbers may run past 10,000.
+- A move by an even number of pages is always allowed. One by an odd number is refused if a word has
+  its aid on the first page of a released spread and not on the second, and the second has its
+  characters together in one column with no aid, even inside a longer run of kanji.
+- After a move by an odd number, a word may have its aid on both pages of a spread.
+- An empty `first_page` gets 400. One that isn't from 1 to 10,000 does even if there's no such release.
 
 Sizes:
 - A text has up to 500,000 characters, with no control character but `\n`, and is never normalized.
