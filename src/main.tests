@@ -3,7 +3,7 @@ import json { Json }
 import tasks
 import server/access_test { Customer }
 import server/request_search
-import server/scenarios { Reply, TestClient, anonymous, as_user, kill, start }
+import server/scenarios { Reply, TestClient, anonymous, as_user, kill, start, wait }
 import ./japanese { Reading, Spelling }
 import ./layout { Format }
 import ./model { Book, DrawnLines, Phrase, Readers, Rules, Sound, Unit, Year }
@@ -760,6 +760,165 @@ test "whatever fails, an acknowledged release is kept, and a retry doesn't make 
   })
 }
 
+// Returns the path of an edition for grade 1, whose pages each have one column of ten cells.
+fn Team.add_reprint(self, book: Str, name: Str, first_page: Int) -> Text {
+  path = "{book}/editions/{name}"
+  settings = json.object().put("grade", 1).put("column_height", 10).put("columns_per_page", 1)
+  expect @editor.put(path, settings.put("first_page", first_page).finish()).status() == 200
+  path
+}
+
+// Inspects and releases an edition, and returns the public path of its latest release.
+fn Team.publish(self, edition: Str) -> Text {
+  proof = @pages(edition)
+  expect @inspect(edition, proof).status() == 204
+  expect @release(edition, proof).status() == 201
+  released(edition)
+}
+
+// Returns the path of a book with four short paragraphs, and the public path of its edition a.
+fn Team.publish_story(self) -> (Text, Text) {
+  (book, _) = @set_up("湖へ。\n山へ。\n湖だ。\nおわり。")
+  (book, @publish(@add_reprint(book, "a", first_page: 1)))
+}
+
+const story_columns = "湖(みずうみ)へ。\n|山(やま)へ。\n|湖(みずうみ)だ。\n|おわり。"
+
+fn read_from(release: Str, first_page: Int) -> Reply {
+  anonymous().get("{release}?first_page={first_page}")
+}
+
+// Each page's number and spread.
+fn numbers(reply: Reply) -> List<(Int, Int)> {
+  json.decode<List<Page>>(reply.json_at("pages")).map(page => (page.number, page.spread))
+}
+
+test "anyone reads a release from another page, and only its numbers differ" with scenarios {
+  with_server(() => {
+    (_, a) = hire_team().publish_story()
+    wait(1h)
+    (original, moved) = (anonymous().get(a), read_from(a, 41))
+    expect numbers(moved) == [(41, 20), (42, 21), (43, 21), (44, 22)]
+    expect shown(moved) == story_columns and moved.int_at("number") == 1
+    expect moved.json_at("format") == `{"column_height":10,"columns_per_page":1,"first_page":41}`
+    for field in ["book", "edition", "title", "revision", "grade", "released_at"] {
+      expect moved.json_at(field) == original.json_at(field)
+    }
+
+    for at in 0..4 {
+      expect moved.json_at("pages.{at}.columns") == original.json_at("pages.{at}.columns")
+    }
+  })
+}
+
+test "other page numbers change nothing for anyone, at once or after a restart" with scenarios {
+  with_server(() => {
+    team = hire_team()
+    (book, a) = team.publish_story()
+    original = anonymous().get(a)
+    expect numbers(original) == [(1, 0), (2, 1), (3, 1), (4, 2)]
+
+    replies = simulate(only: [], () => tasks.map_index(3, i => {
+      if i == 1 { anonymous().get(a) } else { read_from(a, 41 + i) }
+    }))
+
+    expect replies.map(reply => numbers(reply)[0]) == [(41, 20), (1, 0), (43, 21)]
+    for is_restarted in [false, true] {
+      if is_restarted {
+        kill()
+        start([])
+      }
+
+      expect anonymous().get(a).body == original.body and read_from(a, 1).body == original.body
+      listed = anonymous().get("/releases")
+      expect listed.int_at("releases.size") == 1
+      expect listed.int_at("releases.0.format.first_page") == 1
+
+      proof = team.pages("{book}/editions/a")
+      expect numbers(proof) == numbers(original)
+      for at in 0..4 { expect proof.text_at("pages.{at}.status") == "inspected" }
+    }
+  })
+}
+
+test "a release can be numbered from an earlier page, or on past 10,000" with scenarios {
+  with_server(() => {
+    team = hire_team()
+    (book, _) = team.publish_story()
+    b = team.publish(team.add_reprint(book, "b", first_page: 10))
+    expect numbers(read_from(b, 2)) == [(2, 1), (3, 1), (4, 2), (5, 2)]
+    expect numbers(read_from(b, 10_000))
+      == [(10_000, 5_000), (10_001, 5_000), (10_002, 5_001), (10_003, 5_001)]
+  })
+}
+
+test "a renumbered release is as it was released, whatever has changed since" with scenarios {
+  with_server(() => {
+    team = hire_team()
+    (book, a) = team.publish_story()
+    expect team.editor.put("/grades/1", `{"kanji":"山"}`).status() == 200
+    expect team.rewrite(book, "湖へ。\n山へ。\n湖だ。").status() == 200
+    first = read_from(a, 7)
+    expect numbers(first) == [(7, 3), (8, 4), (9, 4), (10, 5)] and shown(first) == story_columns
+
+    second = read_from(team.publish("{book}/editions/a"), 7)
+    expect second.int_at("number") == 2 and numbers(second) == [(7, 3), (8, 4), (9, 4)]
+    expect shown(second) == "湖(みずうみ)へ。\n|山へ。\n|湖(みずうみ)だ。"
+    expect read_from("{a}/1", 7).body == first.body
+  })
+}
+
+test "a first page that can't be used gets 400, and a missing release 404" with scenarios {
+  with_server(() => {
+    (_, a) = hire_team().publish_story()
+    for path in [a, "{a}/1"] {
+      for bad in ["0", "10001", "-1", "ten", "", "1.5", "99999999999999999999", "1&first_page=3"] {
+        reply = anonymous().get("{path}?first_page={bad}")
+        expect reply.status() == 400 and reply.text_at("message").contains("first_page")
+      }
+    }
+
+    for missing in ["{a}/3", "{a}-b"] { expect read_from(missing, 41).status() == 404 }
+  })
+}
+
+test "a release moves by an odd number of pages only if no word would lose its aid" with scenarios {
+  with_server(() => {
+    team = hire_team()
+    (book, a) = team.publish_story()
+    moved = read_from(a, 40)
+    expect numbers(moved) == [(40, 20), (41, 20), (42, 21), (43, 21)]
+    expect shown(moved) == story_columns
+
+    // From page 1, the second 湖 faces the first. From page 2, it doesn't.
+    expect team.rewrite(book, "山へ。\n湖へ。\n湖だ。").status() == 200
+    odd = team.publish("{book}/editions/a")
+    even = team.publish(team.add_reprint(book, "b", first_page: 2))
+    for path in [odd, "{odd}/2"] {
+      expect shown(read_from(path, 41)) == "山(やま)へ。\n|湖(みずうみ)へ。\n|湖だ。"
+      refused = read_from(path, 40)
+      expect refused.status() == 400 and refused.text_at("error") == "lost_aid"
+      expect refused.text_at("message")
+        == "first_page must be odd for this release, or a word on page 42 could have no aid on its spread"
+    }
+
+    expect shown(read_from(even, 41)) == "山(やま)へ。\n|湖(みずうみ)へ。\n|湖(みずうみ)だ。"
+    expect read_from("{odd}/1", 40).body == moved.body
+  })
+}
+
+test "the aid of a word in a divided run isn't lost either" with scenarios {
+  with_server(() => {
+    team = hire_team()
+    expect team.editor.put("/grades/1", `{"kanji":"山"}`).status() == 200
+    (book, _) = team.set_up("湖へ。\n山湖だ。")
+    team.settle_at(book, (2, 1), "山", "やま")
+    a = team.publish(team.add_reprint(book, "a", first_page: 2))
+    expect shown(read_from(a, 4)) == "湖(みずうみ)へ。\n|山湖だ。"
+    expect read_from(a, 3).text_at("message").starts_with("first_page must be even")
+  })
+}
+
 const house_lines = [
   `{"word":"今日","reading":"きょう","known_from":3}`,
   `{"word":"一日","reading":"ついたち","known_from":4}`,
@@ -1112,6 +1271,7 @@ test "older data keeps its punctuation rules and its releases, and holds nothing
 
     expect team.open_words(lake) == "日(1,2)"
     expect shown(anonymous().get(released(lake))) == "３日(ひ)に湖(みずうみ)へゆく。"
+    expect numbers(read_from(released(lake), 40)) == [(40, 20)]
   })
 }
 

@@ -7,9 +7,10 @@ import ./access { Publisher }
 import ./books { Wanted }
 import ./editions
 import ./fingerprints { Fingerprint }
-import ./layout { Format }
+import ./layout { Format, PageNumber }
 import ./pages { Page }
 import ./proofs { Proof }
+import ./renumbering
 import ./state { database, Release, ReleaseKey, State }
 
 pub fn add_routes(edit router: http.Router<Text>) {
@@ -109,8 +110,27 @@ fn list(_: Anyone, request: Request, wanted: Wanted) -> ReleaseList {
   })
 }
 
-fn whole(state: State, key: ReleaseKey) -> Response {
-  http.json_of(200, error.found(with_pages(state, key)))
+// An empty `first_page` is refused, and isn't taken as left out.
+data Numbering { first_page: PageNumber? }
+Numbering is http.Query { null_is_none = false }
+
+fn whole(state: State, key: ReleaseKey, numbering: Numbering) -> Response {
+  view = error.found(with_pages(state, key))
+  first_page = numbering.first_page else return http.json_of(200, view)
+  http.json_of(200, renumbered(view, first_page))
+}
+
+fn renumbered(view: ReleaseView, first_page: PageNumber) -> ReleaseView {
+  released = view.pages else panic("a whole release has its pages")
+  moved = renumbering.renumber(released, first_page) catch lost {
+    parity: Literal = if view.format.first_page % 2 == 0 { "even" } else { "odd" }
+    fail error.bad_request(
+      "first_page must be {parity} for this release, or a word on page {lost.page} could have no aid on its spread",
+      code: "lost_aid",
+    )
+  }
+
+  ReleaseView { ..view, format: Format { ..view.format, first_page }, pages: Frozen.of(moved) }
 }
 
 fn with_pages(state: State, key: ReleaseKey) -> ReleaseView? {
@@ -123,10 +143,20 @@ fn with_pages(state: State, key: ReleaseKey) -> ReleaseView? {
   state.releases.read(key, release => ReleaseView { ..summary(key, release), pages: release.pages })
 }
 
-fn show_latest(_: Anyone, request: Request, id: Str, name: Str) -> Response {
-  database.read(request, state => whole(state, (id, name, latest_number(state, id, name))))
+fn show_latest(_: Anyone, request: Request, id: Str, name: Str, numbering: Numbering) -> Response {
+  database.read(
+    request,
+    state => whole(state, (id, name, latest_number(state, id, name)), numbering),
+  )
 }
 
-fn show(_: Anyone, request: Request, id: Str, name: Str, number: Int) -> Response {
-  database.read(request, state => whole(state, (id, name, number)))
+fn show(
+  _: Anyone,
+  request: Request,
+  id: Str,
+  name: Str,
+  number: Int,
+  numbering: Numbering,
+) -> Response {
+  database.read(request, state => whole(state, (id, name, number), numbering))
 }
