@@ -5,7 +5,7 @@ import server/access_test { Customer }
 import server/request_search
 import server/scenarios { Reply, TestClient, anonymous, as_user, kill, start, wait }
 import ./japanese { Reading, Spelling }
-import ./layout { Format }
+import ./layout { Format, PageNumber }
 import ./model { Book, DrawnLines, Phrase, Readers, Rules, Sound, Unit, Year }
 import ./pages { Page }
 import ./vocabulary { Line }
@@ -1750,6 +1750,15 @@ fn House.expect_pages(self, edition: ModelEdition) {
     == awaiting.map(sight => sight.page.number)
 }
 
+fn Released.expect_moved(self, reply: Reply, first_page: PageNumber) {
+  if model.renumbered(@pages, first_page) is some(moved) {
+    format = Format { ..@format, first_page }
+    expect json.decode<Released>(reply.body) == Released { ..self, format, pages: moved }
+  } else {
+    expect reply.text_at("error") == "lost_aid"
+  }
+}
+
 // Compares both editions with the model, before and after their open questions are settled.
 fn House.compare(edit self, sound: Sound) {
   for at in 0..@editions.size {
@@ -1841,8 +1850,12 @@ test "through any history, the words, pages, statuses and releases are the model
       house.release(which)
       edition = house.editions[Int(which)]
       for at, release in edition.releases {
-        expect json.decode<Released>(anonymous().get("{released(edition.path)}/{at + 1}").body)
-          == release
+        path = "{released(edition.path)}/{at + 1}"
+        for first_page in [40, 41] {
+          release.expect_moved(read_from(path, first_page), first_page)
+        }
+
+        expect json.decode<Released>(anonymous().get(path).body) == release
       }
     }
   })

@@ -401,3 +401,51 @@ pub fn pages_of(units: [Unit], format: Format, rules: Rules) -> List<Page> fails
 
   all
 }
+
+fn runs_of(page: Page) -> List<Run> { page.columns.flat_map(column => column.runs) }
+
+// Whether a run has a word's characters together. A selector would make the last one another.
+fn has_characters(run: Run, word: Str) -> Bool {
+  "{run.text}.".split_text(word).list()[1..].any(after => not after.starts_with("\u{e0100}"))
+}
+
+// Returns none if the move is refused.
+pub fn renumbered(released: [Page], first_page: Int) -> List<Page>? {
+  if (first_page - released[0].number) % 2 != 0 {
+    for spread in released.chunks_by(page => page.spread) {
+      [first, second] = spread else continue
+      for word in runs_of(first).filter(run => run.aid is not none) {
+        if runs_of(second).any(run => run.text == word.text and run.aid == word.aid) { continue }
+        if runs_of(second).any(run => run.aid is none and has_characters(run, word.text)) {
+          return none
+        }
+      }
+    }
+  }
+
+  released.map(page => {
+    number = page.number - released[0].number + first_page
+    Page { number, spread: number / 2, columns: page.columns }
+  })
+}
+
+// Reads these pages, whose text is that of the units, and returns whether each unfamiliar word has
+// had its aid on the spread by the time that it's met.
+pub fn are_aided(units: [Unit], all: [Page]) -> Bool {
+  var next = 0
+  for spread in all.chunks_by(page => page.number / 2) {
+    var taught = List<(Text, Text?)>()
+    for run in spread.flat_map(page => runs_of(page)) {
+      if run.aid is not none { taught.push((run.text, run.aid)) }
+      var text = ""
+      while text != run.text {
+        unit = units[next]
+        if unit.is_word and not taught.has((unit.text(), unit.reading)) { return false }
+        text.add(unit.text())
+        next += 1
+      }
+    }
+  }
+
+  next == units.size
+}

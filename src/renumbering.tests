@@ -1,3 +1,5 @@
+import ./layout { Format }
+import ./model { Book, DrawnLines, Phrase, Readers, Sound, Year }
 import ./pages { Column, Run }
 
 // Reads pages from page 2, with a | between columns, a space between runs, and each aid after a :.
@@ -43,4 +45,41 @@ test "what can't be the facing page's word doesn't stop a move" {
 
 test "a word that was on another spread doesn't stop a move" {
   expect renumber(from_page_2(["角", "角:かど", "三角"]), 1).size == 3
+}
+
+type Phrases = List<Phrase> where 2 <= it.size <= 16
+type Few = Int where 1 <= it <= 3
+type Choices = List<(u8, Few, Sound)> where it.size <= 6
+
+// Each of the proofreader's choices has a place, a length and a reading.
+test "a move is as in the model, and never leaves a reader without an aid" (
+  phrases: Phrases,
+  choices: Choices,
+  sound: Sound,
+  grade: Year,
+  lines: DrawnLines,
+  wanted: PageNumber,
+) {
+  learned = each("", "山学", "山湖学校生今日時月")
+  readers = Readers { grade, learned, house_lines: each([], model.lines_of(lines)), own_lines: [] }
+  var book = Book.of(model.characters_of(phrases + phrases.reversed()))
+  for (place, length, chosen) in choices {
+    _ = book.settle(place % book.cells.size, length, chosen)
+  }
+
+  _ = book.settle_open(model.glossary, readers, sound)
+  units = book.units(model.glossary, readers)
+
+  for (columns_per_page, first_page) in [(1, 1), (1, 2), (2, 1), (2, 2)] {
+    format = Format { column_height: 5, columns_per_page, first_page }
+    released = model.pages_of(units, format, :free)
+    for first in [1, 2, wanted] {
+      if model.renumbered(released, first) is some(expected) {
+        expect renumber(released, first) == expected
+        expect model.are_aided(units, renumber(released, first))
+      } else {
+        expect renumber(released, first) fails LostAid { .. }
+      }
+    }
+  }
 }
