@@ -1,5 +1,6 @@
 // The routes by which a publisher releases an edition, and anyone reads what's been released.
 import error
+import format { Flat }
 import json { Json }
 import server/http { Anyone, Created, Reply, Request, Response }
 import server/verbs { Verbs }
@@ -10,7 +11,7 @@ import ./fingerprints { Fingerprint }
 import ./layout { Format, PageNumber }
 import ./pages { Page }
 import ./proofs { Proof }
-import ./renumbering
+import ./renumbering { MovedPage }
 import ./state { database, Release, ReleaseKey, State }
 
 pub fn add_routes(edit router: http.Router<Text>) {
@@ -30,8 +31,12 @@ data ReleaseView is Json {
   grade: Int,
   format: Format,
   released_at: Moment,
-  pages: Frozen<List<Page>>? = none,
 }
+
+data WithPages<Pages> { summary: Flat<ReleaseView>, pages: Pages }
+
+WithPages<Pages: Json> is Json
+type AsReleased = WithPages<Frozen<List<Page>>>
 
 fn summary(key: ReleaseKey, release: Release) -> ReleaseView {
   (book, edition, number) = key
@@ -120,9 +125,9 @@ fn whole(state: State, key: ReleaseKey, numbering: Numbering) -> Response {
   http.json_of(200, renumbered(view, first_page))
 }
 
-fn renumbered(view: ReleaseView, first_page: PageNumber) -> ReleaseView {
-  released = view.pages else panic("a whole release has its pages")
-  moved = renumbering.renumber(released, first_page) catch lost {
+fn renumbered(release: AsReleased, first_page: PageNumber) -> WithPages<List<MovedPage>> {
+  view = release.summary.value
+  moved = renumbering.renumber(release.pages, first_page) catch lost {
     parity: Literal = if view.format.first_page % 2 == 0 { "even" } else { "odd" }
     fail error.bad_request(
       "first_page must be {parity} for this release, or a word on page {lost.page} could have no aid on its spread",
@@ -130,17 +135,22 @@ fn renumbered(view: ReleaseView, first_page: PageNumber) -> ReleaseView {
     )
   }
 
-  ReleaseView { ..view, format: Format { ..view.format, first_page }, pages: Frozen.of(moved) }
+  shown = ReleaseView { ..view, format: Format { ..view.format, first_page } }
+  WithPages { summary: Flat(shown), pages: moved }
 }
 
-fn with_pages(state: State, key: ReleaseKey) -> ReleaseView? {
+fn with_pages(state: State, key: ReleaseKey) -> AsReleased? {
   claim match state.releases.row(key) {
-    some(release) =>
-      result is some(view) and view.pages == release.pages and view.format == release.format
+    some(release) => result is some(view)
+      and view.pages == release.pages
+      and view.summary.value.format == release.format
     none => result is none
   }
 
-  state.releases.read(key, release => ReleaseView { ..summary(key, release), pages: release.pages })
+  state.releases.read(key, release => WithPages {
+    summary: Flat(summary(key, release)),
+    pages: release.pages,
+  })
 }
 
 fn show_latest(_: Anyone, request: Request, id: Str, name: Str, numbering: Numbering) -> Response {

@@ -1,13 +1,17 @@
 // Gives released pages other numbers. Their columns stay as they are, and so do their aids, which
 // were placed for the spreads of the release.
+import json { Json }
 import ./japanese
 import ./layout { PageNumber }
-import ./pages { Page }
+import ./pages { Column, Page }
+
+// This borrows its columns, since copying a long book's takes as long as sending them.
+pub data MovedPage is Json { number: Int, spread: Int, columns: [Column] }
 
 // The page with this new number may have an unfamiliar word whose aid is on another spread.
 pub data LostAid { page: Int }
 
-pub fn renumber(released: [Page], first_page: PageNumber) -> List<Page> {
+pub fn renumber(released: [Page], first_page: PageNumber) -> List<MovedPage> {
   // An even page starts a spread, so it can't rely on the page before it.
   for at in 1..released.size {
     (before, page) = (released[at - 1], released[at])
@@ -17,7 +21,7 @@ pub fn renumber(released: [Page], first_page: PageNumber) -> List<Page> {
 
   List.filled_by(released.size, at => {
     number = first_page + at
-    Page { number, spread: layout.spread_of(number), columns: released[at].columns }
+    MovedPage { number, spread: layout.spread_of(number), columns: released[at].columns }
   })
 }
 
@@ -25,15 +29,18 @@ pub fn renumber(released: [Page], first_page: PageNumber) -> List<Page> {
 // where an unaided word starts and ends, and a settlement can divide a run of kanji anywhere. So
 // this looks for the word's characters in all of the text that has no aid.
 fn may_rely_on(page: Page, facing: Page) -> Bool {
+  own = aided_words(page)
   var spellings = Spellings {}
-  for (spelling, _) in aided_words(facing).difference(aided_words(page)) { spellings.add(spelling) }
+  for word in aided_words(facing) {
+    if not own.has(word) { spellings.add(word.0) }
+  }
 
   page.columns.any(column => column.runs.any(run => run.aid is none and spellings.are_in(run.text)))
 }
 
 // Each is a spelling and its reading.
-fn aided_words(page: Page) -> Set<(Text, Text)> {
-  var words = Set<(Text, Text)>()
+fn aided_words(page: Page) -> Set<(Str, Str)> {
+  var words = Set<(Str, Str)>()
   for column in page.columns {
     for run in column.runs {
       if run.aid is some(reading) { words.add((run.text, reading)) }
@@ -43,28 +50,34 @@ fn aided_words(page: Page) -> Set<(Text, Text)> {
   words
 }
 
-// A page may have thousands of words, so they're all looked for at once. `beginnings` has each
-// one's first character, its first two, and so on.
-type Spellings { whole: Set<Text> = Set(), beginnings: Set<Text> = Set() }
+// A page may have thousands of words, so they're all looked for at once. This has each one's first
+// character, its first two, and so on, and says whether that's a whole spelling.
+type Spellings { beginnings: Map<Str, Bool> = Map() }
 
 fn Spellings.add(edit self, spelling: Str) {
-  @whole.add(spelling)
-  var part = ""
+  from spelling
+
+  var end = 0
   for character in japanese.characters(spelling) {
-    part.add(character)
-    @beginnings.add(part)
+    end += character.size
+    _ = @beginnings.get_or_insert(spelling[..end], false)
   }
+
+  @beginnings[spelling] = true
 }
 
 fn Spellings.are_in(self, text: Str) -> Bool {
   characters = japanese.characters(text)
-  for start in 0..characters.size {
-    var part = ""
-    for character in characters[start..] {
-      part.add(character)
-      if not @beginnings.has(part) { break }
-      if @whole.has(part) { return true }
+  var start = 0
+  for at, first in characters {
+    var end = start
+    for character in characters[at..] {
+      end += character.size
+      is_whole = @beginnings.get(text[start..end]) else break
+      if is_whole { return true }
     }
+
+    start += first.size
   }
 
   false

@@ -16,14 +16,18 @@ fn from_page_2(written: [Str]) -> List<Page> {
   })
 }
 
+fn as_pages(moved: [MovedPage]) -> List<Page> {
+  moved.map(page => Page { number: page.number, spread: page.spread, columns: copy page.columns })
+}
+
 test "pages get their new numbers and spreads, and keep their columns" {
   released = from_page_2(["湖:みずうみ へ|湖だ", "山:やま へ", "湖:みずうみ だ"])
-  moved = renumber(released, 9_999)
+  moved = as_pages(renumber(released, 9_999))
   expect moved.map(page => (page.number, page.spread))
     == [(9_999, 4_999), (10_000, 5_000), (10_001, 5_000)]
   expect moved.map(page => page.columns) == released.map(page => page.columns)
-  expect renumber(released, 2) == released
-  expect renumber([], 1) == []
+  expect as_pages(renumber(released, 2)) == released
+  expect renumber([], 1).is_empty()
 }
 
 test "a page isn't parted from the facing one that has its word's aid" {
@@ -75,8 +79,8 @@ test "a move is as in the model, and never leaves a reader without an aid" (
     released = model.pages_of(units, format, :free)
     for first in [1, 2, wanted] {
       if model.renumbered(released, first) is some(expected) {
-        expect renumber(released, first) == expected
-        expect model.are_aided(units, renumber(released, first))
+        moved = as_pages(renumber(released, first))
+        expect moved == expected and model.are_aided(units, moved)
       } else {
         expect renumber(released, first) fails LostAid { .. }
       }

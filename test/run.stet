@@ -1,6 +1,7 @@
 // Takes the longest book through the built server, from its draft to its release, and reads that
-// back after a crash. Every other character is a word with the longest reading, and the book has
-// as many settlements, glossary entries and readings as it may. Two edits then hold every word.
+// back after a crash, with its own page numbers and with others. Every other character is a word
+// with the longest reading, and the book has as many settlements, glossary entries and readings as
+// it may. Two edits then hold every word.
 // Another book, as long, is released with both vocabularies full.
 import exec
 import json { Json }
@@ -24,7 +25,7 @@ data Proof is Json { fingerprint: Text, pages: List<SeenPage> }
 data Seen is Json { pages: List<SeenPage> }
 data Run { text: Text, aid: Text? }
 data Column { runs: List<Run> }
-data Page { columns: List<Column> }
+data Page { number: Int, spread: Int, columns: List<Column> }
 data Release is Json { pages: List<Page> }
 data WordList is Json { total: Int }
 
@@ -186,6 +187,16 @@ fn check_release(release: Release, book: NewBook) {
   if runs.count(run => run.aid == settled_reading) != 100_000 { panic("a settlement was lost") }
 }
 
+// The move to page 10,000 parts every spread, so each has to be searched for a lost aid.
+fn check_renumbered(moved: Release, release: Release) {
+  expected = release.pages.map(page => {
+    number = page.number + 9_999
+    Page { number, spread: number / 2, columns: page.columns }
+  })
+
+  if moved.pages != expected { panic("the pages aren't just renumbered") }
+}
+
 fn main() {
   url = settings.url("URL") else panic("URL isn't set")
   var server = start()
@@ -215,6 +226,9 @@ fn main() {
   server = start()
   open = get_large<WordList>(proofreader, "/books/{id}/editions/all/words?open=true")
   if open.total != 250_000 { panic("a word isn't held") }
-  check_release(get_large<Release>(web.Client { site: web.site(url) }, "/releases/{id}/all"), book)
+  printer = web.Client { site: web.site(url) }
+  release = get_large<Release>(printer, "/releases/{id}/all")
+  check_release(release, book)
+  check_renumbered(get_large<Release>(printer, "/releases/{id}/all?first_page=10000"), release)
   if exec.stop(server, :term, 10s) is not :exited(0) { panic("the server didn't stop cleanly") }
 }
