@@ -126,6 +126,17 @@ fn whole(state: State, key: ReleaseKey, numbering: Numbering) -> Response {
 }
 
 fn renumbered(release: AsReleased, first_page: PageNumber) -> WithPages<List<MovedPage>> {
+  claim if succeeds {
+    renumbering.are_moved(result.pages, release.pages, first_page)
+  }
+
+  // Of the other fields, only `first_page` differs.
+  claim if succeeds {
+    (was, now) = (release.summary.value, result.summary.value)
+    now.format == Format { ..was.format, first_page }
+      and ReleaseView { ..now, format: was.format } == was
+  }
+
   view = release.summary.value
   moved = renumbering.renumber(release.pages, first_page) catch lost {
     parity: Literal = if view.format.first_page % 2 == 0 { "even" } else { "odd" }

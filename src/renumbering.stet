@@ -11,7 +11,43 @@ pub data MovedPage is Json { number: Int, spread: Int, columns: [Column] }
 // The page with this new number may have an unfamiliar word whose aid is on another spread.
 pub data LostAid { page: Int }
 
+// Whether these have the released columns, page for page, and are numbered on from `first_page`.
+pub spec fn are_moved(moved: [MovedPage], released: [Page], first_page: Int) -> Bool {
+  moved.size == released.size and every at, page in moved {
+    page.number == first_page + at
+      and page.spread == page.number / 2
+      and page.columns == released[at].columns
+  }
+}
+
 pub fn renumber(released: [Page], first_page: PageNumber) -> List<MovedPage> {
+  claim if succeeds { are_moved(result, released, first_page) }
+
+  // A page that's parted from the one it faced can do without that one's aids.
+  claim if succeeds {
+    every at in 1..released.size {
+      if released[at - 1].spread == released[at].spread
+          and result[at - 1].spread != result[at].spread {
+        not may_rely_on(released[at], released[at - 1])
+      }
+    }
+  }
+
+  // A move by an even number of pages is never refused, and the same pages face each other.
+  spec is_even_move = every at, page in released {
+    page.number == released[0].number + at
+      and page.number >= 1
+      and page.spread == page.number / 2
+      and page.number % 2 == (first_page + at) % 2
+  }
+
+  claim if is_even_move {
+    succeeds and every at in 1..released.size {
+      (result[at - 1].spread == result[at].spread)
+        == (released[at - 1].spread == released[at].spread)
+    }
+  }
+
   // An even page starts a spread, so it can't rely on the page before it.
   for at in 1..released.size {
     (before, page) = (released[at - 1], released[at])
