@@ -57,6 +57,25 @@ Columns go from right to left. A run starts `row` cells from the top of its colu
 of them. Here the first 。 hangs below its column. A paragraph's `\n` stays in the text and takes no
 cell, so joining every `text` gives the approved text.
 
+## For printers: starting on another page
+
+To reprint a release from page 41, ask for it with `first_page`, from 1 to 10,000. You need no account.
+
+    curl "127.0.0.1:8080/releases/$id/first?first_page=41"      # the latest release
+    curl "127.0.0.1:8080/releases/$id/first/1?first_page=41"    # release 1
+
+The pages are numbered on from 41, each with the `spread` of its new number, and `format` shows the new
+`first_page`. The columns and all else are as released. Nothing is saved, and nothing needs inspecting.
+
+**If the release starts on an odd page, choose an odd one, and if on an even page, an even one.** That
+always works, since the same pages still face each other. `GET /releases` shows where each starts.
+
+Any other number pairs the pages differently, and a word may have had its aid only on the page that
+it used to face. If so, you get 400 with the code `lost_aid`, as you will for most long books. Then
+start a page earlier or later, or ask the house to release an edition that starts on the other side.
+To be safe, the service also refuses if that word's characters only turn up in another word there.
+Where it does allow such a move, a word may have its aid on both pages of a spread.
+
 ## Regaining control
 
 An admin can disable any account but their own, even another admin's. If no admin whom you trust can
@@ -93,7 +112,7 @@ go through `GET /staff` for any that shouldn't.
 | `POST …/inspections` | proofreader | `pages`, each with the `number` and `fingerprint` that were seen |
 | `POST …/releases` | publisher | The `fingerprint` at the top of `…/pages` |
 | `GET /releases` | anyone | What's been released |
-| `GET /releases/:id/:name`, `GET /releases/:id/:name/:number` | anyone | The latest release or an earlier one, with its pages |
+| `GET /releases/:id/:name`, `GET /releases/:id/:name/:number` | anyone | The latest release or an earlier one, with its pages. Takes `?first_page=N` |
 
 `/books` and `/releases` take `limit`, and `from`, which is the last reply's `next`. An error is
 `{"error": code, "message": …}`. The codes of a 409 are `not_approved`, `open_questions`, `too_long`,
@@ -167,7 +186,12 @@ Settlements that were dropped before the service had holds hold nothing.
   exactly when its last inspection has the fingerprint that it has now, and `?awaiting=true` hides no
   other page.
 - The step that saves a release saves those pages, only if their sources are still current and each
-  is inspected. Reading a release gives the pages that were saved.
+  is inspected. Reading a release without `first_page` gives the pages that were saved.
+- A renumbered release has just the released columns, page for page, numbered on from `first_page` and
+  each with its spread's number. Of its other fields, only the format's `first_page` differs.
+- Moving pages by an even number is never refused, and the same ones face each other. Facing pages are
+  parted only if a search finds no word on the second that may rely on an aid on the first. That the
+  search misses none, and so that an odd move costs no word its aid, is only tested.
 - No route changes or removes a release, and none approves anything but the current draft.
 - Approving an edit carries a settlement only to the same position in an identical paragraph. Where
   a paragraph is repeated, telling its copies apart is only tested.
@@ -181,7 +205,7 @@ these are only tested:
   never undoes a correction is only tested.
 - Turning the grades' lists into the learned kanji, and the editor's marks into the rules.
 - That a page's fingerprint changes whenever the page does, and that an inspection saves the right one.
-- That the routes pass the right book to the proved steps, and write their answers as JSON. A new
+- That the routes pass the right book and `first_page` to the proved steps, and write their answers as JSON. A new
   route that saved a release by itself would meet the store's checks, which don't look at the aids.
 
 **Checked on every call:** pages without their aids are exactly the approved text, and a settlement
@@ -197,13 +221,15 @@ that's used names the characters at its place.
 **Also only tested:** that columns are filled as far as they can be, that a text is refused only when
 its next column can't end anywhere, which settlements an edit keeps or a later one replaces, what
 `…/words` lists, which lines are refused, that changing a vocabulary alters no hold, which marks the
-usual rules have, which release is the latest, who may read what, that a disabled account can do
-nothing, racing requests, crashes, opening older data, and the longest book (500,000 characters, with
-100,000 settlements, 250,000 holds and 50,000 glossary entries, or with both vocabularies full). Timed
-by hand, its release and an approval each took a second at most.
+usual rules have, which release is the latest, which odd moves are allowed, who may read what, that a
+disabled account can do nothing, racing requests, crashes, opening older data, and the longest book
+(500,000 characters, with 100,000 settlements, 250,000 holds and 50,000 glossary entries, or with both
+vocabularies full). Timed by hand, its release and an approval each took a second at most. Reading it
+with other page numbers takes as long as without, and an odd move added up to 60 ms for its search.
 
-Three tests compare the service with a separate slow model, in src/model.tests. One lays out generated
+Four tests compare the service with a separate slow model, in src/model.tests. One lays out generated
 texts with vocabularies, settlements, divided runs, 々, ヶ, digits and variation selectors. One follows
-the holds through drawn revisions. The third takes the server through drawn series of edits,
-settlements, lists, vocabularies, formats, inspections, releases and crashes, and compares the words,
-the pages and each page's status after every step.
+the holds through drawn revisions. One renumbers generated books, and reads them for a word that has
+lost its aid. The fourth takes the server through drawn series of edits, settlements, lists,
+vocabularies, formats, inspections, releases and crashes, and compares the words, the pages and each
+page's status after every step.
