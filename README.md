@@ -175,23 +175,23 @@ Settlements that were dropped before the service had holds hold nothing.
   an unfamiliar word has no reading, there are no pages.
 - An unfamiliar word has its aid exactly at its first appearance with that reading on each spread, or
   at every appearance if its line is hard and has `every_time`. Nothing else has an aid.
-- It's whole in one column, with room for its aid.
+- An unfamiliar word is whole in one column, with room for any aid that it has there.
 - Nothing overflows a column but one hanging mark, and nothing overlaps. No break inside a paragraph
   goes against the punctuation rules, even beside an unfamiliar word.
 - Pages are numbered on from the first, and each has its spread's number.
 
 **Proved of what's shown and released:**
-- A proofreader is shown those very pages, made from the approved text, glossary and vocabulary, and
-  the stored house's vocabulary, settlements, holds, grade and format. A page is shown as inspected
-  exactly when its last inspection has the fingerprint that it has now, and `?awaiting=true` hides no
-  other page.
+- A proofreader is shown those very pages. They're made from the approved text, glossary and
+  vocabulary, and from the current settlements, holds, grade, format and house vocabulary.
+- A page is shown as inspected exactly when its last inspection has the fingerprint that it has now.
+  `?awaiting=true` hides no other page.
 - The step that saves a release saves those pages, only if their sources are still current and each
   is inspected. Reading a release without `first_page` gives the pages that were saved.
 - A renumbered release has just the released columns, page for page, numbered on from `first_page` and
   each with its spread's number. Of its other fields, only the format's `first_page` differs.
-- Moving pages by an even number is never refused, and the same ones face each other. Facing pages are
-  parted only if a search finds no word on the second that may rely on an aid on the first. That the
-  search misses none, and so that an odd move costs no word its aid, is only tested.
+- Renumbering never refuses a move by an even number of pages, and the same pages then face each other.
+- A move by an odd number is allowed only if a search finds no word that would lose its aid. That the
+  search misses no such word is only tested.
 - No route changes or removes a release, and none approves anything but the current draft.
 - Approving an edit carries a settlement only to the same position in an identical paragraph. Where
   a paragraph is repeated, telling its copies apart is only tested.
@@ -201,31 +201,37 @@ They'd hold of a service that refused every text, and they take these jobs as do
 these are only tested:
 - Dividing text into characters, telling which are kanji, 々, digits or ケ, and looking up a word's
   candidates.
-- Working out which runs an approval holds, and moving holds with their paragraphs. So that an edit
-  never undoes a correction is only tested.
-- Turning the grades' lists into the learned kanji, and the editor's marks into the rules.
+- Working out which runs an approval holds, and moving holds with their paragraphs. This is what
+  keeps an edit from undoing a proofreader's correction.
+- Working out from the grades' lists which kanji count as learned, and from the editor's marks which
+  breaks are forbidden.
 - That a page's fingerprint changes whenever the page does, and that an inspection saves the right one.
-- That the routes pass the right book and `first_page` to the proved steps, and write their answers as JSON. A new
-  route that saved a release by itself would meet the store's checks, which don't look at the aids.
+- That the routes pass the right book and `first_page` to the proved steps, refuse no good request,
+  and write the answers as JSON.
 
 **Checked on every call:** pages without their aids are exactly the approved text, and a settlement
 that's used names the characters at its place.
 
 **Checked by the store at every change:**
-- A release without its aids is the approved text, and each of its pages was inspected.
+- A new release without its aids is the approved text, and each of its pages was inspected. The store
+  doesn't check that the aids are right.
 - Each settlement names the word at its place in the approved text, and overlaps no other.
 - Whoever changes a list, a vocabulary, a book, an edition, an inspection or a release has the role
   for it.
-- An admin who makes a change isn't disabled when it ends. Only admins disable accounts, so one remains.
+- An admin who makes a change isn't disabled when it ends. So some admin always remains, provided that
+  only admins can disable accounts. That part is only tested.
 
-**Also only tested:** that columns are filled as far as they can be, that a text is refused only when
-its next column can't end anywhere, which settlements an edit keeps or a later one replaces, what
-`…/words` lists, which lines are refused, that changing a vocabulary alters no hold, which marks the
-usual rules have, which release is the latest, which odd moves are allowed, who may read what, that a
-disabled account can do nothing, racing requests, crashes, opening older data, and the longest book
-(500,000 characters, with 100,000 settlements, 250,000 holds and 50,000 glossary entries, or with both
-vocabularies full). Timed by hand, its release and an approval each took a second at most. Reading it
-with other page numbers takes as long as without, and an odd move added up to 60 ms for its search.
+**Also only tested:**
+- That columns are filled as far as they can be, that a text is refused only when its next column
+  can't end anywhere, and which marks the usual rules have.
+- Which settlements an edit keeps or a later one replaces, and what `…/words` lists.
+- Which vocabulary lines are refused, and that changing a vocabulary alters no hold.
+- Which release is the latest, and which odd moves are allowed.
+- Who may read what, and that a disabled account can do nothing.
+- Racing requests, crashes, and opening older data.
+- The longest book: 500,000 characters, with 100,000 settlements, 250,000 holds and 50,000 glossary
+  entries, or with both vocabularies full. Timed by hand, its release and an approval each took a
+  second at most. Other page numbers added no time, except up to 60 ms for an odd move's search.
 
 Four tests compare the service with a separate slow model, in src/model.tests. One lays out generated
 texts with vocabularies, settlements, divided runs, 々, ヶ, digits and variation selectors. One follows
