@@ -1,5 +1,55 @@
 # Reviews
 
+## 2027-01-09, a second review, of commit 28b70d7
+
+No new bug was found. The one in the first review, below, is still there. This review looked where
+that one didn't, and all that follows was seen in the built server.
+
+### For the owner to decide
+
+These follow the rules as written, or no rule covers them, but each could hurt someone. The worst come
+first.
+
+- **Dividing a run gives its rest a reading that nobody chose.** With 山 やま in the glossary, 富士山 is
+  an open question. Settle just 富士 as ふじ, and nothing is open: the page has やま for さん, and can be
+  released. Likewise, settling 火 inside a settled 火山 puts やま on 山.
+- **A glossary entry with no ending answers for every ending that isn't listed.** With 生 なま, and 生 い
+  followed by き, both 生まれる and 生キル are read なま, and nobody is asked. An ending can't be katakana.
+- **One editor can wipe another's lines from the house's vocabulary.** Both fetch it, each adds a line
+  and sends it back, and both get 200. The first one's hard word loses its aid, and the only sign is a
+  `shifted` page. A book's edit names its `revision`, but this request has none.
+- **Memory fills, and nothing can be deleted.** A released book of 100,000 characters with a full
+  glossary takes about 18 MB. With `STET_MEMORY=1G`, the longest book and 38 of those filled it. Then
+  `…/pages` got 503, and after a restart so did the longest public release. Starting with 2G cured it.
+  README.md doesn't mention memory.
+- **A kanji that's a private-use character (gaiji) can never have an aid.** With U+E000 before 田, only 田
+  is a word, and it takes the glossary's た. Nothing is open, and settling the two together gets 400.
+- **ツ and ノ part a word as か does in ３か月.** 三ツ星 prints the glossary's さん and ほし for みつぼし.
+- **A row of marks stops a whole edition.** In columns of 20, a scene break of 21 ・ gets 409
+  `too_long`, as does a cry with 22 ー. The editor has to change the text or the rules.
+- **More that can start a column under the usual rules:** `,` `.` and the full-width space after ！,
+  which then looks like a paragraph's indent. A byte order mark takes a cell of its own.
+- **A repeated approval lists no `dropped_settlements`,** so the list is gone if the first reply is lost.
+- **The limit of 500,000 characters counts code points,** though 葛 with a variation selector is one
+  character in the other rules.
+
+### What else was tried, and held
+
+- Following each word through 29,600 random edits of 5,950 books, which reworded, split, merged, moved,
+  cut and added paragraphs, among refrains and blank lines. A correction was lost or went to another
+  copy in 57 books. Each time, the word's paragraph had the same text as one on the other side of the
+  edit, which is the limit that you've accepted.
+- A full disk (as a limit on file size), a data folder that's copied or replaced while in use or is
+  reached through a link, a changed byte in the journal, and a missing journal file. No acknowledged
+  write was lost, and the damaged data was refused.
+- Six kinds of write whose sender was disabled, logged out or given a new password while the body was
+  still arriving. All got 401. Logouts, passwords and idempotency keys outlasted `kill -9`.
+- A library of 200 released books with full glossaries, which listed at once and restarted in 9 s, and
+  150 strangers renumbering the longest release at once within 512 MB.
+- All twelve grades' lists, the newest kanji, misspelled and null fields, extreme numbers and odd paths.
+- Texts built to be slow, such as 250,000 aids of 32 kana, and near misses for the search that an odd
+  move makes. Fetching, releasing and renumbering each took under a second.
+
 ## 2027-01-09, of commit 9c34d64
 
 One small bug was found. All that follows was seen in the built server.
