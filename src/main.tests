@@ -1245,6 +1245,64 @@ test "the house's lines shift only the pages that they change, and no release" w
   })
 }
 
+const first_grade_kanji = "毎日生今学校三角"
+
+fn Team.set_first_list(self, kanji: Str) {
+  expect @editor.put("/grades/1", json.object().put("kanji", kanji).finish()).status() == 200
+}
+
+// Like `set_up_with`, for readers who know `first_grade_kanji`, and with the book's own lines.
+fn Team.set_up_first_grade(
+  self,
+  text: Str,
+  readings: [(Spelling, Reading)],
+  lines: [Str] = [],
+) -> (Text, Text) {
+  @set_first_list(first_grade_kanji)
+  entries = readings.map(((word, reading)) => Entry { word, readings: [reading] })
+  book = @draft(text, entries: json.encode(entries), lines: lines)
+  expect @approve(book, 1).status() == 200
+  (book, @for_grade(book, 1))
+}
+
+fn Team.expect_waiting(self, edition: Str, open: Str) {
+  expect @open_words(edition) == open
+  refusal = @pages(edition)
+  expect refusal.status() == 409 and refusal.text_at("error") == "open_questions"
+}
+
+test "once part of a run is settled, the rest waits for a proofreader" with scenarios {
+  with_server(() => {
+    team = hire_team()
+    readings: List<(Spelling, Reading)> = [("山", "やま"), ("富士", "ふじ")]
+    (book, edition) = team.set_up_first_grade("富士山と山", readings)
+    team.settle_at(book, (1, 1), "富士", "ふじ")
+    team.expect_waiting(edition, "山(1,3)")
+    expect team.editor.get("{edition}/words?open=true").json_at("words.0.candidates") == `["やま"]`
+    team.settle_at(book, (1, 3), "山", "さん")
+    expect shown(team.pages(edition)) == "富士(ふじ)山(さん)と山(やま)"
+
+    (second, its_edition) = team.set_up_first_grade("富士山と山", readings)
+    team.settle_at(second, (1, 3), "山", "さん")
+    team.expect_waiting(its_edition, "富士(1,1)")
+  })
+}
+
+test "a familiar part of a run needn't wait, and what's left of a replaced settlement does"
+    with scenarios {
+  with_server(() => {
+    team = hire_team()
+    (book, edition) = team.set_up_first_grade("火山と湖学校", [("山", "やま")])
+    team.settle_at(book, (1, 1), "火山", "かざん")
+    team.settle_at(book, (1, 4), "湖", "みずうみ")
+    expect team.open_words(edition) == ""
+    expect shown(team.pages(edition)) == "火山(かざん)と湖(みずうみ)学校"
+
+    team.settle_at(book, (1, 1), "火", "か")
+    team.expect_waiting(edition, "山(1,2)")
+  })
+}
+
 // The store of a server from before there were holds, whose usual rules had fewer marks. It has two
 // books, each with an edition named old, for which no rules were given. The second's 湖 was settled
 // as うみ and then edited, and it was released after that.
