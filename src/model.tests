@@ -281,13 +281,18 @@ fn Readers.have_hard_part(self, run: [Cell]) -> Bool {
   false
 }
 
+// Whether a word at `start..end` has more of its run on either side.
+fn Book.is_part_of_run(self, start: Int, end: Int) -> Bool {
+  [start - 1, end].any(at => @cells.get(at) is some(cell) and is_in_words(cell.character))
+}
+
 pub fn Book.units(self, entries: [Entry], readers: Readers) -> List<Unit> {
   var units = List<Unit>(), start = 0
   for run in @cells.chunks_by(cell => (is_in_words(cell.character), cell.settled)) {
     characters = run.map(cell => cell.character)
     reading: Text? = match run[0].settled {
       some(settled) => settled.sound.text
-      none if run[0].is_held => none
+      none if run[0].is_held or @is_part_of_run(start, start + run.size) => none
       none if start > 0 and is_listed(@cells[start - 1].character, digits_and_ke) => none
       none => look_up(entries, text_of(run), @cells[start + run.size..])
     }

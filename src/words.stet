@@ -149,9 +149,12 @@ spec fn is_held(place: (Int, Int), holds: [Hold]) -> Bool {
   any hold in holds { hold.covers(place) }
 }
 
-// Whether only a settlement may give this word its reading.
+// Whether only a settlement may give this word its reading: it's held, it's only part of its run,
+// or it may count something.
 spec fn needs_settlement(word: Appearance, characters: [Str], holds: [Hold]) -> Bool {
   is_held((word.paragraph, word.position), holds)
+    or is_in_word(characters, word.start - 1)
+    or is_in_word(characters, word.end)
     or (characters.get(word.start - 1) is some(before) and japanese.leads_to_counter(before))
 }
 
@@ -284,6 +287,16 @@ pub fn find_all(
         and every at in word.start..word.end {
           every settlement in settlements { not starts_at(settlement, characters, at) }
         }
+    }
+  }
+
+  // Where two words touch, neither has a reading that a proofreader didn't give it.
+  claim every first in result {
+    every second in result {
+      if first.end == second.start {
+        (first.is_settled or first.reading is none)
+          and (second.is_settled or second.reading is none)
+      }
     }
   }
 
