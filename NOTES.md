@@ -32,6 +32,7 @@
 13. With both vocabularies empty, the kanji alone decide every page.
 14. Asking for other page numbers never changes a release, for me or for anyone else.
 15. A renumbered release has just the columns that were released, page for page.
+16. No part of a divided run ever gets its reading from the glossary.
 
 ## Other rules
 Words and readings:
@@ -41,8 +42,9 @@ Words and readings:
 - An edition for grade N takes lists 1 to N as known. For readers who are only starting that year,
   make it for the grade before.
 - A run that isn't in the glossary is an open question, and is never read from its parts. A
-  proofreader can settle part of a run, and the rest is then looked up by itself, unless it's held.
-  A 々 or 〻 is unlearned if the kanji before it is, even where a settlement parts the two.
+  proofreader can settle part of a run, and every other part then gets its reading only from a
+  settlement.
+- A 々 or 〻 is unlearned if the kanji before it is, even where a settlement parts the two.
 - The glossary entry with the longest matching `followed_by` wins, and one with none matches anywhere.
   Entries for the same word and ending are pooled.
 - A word that comes directly after a digit (0 to 9, or ０ to ９) or a full-size ケ gets its reading only
@@ -61,8 +63,7 @@ Words and readings:
   paragraphs there counts as there too if it's next to them, since either might be the one that was cut.
 - A dropped settlement *holds* each run of kanji that's spelled like its word, or like the whole run
   that the word was in, but only in paragraphs that the edit added or changed, or that can't be told
-  from their copies. A word in a held run gets its reading only from a settlement, even if the rest of
-  the run is settled.
+  from their copies. A word in a held run gets its reading only from a settlement.
 - A run stays held in all editions, whether or not it's settled again or the glossary changes, and
   moves with its paragraph as a settlement does. Where a settlement would be dropped, the hold passes
   on as if the whole run had been settled, but isn't listed in `dropped_settlements`.

@@ -155,6 +155,9 @@ It's also open if it comes directly after a digit or a full-size ケ, as in ３�
 the glossary says. The word before a ケ, and words that are parted by an invisible character, are
 still looked up as usual.
 
+Once a settlement divides a run of kanji, the glossary reads no part of it. Settle the 富士 of 富士山,
+and its 山 is open, unless it's familiar.
+
 Editing a paragraph drops its settlements. Those words are then *held*: they're open questions again,
 whatever the glossary says, and stay so through later edits. A hold finds its word by its spelling,
 in the paragraphs that the edit changed or added. So a word that's respelled, or cut in one approval
@@ -171,8 +174,8 @@ Settlements that were dropped before the service had holds hold nothing.
   ones, or a 々 that repeats such a kanji, unless a known line has its very spelling and reading. With
   both vocabularies empty, the kanji alone decide, and no word has its aid every time.
 - A word's reading is the one that was settled for its place, or else the glossary's only
-  candidate. A word that's under a hold, or directly after a digit or ケ, never has the glossary's. If
-  an unfamiliar word has no reading, there are no pages.
+  candidate. A word that's under a hold, in a divided run, or directly after a digit or ケ never has
+  the glossary's. If an unfamiliar word has no reading, there are no pages.
 - An unfamiliar word has its aid exactly at its first appearance with that reading on each spread, or
   at every appearance if its line is hard and has `every_time`. Nothing else has an aid.
 - An unfamiliar word is whole in one column, with room for any aid that it has there.

@@ -913,6 +913,7 @@ test "the aid of a word in a divided run isn't lost either" with scenarios {
     expect team.editor.put("/grades/1", `{"kanji":"山"}`).status() == 200
     (book, _) = team.set_up("湖へ。\n山湖だ。")
     team.settle_at(book, (2, 1), "山", "やま")
+    team.settle_at(book, (2, 2), "湖", "みずうみ")
     a = team.publish(team.add_reprint(book, "a", first_page: 2))
     expect shown(read_from(a, 4)) == "湖(みずうみ)へ。\n|山湖だ。"
     expect read_from(a, 3).text_at("message").starts_with("first_page must be even")

@@ -1,7 +1,7 @@
 // Finds the words that a reader hasn't learned, and how each is read.
 //
-// A word is a whole run of kanji, unless a proofreader has settled part of the run. It's never put
-// together from shorter entries, since 火 (ひ) and 山 (やま) would make 火山 (かざん) wrong.
+// A word is a whole run of kanji, unless a proofreader has settled part of the run. Only a whole
+// run is looked up, since the entries 火 (ひ) and 山 (やま) would make 火山 (かざん) wrong.
 import json { Json }
 import unicode
 import ./japanese { Reading, Spelling }
@@ -350,7 +350,10 @@ pub fn find_all(
 
       prove is_boundary(characters, settlements, end)
       candidates = glossary.candidates(characters[start..end], characters[end..])
+      is_part_of_run = (start > 0 and can_be_in_word(characters[start - 1]))
+        or (end < characters.size and can_be_in_word(characters[end]))
       must_wait = held.has((paragraph, position))
+        or is_part_of_run
         or (start > 0 and japanese.leads_to_counter(characters[start - 1]))
       found.push(Appearance {
         start,

@@ -49,7 +49,8 @@ test "a word is left open only if the digit or the full-size ケ is directly bef
   expect found_in("火ケ山と火３") == "火=ひ 山=? 火=ひ"
 
   fire = Settlement { paragraph: 1, position: 2, word: "火", reading: "か" }
-  expect found_in("３火山", settlements: [fire]) == "火=か 山=やま"
+  expect found_in("３火と山", settlements: [fire]) == "火=か 山=やま"
+  expect found_in("３火山", settlements: [fire]) == "火=か 山=?"
 }
 
 test "a compound isn't guessed from its parts" { expect found_in("火山") == "火山=?" }
@@ -79,12 +80,13 @@ test "a settlement applies to one place, even against the glossary" {
     == "今日=? 山=やま 今日=きょう 山=さん"
 }
 
-test "a settlement divides a run of kanji, and the rest is looked up by itself" {
+test "a settlement divides a run of kanji, and the rest is left open" {
   daily = Settlement { paragraph: 1, position: 1, word: "毎日", reading: "まいにち" }
-  expect found_in("毎日学校へ", settlements: [daily]) == "毎日=まいにち 学校=がっこう"
+  expect found_in("毎日学校へ", settlements: [daily]) == "毎日=まいにち 学校=?"
 
   school = Settlement { paragraph: 1, position: 2, word: "校", reading: "こう" }
   expect found_in("学校", settlements: [school]) == "学=? 校=こう"
+  expect found_in("火校山と山", settlements: [school]) == "火=? 校=こう 山=? 山=やま"
 }
 
 test "a stale settlement is never put on other characters" {
