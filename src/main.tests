@@ -956,6 +956,64 @@ test "only an editor replaces the house's vocabulary, and staff read it as it wa
   })
 }
 
+// Sends back a vocabulary as it was `fetched`, with one more line at its start.
+fn add_house_line(editor: TestClient, fetched: Str, line: Str) -> Reply {
+  editor.put("/vocabulary", fetched.replace("[", "[{line},").replace(",]", "]"))
+}
+
+test "of two editors who each add a line to what they fetched, the second is refused"
+    with scenarios {
+  with_server(() => {
+    (first, second) = (hire("eri", "editor"), hire("emi", "editor"))
+    fetched = first.get("/vocabulary").body
+    expect add_house_line(first, fetched, house_lines[0]).status() == 200
+    expect add_house_line(second, fetched, house_lines[1]).status() == 409
+    expect first.get("/vocabulary").json_at("vocabulary") == "[{house_lines[0]}]"
+  })
+}
+
+fn vocabulary_at(revision: Int, lines: [Str]) -> Text {
+  "\{\"revision\":{revision},\"vocabulary\":[{lines.join(",")}]}"
+}
+
+const today_line = `{"word":"今日","reading":"きょう"}`
+const lake_line = `{"word":"湖","reading":"みずうみ"}`
+
+test "the house's vocabulary is replaced only by naming its current revision" with scenarios {
+  with_server(() => {
+    (first, second) = (hire("eri", "editor"), hire("emi", "editor"))
+    expect first.get("/vocabulary").body == vocabulary_at(1, [])
+    saved = first.put("/vocabulary", vocabulary_at(1, [today_line]))
+    expect saved.status() == 200 and saved.body == vocabulary_at(2, [today_line])
+
+    for stale in [1, 3, 0, -1] {
+      refusal = second.put("/vocabulary", vocabulary_at(stale, [lake_line]))
+      expect refusal.status() == 409 and refusal.text_at("error") == "stale_revision"
+      expect second.get("/vocabulary").body == saved.body
+    }
+
+    for unnamed in [`{"vocabulary":[`, `{"revision":null,"vocabulary":[`] {
+      expect second.put("/vocabulary", unnamed + lake_line + "]}").status() == 400
+      expect second.get("/vocabulary").body == saved.body
+    }
+
+    kill()
+    start([])
+    expect second.get("/vocabulary").body == saved.body
+    both = second.put("/vocabulary", vocabulary_at(2, [today_line, lake_line]))
+    expect both.status() == 200 and both.body == vocabulary_at(3, [today_line, lake_line])
+
+    (editors, lines) = ([first, second], [today_line, lake_line])
+    statuses = simulate(only: [], () => tasks.map_index(2, i => {
+      editors[i].put("/vocabulary", vocabulary_at(3, [lines[i]])).status()
+    }))
+
+    expect statuses.sorted() == [200, 409]
+    expect first.get("/vocabulary").body
+      == vocabulary_at(4, [if statuses[0] == 200 { today_line } else { lake_line }])
+  })
+}
+
 // Each of these spoils a vocabulary that has the house's lines before it.
 const bad_lines = [
   `{"word":"山","reading":"やま","known_from":13}`,
