@@ -1014,6 +1014,52 @@ test "the house's vocabulary is replaced only by naming its current revision" wi
   })
 }
 
+// In each shift, every one of three editors takes a turn, all at the same time.
+type Turn = fetch | add_line | rest
+type Shift = work([Turn; 3]) | crash
+type Shifts = List<Shift> where 4 <= it.size <= 10
+
+test "however editors take turns, the house has just the lines that were accepted" (shifts: Shifts)
+    with scenarios {
+  set_time_limit(2m)
+  with_server(() => {
+    editors = ["eri", "emi", "ema"].map(name => hire(name, "editor"))
+    var copies = editors.map(editor => editor.get("/vocabulary").body), accepted = List<Text>()
+    for at, shift in shifts {
+      :work(turns) = shift else {
+        kill()
+        start([])
+        continue
+      }
+
+      current = editors[0].get("/vocabulary").body
+      lines = List.filled_by(3, i => json.encode(Line {
+        word: "山",
+        reading: "や".repeat(3 * at + i + 1),
+      }))
+
+      replies = tasks.map_index(3, i => {
+        if turns[i] is :add_line {
+          add_house_line(editors[i], copies[i], lines[i])
+        } else {
+          editors[i].get("/vocabulary")
+        }
+      })
+
+      // Of those who started from the current lines, one is accepted.
+      expected = accepted.size
+        + if [0, 1, 2].any(i => turns[i] is :add_line and copies[i] == current) { 1 } else { 0 }
+      for i, reply in replies {
+        if turns[i] is :add_line and reply.status() == 200 { accepted.insert(0, lines[i]) }
+        if turns[i] is not :rest and reply.status() != 409 { copies[i] = reply.body }
+      }
+
+      expect editors[0].get("/vocabulary").json_at("vocabulary") == "[{accepted.join(",")}]"
+      expect accepted.size == expected
+    }
+  })
+}
+
 // Each of these spoils a vocabulary that has the house's lines before it.
 const bad_lines = [
   `{"word":"山","reading":"やま","known_from":13}`,
