@@ -33,6 +33,7 @@
 14. Asking for other page numbers never changes a release, for me or for anyone else.
 15. A renumbered release has just the columns that were released, page for page.
 16. No part of a divided run ever gets its reading from the glossary.
+17. Nobody replaces the house's vocabulary without naming its current revision.
 
 ## Other rules
 Words and readings:
@@ -82,6 +83,8 @@ Vocabularies:
   that's parted from its kanji goes by whether that's learned, and not by any line for it.
 - The house's lines take effect at once, and a book's when they're approved. Neither drops a
   settlement, or alters a hold or a release.
+- The house's revision goes up even if the same lines are sent again. A request with a bad line gets
+  400 whatever revision it names.
 - A vocabulary is shown as it was sent, in order and with no defaults filled in. A null is as good as
   leaving a field out.
 

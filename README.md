@@ -98,8 +98,8 @@ go through `GET /staff` for any that shouldn't.
 | `GET /staff`, `POST /staff`, `DELETE /staff/:id` | admin | List, add (`name`, `password`, `role`) or disable accounts |
 | `GET /grades` | staff | The kanji lists |
 | `PUT /grades/:grade` | editor | `kanji` that are learned in grade 1 to 12 |
-| `GET /vocabulary` | staff | The house's `vocabulary`, as it was sent |
-| `PUT /vocabulary` | editor | Replaces that `vocabulary` |
+| `GET /vocabulary` | staff | The house's `vocabulary`, as it was sent, and its `revision`, which starts at 1 |
+| `PUT /vocabulary` | editor | A new `vocabulary`, and the `revision` that was edited. Returns the lines and the next revision |
 | `GET /books`, `GET /books/:id`, `GET /books/:id/approved` | staff | The books, a draft, or what's approved |
 | `POST /books` | editor | `title`, `text`, `glossary`, `vocabulary` |
 | `PATCH /books/:id` | editor | Any of those, and the `revision` that was edited |
@@ -125,7 +125,8 @@ Readers may know 今 and 日, but not that 今日 is きょう. Or they may know
 vocabulary says so, in up to 50,000 lines:
 
 ```json
-{"vocabulary":[{"word":"今日","reading":"きょう","known_from":3},
+{"revision":1,
+ "vocabulary":[{"word":"今日","reading":"きょう","known_from":3},
                {"word":"友達","reading":"ともだち","known_from":2},
                {"word":"小鳥遊","reading":"たかなし","every_time":true}]}
 ```
@@ -133,6 +134,10 @@ vocabulary says so, in up to 50,000 lines:
 A line is *hard* in editions for grades below its `known_from` (0 to 12), or in all if it has none,
 and *known* in the rest. The house's vocabulary serves all books, and takes effect at once. A book's
 own is approved with its text, and its line replaces the house's for the same word and reading.
+
+To change the house's, fetch it and send it back with the `revision` that it had. If another editor got
+there first, you get 409 `stale_revision` and nothing is saved, so fetch it again. A new revision alone
+changes no page or fingerprint.
 
 - If there's a line for a word and its reading, that alone decides whether the word is familiar. If
   it's hard and has `every_time`, the word has its aid at every appearance, and not once on a spread.
@@ -196,6 +201,8 @@ Settlements that were dropped before the service had holds hold nothing.
 - A move by an odd number is allowed only if a search finds no word that would lose its aid. That the
   search misses no such word is only tested.
 - No route changes or removes a release, and none approves anything but the current draft.
+- The one step that replaces the house's vocabulary does so exactly when it's given the current
+  revision, and adds 1 to that. Otherwise it changes nothing.
 - Approving an edit carries a settlement only to the same position in an identical paragraph. Where
   a paragraph is repeated, telling its copies apart is only tested.
 
@@ -209,8 +216,8 @@ these are only tested:
 - Working out from the grades' lists which kanji count as learned, and from the editor's marks which
   breaks are forbidden.
 - That a page's fingerprint changes whenever the page does, and that an inspection saves the right one.
-- That the routes pass the right book and `first_page` to the proved steps, refuse no good request,
-  and write the answers as JSON.
+- That the routes pass the right book, `revision` and `first_page` to the proved steps, refuse no good
+  request, and write the answers as JSON.
 
 **Checked on every call:** pages without their aids are exactly the approved text, and a settlement
 that's used names the characters at its place.
@@ -219,6 +226,7 @@ that's used names the characters at its place.
 - A new release without its aids is the approved text, and each of its pages was inspected. The store
   doesn't check that the aids are right.
 - Each settlement names the word at its place in the approved text, and overlaps no other.
+- The house's lines change only with their next revision.
 - Whoever changes a list, a vocabulary, a book, an edition, an inspection or a release has the role
   for it.
 - An admin who makes a change isn't disabled when it ends. So some admin always remains, provided that

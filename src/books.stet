@@ -32,9 +32,11 @@ pub fn approved_manuscript(state: State, id: Str) -> Manuscript {
 // Refuses a caller who was looking at another revision, so that nobody overwrites or approves what
 // they haven't seen.
 pub fn require_revision(manuscript: Manuscript, seen: Int) {
-  if seen != manuscript.revision {
-    fail error.conflict("the revision is now {manuscript.revision}", code: "stale_revision")
-  }
+  if seen != manuscript.revision { fail stale_revision(manuscript.revision) }
+}
+
+pub fn stale_revision(current: Int) -> error.Error {
+  error.conflict("the revision is now {current}", code: "stale_revision")
 }
 
 data BookSummary is Json { id: Text, title: Text, revision: Int, approved_revision: Int? }

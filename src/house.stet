@@ -3,7 +3,8 @@ import json { Json }
 import server/http { Request, Response, SignedIn }
 import server/verbs { Verbs }
 import ./access { Editor }
-import ./state { database, house_key }
+import ./books
+import ./state { database, State }
 import ./vocabulary { Lines }
 
 pub fn add_routes(edit router: http.Router<Text>) {
@@ -13,15 +14,23 @@ pub fn add_routes(edit router: http.Router<Text>) {
   router.write("PUT /vocabulary", put)
 }
 
-data HouseLines is Json { vocabulary: Lines }
+// In a request, `revision` is the one that the editor started from.
+data HouseLines is Json { revision: Int, vocabulary: Lines }
+
+fn current(state: State) -> HouseLines {
+  HouseLines { revision: state.vocabulary_revision, vocabulary: state.house_lines() }
+}
 
 fn show(_: SignedIn<Text>, request: Request) -> HouseLines {
-  database.read(request, state => HouseLines { vocabulary: state.house_lines() })
+  database.read(request, state => current(state))
 }
 
 fn put(editor: Editor, request: Request, new: HouseLines) -> Response {
   database.write(request, editor.caller, (state, _) => {
-    state.vocabulary.put(house_key, new.vocabulary)
-    http.json_of(200, new)
+    if not state.replace_house_lines(new.revision, new.vocabulary) {
+      fail books.stale_revision(state.vocabulary_revision)
+    }
+
+    http.json_of(200, current(state))
   })
 }

@@ -725,20 +725,20 @@ test "a release that races the house's lines has only pages that were inspected"
       if i == 2 {
         team.release(edition, proof).status()
       } else {
-        team.set_house_lines([lines[i]]).status()
+        team.editor.put("/vocabulary", vocabulary_at(2, [lines[i]])).status()
       }
     }))
 
-    // One editor's list replaces the other's whole.
-    saved = team.editor.get("/vocabulary").json_at("vocabulary")
-    expect (saved, shown(team.pages(edition))) == ("[{lines[0]}]", "山(やま)と湖(みずうみ)")
-      or (saved, shown(team.pages(edition))) == ("[{lines[1]}]", "山と湖")
+    expect statuses[..2].sorted() == [200, 409]
+    accepted = if statuses[0] == 200 { 0 } else { 1 }
+    expect team.editor.get("/vocabulary").body == vocabulary_at(3, [lines[accepted]])
+    expect shown(team.pages(edition)) == ["山(やま)と湖(みずうみ)", "山と湖"][accepted]
 
     latest = anonymous().get(released(edition))
     if statuses[2] == 201 {
-      expect statuses == [200, 200, 201] and shown(latest) == "山と湖(みずうみ)"
+      expect shown(latest) == "山と湖(みずうみ)"
     } else {
-      expect statuses == [200, 200, 409] and latest.status() == 404
+      expect statuses[2] == 409 and latest.status() == 404
     }
   })
 }
@@ -928,22 +928,24 @@ const house_lines = [
   `{"word":"〆切","reading":"しめきり"}`,
 ]
 
-fn vocabulary_of(lines: [Str]) -> Text { `{"vocabulary":[` + lines.join(",") + "]}" }
+fn vocabulary_at(revision: Int, lines: [Str]) -> Text {
+  "\{\"revision\":{revision},\"vocabulary\":[{lines.join(",")}]}"
+}
 
 fn Team.set_house_lines(self, lines: [Str]) -> Reply {
-  @editor.put("/vocabulary", vocabulary_of(lines))
+  @editor.put("/vocabulary", vocabulary_at(@editor.get("/vocabulary").int_at("revision"), lines))
 }
 
 test "only an editor replaces the house's vocabulary, and staff read it as it was sent"
     with scenarios {
   with_server(() => {
     team = hire_team()
-    expect team.publisher.get("/vocabulary").body == vocabulary_of([])
+    expect team.publisher.get("/vocabulary").body == vocabulary_at(1, [])
     saved = team.set_house_lines(house_lines)
-    expect saved.status() == 200 and saved.body == vocabulary_of(house_lines)
+    expect saved.status() == 200 and saved.body == vocabulary_at(2, house_lines)
 
-    expect team.proofreader.put("/vocabulary", vocabulary_of([])).status() == 403
-    expect team.publisher.get("/vocabulary").body == vocabulary_of(house_lines)
+    expect team.proofreader.put("/vocabulary", vocabulary_at(2, [])).status() == 403
+    expect team.publisher.get("/vocabulary").body == vocabulary_at(2, house_lines)
     expect anonymous().get("/vocabulary").status() == 401
 
     others = [
@@ -952,7 +954,7 @@ test "only an editor replaces the house's vocabulary, and staff read it as it wa
     ]
 
     expect team.set_house_lines(others).status() == 200
-    expect team.publisher.get("/vocabulary").body == vocabulary_of(others)
+    expect team.publisher.get("/vocabulary").body == vocabulary_at(3, others)
   })
 }
 
@@ -970,10 +972,6 @@ test "of two editors who each add a line to what they fetched, the second is ref
     expect add_house_line(second, fetched, house_lines[1]).status() == 409
     expect first.get("/vocabulary").json_at("vocabulary") == "[{house_lines[0]}]"
   })
-}
-
-fn vocabulary_at(revision: Int, lines: [Str]) -> Text {
-  "\{\"revision\":{revision},\"vocabulary\":[{lines.join(",")}]}"
 }
 
 const today_line = `{"word":"今日","reading":"きょう"}`
@@ -1075,17 +1073,17 @@ test "a bad or repeated line leaves the house's vocabulary as it was" with scena
   with_server(() => {
     team = hire_team()
     expect team.set_house_lines(house_lines).status() == 200
-    for body in bad_lines.map(line => vocabulary_of(house_lines + [line])) + ["\{}"] {
+    for body in bad_lines.map(line => vocabulary_at(2, house_lines + [line]))
+        + ["\{}", `{"revision":2}`] {
       expect team.editor.put("/vocabulary", body).status() == 400
-      expect team.editor.get("/vocabulary").body == vocabulary_of(house_lines)
+      expect team.editor.get("/vocabulary").body == vocabulary_at(2, house_lines)
     }
   })
 }
 
 // Drafts a book's own lines, and leaves the rest of it as it is.
 fn Team.draft_lines(self, book: Str, lines: [Str]) -> Reply {
-  revision = @editor.get(book).int_at("revision")
-  @editor.patch(book, "\{\"revision\":{revision},\"vocabulary\":[{lines.join(",")}]}")
+  @editor.patch(book, vocabulary_at(@editor.get(book).int_at("revision"), lines))
 }
 
 test "a book's own lines are drafted and approved as its glossary is" with scenarios {
@@ -1106,7 +1104,7 @@ test "a book's own lines are drafted and approved as its glossary is" with scena
     expect team.draft_lines(book, []).status() == 200
     expect team.editor.get(book).json_at("vocabulary") == "[]"
     expect team.editor.get("{book}/approved").json_at("vocabulary") == second
-    expect team.editor.get("/vocabulary").body == vocabulary_of([])
+    expect team.editor.get("/vocabulary").body == vocabulary_at(1, [])
   })
 }
 
@@ -1329,6 +1327,9 @@ test "the house's lines shift only the pages that they change, and no release" w
     first = team.pages(edition)
     expect team.inspect(edition, first).status() == 204
     expect team.release(edition, first).status() == 201
+
+    expect team.set_house_lines(house_lines).int_at("revision") == 3
+    expect team.pages(edition).text_at("fingerprint") == first.text_at("fingerprint")
 
     with_lake = house_lines[..] + [`{"word":"湖","reading":"みずうみ"}`]
     expect team.set_house_lines(with_lake).status() == 200

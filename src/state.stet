@@ -86,7 +86,10 @@ pub const house_key = "house"
 
 pub type State {
   pub grades: store.Table<Int, KanjiList> = store.Table(),  // The kanji that each grade learns.
-  pub vocabulary: store.Table<Text, Lines> = store.Table(),
+
+  // Other modules can change these only by `replace_house_lines`.
+  pub readonly vocabulary: store.Table<Text, Lines> = store.Table(),
+  pub readonly vocabulary_revision: Int = 1,
 
   // These are by the book's id. Editions are made only from the approved manuscript.
   pub drafts: store.Table<Text, Manuscript> = store.Table(),
@@ -102,6 +105,21 @@ pub type State {
 pub State is store.Tables
 
 pub fn State.house_lines(self) -> Lines { @vocabulary.get(house_key) else [] }
+
+// Returns false if the editor had `seen` any revision but the current one.
+pub fn State.replace_house_lines(edit self, seen: Int, lines: Lines) -> Bool {
+  claim result == (seen == old @vocabulary_revision)
+  claim if result {
+    @vocabulary.row(house_key) == lines and @vocabulary_revision == seen + 1
+  } else {
+    identical(self, old self)
+  }
+
+  if seen != @vocabulary_revision { return false }
+  @vocabulary.put(house_key, lines)
+  @vocabulary_revision += 1
+  true
+}
 
 pub fn State.settlements_of(self, id: Str) -> List<Settlement> { @settlements.get(id) else [] }
 
@@ -151,6 +169,7 @@ pub State is saved_state.Stored {
     State {
       grades,
       vocabulary,
+      vocabulary_revision,
       drafts,
       approved,
       settlements,
@@ -163,9 +182,15 @@ pub State is saved_state.Stored {
     is_editor = tx.role == Role.editor.number
     editors_edit = grades.all_changes(before.grades, (_, _, _) => is_editor)
       and vocabulary.all_changes(before.vocabulary, (_, _, _) => is_editor)
+      and (is_editor or vocabulary_revision == before.vocabulary_revision)
       and drafts.all_changes(before.drafts, (_, _, _) => is_editor)
       and editions.all_changes(before.editions, (_, _, _) => is_editor)
     tx.guard_rule("only an editor edits", editors_edit)
+
+    is_revised = vocabulary_revision - 1 == before.vocabulary_revision
+    revises_lines = vocabulary.all_changes(before.vocabulary, (_, _, _) => is_revised)
+      and (is_revised or vocabulary_revision == before.vocabulary_revision)
+    tx.guard_rule("the house's lines change only with their next revision", revises_lines)
 
     is_proofreader = tx.role == Role.proofreader.number
     proofreaders_check = approved.all_changes(before.approved, (_, _, _) => is_proofreader)

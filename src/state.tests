@@ -31,9 +31,15 @@ fn with_book() -> State {
 
 test "only an editor edits" {
   expect roles_allowed(with_book(), state => state.grades.put(1, "山")) == [:editor]
-  expect roles_allowed(with_book(), state => state.vocabulary.put(house_key, [])) == [:editor]
+  expect roles_allowed(with_book(), state => _ = state.replace_house_lines(1, [])) == [:editor]
+  expect roles_allowed(with_book(), state => state.vocabulary_revision += 1) == [:editor]
   expect roles_allowed(with_book(), state => state.drafts.put("book", first)) == [:editor]
   expect roles_allowed(with_book(), state => state.editions.put(key, edition)) == [:editor]
+}
+
+test "the house's lines change only with their next revision" {
+  expect roles_allowed(with_book(), state => state.vocabulary.put(house_key, [])).is_empty()
+  expect roles_allowed(with_book(), state => state.vocabulary_revision += each(-1, 2)).is_empty()
 }
 
 test "only a proofreader approves, settles and inspects" {

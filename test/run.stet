@@ -15,8 +15,7 @@ data Entry { word: Text, readings: List<Text> }
 data NewBook is Json { title: Text, text: Text, glossary: List<Entry> }
 data Edit is Json { revision: Int, title: Text, text: Text, glossary: List<Entry> }
 data Line { word: Text, reading: Text, known_from: Int, every_time: Bool }
-data Vocabulary is Json { vocabulary: List<Line> }
-data OwnLines is Json { revision: Int, vocabulary: List<Line> }
+data Vocabulary is Json { revision: Int, vocabulary: List<Line> }
 data Book is Json { id: Text }
 data Settlement { paragraph: Int, position: Int, word: Text, reading: Text }
 data NewSettlements is Json { revision: Int, settlements: List<Settlement> }
@@ -142,9 +141,11 @@ fn full_vocabulary(word: Str, every_time: Bool) -> List<Line> {
 // of the text is one run, all of which has to be searched for a hard spelling.
 fn release_graded_book(editor: web.Client, proofreader: web.Client, publisher: web.Client) {
   send(editor, "PUT", "/grades/1", `{"kanji":"山川"}`)
-  house = Vocabulary { vocabulary: full_vocabulary("山", every_time: false) }
+  house = Vocabulary { revision: 1, vocabulary: full_vocabulary("山", every_time: false) }
   send(editor, "PUT", "/vocabulary", json.encode(house))
-  if get_large<Vocabulary>(editor, "/vocabulary") != house { panic("the lines aren't as sent") }
+  if get_large<Vocabulary>(editor, "/vocabulary") != (Vocabulary { ..house, revision: 2 }) {
+    panic("the lines aren't as sent")
+  }
 
   book = NewBook {
     title: "学年の本",
@@ -154,7 +155,7 @@ fn release_graded_book(editor: web.Client, proofreader: web.Client, publisher: w
   }
 
   id = editor.post_json<Book>("/books", json.encode(book)).id
-  own = OwnLines { revision: 1, vocabulary: full_vocabulary("川", every_time: true) }
+  own = Vocabulary { revision: 1, vocabulary: full_vocabulary("川", every_time: true) }
   send(editor, "PATCH", "/books/{id}", json.encode(own))
   send(proofreader, "PUT", "/books/{id}/approved", `{"revision":2}`)
   format = `{"grade":1,"column_height":100,"columns_per_page":5}`
