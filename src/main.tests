@@ -1409,6 +1409,31 @@ test "a familiar part of a run needn't wait, and what's left of a replaced settl
   })
 }
 
+test "a hard word of one kanji waits after an edit, though the rest of its run is familiar"
+    with scenarios {
+  with_server(() => {
+    team = hire_team()
+    lines = [`{"word":"生","reading":"なま"}`, `{"word":"角","reading":"つの"}`]
+    (book, edition) = team.set_up_first_grade("毎日生でたべる三角。", [("生", "なま")], lines)
+    expect shown(team.pages(edition)) == "毎日生でたべる三角。"
+    team.settle_at(book, (1, 3), "生", "なま")
+    expect shown(team.pages(edition)) == "毎日生(なま)でたべる三角。"
+
+    expect team.rewrite(book, "毎日生でたべた三角。").status() == 200
+    team.expect_waiting(edition, "毎日生(1,1)")
+    expect team.reasons(edition) == "毎日生(1,vocabulary)"
+    kill()
+    start([])
+    team.expect_waiting(edition, "毎日生(1,1)")
+    expect team.rewrite(book, "毎日生でたべたい三角。").status() == 200
+    team.expect_waiting(edition, "毎日生(1,1)")
+
+    team.settle_at(book, (1, 3), "生", "なま")
+    expect team.open_words(edition) == ""
+    expect shown(team.pages(edition)) == "毎日生(なま)でたべたい三角。"
+  })
+}
+
 // The store of a server from before there were holds, whose usual rules had fewer marks. It has two
 // books, each with an edition named old, for which no rules were given. The second's 湖 was settled
 // as うみ and then edited, and it was released after that.
