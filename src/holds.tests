@@ -1,5 +1,7 @@
 import ./japanese { Spelling }
-import ./model { Book, Phrase, Sound }
+import ./model { Book, DrawnLines, Phrase, Sound, Year }
+import ./vocabulary { Vocabulary }
+import ./words { Glossary }
 
 fn settled(paragraph: Ordinal, position: Ordinal, word: Spelling) -> Settlement {
   Settlement { paragraph, position, word, reading: "よみ" }
@@ -70,5 +72,55 @@ test "the held characters are the model's" (paragraphs: Paragraphs, revisions: R
 
     expected = List.filled_by(book.cells.size, at => at).filter(at => book.cells[at].is_held)
     expect places.sorted() == expected.map(at => book.place(at))
+  }
+}
+
+type Phrases = List<Phrase> where 4 <= it.size <= 16
+type Choices = List<(u8, Few, Sound)> where 2 <= it.size <= 8
+
+// Each edit puts a letter before every paragraph, and so keeps every run of kanji.
+test "an unfamiliar word that was settled is in an open question after any edits that keep its run" (
+  phrases: Phrases,
+  choices: Choices,
+  grade: Year,
+  lines: DrawnLines,
+) {
+  learned = Set.of(each("山学", "山湖学校生今日時月").chars.map(c => "{c}"))
+  (glossary, vocabulary) = (Glossary(model.glossary), Vocabulary(model.lines_of(lines), [], grade))
+  var book = Book.of(model.characters_of(phrases)), all = List<Settlement>()
+  for (place, length, sound) in choices {
+    one = book.settle(place % book.cells.size, length, sound) else continue
+    all = settlements.add(book.text(), all, [one])
+  }
+
+  var text = book.text(), holds = List<Hold>()
+  aided = words.find_unfamiliar(
+    japanese.characters(text),
+    glossary,
+    all,
+    holds,
+    learned,
+    vocabulary,
+  ).filter(word => word.is_settled)
+  for letters in 1..=2 {
+    next = "あ" + text.replace("\n", "\nあ")
+    carried = settlements.carry_over(all, text, next)
+    holds = carry_over(holds, carried.dropped, text, next)
+    (text, all) = (next, carried.kept)
+
+    open = words.find_unfamiliar(
+      japanese.characters(text),
+      glossary,
+      all,
+      holds,
+      learned,
+      vocabulary,
+    ).filter(word => word.reading is none)
+    for word in aided {
+      expect open.any(run => {
+        offset = word.position + letters - run.position
+        run.paragraph == word.paragraph and 0 <= offset < run.end - run.start
+      })
+    }
   }
 }

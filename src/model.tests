@@ -3,7 +3,7 @@
 import ./layout { Format }
 import ./pages { Column, Page, Refusal, Run }
 import ./vocabulary { Line }
-import ./words { Entry, Settlement }
+import ./words { Entry, Hold, Settlement }
 
 // Generated texts are made of these. Some end in a kanji, so that runs form which no entry has.
 pub table Phrase | text: Str {
@@ -161,6 +161,19 @@ pub fn Book.settle(edit self, from: Int, length: Int, sound: Sound) -> Settlemen
   Settlement { paragraph, position, word: text_of(@cells[start..end]), reading: sound.text }
 }
 
+// Holds the run of the first character at or after `from` that can be in a word. Returns what the
+// service would have stored for that.
+pub fn Book.hold(edit self, from: Int) -> Hold? {
+  inside = from + try @cells[from..].find_where(cell => is_in_words(cell.character))
+  var start = inside, end = inside
+  while start > 0 and is_in_words(@cells[start - 1].character) { start -= 1 }
+  while end < @cells.size and is_in_words(@cells[end].character) { end += 1 }
+  for at in start..end { @cells[at].is_held = true }
+
+  (paragraph, position) = @place(start)
+  Hold { paragraph, position, length: end - start }
+}
+
 fn Book.paragraphs(self) -> List<List<Cell>> {
   @cells.split_where(cell => cell.character == "\n").map(paragraph => copy paragraph)
 }
@@ -271,8 +284,8 @@ fn Readers.have_hard_spelling(self, word: Str) -> Bool {
   })
 }
 
-fn Readers.have_hard_part(self, run: [Cell]) -> Bool {
-  for length in 2..run.size {
+fn Readers.have_hard_part(self, run: [Cell], shortest: Int) -> Bool {
+  for length in shortest..run.size {
     for start in 0..=run.size - length {
       if @have_hard_spelling(text_of(run[start..start + length])) { return true }
     }
@@ -304,7 +317,10 @@ pub fn Book.units(self, entries: [Entry], readers: Readers) -> List<Unit> {
     is_unfamiliar = match line {
       some(deciding) => readers.find_hard(deciding)
       none => by_kanji
-        or readers.have_hard_part(run)
+        or readers.have_hard_part(
+          run,
+          shortest: if run[0].is_held and reading is none { 1 } else { 2 },
+        )
         or (reading is none and readers.have_hard_spelling(text_of(run)))
     }
 

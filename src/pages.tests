@@ -113,6 +113,7 @@ fn set_of(characters: Str) -> Set<Text> { Set.of(characters.char_list().map(c =>
 fn expect_as_in_model(
   book: Book,
   settled: [Settlement],
+  holds: [Hold],
   readers: Readers,
   format: Format,
   rules: Rules,
@@ -121,7 +122,7 @@ fn expect_as_in_model(
     text: book.text(),
     glossary: model.glossary,
     settlements: settled,
-    holds: [],
+    holds,
     grade: readers.grade,
     learned: set_of(readers.learned),
     house_lines: readers.house_lines,
@@ -145,12 +146,14 @@ fn expect_as_in_model(
 type Phrases = List<Phrase> where it.size <= 40
 type Few = Int where 1 <= it <= 3
 type Choices = List<(u8, Few, Sound)> where it.size <= 8
+type Places = List<u8> where it.size <= 8
 
 // Each of the proofreader's choices has a place, a length and a reading.
 test "the pages are the model's" (
   phrases: Phrases,
   copies: Few,
   choices: Choices,
+  held: Places,
   sound: Sound,
   rules: Rules,
   columns: Few,
@@ -169,11 +172,16 @@ test "the pages are the model's" (
     settled = settlements.add(book.text(), settled, [one])
   }
 
+  var holds = List<Hold>()
+  for place in held {
+    holds.push(book.hold(place % (book.cells.size + 1)) else continue)
+  }
+
   format = Format { column_height: 7, columns_per_page: columns, first_page }
-  expect_as_in_model(book, settled, readers, format, rules)
+  expect_as_in_model(book, settled, holds, readers, format, rules)
 
   settled = settlements.add(book.text(), settled, book.settle_open(model.glossary, readers, sound))
   for column_height in [2, 3, 4, 7] {
-    expect_as_in_model(book, settled, readers, Format { ..format, column_height }, rules)
+    expect_as_in_model(book, settled, holds, readers, Format { ..format, column_height }, rules)
   }
 }

@@ -113,7 +113,7 @@ pub spec fn Vocabulary.is_empty(self) -> Bool {
   @hard.is_empty() and @known.is_empty() and @hard_spellings.is_empty() and @every_time.is_empty()
 }
 
-spec fn Vocabulary.is_hard_spelling(self, word: [Str]) -> Bool {
+pub spec fn Vocabulary.is_hard_spelling(self, word: [Str]) -> Bool {
   any spelling in @hard_spellings { spelling == word.join("") }
 }
 

@@ -202,6 +202,19 @@ pub fn find_unfamiliar(
     }
   }
 
+  // Nor is a held word that has no reading, if a hard word may be anywhere in it.
+  claim every word in all {
+    if word.reading is none and is_held((word.paragraph, word.position), holds) {
+      every start in word.start..word.end {
+        every end in start + 1..min(start + 32, word.end) + 1 {
+          if vocabulary.is_hard_spelling(characters[start..end]) {
+            any listed in result { listed.is_same_as(word) }
+          }
+        }
+      }
+    }
+  }
+
   // Without any lines, the kanji alone decide.
   claim if vocabulary.is_empty() {
     (every listed in result { listed.has_unlearned_kanji and not listed.every_time })
