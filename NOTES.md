@@ -34,6 +34,8 @@
 15. A renumbered release has just the columns that were released, page for page.
 16. No part of a divided run ever gets its reading from the glossary.
 17. Nobody replaces the house's vocabulary without naming its current revision.
+18. A hard word that I settled stays settled or waits after an edit that keeps its run of kanji,
+    unless that looks like a cut or move.
 
 ## Other rules
 Words and readings:
@@ -77,6 +79,8 @@ Vocabularies:
   it's familiar. A line never supplies a reading.
 - Any other word is unfamiliar if its kanji make it so, if it contains a shorter hard spelling of two
   or more characters, or if it has no reading and its own spelling is hard.
+- In a held run, a word with no reading is unfamiliar if it contains any hard spelling, even of one
+  character. That doesn't go for a run that's only divided.
 - A variation selector is part of its character. So 葛 with one is a single character, and doesn't
   match a line's plain 葛.
 - Each part of a run that a settlement divides is judged alone, even if that splits a hard word. A 々

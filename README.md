@@ -143,6 +143,8 @@ changes no page or fingerprint.
   it's hard and has `every_time`, the word has its aid at every appearance, and not once on a spread.
 - Any other word is unfamiliar if it has an unlearned kanji, if it contains a shorter hard spelling of
   two or more characters (今日学校), or if it has no reading yet and its own spelling is hard.
+- In a held run (below), a word with no reading is unfamiliar if it contains any hard spelling, even
+  of one character (毎日生). Elsewhere, a hard 角 leaves 三角 alone.
 - A line never supplies a reading, so it makes no word familiar until that has one.
 
 `…/words` gives each word's `reason`, which is `kanji` if those alone would make it unfamiliar, and

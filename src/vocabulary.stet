@@ -113,14 +113,22 @@ pub spec fn Vocabulary.is_empty(self) -> Bool {
   @hard.is_empty() and @known.is_empty() and @hard_spellings.is_empty() and @every_time.is_empty()
 }
 
-pub spec fn Vocabulary.is_hard_spelling(self, word: [Str]) -> Bool {
+spec fn Vocabulary.is_hard_spelling(self, word: [Str]) -> Bool {
   any spelling in @hard_spellings { spelling == word.join("") }
 }
 
-spec fn Vocabulary.is_hard_part(self, word: [Str], start: Int, end: Int) -> Bool {
+pub spec fn Vocabulary.contains_hard_spelling(self, word: [Str]) -> Bool {
+  any start in 0..word.size {
+    any end in start + 1..word.size + 1 {
+      end - start <= 32 and @is_hard_spelling(word[start..end])
+    }
+  }
+}
+
+spec fn Vocabulary.is_hard_part(self, word: [Str], start: Int, end: Int, shortest: Int) -> Bool {
   0 <= start
     and end <= word.size
-    and 2 <= end - start <= 32
+    and shortest <= end - start <= 32
     and end - start < word.size
     and @is_hard_spelling(word[start..end])
 }
@@ -132,11 +140,13 @@ pub spec fn Vocabulary.makes_unfamiliar(
   word: [Str],
   reading: Text?,
   has_unlearned_kanji: Bool,
+  is_held: Bool,
 ) -> Bool {
   if @is_hard(word, reading) or @is_known(word, reading) { return @is_hard(word, reading) }
+  shortest = if is_held and reading is none { 1 } else { 2 }
   has_unlearned_kanji
     or (any start in 0..word.size {
-      any end in 0..word.size + 1 { @is_hard_part(word, start, end) }
+      any end in 0..word.size + 1 { @is_hard_part(word, start, end, shortest) }
     })
     or (reading is none and @is_hard_spelling(word))
 }
@@ -146,8 +156,10 @@ pub fn Vocabulary.is_unfamiliar(
   word: [Str],
   reading: Text?,
   has_unlearned_kanji: Bool,
+  is_held: Bool,
 ) -> Bool {
-  claim result == @makes_unfamiliar(word, reading, has_unlearned_kanji)
+  claim result == @makes_unfamiliar(word, reading, has_unlearned_kanji, is_held)
+  claim if is_held and reading is none and @contains_hard_spelling(word) { result }
 
   spelling = word.join("")
   if reading is some(sound) {
@@ -156,7 +168,11 @@ pub fn Vocabulary.is_unfamiliar(
     if @known.has(term) { return false }
   }
 
-  has_unlearned_kanji or @has_hard_part(word) or (reading is none and @hard_spellings.has(spelling))
+  // A hard 角 leaves 三角 alone, unless an edit may have dropped a settlement of that very 角.
+  shortest = if is_held and reading is none { 1 } else { 2 }
+  has_unlearned_kanji
+    or @has_hard_part(word, shortest)
+    or (reading is none and @hard_spellings.has(spelling))
 }
 
 pub fn Vocabulary.aids_every_time(self, word: [Str], reading: Text?) -> Bool {
@@ -165,11 +181,12 @@ pub fn Vocabulary.aids_every_time(self, word: [Str], reading: Text?) -> Bool {
   reading is some(sound) and @every_time.has((word.join(""), sound))
 }
 
-// Whether a word contains a shorter hard spelling of two or more characters. A run of kanji may be
-// as long as the book, so this tries no part that's longer than a line's word can be.
-fn Vocabulary.has_hard_part(self, word: [Str]) -> Bool {
+// Whether a word contains a shorter hard spelling of `shortest` or more characters. A run of kanji
+// may be as long as the book, so this tries no part that's longer than a line's word can be.
+fn Vocabulary.has_hard_part(self, word: [Str], shortest: Int) -> Bool {
+  require shortest >= 1
   claim result == any start in 0..word.size {
-    any end in 0..word.size + 1 { @is_hard_part(word, start, end) }
+    any end in 0..word.size + 1 { @is_hard_part(word, start, end, shortest) }
   }
 
   if @hard_spellings.is_empty() { return false }
@@ -178,11 +195,11 @@ fn Vocabulary.has_hard_part(self, word: [Str]) -> Bool {
     var part = ""
     for at in start..min(start + japanese.longest_spelling, word.size) {
       invariant part == word[start..at].join("")
-      invariant every end in 0..at + 1 { not @is_hard_part(word, start, end) }
+      invariant every end in 0..at + 1 { not @is_hard_part(word, start, end, shortest) }
 
       part.add(word[at])
-      if 2 <= at + 1 - start < word.size and @hard_spellings.has(part) {
-        prove @is_hard_part(word, start, at + 1)
+      if shortest <= at + 1 - start < word.size and @hard_spellings.has(part) {
+        prove @is_hard_part(word, start, at + 1, shortest)
         return true
       }
     }

@@ -91,6 +91,7 @@ pub data Appearance {
   position: Int,
   reading: Text?,  // An unfamiliar word is an open question while this is none.
   is_settled: Bool,
+  is_held: Bool,
   has_unlearned_kanji: Bool,
   every_time: Bool = false,  // Whether it has its aid even as a repeat. A vocabulary says so.
 }
@@ -183,6 +184,7 @@ pub fn find_unfamiliar(
       characters[word.start..word.end],
       word.reading,
       word.has_unlearned_kanji,
+      word.is_held,
     ) {
       any listed in result { listed.is_same_as(word) }
     }
@@ -191,7 +193,9 @@ pub fn find_unfamiliar(
   claim every listed in result {
     spelled = characters[listed.start..listed.end]
     (any word in all { listed.is_same_as(word) })
-      and vocabulary.makes_unfamiliar(spelled, listed.reading, listed.has_unlearned_kanji)
+      and vocabulary.makes_unfamiliar(
+        spelled, listed.reading, listed.has_unlearned_kanji, listed.is_held,
+      )
       and listed.every_time == vocabulary.aids_every_time(spelled, listed.reading)
   }
 
@@ -204,14 +208,10 @@ pub fn find_unfamiliar(
 
   // Nor is a held word that has no reading, if a hard word may be anywhere in it.
   claim every word in all {
-    if word.reading is none and is_held((word.paragraph, word.position), holds) {
-      every start in word.start..word.end {
-        every end in start + 1..min(start + 32, word.end) + 1 {
-          if vocabulary.is_hard_spelling(characters[start..end]) {
-            any listed in result { listed.is_same_as(word) }
-          }
-        }
-      }
+    if word.reading is none
+        and word.is_held
+        and vocabulary.contains_hard_spelling(characters[word.start..word.end]) {
+      any listed in result { listed.is_same_as(word) }
     }
   }
 
@@ -238,7 +238,7 @@ pub fn find_unfamiliar(
   var found = List<Appearance>()
   for word in find_all(characters, glossary, settlements, holds, learned) {
     spelled = characters[word.start..word.end]
-    if vocabulary.is_unfamiliar(spelled, word.reading, word.has_unlearned_kanji) {
+    if vocabulary.is_unfamiliar(spelled, word.reading, word.has_unlearned_kanji, word.is_held) {
       every_time = vocabulary.aids_every_time(spelled, word.reading)
       found.push(Appearance { ..word, every_time })
     }
@@ -273,6 +273,10 @@ pub fn find_all(
       and is_boundary(characters, settlements, word.end)
       and word.paragraph == paragraph_at(characters, word.start)
       and word.position == position_at(characters, word.start)
+  }
+
+  claim every word in result {
+    word.is_held == is_held((word.paragraph, word.position), holds)
   }
 
   // A settled word has the reading that was given for those very characters, at that place.
@@ -365,7 +369,8 @@ pub fn find_all(
       candidates = glossary.candidates(characters[start..end], characters[end..])
       is_part_of_run = (start > 0 and can_be_in_word(characters[start - 1]))
         or (end < characters.size and can_be_in_word(characters[end]))
-      must_wait = held.has((paragraph, position))
+      is_in_hold = held.has((paragraph, position))
+      must_wait = is_in_hold
         or is_part_of_run
         or (start > 0 and japanese.leads_to_counter(characters[start - 1]))
       found.push(Appearance {
@@ -375,6 +380,7 @@ pub fn find_all(
         position,
         reading: choose_reading(settlement?.reading, must_wait, candidates),
         is_settled: settlement is not none,
+        is_held: is_in_hold,
         has_unlearned_kanji: unreadable[start..end].has(true),
       })
     }

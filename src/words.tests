@@ -21,10 +21,18 @@ fn found_in(
   learned: Str = "",
   settlements: [Settlement] = [],
   lines: [Line] = [],
+  holds: [Hold] = [],
 ) -> Text {
   characters = japanese.characters(text)
   known = Set.of(learned.char_list().map(c => "{c}"))
-  find_unfamiliar(characters, Glossary(entries), settlements, [], known, Vocabulary(lines, [], 2))
+  find_unfamiliar(
+    characters,
+    Glossary(entries),
+    settlements,
+    holds,
+    known,
+    Vocabulary(lines, [], 2),
+  )
     .map(each => "{characters[each.start..each.end].join("")}={each.reading else "?"}")
     .join(" ")
 }
@@ -150,4 +158,15 @@ test "each part of a divided run is judged alone, even if that splits a hard wor
 
   person = Settlement { paragraph: 1, position: 1, word: "人", reading: "ひと" }
   expect found_in("人々", "", [person], lines) == "々=?"
+}
+
+test "a hard spelling of one character counts only in a held word that has no reading" {
+  lines = [Line { word: "生", reading: "なま" }]
+  holds = [Hold { paragraph: 1, position: 1, length: 3 }]
+  expect found_in("毎生日と毎生日", "毎日生", [], lines, holds) == "毎生日=?"
+
+  first = Settlement { paragraph: 1, position: 1, word: "毎", reading: "まい" }
+  expect found_in("毎生日", "毎日生", [first], lines, holds) == "生日=?"
+  expect found_in("毎生日", "毎日生", [first], lines) == ""
+  expect found_in("毎生日", "毎日生", [Settlement { ..first, word: "毎生日" }], lines, holds) == ""
 }
