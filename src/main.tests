@@ -1434,6 +1434,41 @@ test "a hard word of one kanji waits after an edit, though the rest of its run i
   })
 }
 
+test "a hard line covers its reading in the other kana, unless that has a line of its own"
+    with scenarios {
+  with_server(() => {
+    team = hire_team()
+    (_, edition) = team.set_up_first_grade("今日と今日", [("今日", "キョウ")], [today_line])
+    expect team.reasons(edition) == "今日(1,vocabulary) 今日(4,vocabulary)"
+    expect shown(team.pages(edition)) == "今日(キョウ)と今日"
+
+    always = `{"word":"今日","reading":"きょう","every_time":true}`
+    cases: List<(List<Str>, Str)> = [
+      ([always], "今日(キョウ)と今日(キョウ)"),
+      ([always, `{"word":"今日","reading":"キょう"}`], "今日(キョウ)と今日(キョウ)"),
+      ([always, `{"word":"今日","reading":"キョウ"}`], "今日(キョウ)と今日"),
+      ([always, `{"word":"今日","reading":"キョウ","known_from":1}`], "今日と今日"),
+      ([today_line, `{"word":"今日","reading":"キョウ","known_from":1}`], "今日と今日"),
+      ([`{"word":"今日","reading":"キョー"}`], "今日と今日"),
+    ]
+
+    for (lines, expected) in cases {
+      (_, other) = team.set_up_first_grade("今日と今日", [("今日", "キョウ")], lines)
+      expect shown(team.pages(other)) == expected
+    }
+  })
+}
+
+test "a known line doesn't cover its reading in the other kana" with scenarios {
+  with_server(() => {
+    team = hire_team()
+    known = `{"word":"友達","reading":"ともだち","known_from":1}`
+    (_, edition) = team.set_up_first_grade("友達と", [("友達", "トモダチ")], [known])
+    expect shown(team.pages(edition)) == "友達(トモダチ)と"
+    expect team.reasons(edition) == "友達(1,kanji)"
+  })
+}
+
 // The store of a server from before there were holds, whose usual rules had fewer marks. It has two
 // books, each with an edition named old, for which no rules were given. The second's 湖 was settled
 // as うみ and then edited, and it was released after that.
