@@ -13,6 +13,23 @@ pub fn is_hiragana(c: Char) -> Bool { c is 'ぁ'..='ゖ' | 'ゝ' | 'ゞ' }
 
 fn is_kana(c: Char) -> Bool { is_hiragana(c) or c is 'ァ'..='ヺ' | 'ー' | 'ヽ' | 'ヾ' }
 
+// Gives each katakana as its hiragana. ー and ヷ to ヺ have none, and stay as they are.
+pub fn in_hiragana(reading: Str) -> Text {
+  var text = ""
+  for c in reading.chars {
+    is_katakana = c is 'ァ'..='ヶ' | 'ヽ' | 'ヾ'
+    text.push_char(
+      if is_katakana {
+        Char.of(u32(Int(c) - Int('ァ') + Int('ぁ'))) else panic("it's a hiragana")
+      } else {
+        c
+      }
+    )
+  }
+
+  text
+}
+
 // Whether this is a control character, or one of Unicode's own line and paragraph separators.
 pub fn is_control(c: Char) -> Bool {
   c is '\u{0}'..='\u{1f}' | '\u{7f}'..='\u{9f}' | '\u{2028}' | '\u{2029}'

@@ -82,6 +82,7 @@ pub table Rules | not_at_start: Str | not_at_end: Str | may_hang: Str {
 pub table Sound | text: Str {
   short         | "ひ"
   usual         | "やま"
+  katakana      | "ヤマ"
   long          | "こんにちは"
 }
 
@@ -89,9 +90,13 @@ pub table Sound | text: Str {
 pub table Term   | word: Str     | reading: Str {
   mountain       | "山"          | "やま"
   other_mountain | "山"          | "ひ"
+  in_katakana    | "山"          | "ヤマ"
+  in_both_kana   | "山"          | "ヤま"
   variant        | "山\u{e0100}" | "やま"
   lake           | "湖"          | "みずうみ"
   school         | "学校"        | "がっこう"
+  other_school   | "学校"        | "ガッコウ"
+  drawn_out      | "学校"        | "ガッコー"
   lives          | "生"          | "い"
   raw            | "生"          | "なま"
   today          | "今日"        | "やま"
@@ -106,7 +111,7 @@ pub table Term   | word: Str     | reading: Str {
 pub type Year = Int where 0 <= it <= 3
 
 // For each Term in turn: whether it has a line, and that line's `known_from` and `every_time`.
-pub type DrawnLines = [(Bool, Year?, Bool?); 14]
+pub type DrawnLines = [(Bool, Year?, Bool?); 18]
 
 pub fn lines_of(drawn: DrawnLines) -> List<Line> {
   var lines = List<Line>()
@@ -278,6 +283,27 @@ fn Readers.line_for(self, word: Str, reading: Text?) -> Line? {
 
 fn Readers.find_hard(self, line: Line) -> Bool { @grade < (line.known_from else 13) }
 
+// These are all the katakana in the drawn readings.
+fn in_hiragana(reading: Str) -> Text {
+  var text = "{reading}"
+  for pair in ["ヤや", "マま", "ガが", "ッっ", "コこ", "ウう"] {
+    text = text.replace(pair[..3], pair[3..])
+  }
+
+  text
+}
+
+// The hard lines in force for a word whose readings are this one, if the kind of kana is ignored.
+fn Readers.hard_in_any_kana(self, word: Str, reading: Text?) -> List<Line> {
+  sound = reading else return []
+  (@own_lines + @house_lines).filter(line => {
+    line.word == word
+      and in_hiragana(line.reading) == in_hiragana(sound)
+      and @line_for(word, line.reading) == line
+      and @find_hard(line)
+  })
+}
+
 fn Readers.have_hard_spelling(self, word: Str) -> Bool {
   (@own_lines + @house_lines).any(line => {
     line.word == word and @line_for(word, line.reading) == line and @find_hard(line)
@@ -314,9 +340,11 @@ pub fn Book.units(self, entries: [Entry], readers: Readers) -> List<Unit> {
       .filled_by(run.size, at => @meaning(start + at))
       .any(character => is_kanji(character) and not is_listed(character, readers.learned))
     line = readers.line_for(text_of(run), reading)
+    alike = readers.hard_in_any_kana(text_of(run), reading)
     is_unfamiliar = match line {
       some(deciding) => readers.find_hard(deciding)
       none => by_kanji
+        or not alike.is_empty()
         or readers.have_hard_part(
           run,
           shortest: if run[0].is_held and reading is none { 1 } else { 2 },
@@ -325,7 +353,11 @@ pub fn Book.units(self, entries: [Entry], readers: Readers) -> List<Unit> {
     }
 
     if is_unfamiliar {
-      every_time = line?.every_time else false
+      every_time = match line {
+        some(deciding) => deciding.every_time == true
+        none => alike.any(each => each.every_time == true)
+      }
+
       units.push(Unit { start, characters, is_word: true, reading, by_kanji, every_time })
     } else {
       for at, character in characters {

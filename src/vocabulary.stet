@@ -101,12 +101,28 @@ pub fn Vocabulary.new(house: [Line], own: [Line], grade: Int) -> Vocabulary {
   vocabulary
 }
 
+spec fn is_among(terms: Set<Term>, word: [Str], reading: Text?) -> Bool {
+  any term in terms { term.0 == word.join("") and term.1 == reading }
+}
+
+// Whether one of `terms` speaks for a word. If there's no line for its very reading, one may differ
+// from that by hiragana for katakana.
+spec fn Vocabulary.is_covered_by(self, terms: Set<Term>, word: [Str], reading: Text?) -> Bool {
+  if is_among(@hard, word, reading) or @is_known(word, reading) {
+    return is_among(terms, word, reading)
+  }
+
+  reading is some(sound) and any term in terms {
+    term.0 == word.join("") and japanese.in_hiragana(term.1) == japanese.in_hiragana(sound)
+  }
+}
+
 pub spec fn Vocabulary.is_hard(self, word: [Str], reading: Text?) -> Bool {
-  any term in @hard { term.0 == word.join("") and term.1 == reading }
+  @is_covered_by(@hard, word, reading)
 }
 
 pub spec fn Vocabulary.is_known(self, word: [Str], reading: Text?) -> Bool {
-  any term in @known { term.0 == word.join("") and term.1 == reading }
+  is_among(@known, word, reading)
 }
 
 pub spec fn Vocabulary.is_empty(self) -> Bool {
@@ -133,8 +149,8 @@ spec fn Vocabulary.is_hard_part(self, word: [Str], start: Int, end: Int, shortes
     and @is_hard_spelling(word[start..end])
 }
 
-// A line for a word and its reading decides alone, and a word without one has three ways to be
-// unfamiliar.
+// A line that covers a word and its reading decides alone, and a word without one has three ways to
+// be unfamiliar.
 pub spec fn Vocabulary.makes_unfamiliar(
   self,
   word: [Str],
@@ -176,7 +192,7 @@ pub fn Vocabulary.is_unfamiliar(
 }
 
 pub fn Vocabulary.aids_every_time(self, word: [Str], reading: Text?) -> Bool {
-  claim result == any term in @every_time { term.0 == word.join("") and term.1 == reading }
+  claim result == @is_covered_by(@every_time, word, reading)
 
   reading is some(sound) and @every_time.has((word.join(""), sound))
 }
