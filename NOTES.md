@@ -55,8 +55,8 @@ Words and readings:
 - A voiced kana in the text, such as が, matches an ending or a rule's mark whether it's one code
   point or two.
 - An aid comes once on a spread for each spelling and reading. So in 方 (かた), 方 (ほう), 方 (かた),
-  the first two have one, and the third doesn't. But a word whose own line is hard and has
-  `every_time` has its aid at every appearance.
+  the first two have one, and the third doesn't. But a hard line with `every_time` gives its
+  word an aid at every appearance.
 - A kanji with a variation selector is always unlearned. A grade with no list teaches nothing.
 - An edition has no pages while one of its unfamiliar words is open. Familiar words need no reading.
 - A settlement is for one place, applies in all of the book's editions, and overrides the glossary. A
@@ -77,6 +77,11 @@ Vocabularies:
   spelling is hard if any line that's then in force for it is.
 - If a word has a reading, and there's a line for that word and reading, the line alone says whether
   it's familiar. A line never supplies a reading.
+- Without such a line, any hard one whose reading differs only by hiragana for katakana, or the reverse,
+  makes the word unfamiliar, and gives it its aid every time if it has `every_time`. That goes kana by
+  kana, so キょう matches きょう, as ヾ does ゞ, but キョー doesn't.
+- All other comparing of readings is exact: for a known line, for a book's line that replaces the
+  house's, for the glossary's candidates, and for a repeat on a spread.
 - Any other word is unfamiliar if its kanji make it so, if it contains a shorter hard spelling of two
   or more characters, or if it has no reading and its own spelling is hard.
 - In a held run, a word with no reading is unfamiliar if it contains any hard spelling, even of one

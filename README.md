@@ -141,6 +141,9 @@ changes no page or fingerprint.
 
 - If there's a line for a word and its reading, that alone decides whether the word is familiar. If
   it's hard and has `every_time`, the word has its aid at every appearance, and not once on a spread.
+- Without such a line, any hard line that differs only by hiragana for katakana, or the reverse, makes
+  the word unfamiliar. It has its aid every time if any of those has `every_time`. So 今日 きょう covers
+  キョウ, but not キョー. A known line covers only its exact reading.
 - Any other word is unfamiliar if it has an unlearned kanji, if it contains a shorter hard spelling of
   two or more characters (今日学校), or if it has no reading yet and its own spelling is hard.
 - In a held run (below), a word with no reading is unfamiliar if it contains any hard spelling, even
@@ -211,8 +214,8 @@ Settlements that were dropped before the service had holds hold nothing.
 **Where the proofs stop.** They assume that Stet's libraries, such as the store, do as they say.
 They'd hold of a service that refused every text, and they take these jobs as done right, so all of
 these are only tested:
-- Dividing text into characters, telling which are kanji, 々, digits or ケ, and looking up a word's
-  candidates.
+- Dividing text into characters, telling which are kanji, 々, digits or ケ, pairing katakana with
+  hiragana, and looking up a word's candidates.
 - Working out which runs an approval holds, and moving holds with their paragraphs. This is what
   keeps an edit from undoing a proofreader's correction.
 - Working out from the grades' lists which kanji count as learned, and from the editor's marks which

@@ -50,6 +50,20 @@ pub type Vocabulary {
   known: Set<Term> = Set(),
   hard_spellings: Set<Text> = Set(),
   every_time: Set<Term> = Set(),
+  hard_in_hiragana: Set<Term> = Set(),
+  every_time_in_hiragana: Set<Term> = Set(),
+}
+  claim are_in_hiragana(@hard_in_hiragana, @hard)
+  claim are_in_hiragana(@every_time_in_hiragana, @every_time)
+
+// Whether `copies` has each of `terms` with its reading in hiragana, and nothing else.
+spec fn are_in_hiragana(copies: Set<Term>, terms: Set<Term>) -> Bool {
+  (every term in terms { copies.has((term.0, japanese.in_hiragana(term.1))) })
+    and every other in copies {
+      any term in terms {
+        term.0 == other.0 and japanese.in_hiragana(term.1) == other.1
+      }
+    }
 }
 
 // Whether the sets have what these lines say to this grade, and nothing else.
@@ -92,9 +106,14 @@ pub fn Vocabulary.new(house: [Line], own: [Line], grade: Int) -> Vocabulary {
     if line.known_from is some(first) and first <= grade {
       vocabulary.known.add(line.term())
     } else {
+      in_hiragana: Term = (line.word, japanese.in_hiragana(line.reading))
       vocabulary.hard.add(line.term())
+      vocabulary.hard_in_hiragana.add(in_hiragana)
       vocabulary.hard_spellings.add(line.word)
-      if line.every_time == true { vocabulary.every_time.add(line.term()) }
+      if line.every_time == true {
+        vocabulary.every_time.add(line.term())
+        vocabulary.every_time_in_hiragana.add(in_hiragana)
+      }
     }
   }
 
@@ -182,6 +201,7 @@ pub fn Vocabulary.is_unfamiliar(
     term: Term = (spelling, sound)
     if @hard.has(term) { return true }
     if @known.has(term) { return false }
+    if @hard_in_hiragana.has((spelling, japanese.in_hiragana(sound))) { return true }
   }
 
   // A hard 角 leaves 三角 alone, unless an edit may have dropped a settlement of that very 角.
@@ -194,7 +214,10 @@ pub fn Vocabulary.is_unfamiliar(
 pub fn Vocabulary.aids_every_time(self, word: [Str], reading: Text?) -> Bool {
   claim result == @is_covered_by(@every_time, word, reading)
 
-  reading is some(sound) and @every_time.has((word.join(""), sound))
+  sound = reading else return false
+  term: Term = (word.join(""), sound)
+  if @hard.has(term) or @known.has(term) { return @every_time.has(term) }
+  @every_time_in_hiragana.has((term.0, japanese.in_hiragana(sound)))
 }
 
 // Whether a word contains a shorter hard spelling of `shortest` or more characters. A run of kanji
