@@ -166,15 +166,16 @@ pub fn Book.settle(edit self, from: Int, length: Int, sound: Sound) -> Settlemen
   Settlement { paragraph, position, word: text_of(@cells[start..end]), reading: sound.text }
 }
 
-// Holds the run of the first character at or after `from` that can be in a word. Returns what the
-// service would have stored for that.
-pub fn Book.hold(edit self, from: Int) -> Hold? {
+// Holds the run of the first character at or after `from` that can be in a word. Returns a hold
+// that covers all of it, or else just that character, as an older one may.
+pub fn Book.hold(edit self, from: Int, is_whole: Bool) -> Hold? {
   inside = from + try @cells[from..].find_where(cell => is_in_words(cell.character))
   var start = inside, end = inside
   while start > 0 and is_in_words(@cells[start - 1].character) { start -= 1 }
   while end < @cells.size and is_in_words(@cells[end].character) { end += 1 }
   for at in start..end { @cells[at].is_held = true }
 
+  if not is_whole { (start, end) = (inside, inside + 1) }
   (paragraph, position) = @place(start)
   Hold { paragraph, position, length: end - start }
 }

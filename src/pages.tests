@@ -146,7 +146,7 @@ fn expect_as_in_model(
 type Phrases = List<Phrase> where it.size <= 40
 type Few = Int where 1 <= it <= 3
 type Choices = List<(u8, Few, Sound)> where it.size <= 8
-type Places = List<u8> where it.size <= 8
+type Places = List<(u8, Bool)> where it.size <= 8
 
 // Each of the proofreader's choices has a place, a length and a reading.
 test "the pages are the model's" (
@@ -173,8 +173,8 @@ test "the pages are the model's" (
   }
 
   var holds = List<Hold>()
-  for place in held {
-    holds.push(book.hold(place % (book.cells.size + 1)) else continue)
+  for (place, is_whole) in held {
+    holds.push(book.hold(place % (book.cells.size + 1), is_whole) else continue)
   }
 
   format = Format { column_height: 7, columns_per_page: columns, first_page }

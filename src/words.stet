@@ -26,7 +26,9 @@ pub data Settlement is Json {
   reading: Reading,
 }
 
-// A whole run of kanji whose words get their readings only from settlements (src/holds.stet).
+// A run of kanji whose words get their readings only from settlements (src/holds.stet). One that
+// was saved when fewer characters counted as kanji may cover just part of its run, and holds all of
+// it.
 pub data Hold { paragraph: Ordinal, position: Ordinal, length: Ordinal }
 
 // The readings for each word with its ending, such as 生き.
@@ -150,10 +152,22 @@ spec fn is_held(place: (Int, Int), holds: [Hold]) -> Bool {
   any hold in holds { hold.covers(place) }
 }
 
+// Whether a hold covers a character in `start..end` that's in the same run of kanji as `at`.
+spec fn is_held_by(start: Int, end: Int, characters: [Str], at: Int, holds: [Hold]) -> Bool {
+  any other in start..end {
+    is_held((paragraph_at(characters, other), position_at(characters, other)), holds)
+      and every between in min(at, other)..max(at, other) + 1 { is_in_word(characters, between) }
+  }
+}
+
+spec fn is_in_held_run(characters: [Str], at: Int, holds: [Hold]) -> Bool {
+  is_held_by(0, characters.size, characters, at, holds)
+}
+
 // Whether only a settlement may give this word its reading: it's held, it's only part of its run,
 // or it may count something.
 spec fn needs_settlement(word: Appearance, characters: [Str], holds: [Hold]) -> Bool {
-  is_held((word.paragraph, word.position), holds)
+  is_in_held_run(characters, word.start, holds)
     or is_in_word(characters, word.start - 1)
     or is_in_word(characters, word.end)
     or (characters.get(word.start - 1) is some(before) and japanese.leads_to_counter(before))
@@ -276,7 +290,7 @@ pub fn find_all(
   }
 
   claim every word in result {
-    word.is_held == is_held((word.paragraph, word.position), holds)
+    word.is_held == is_in_held_run(characters, word.start, holds)
   }
 
   // A settled word has the reading that was given for those very characters, at that place.
@@ -319,7 +333,7 @@ pub fn find_all(
 
   unreadable = mark_unreadable(characters, learned)
   by_place = Map.of(settlements, each => ((Int(each.paragraph), Int(each.position)), each))
-  held = held_places(holds)
+  held = mark_held(characters, holds)
   var found = List<Appearance>(), paragraph = 1, paragraph_start = 0, start: Size = 0
   while start < characters.size {
     invariant paragraph == paragraph_at(characters, start)
@@ -369,8 +383,7 @@ pub fn find_all(
       candidates = glossary.candidates(characters[start..end], characters[end..])
       is_part_of_run = (start > 0 and can_be_in_word(characters[start - 1]))
         or (end < characters.size and can_be_in_word(characters[end]))
-      is_in_hold = held.has((paragraph, position))
-      must_wait = is_in_hold
+      must_wait = held[start]
         or is_part_of_run
         or (start > 0 and japanese.leads_to_counter(characters[start - 1]))
       found.push(Appearance {
@@ -380,7 +393,7 @@ pub fn find_all(
         position,
         reading: choose_reading(settlement?.reading, must_wait, candidates),
         is_settled: settlement is not none,
-        is_held: is_in_hold,
+        is_held: held[start],
         has_unlearned_kanji: unreadable[start..end].has(true),
       })
     }
@@ -405,7 +418,41 @@ fn mark_unreadable(characters: [Str], learned: Set<Text>) -> List<Bool> {
   marks
 }
 
-// The paragraph and position of each character that's held.
+// Says of each character whether it's in a run of kanji that's held.
+fn mark_held(characters: [Str], holds: [Hold]) -> List<Bool> {
+  claim result.size == characters.size
+  claim every at in 0..characters.size { result[at] == is_in_held_run(characters, at, holds) }
+
+  // A hold reaches on to the end of its run, and then back to the start.
+  places = held_places(holds)
+  var marks = List<Bool>(), paragraph = 1, position = 1
+  for next, character in characters {
+    invariant paragraph == paragraph_at(characters, next)
+      and position == position_at(characters, next)
+    invariant marks.size == next
+    invariant every at in 0..next { marks[at] == is_held_by(0, at + 1, characters, at, holds) }
+
+    is_reached = marks.last() == true or places.has((paragraph, position))
+    marks.push(is_reached and can_be_in_word(character))
+    (paragraph, position) = if character == "\n" {
+      (paragraph + 1, 1)
+    } else {
+      (paragraph, position + 1)
+    }
+  }
+
+  for next in reverse 0..marks.size {
+    invariant marks.size == characters.size
+    invariant every at in 0..next { marks[at] == is_held_by(0, at + 1, characters, at, holds) }
+    invariant every at in next..marks.size { marks[at] == is_in_held_run(characters, at, holds) }
+
+    if marks.get(next + 1) == true and can_be_in_word(characters[next]) { marks[next] = true }
+  }
+
+  marks
+}
+
+// The paragraph and position of each character that a hold covers.
 fn held_places(holds: [Hold]) -> Set<(Int, Int)> {
   claim every place: (Int, Int) { result.has(place) == is_held(place, holds) }
 

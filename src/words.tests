@@ -170,3 +170,9 @@ test "a hard spelling of one character counts only in a held word that has no re
   expect found_in("毎生日", "毎日生", [first], lines) == ""
   expect found_in("毎生日", "毎日生", [Settlement { ..first, word: "毎生日" }], lines, holds) == ""
 }
+
+test "a hold on any part of a run holds all of it, and no other" {
+  holds = [Hold { paragraph: 2, position: each(3, 4), length: 1 }]
+  expect found_in("山の学校\n山の学校の山", holds: holds)
+    == "山=やま 学校=がっこう 山=やま 学校=? 山=やま"
+}
