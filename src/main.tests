@@ -1469,6 +1469,33 @@ test "a known line doesn't cover its reading in the other kana" with scenarios {
   })
 }
 
+test "a private-use character is a kanji, and one word with those beside it" with scenarios {
+  gaiji = each("\u{e000}", "\u{f0000}", "\u{10fffd}")
+  with_server(() => {
+    team = hire_team()
+    (name, text) = ("{gaiji}田", "{gaiji}田さんと田")
+    (book, edition) = team.set_up_first_grade(text, [("田", "た")])
+    team.expect_waiting(edition, "{name}(1,1)")
+    open = team.proofreader.get("{edition}/words?open=true")
+    expect open.json_at("words.0.candidates") == "[]" and open.text_at("words.0.reason") == "kanji"
+
+    team.settle_at(book, (1, 1), name, "よしだ")
+    (_, listed) = team.set_up_first_grade(text, [("田", "た"), (name, "よしだ")])
+    for path in [edition, listed] {
+      proof = team.pages(path)
+      expect shown(proof) == "{name}(よしだ)さんと田(た)"
+      expect proof.text_at("pages.0.columns.0.runs.0.text") == name
+    }
+
+    team.set_first_list(first_grade_kanji + name)
+    for path in [edition, listed] { expect shown(team.pages(path)) == text }
+
+    line = json.encode(Line { word: name, reading: "よしだ" })
+    expect team.set_house_lines([line]).status() == 200
+    expect shown(team.pages(edition)) == "{name}(よしだ)さんと田"
+  })
+}
+
 // The store of a server from before there were holds, whose usual rules had fewer marks. It has two
 // books, each with an edition named old, for which no rules were given. The second's 湖 was settled
 // as うみ and then edited, and it was released after that.
