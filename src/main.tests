@@ -1748,7 +1748,7 @@ table Kanji | text: Str {
   easy      | "山学"
   school    | "学校生"
   calendar  | "時月今日"
-  most      | "山湖学校生今日時月"
+  most      | "山湖学校生今日時月\u{e000}"
 }
 
 // A u8 is a place in the text or a page's index, and wraps round if it's past the end.

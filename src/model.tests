@@ -26,6 +26,8 @@ pub table Phrase | text: Str {
   bare_life      | "生"
   variant        | "山\u{e0100}の"
   rare           | "𠮷の"
+  private        | "\u{e000}"
+  late_private   | "\u{10fffd}の"
   letter         | "あ"
   voiced         | "き\u{3099}"
   stop           | "。"
@@ -47,7 +49,7 @@ pub fn characters_of(phrases: [Phrase]) -> List<Text> {
 }
 
 fn is_kanji(character: Str) -> Bool {
-  character.chars.any(c => "山湖学校生今日時月𠮷".contains("{c}"))
+  character.chars.any(c => "山湖学校生今日時月𠮷\u{e000}\u{10fffd}".contains("{c}"))
 }
 
 fn is_in_words(character: Str) -> Bool { is_kanji(character) or character is "々" | "ヶ" }

@@ -162,7 +162,7 @@ test "the pages are the model's" (
   house: DrawnLines,
   own: DrawnLines,
 ) {
-  learned = each("", "山学", "学校生", "時月日", "山湖学校生今日時月")
+  learned = each("", "山学", "学校生", "時月日", "山湖学校生今日時月\u{e000}")
   (house_lines, own_lines) = each(([], []), (model.lines_of(house), model.lines_of(own)))
   readers = Readers { grade, learned, house_lines, own_lines }
   var book = Book.of(model.characters_of(List.filled(copies, copy phrases).flat_map(part => part)))
