@@ -42,6 +42,8 @@ Words and readings:
 - A word is a whole run of kanji (with 々, 〻, 〆, ヵ and ヶ), without the kana after it, and its
   aid covers all of it. Its kanji make it unfamiliar if any of them is unlearned. 〆, ヵ and ヶ don't
   count, so once 切 is learned, only a vocabulary gives 〆切 an aid.
+- Every private-use character is a kanji, everywhere. A hold from before that rule holds the whole run
+  that it's now in, and a settlement from then divides its run if it has only part of it.
 - An edition for grade N takes lists 1 to N as known. For readers who are only starting that year,
   make it for the grade before.
 - A run that isn't in the glossary is an open question, and is never read from its parts. A

@@ -161,6 +161,11 @@ word. If the 今 of 今日 is settled by itself, readers who know both kanji get
 An unfamiliar word is an open question if the glossary doesn't give it just one reading. Its edition
 has no pages, and no new release, until a proofreader settles it.
 
+Every private-use character (U+E000 to U+F8FF, U+F0000 to U+FFFFD and U+100000 to U+10FFFD) counts as a
+kanji, in a text, a glossary, a vocabulary, a settlement or a grade's list. **That goes for an ornament
+too.** One that stands alone is an open question, unless it's on a list that the readers know, and one
+that touches a kanji is part of its word.
+
 It's also open if it comes directly after a digit or a full-size ケ, as in ３日 and ３ケ月, whatever
 the glossary says. The word before a ケ, and words that are parted by an invisible character, are
 still looked up as usual.

@@ -5,7 +5,14 @@ import unicode
 pub fn characters(text: Str) -> List<Str> { unicode.graphemes(text).list() }
 
 // The marks that repeat a kanji, as in 人々, aren't on any grade's list, so they don't count.
-pub fn is_kanji(c: Char) -> Bool { unicode.script(c) is :han and c is not '々' | '〻' }
+pub fn is_kanji(c: Char) -> Bool {
+  (unicode.script(c) is :han and c is not '々' | '〻') or is_private_use(c)
+}
+
+// A house gives these codes to the kanji that Unicode lacks (gaiji).
+fn is_private_use(c: Char) -> Bool {
+  c is '\u{e000}'..='\u{f8ff}' | '\u{f0000}'..='\u{ffffd}' | '\u{100000}'..='\u{10fffd}'
+}
 
 pub fn is_repeat_mark(character: Str) -> Bool { character.chars.any(c => c is '々' | '〻') }
 
