@@ -1,0 +1,2 @@
+
+1013751503 13629 41 2 4820
