@@ -20,18 +20,16 @@ pub fn is_hiragana(c: Char) -> Bool { c is 'ぁ'..='ゖ' | 'ゝ' | 'ゞ' }
 
 fn is_kana(c: Char) -> Bool { is_hiragana(c) or c is 'ァ'..='ヺ' | 'ー' | 'ヽ' | 'ヾ' }
 
-// Gives each katakana as its hiragana. ー and ヷ to ヺ have none, and stay as they are.
+// Whether this is a katakana that has a hiragana, as all do but ー and ヷ to ヺ.
+fn has_hiragana(c: Char) -> Bool { c is 'ァ'..='ヶ' | 'ヽ' | 'ヾ' }
+
 pub fn in_hiragana(reading: Str) -> Text {
+  if not reading.chars.any(c => has_hiragana(c)) { return reading }
+
   var text = ""
   for c in reading.chars {
-    is_katakana = c is 'ァ'..='ヶ' | 'ヽ' | 'ヾ'
-    text.push_char(
-      if is_katakana {
-        Char.of(u32(Int(c) - Int('ァ') + Int('ぁ'))) else panic("it's a hiragana")
-      } else {
-        c
-      }
-    )
+    shift = if has_hiragana(c) { Int('ァ') - Int('ぁ') } else { 0 }
+    text.push_char(Char.of(u32(Int(c) - shift)) else panic("it's a hiragana"))
   }
 
   text

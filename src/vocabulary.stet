@@ -53,6 +53,8 @@ pub type Vocabulary {
   hard_in_hiragana: Set<Term> = Set(),
   every_time_in_hiragana: Set<Term> = Set(),
 }
+  claim every term in @hard { @hard_spellings.has(term.0) }
+  claim every term in @every_time { @hard_spellings.has(term.0) }
   claim are_in_hiragana(@hard_in_hiragana, @hard)
   claim are_in_hiragana(@every_time_in_hiragana, @every_time)
 
@@ -197,27 +199,31 @@ pub fn Vocabulary.is_unfamiliar(
   claim if is_held and reading is none and @contains_hard_spelling(word) { result }
 
   spelling = word.join("")
+  is_hard_spelling = @hard_spellings.has(spelling)
   if reading is some(sound) {
     term: Term = (spelling, sound)
     if @hard.has(term) { return true }
     if @known.has(term) { return false }
-    if @hard_in_hiragana.has((spelling, japanese.in_hiragana(sound))) { return true }
+    if is_hard_spelling and @hard_in_hiragana.has((spelling, japanese.in_hiragana(sound))) {
+      return true
+    }
   }
 
   // A hard 角 leaves 三角 alone, unless an edit may have dropped a settlement of that very 角.
   shortest = if is_held and reading is none { 1 } else { 2 }
-  has_unlearned_kanji
-    or @has_hard_part(word, shortest)
-    or (reading is none and @hard_spellings.has(spelling))
+  has_unlearned_kanji or @has_hard_part(word, shortest) or (reading is none and is_hard_spelling)
 }
 
 pub fn Vocabulary.aids_every_time(self, word: [Str], reading: Text?) -> Bool {
   claim result == @is_covered_by(@every_time, word, reading)
 
   sound = reading else return false
-  term: Term = (word.join(""), sound)
+  spelling = word.join("")
+  if not @hard_spellings.has(spelling) { return false }
+
+  term: Term = (spelling, sound)
   if @hard.has(term) or @known.has(term) { return @every_time.has(term) }
-  @every_time_in_hiragana.has((term.0, japanese.in_hiragana(sound)))
+  @every_time_in_hiragana.has((spelling, japanese.in_hiragana(sound)))
 }
 
 // Whether a word contains a shorter hard spelling of `shortest` or more characters. A run of kanji

@@ -423,6 +423,8 @@ fn mark_held(characters: [Str], holds: [Hold]) -> List<Bool> {
   claim result.size == characters.size
   claim every at in 0..characters.size { result[at] == is_in_held_run(characters, at, holds) }
 
+  if holds.is_empty() { return List.filled(characters.size, false) }
+
   // A hold reaches on to the end of its run, and then back to the start.
   places = held_places(holds)
   var marks = List<Bool>(), paragraph = 1, position = 1

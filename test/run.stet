@@ -128,20 +128,21 @@ fn inspect_and_release(proofreader: web.Client, publisher: web.Client, id: Str) 
 
 // Returns 50,000 hard lines: one for `word`, and others as long as a line can be that start with
 // it.
-fn full_vocabulary(word: Str, every_time: Bool) -> List<Line> {
+fn full_vocabulary(word: Str, kana: Str, every_time: Bool) -> List<Line> {
   List.filled_by(50_000, at => Line {
     word: if at == 0 { word } else { word.repeat(30) + kanji(at / 1_000) + kanji(at % 1_000) },
-    reading: "あ".repeat(32),
+    reading: kana.repeat(32),
     known_from: 2,
     every_time,
   })
 }
 
 // The readers have learned every kanji here, so only the vocabularies give any aid. The first half
-// of the text is one run, all of which has to be searched for a hard spelling.
+// of the text is one run, all of which has to be searched for a hard spelling. The book's own lines
+// are in the other kana from its glossary.
 fn release_graded_book(editor: web.Client, proofreader: web.Client, publisher: web.Client) {
   send(editor, "PUT", "/grades/1", `{"kanji":"山川"}`)
-  house = Vocabulary { revision: 1, vocabulary: full_vocabulary("山", every_time: false) }
+  house = Vocabulary { revision: 1, vocabulary: full_vocabulary("山", "あ", every_time: false) }
   send(editor, "PUT", "/vocabulary", json.encode(house))
   if get_large<Vocabulary>(editor, "/vocabulary") != (Vocabulary { ..house, revision: 2 }) {
     panic("the lines aren't as sent")
@@ -155,7 +156,7 @@ fn release_graded_book(editor: web.Client, proofreader: web.Client, publisher: w
   }
 
   id = editor.post_json<Book>("/books", json.encode(book)).id
-  own = Vocabulary { revision: 1, vocabulary: full_vocabulary("川", every_time: true) }
+  own = Vocabulary { revision: 1, vocabulary: full_vocabulary("川", "ア", every_time: true) }
   send(editor, "PATCH", "/books/{id}", json.encode(own))
   send(proofreader, "PUT", "/books/{id}/approved", `{"revision":2}`)
   format = `{"grade":1,"column_height":100,"columns_per_page":5}`
