@@ -1,13 +1,9 @@
 # Notes
 
 ## Open questions
-- Is it right to refuse a `first_page` that would cost a word its aid? The ticket asks for any number,
-  with just the released columns. But a move by an odd number of pages parts the pages that faced each
-  other, and a word on the second may have had its aid only on the first. Rule 1 outranks the ticket,
-  so that request gets 400. Most long books will therefore take only odd numbers, or only even ones.
-  Adding the aid would break rule 15, and could move the breaks on pages that nobody has inspected.
-- Should a release also save where its unaided words are? It doesn't, so the refusal goes by spelling,
-  and can't tell such a word from a familiar one that has the same characters in it.
+- Should a grade's list and an edition's settings have revisions too? They have none, so of two editors
+  who change one at the same time, the later one silently wins. A kanji that the first took off a list
+  then comes back, and loses its aid.
 
 ## Rules that must always hold
 1. A word that I haven't learned has its aid the first time I meet it on a pair of facing pages,
@@ -131,7 +127,8 @@ Other page numbers:
   each page's number and spread, then differ. The numbers may run past 10,000.
 - A move by an even number of pages is always allowed. One by an odd number is refused if a word has
   its aid on the first page of a released spread and not on the second, and the second has its
-  characters together in one column with no aid, even inside a longer run of kanji.
+  characters together in one column with no aid, even inside a longer run of kanji. That goes by
+  spelling, since a release doesn't say where its unaided words are.
 - After a move by an odd number, a word may have its aid on both pages of a spread.
 - An empty `first_page` gets 400. One that isn't from 1 to 10,000 does even if there's no such release.
 

@@ -57,6 +57,23 @@ Columns go from right to left. A run starts `row` cells from the top of its colu
 of them. Here the first 。 hangs below its column. A paragraph's `\n` stays in the text and takes no
 cell, so joining every `text` gives the approved text.
 
+## Memory
+
+Every book stays in memory, and none can be deleted. With one release, a book takes roughly:
+
+| Characters | Glossary entries | Memory |
+|-|-|-|
+| 10,000 | 1,000 | 1 MB |
+| 100,000 | 5,000 | 7 MB |
+| 100,000 | 50,000 | 20 MB |
+| 500,000, with the longest aids | 50,000, each with 32 readings | 300 MB |
+
+Each further release adds its pages. The service may use all of the machine's or the container's memory,
+unless `STET_MEMORY` sets a limit. Keep the books under half of that. As it fills, writes get 507 and
+long books' pages get 503. To allow more, restart with a higher limit, on a larger machine if need be:
+
+    STET_MEMORY=4G tmp/main
+
 ## For printers: starting on another page
 
 To reprint a release from page 41, ask for it with `first_page`, from 1 to 10,000. You need no account.
@@ -135,10 +152,6 @@ A line is *hard* in editions for grades below its `known_from` (0 to 12), or in 
 and *known* in the rest. The house's vocabulary serves all books, and takes effect at once. A book's
 own is approved with its text, and its line replaces the house's for the same word and reading.
 
-To change the house's, fetch it and send it back with the `revision` that it had. If another editor got
-there first, you get 409 `stale_revision` and nothing is saved, so fetch it again. A new revision alone
-changes no page or fingerprint.
-
 - If there's a line for a word and its reading, that alone decides whether the word is familiar. If
   it's hard and has `every_time`, the word has its aid at every appearance, and not once on a spread.
 - Without such a line, any hard line that differs only by hiragana for katakana, or the reverse, makes
@@ -153,6 +166,10 @@ changes no page or fingerprint.
 `…/words` gives each word's `reason`, which is `kanji` if those alone would make it unfamiliar, and
 otherwise `vocabulary`.
 
+To change the house's vocabulary, fetch it and send it back with the `revision` that it had. If another
+editor got there first, you get 409 `stale_revision` and nothing is saved, so fetch it again. A new
+revision alone changes no page or fingerprint.
+
 **A limit:** when a settlement divides a run, each part is judged alone, even if that splits a hard
 word. If the 今 of 今日 is settled by itself, readers who know both kanji get no aid for either.
 
@@ -160,11 +177,6 @@ word. If the 今 of 今日 is settled by itself, readers who know both kanji get
 
 An unfamiliar word is an open question if the glossary doesn't give it just one reading. Its edition
 has no pages, and no new release, until a proofreader settles it.
-
-Every private-use character (U+E000 to U+F8FF, U+F0000 to U+FFFFD and U+100000 to U+10FFFD) counts as a
-kanji, in a text, a glossary, a vocabulary, a settlement or a grade's list. **That goes for an ornament
-too.** One that stands alone is an open question, unless it's on a list that the readers know, and one
-that touches a kanji is part of its word.
 
 It's also open if it comes directly after a digit or a full-size ケ, as in ３日 and ３ケ月, whatever
 the glossary says. The word before a ケ, and words that are parted by an invisible character, are
@@ -180,6 +192,17 @@ and put back in a later one, starts afresh with the glossary's reading. An edit 
 a cut or a move counts as one, as when it rewords a paragraph and adds the old wording elsewhere.
 Settlements that were dropped before the service had holds hold nothing.
 
+Every private-use character (U+E000 to U+F8FF, U+F0000 to U+FFFFD and U+100000 to U+10FFFD) counts as a
+kanji, in a text, a glossary, a vocabulary, a settlement or a grade's list. **That goes for an ornament
+too.** So one that stands alone needs a reading, unless it's on a list that the readers know, and one
+that touches a kanji is part of its word.
+
+**Limits:** some words take a wrong reading from the glossary, and nobody is asked.
+- ３か月, ３カ月 and 三ツ星 take the glossary's readings, such as つき where げつ is right.
+- An entry with no ending answers for every ending that isn't listed, so 生 なま is printed in 生まれる.
+
+Giving the entry a second reading makes such words wait.
+
 ## What's proved, and what isn't
 
 **Proved of the pages,** whenever an edition has any:
@@ -188,11 +211,12 @@ Settlements that were dropped before the service had holds hold nothing.
 - So a word whose reading is hard is unfamiliar. So is one with a kanji that isn't among the learned
   ones, or a 々 that repeats such a kanji, unless a known line has its very spelling and reading. With
   both vocabularies empty, the kanji alone decide, and no word has its aid every time.
+- A word in a held run is unfamiliar if it has no reading and contains any hard spelling.
 - A word's reading is the one that was settled for its place, or else the glossary's only
   candidate. A word that's under a hold, in a divided run, or directly after a digit or ケ never has
   the glossary's. If an unfamiliar word has no reading, there are no pages.
 - An unfamiliar word has its aid exactly at its first appearance with that reading on each spread, or
-  at every appearance if its line is hard and has `every_time`. Nothing else has an aid.
+  at every appearance if a hard line's `every_time` covers it. Nothing else has an aid.
 - An unfamiliar word is whole in one column, with room for any aid that it has there.
 - Nothing overflows a column but one hanging mark, and nothing overlaps. No break inside a paragraph
   goes against the punctuation rules, even beside an unfamiliar word.
@@ -222,7 +246,7 @@ these are only tested:
 - Dividing text into characters, telling which are kanji, 々, digits or ケ, pairing katakana with
   hiragana, and looking up a word's candidates.
 - Working out which runs an approval holds, and moving holds with their paragraphs. This is what
-  keeps an edit from undoing a proofreader's correction.
+  keeps an edit from undoing a proofreader's correction, or leaving a settled hard word bare.
 - Working out from the grades' lists which kanji count as learned, and from the editor's marks which
   breaks are forbidden.
 - That a page's fingerprint changes whenever the page does, and that an inspection saves the right one.
@@ -255,8 +279,8 @@ that's used names the characters at its place.
   second at most. Other page numbers added no time, except up to 60 ms for an odd move's search.
 
 Four tests compare the service with a separate slow model, in src/model.tests. One lays out generated
-texts with vocabularies, settlements, divided runs, 々, ヶ, digits and variation selectors. One follows
-the holds through drawn revisions. One renumbers generated books, and reads them for a word that has
-lost its aid. The fourth takes the server through drawn series of edits, settlements, lists,
-vocabularies, formats, inspections, releases and crashes, and compares the words, the pages and each
-page's status after every step.
+texts with vocabularies in both kana, settlements, holds, divided runs, 々, ヶ, digits, variation
+selectors and private-use characters. One follows the holds through drawn revisions. One renumbers
+generated books, and reads them for a word that has lost its aid. The fourth takes the server through
+drawn series of edits, settlements, lists, vocabularies, formats, inspections, releases and crashes,
+and compares the words, the pages and each page's status after every step.
