@@ -340,6 +340,7 @@ pub fn find_all(
     invariant start - paragraph_start + 1 == position_at(characters, start)
     invariant is_boundary(characters, settlements, start)
 
+    // No word before `start` has been missed.
     invariant every at in 0..start {
       if is_in_word(characters, at) {
         any word in found { word.start <= at < word.end }
@@ -432,6 +433,8 @@ fn mark_held(characters: [Str], holds: [Hold]) -> List<Bool> {
     invariant paragraph == paragraph_at(characters, next)
       and position == position_at(characters, next)
     invariant marks.size == next
+
+    // So far, a mark says only whether a hold is at or before its character.
     invariant every at in 0..next { marks[at] == is_held_by(0, at + 1, characters, at, holds) }
 
     is_reached = marks.last() == true or places.has((paragraph, position))
@@ -444,7 +447,6 @@ fn mark_held(characters: [Str], holds: [Hold]) -> List<Bool> {
   }
 
   for next in reverse 0..marks.size {
-    invariant marks.size == characters.size
     invariant every at in 0..next { marks[at] == is_held_by(0, at + 1, characters, at, holds) }
     invariant every at in next..marks.size { marks[at] == is_in_held_run(characters, at, holds) }
 
