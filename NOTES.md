@@ -1,10 +1,5 @@
 # Notes
 
-## Open questions
-- Should a grade's list and an edition's settings have revisions too? They have none, so of two editors
-  who change one at the same time, the later one silently wins. A kanji that the first took off a list
-  then comes back, and loses its aid.
-
 ## Rules that must always hold
 1. A word that I haven't learned has its aid the first time I meet it on a pair of facing pages,
    however an edit has moved the breaks, and whatever page a release is numbered from.

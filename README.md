@@ -136,6 +136,9 @@ go through `GET /staff` for any that shouldn't.
 `too_many_pages`, `not_inspected`, `already_released`, and `stale_revision`, `stale_page` or
 `stale_proof` if something has changed since the caller looked.
 
+**A limit:** a grade's list and an edition's settings have no revision. If two editors change the same
+one, the later change wins, and neither is told.
+
 ## Vocabularies
 
 Readers may know 今 and 日, but not that 今日 is きょう. Or they may know 友達 before they learn 達. A
