@@ -8,6 +8,7 @@ import ./japanese { Reading, Spelling }
 import ./layout { Format, PageNumber }
 import ./model { Book, DrawnLines, Phrase, Readers, Rules, Sound, Unit, Year }
 import ./pages { Page }
+import ./state { PunctuationRules }
 import ./vocabulary { Line }
 import ./words { Entry, Settlement }
 
@@ -52,22 +53,22 @@ fn hire_team(name: Str = "kodama") -> Team {
   }
 }
 
-const glossary = `[{"word":"山","readings":["やま"]},{"word":"湖","readings":["みずうみ"]},{"word":"今日","readings":["きょう","こんにち"]},{"word":"生","followed_by":"き","readings":["い"]}]`
+const usual_glossary = `[{"word":"山","readings":["やま"]},{"word":"湖","readings":["みずうみ"]},{"word":"今日","readings":["きょう","こんにち"]},{"word":"生","followed_by":"き","readings":["い"]}]`
 
 // Returns the path of a new book.
 fn Team.draft(
   self,
   text: Str,
-  title: Str = "山の本",
-  entries: Str = glossary,
+  glossary: Str = usual_glossary,
   lines: [Str] = [],
+  title: Str = "山の本",
 ) -> Text {
   body = `{"title":`
     + json.quote(title)
     + `,"text":`
     + json.quote(text)
     + `,"glossary":`
-    + entries
+    + glossary
     + `,"vocabulary":[`
     + lines.join(",")
     + "]}"
@@ -137,19 +138,53 @@ test "of two edits to the same revision, only one is saved" with scenarios {
   })
 }
 
-// Returns the path of an edition whose pages each have one column of four cells, from page 2.
-fn Team.add_edition(self, book: Str, grade: Int = 0) -> Text {
-  path = "{book}/editions/grade-{grade}"
-  settings = json.object().put("grade", grade).put("column_height", 4).put("columns_per_page", 1)
-  expect @editor.put(path, settings.put("first_page", 2).finish()).status() == 200
-  path
+// Returns the path of a new book whose first revision is approved.
+fn Team.approved_book(self, text: Str, glossary: Str = usual_glossary, lines: [Str] = []) -> Text {
+  book = @draft(text, glossary, lines)
+  expect @approve(book, 1).status() == 200
+  book
 }
 
-// Returns the paths of a new book with an approved text, and of its edition for grade 0.
-fn Team.set_up(self, text: Str) -> (Text, Text) {
-  book = @draft(text)
-  expect @approve(book, 1).status() == 200
-  (book, @add_edition(book))
+// A glossary that has one reading for each of these words.
+fn glossary_of(readings: [(Spelling, Reading)]) -> Text {
+  json.encode(readings.map(((word, reading)) => Entry { word, readings: [reading] }))
+}
+
+fn Team.set_list(self, grade: Int, kanji: Str) {
+  expect @editor.put("/grades/{grade}", json.object().put("kanji", kanji).finish()).status() == 200
+}
+
+data Settings is Json {
+  grade: Int,
+  column_height: Int,
+  columns_per_page: Int,
+  first_page: Int?,
+  punctuation: PunctuationRules?,
+}
+
+// Adds or replaces an edition, and returns its path. Its name is that of its grade, unless one is
+// given. Any other setting that's none is left out of the request.
+fn Team.put_edition(
+  self,
+  book: Str,
+  height: Int,
+  columns: Int = 1,
+  first_page: Int? = none,
+  grade: Int = 0,
+  name: Text? = none,
+  punctuation: PunctuationRules? = none,
+) -> Text {
+  path = "{book}/editions/{name else "grade-{grade}"}"
+  settings = Settings {
+    grade,
+    column_height: height,
+    columns_per_page: columns,
+    first_page,
+    punctuation,
+  }
+
+  expect @editor.put(path, json.encode(settings)).status() == 200
+  path
 }
 
 // Shows a reply's pages with a | between columns, and each aid in brackets.
@@ -167,13 +202,17 @@ fn Team.pages(self, edition: Str) -> Reply { @proofreader.get("{edition}/pages")
 test "each edition aids what its readers haven't learned by their grade" with scenarios {
   with_server(() => {
     team = hire_team()
-    expect team.editor.put("/grades/1", `{"kanji":"山"}`).status() == 200
-    expect team.editor.put("/grades/3", `{"kanji":"湖"}`).status() == 200
-    (book, youngest) = team.set_up("山と湖。")
+    team.set_list(1, "山")
+    team.set_list(3, "湖")
+    book = team.approved_book("山と湖。")
+    youngest = team.put_edition(book, height: 4, first_page: 2)
     expect shown(team.pages(youngest)) == "山(やま)と湖(みずうみ)。"
-    expect shown(team.pages(team.add_edition(book, 1))) == "山と湖(みずうみ)。"
-    expect shown(team.pages(team.add_edition(book, 2))) == "山と湖(みずうみ)。"
-    expect shown(team.pages(team.add_edition(book, 3))) == "山と湖。"
+    expect shown(team.pages(team.put_edition(book, height: 4, first_page: 2, grade: 1)))
+      == "山と湖(みずうみ)。"
+    expect shown(team.pages(team.put_edition(book, height: 4, first_page: 2, grade: 2)))
+      == "山と湖(みずうみ)。"
+    expect shown(team.pages(team.put_edition(book, height: 4, first_page: 2, grade: 3)))
+      == "山と湖。"
     expect team.editor.get("{book}/editions").int_at("editions.size") == 4
   })
 }
@@ -181,7 +220,8 @@ test "each edition aids what its readers haven't learned by their grade" with sc
 test "an edit moves the aids along with the breaks, once it's approved" with scenarios {
   with_server(() => {
     team = hire_team()
-    (book, edition) = team.set_up("山のうえの、山へ")
+    book = team.approved_book("山のうえの、山へ")
+    edition = team.put_edition(book, height: 4, first_page: 2)
     expect team.revise(book, 1, "山のずっとうえの、山へ").status() == 200
     expect shown(team.pages(edition)) == "山(やま)のうえ|の、山へ"
     expect team.approve(book, 2).status() == 200
@@ -192,7 +232,8 @@ test "an edit moves the aids along with the breaks, once it's approved" with sce
 test "an editor's punctuation rules replace the usual ones" with scenarios {
   with_server(() => {
     team = hire_team()
-    (_, edition) = team.set_up("「わーーーっ」")
+    book = team.approved_book("「わーーーっ」")
+    edition = team.put_edition(book, height: 4, first_page: 2)
     expect team.pages(edition).text_at("error") == "too_long"
 
     loose = `{"grade":0,"column_height":3,"columns_per_page":1,"punctuation":{"not_at_start":"」"}}`
@@ -204,7 +245,8 @@ test "an editor's punctuation rules replace the usual ones" with scenarios {
 test "the usual rules keep double prime quotes and ‼ with their text" with scenarios {
   with_server(() => {
     team = hire_team()
-    (_, edition) = team.set_up("\u{301d}あいう\u{301f}と\nあいうえ‼\nあいう\u{301d}え\u{301f}")
+    book = team.approved_book("\u{301d}あいう\u{301f}と\nあいうえ‼\nあいう\u{301d}え\u{301f}")
+    edition = team.put_edition(book, height: 4, first_page: 2)
     expect shown(team.pages(edition))
       == "\u{301d}あい|う\u{301f}と\n|あいう|え‼\n|あいう|\u{301d}え\u{301f}"
   })
@@ -229,7 +271,8 @@ test "the usual rules keep every kind of mark from the wrong end of a column, an
     // Each paragraph has a mark at the foot of a full column, or just past it.
     paragraphs = opening.map(mark => "あいう{mark}え") + closing.map(mark => "あいうえ{mark}」")
     expected = opening.map(mark => "あいう|{mark}え") + closing.map(mark => "あいう|え{mark}」")
-    (book, edition) = team.set_up(paragraphs.join("\n"))
+    book = team.approved_book(paragraphs.join("\n"))
+    edition = team.put_edition(book, height: 4, first_page: 2)
     expect shown(team.pages(edition)) == expected.join("\n|")
 
     usual = team.editor.get("{book}/editions")
@@ -243,7 +286,8 @@ test "the usual rules keep every kind of mark from the wrong end of a column, an
 test "a mark that's listed just before a half-width voicing mark still counts" with scenarios {
   with_server(() => {
     team = hire_team()
-    (_, edition) = team.set_up("ｱｲｶﾞ･ｴ")
+    book = team.approved_book("ｱｲｶﾞ･ｴ")
+    edition = team.put_edition(book, height: 4, first_page: 2)
     half =
       `{"grade":0,"column_height":3,"columns_per_page":1,"punctuation":{"not_at_start":"､･ﾞﾟ"}}`
     expect team.editor.put(edition, half).status() == 200
@@ -254,7 +298,8 @@ test "a mark that's listed just before a half-width voicing mark still counts" w
 test "a voiced mark keeps its rule, as one code point or as two" with scenarios {
   with_server(() => {
     team = hire_team()
-    (_, edition) = team.set_up("あのいすゞ\nあのいすゝ\u{3099}")
+    book = team.approved_book("あのいすゞ\nあのいすゝ\u{3099}")
+    edition = team.put_edition(book, height: 4, first_page: 2)
     for mark in ["ゞ", "ゝ\u{3099}"] {
       settings = json.object().put("grade", 0).put("column_height", 4).put("columns_per_page", 1)
       body = settings.object("punctuation", json.object().put("not_at_start", mark)).finish()
@@ -269,7 +314,7 @@ test "an edition has no pages until its text is approved and its readings are kn
   with_server(() => {
     team = hire_team()
     book = team.draft("今日の山")
-    edition = team.add_edition(book)
+    edition = team.put_edition(book, height: 4, first_page: 2)
     expect team.pages(edition).text_at("error") == "not_approved"
     expect team.approve(book, 1).status() == 200
     expect team.pages(edition).text_at("error") == "open_questions"
@@ -293,7 +338,8 @@ fn Team.settle(self, book: Str, revision: Int, paragraph: Int, reading: Str) -> 
 test "a proofreader settles each appearance of an ambiguous word" with scenarios {
   with_server(() => {
     team = hire_team()
-    (book, edition) = team.set_up("今日の山\n今日は")
+    book = team.approved_book("今日の山\n今日は")
+    edition = team.put_edition(book, height: 4, first_page: 2)
     open = team.proofreader.get("{edition}/words?open=true")
     expect open.int_at("total") == 2 and open.int_at("words.1.paragraph") == 2
     expect open.json_at("words.0.candidates") == `["きょう","こんにち"]`
@@ -321,7 +367,8 @@ test "a proofreader settles each appearance of an ambiguous word" with scenarios
 test "an edit reopens only the readings in the paragraphs that it changes" with scenarios {
   with_server(() => {
     team = hire_team()
-    (book, edition) = team.set_up("今日の山\n今日は")
+    book = team.approved_book("今日の山\n今日は")
+    edition = team.put_edition(book, height: 4, first_page: 2)
     expect team.settle(book, 1, 1, "きょう").status() == 200
     expect team.settle(book, 1, 2, "こんにち").status() == 200
 
@@ -338,7 +385,8 @@ test "an edit reopens only the readings in the paragraphs that it changes" with 
 test "cutting one copy of a repeated line doesn't give its reading to the other" with scenarios {
   with_server(() => {
     team = hire_team()
-    (book, edition) = team.set_up("今日は\nあめだ\n今日は\nとあいさつした")
+    book = team.approved_book("今日は\nあめだ\n今日は\nとあいさつした")
+    edition = team.put_edition(book, height: 4, first_page: 2)
     expect team.settle(book, 1, 1, "きょう").status() == 200
     expect team.settle(book, 1, 3, "こんにち").status() == 200
 
@@ -346,16 +394,6 @@ test "cutting one copy of a repeated line doesn't give its reading to the other"
     expect team.approve(book, 2).int_at("dropped_settlements.size") == 2
     expect team.pages(edition).text_at("error") == "open_questions"
   })
-}
-
-// Like `set_up`, with one reading for each of some words, and pages of 4 columns of 20 cells.
-fn Team.set_up_with(self, text: Str, readings: [(Spelling, Reading)]) -> (Text, Text) {
-  entries = readings.map(((word, reading)) => Entry { word, readings: [reading] })
-  book = @draft(text, entries: json.encode(entries))
-  expect @approve(book, 1).status() == 200
-  edition = "{book}/editions/wide"
-  expect @editor.put(edition, `{"grade":0,"column_height":20,"columns_per_page":4}`).status() == 200
-  (book, edition)
 }
 
 // Has a new text drafted and approved, and returns the approval's reply.
@@ -390,7 +428,8 @@ fn Team.open_words(self, edition: Str) -> Text {
 
 // Returns a book in which the first 湖 is settled against the glossary, and its edition.
 fn Team.set_up_lake(self) -> (Text, Text) {
-  (book, edition) = @set_up_with("あの湖へいく。\n湖はひろい。", [("湖", "みずうみ")])
+  book = @approved_book("あの湖へいく。\n湖はひろい。", glossary_of([("湖", "みずうみ")]))
+  edition = @put_edition(book, height: 20, columns: 4)
   @settle_at(book, (1, 3), "湖", "うみ")
   (book, edition)
 }
@@ -432,7 +471,9 @@ test "cutting a settled word holds nothing in the paragraphs that are left" with
 
 // Returns a book with one run that's settled as two words, and its edition.
 fn Team.set_up_shrine(self) -> (Text, Text) {
-  (book, edition) = @set_up_with("毎日神社へいく。", [("毎日", "まいにち"), ("神社", "じんじゃ")])
+  book =
+    @approved_book("毎日神社へいく。", glossary_of([("毎日", "まいにち"), ("神社", "じんじゃ")]))
+  edition = @put_edition(book, height: 20, columns: 4)
   @settle_at(book, (1, 1), "毎日", "まいにち")
   @settle_at(book, (1, 3), "神社", "やしろ")
   (book, edition)
@@ -461,11 +502,13 @@ test "settled words wait when an edit makes each a run of its own" with scenario
 test "a word after a digit or a full-size ケ waits for a proofreader" with scenarios {
   with_server(() => {
     team = hire_team()
-    (book, edition) = team.set_up_with("３日と5日と３ケ月とその日", [("日", "ひ"), ("月", "つき")])
+    book =
+      team.approved_book("３日と5日と３ケ月とその日", glossary_of([("日", "ひ"), ("月", "つき")]))
+    edition = team.put_edition(book, height: 20, columns: 4)
     expect team.open_words(edition) == "日(1,2) 日(1,5) 月(1,9)"
     expect team.pages(edition).text_at("error") == "open_questions"
-    expect team.editor.put("/grades/1", `{"kanji":"日月"}`).status() == 200
-    expect team.pages(team.add_edition(book, 1)).status() == 200
+    team.set_list(1, "日月")
+    expect team.pages(team.put_edition(book, height: 4, first_page: 2, grade: 1)).status() == 200
 
     team.settle_at(book, (1, 2), "日", "か")
     team.settle_at(book, (1, 5), "日", "か")
@@ -544,7 +587,8 @@ test "no series of edits puts the glossary's reading back on a corrected word" (
       })
 
     readings: List<(Spelling, Reading)> = [("湖", "みずうみ"), ("山", "やま"), ("山湖", "さんこ")]
-    (book, edition) = team.set_up_with(text_of(all), readings)
+    book = team.approved_book(text_of(all), glossary_of(readings))
+    edition = team.put_edition(book, height: 20, columns: 4)
     for (place, word) in corrections(all) { team.settle_at(book, place, word, "よみ") }
 
     for change in changes {
@@ -577,7 +621,8 @@ fn Team.awaiting(self, edition: Str) -> Text { @pages(edition).json_at("awaiting
 test "only the pages that an edit changes have to be inspected again" with scenarios {
   with_server(() => {
     team = hire_team()
-    (book, edition) = team.set_up("山だ\nああ\n山へ\nいい\n")
+    book = team.approved_book("山だ\nああ\n山へ\nいい\n")
+    edition = team.put_edition(book, height: 4, first_page: 2)
     first = team.pages(edition)
     expect first.json_at("awaiting") == "[2,3,4,5]"
       and first.text_at("pages.0.status") == "uninspected"
@@ -603,14 +648,14 @@ test "only the pages that an edit changes have to be inspected again" with scena
 test "a change of a reading, a grade's list or the format shifts pages too" with scenarios {
   with_server(() => {
     team = hire_team()
-    (book, _) = team.set_up("今日\n山")
-    edition = team.add_edition(book, 1)
+    book = team.approved_book("今日\n山")
+    edition = team.put_edition(book, height: 4, first_page: 2, grade: 1)
     expect team.settle(book, 1, 1, "きょう").status() == 200
     expect team.inspect(edition, team.pages(edition)).status() == 204
 
     expect team.settle(book, 1, 1, "こんにち").status() == 200
     expect team.awaiting(edition) == "[2]"
-    expect team.editor.put("/grades/1", `{"kanji":"山"}`).status() == 200
+    team.set_list(1, "山")
     expect team.awaiting(edition) == "[2,3]"
 
     expect team.inspect(edition, team.pages(edition)).status() == 204
@@ -624,7 +669,8 @@ test "a page with room for more columns has shifted, even if it holds the same o
     with scenarios {
   with_server(() => {
     team = hire_team()
-    (_, edition) = team.set_up("山")
+    book = team.approved_book("山")
+    edition = team.put_edition(book, height: 4, first_page: 2)
     expect team.inspect(edition, team.pages(edition)).status() == 204
     wider = `{"grade":0,"column_height":4,"columns_per_page":2,"first_page":2}`
     expect team.editor.put(edition, wider).status() == 200
@@ -645,7 +691,8 @@ fn released(edition: Str) -> Text {
 test "a release waits for every page's inspection, and then stays as it was" with scenarios {
   with_server(() => {
     team = hire_team()
-    (book, edition) = team.set_up("山だ\n湖だ")
+    book = team.approved_book("山だ\n湖だ")
+    edition = team.put_edition(book, height: 4, first_page: 2)
     first = team.pages(edition)
     expect team.release(edition, first).text_at("error") == "not_inspected"
     expect anonymous().get(released(edition)).status() == 404
@@ -679,14 +726,15 @@ test "a held word stops each edition that doesn't know it, whatever the glossary
     expect team.release(edition, proof).status() == 201
 
     expect team.rewrite(book, "あの湖へゆく。\n湖はひろい。").status() == 200
-    expect team.editor.patch(book, `{"revision":2,"glossary":` + glossary + "}").status() == 200
+    expect team.editor.patch(book, `{"revision":2,"glossary":` + usual_glossary + "}").status()
+      == 200
     expect team.approve(book, 3).status() == 200
     expect team.release(edition, proof).text_at("error") == "open_questions"
     expect shown(anonymous().get(released(edition))) == shown(proof)
 
-    expect team.editor.put("/grades/2", `{"kanji":"湖"}`).status() == 200
-    expect team.open_words(team.add_edition(book, 1)) == "湖(1,3)"
-    expect team.pages(team.add_edition(book, 2)).status() == 200
+    team.set_list(2, "湖")
+    expect team.open_words(team.put_edition(book, height: 4, first_page: 2, grade: 1)) == "湖(1,3)"
+    expect team.pages(team.put_edition(book, height: 4, first_page: 2, grade: 2)).status() == 200
   })
 }
 
@@ -694,7 +742,8 @@ test "a release that races an approval or another release is made at most once, 
     with scenarios {
   with_server(() => {
     team = hire_team()
-    (book, edition) = team.set_up("山だ")
+    book = team.approved_book("山だ")
+    edition = team.put_edition(book, height: 4, first_page: 2)
     proof = team.pages(edition)
     expect team.inspect(edition, proof).status() == 204
     expect team.revise(book, 1, "湖だ").status() == 200
@@ -716,7 +765,8 @@ test "a release that races an approval or another release is made at most once, 
 test "a release that races the house's lines has only pages that were inspected" with scenarios {
   with_server(() => {
     team = hire_graded_team()
-    edition = team.for_grade(team.graded_book("山と湖"), 2)
+    book = team.approved_book("山と湖", graded_glossary)
+    edition = team.put_edition(book, height: 20, columns: 4, grade: 2)
     proof = team.pages(edition)
     expect team.inspect(edition, proof).status() == 204
 
@@ -747,7 +797,8 @@ test "whatever fails, an acknowledged release is kept, and a retry doesn't make 
     with scenarios {
   with_server(() => {
     team = hire_team()
-    (_, edition) = team.set_up("山だ")
+    book = team.approved_book("山だ")
+    edition = team.put_edition(book, height: 4, first_page: 2)
     proof = team.pages(edition)
     expect team.inspect(edition, proof).status() == 204
 
@@ -760,14 +811,6 @@ test "whatever fails, an acknowledged release is kept, and a retry doesn't make 
   })
 }
 
-// Returns the path of an edition for grade 1, whose pages each have one column of ten cells.
-fn Team.add_reprint(self, book: Str, name: Str, first_page: Int) -> Text {
-  path = "{book}/editions/{name}"
-  settings = json.object().put("grade", 1).put("column_height", 10).put("columns_per_page", 1)
-  expect @editor.put(path, settings.put("first_page", first_page).finish()).status() == 200
-  path
-}
-
 // Inspects and releases an edition, and returns the public path of its latest release.
 fn Team.publish(self, edition: Str) -> Text {
   proof = @pages(edition)
@@ -778,8 +821,8 @@ fn Team.publish(self, edition: Str) -> Text {
 
 // Returns the path of a book with four short paragraphs, and the public path of its edition a.
 fn Team.publish_story(self) -> (Text, Text) {
-  (book, _) = @set_up("湖へ。\n山へ。\n湖だ。\nおわり。")
-  (book, @publish(@add_reprint(book, "a", first_page: 1)))
+  book = @approved_book("湖へ。\n山へ。\n湖だ。\nおわり。")
+  (book, @publish(@put_edition(book, height: 10, first_page: 1, grade: 1, name: "a")))
 }
 
 const story_columns = "湖(みずうみ)へ。\n|山(やま)へ。\n|湖(みずうみ)だ。\n|おわり。"
@@ -845,7 +888,7 @@ test "a release can be numbered from an earlier page, or on past 10,000" with sc
   with_server(() => {
     team = hire_team()
     (book, _) = team.publish_story()
-    b = team.publish(team.add_reprint(book, "b", first_page: 10))
+    b = team.publish(team.put_edition(book, height: 10, first_page: 10, grade: 1, name: "b"))
     expect numbers(read_from(b, 2)) == [(2, 1), (3, 1), (4, 2), (5, 2)]
     expect numbers(read_from(b, 10_000))
       == [(10_000, 5_000), (10_001, 5_000), (10_002, 5_001), (10_003, 5_001)]
@@ -856,7 +899,7 @@ test "a renumbered release is as it was released, whatever has changed since" wi
   with_server(() => {
     team = hire_team()
     (book, a) = team.publish_story()
-    expect team.editor.put("/grades/1", `{"kanji":"山"}`).status() == 200
+    team.set_list(1, "山")
     expect team.rewrite(book, "湖へ。\n山へ。\n湖だ。").status() == 200
     first = read_from(a, 7)
     expect numbers(first) == [(7, 3), (8, 4), (9, 4), (10, 5)] and shown(first) == story_columns
@@ -893,7 +936,7 @@ test "a release moves by an odd number of pages only if no word would lose its a
     // From page 1, the second 湖 faces the first. From page 2, it doesn't.
     expect team.rewrite(book, "山へ。\n湖へ。\n湖だ。").status() == 200
     odd = team.publish("{book}/editions/a")
-    even = team.publish(team.add_reprint(book, "b", first_page: 2))
+    even = team.publish(team.put_edition(book, height: 10, first_page: 2, grade: 1, name: "b"))
     for path in [odd, "{odd}/2"] {
       expect shown(read_from(path, 41)) == "山(やま)へ。\n|湖(みずうみ)へ。\n|湖だ。"
       refused = read_from(path, 40)
@@ -910,11 +953,11 @@ test "a release moves by an odd number of pages only if no word would lose its a
 test "the aid of a word in a divided run isn't lost either" with scenarios {
   with_server(() => {
     team = hire_team()
-    expect team.editor.put("/grades/1", `{"kanji":"山"}`).status() == 200
-    (book, _) = team.set_up("湖へ。\n山湖だ。")
+    team.set_list(1, "山")
+    book = team.approved_book("湖へ。\n山湖だ。")
     team.settle_at(book, (2, 1), "山", "やま")
     team.settle_at(book, (2, 2), "湖", "みずうみ")
-    a = team.publish(team.add_reprint(book, "a", first_page: 2))
+    a = team.publish(team.put_edition(book, height: 10, first_page: 2, grade: 1, name: "a"))
     expect shown(read_from(a, 4)) == "湖(みずうみ)へ。\n|山湖だ。"
     expect read_from(a, 3).text_at("message").starts_with("first_page must be even")
   })
@@ -1129,28 +1172,15 @@ const graded_glossary = `[{"word":"今日","readings":["きょう"]},{"word":"�
 // Returns a team whose house has its lines, and the lists of grades 1 and 2.
 fn hire_graded_team() -> Team {
   team = hire_team()
-  expect team.editor.put("/grades/1", `{"kanji":"一三日山学校"}`).status() == 200
-  expect team.editor.put("/grades/2", `{"kanji":"今角切友"}`).status() == 200
+  team.set_list(1, "一三日山学校")
+  team.set_list(2, "今角切友")
   expect team.set_house_lines(house_lines).status() == 200
   team
 }
 
-// Returns the path of a new book with an approved text, and these lines of its own.
-fn Team.graded_book(self, text: Str, lines: [Str] = []) -> Text {
-  book = @draft(text, entries: graded_glossary, lines: lines)
-  expect @approve(book, 1).status() == 200
-  book
+fn Team.shown_to(self, book: Str, grade: Int) -> Text {
+  shown(@pages(@put_edition(book, height: 20, columns: 4, grade: grade)))
 }
-
-// Returns the path of an edition whose pages have 4 columns.
-fn Team.for_grade(self, book: Str, grade: Int, height: Int = 20) -> Text {
-  path = "{book}/editions/grade-{grade}"
-  settings = json.object().put("grade", grade).put("column_height", height)
-  expect @editor.put(path, settings.put("columns_per_page", 4).finish()).status() == 200
-  path
-}
-
-fn Team.shown_to(self, book: Str, grade: Int) -> Text { shown(@pages(@for_grade(book, grade))) }
 
 // Shows each listed word with its position and its reason.
 fn Team.reasons(self, edition: Str) -> Text {
@@ -1164,13 +1194,13 @@ const outing = "今日は友達と山へ。今日が〆切。"
 test "a line makes a word unfamiliar or familiar, whatever its kanji" with scenarios {
   with_server(() => {
     team = hire_graded_team()
-    book = team.graded_book(outing)
+    book = team.approved_book(outing, graded_glossary)
     expect team.shown_to(book, 1) == "今日(きょう)は友達(ともだち)と山へ。今日が〆切(しめきり)。"
-    expect team.reasons(team.for_grade(book, 1))
+    expect team.reasons(team.put_edition(book, height: 20, columns: 4, grade: 1))
       == "今日(1,kanji) 友達(4,kanji) 今日(10,kanji) 〆切(13,kanji)"
 
     expect team.shown_to(book, 2) == "今日(きょう)は友達と山へ。今日が〆切(しめきり)。"
-    expect team.reasons(team.for_grade(book, 2))
+    expect team.reasons(team.put_edition(book, height: 20, columns: 4, grade: 2))
       == "今日(1,vocabulary) 今日(10,vocabulary) 〆切(13,vocabulary)"
 
     for grade in [3, 12] {
@@ -1182,10 +1212,11 @@ test "a line makes a word unfamiliar or familiar, whatever its kanji" with scena
 test "a word with a hard spelling is open until its reading says which word it is" with scenarios {
   with_server(() => {
     team = hire_graded_team()
-    book = team.graded_book("一日と一日と角と三角")
+    book = team.approved_book("一日と一日と角と三角", graded_glossary)
     expect team.shown_to(book, 4) == "一日と一日と角と三角"
-    expect team.open_words(team.for_grade(book, 3)) == "一日(1,1) 一日(1,4)"
-    edition = team.for_grade(book, 2)
+    expect team.open_words(team.put_edition(book, height: 20, columns: 4, grade: 3))
+      == "一日(1,1) 一日(1,4)"
+    edition = team.put_edition(book, height: 20, columns: 4, grade: 2)
     expect team.open_words(edition) == "一日(1,1) 一日(1,4) 角(1,7)"
     expect team.pages(edition).text_at("error") == "open_questions"
 
@@ -1200,9 +1231,9 @@ test "a word with a hard spelling is open until its reading says which word it i
 test "a run that contains a hard spelling is open until it's divided" with scenarios {
   with_server(() => {
     team = hire_graded_team()
-    book = team.graded_book("今日学校へ。")
+    book = team.approved_book("今日学校へ。", graded_glossary)
     expect team.shown_to(book, 3) == "今日学校へ。"
-    edition = team.for_grade(book, 2)
+    edition = team.put_edition(book, height: 20, columns: 4, grade: 2)
     expect team.open_words(edition) == "今日学校(1,1)"
     expect team.reasons(edition) == "今日学校(1,vocabulary)"
     expect team.proofreader.get("{edition}/words").json_at("words.0.candidates") == "[]"
@@ -1216,8 +1247,8 @@ test "a run that contains a hard spelling is open until it's divided" with scena
 test "a known line doesn't cover another reading, or a word that waits for one" with scenarios {
   with_server(() => {
     team = hire_graded_team()
-    book = team.graded_book("友達といく。")
-    edition = team.for_grade(book, 2)
+    book = team.approved_book("友達といく。", graded_glossary)
+    edition = team.put_edition(book, height: 20, columns: 4, grade: 2)
     expect shown(team.pages(edition)) == "友達といく。"
     team.settle_at(book, (1, 1), "友達", "とも")
     expect shown(team.pages(edition)) == "友達(とも)といく。"
@@ -1227,8 +1258,10 @@ test "a known line doesn't cover another reading, or a word that waits for one" 
     team.settle_at(book, (1, 1), "友達", "ともだち")
     expect shown(team.pages(edition)) == "友達とゆく。"
 
-    age = team.graded_book("７歳", [`{"word":"歳","reading":"さい","known_from":1}`])
-    expect team.open_words(team.for_grade(age, 2)) == "歳(1,2)"
+    age = team.approved_book("７歳", graded_glossary, [
+      `{"word":"歳","reading":"さい","known_from":1}`,
+    ])
+    expect team.open_words(team.put_edition(age, height: 20, columns: 4, grade: 2)) == "歳(1,2)"
     team.settle_at(age, (1, 2), "歳", "さい")
     expect team.shown_to(age, 2) == "７歳"
   })
@@ -1237,7 +1270,8 @@ test "a known line doesn't cover another reading, or a word that waits for one" 
 test "a book's approved lines replace the house's, in that book alone" with scenarios {
   with_server(() => {
     team = hire_graded_team()
-    (book, other) = (team.graded_book(outing), team.graded_book(outing))
+    (book, other) =
+      (team.approved_book(outing, graded_glossary), team.approved_book(outing, graded_glossary))
     lines = [
       `{"word":"今日","reading":"きょう","known_from":2}`,
       `{"word":"友達","reading":"ともだち","known_from":5}`,
@@ -1256,7 +1290,8 @@ test "a book's approved lines replace the house's, in that book alone" with scen
     expect team.editor.get(book).json_at("vocabulary") == "[{lines.join(",")}]"
 
     // A line that's replaced doesn't make its spelling hard either.
-    expect team.shown_to(team.graded_book("今日学校へ。", lines), 2) == "今日学校へ。"
+    expect team.shown_to(team.approved_book("今日学校へ。", graded_glossary, lines), 2)
+      == "今日学校へ。"
   })
 }
 
@@ -1264,8 +1299,8 @@ test "a hard line with every_time gives its word an aid, and room for it, at eve
     with scenarios {
   with_server(() => {
     team = hire_graded_team()
-    book = team.graded_book("湖と湖と湖")
-    edition = team.for_grade(book, 2, height: 5)
+    book = team.approved_book("湖と湖と湖", graded_glossary)
+    edition = team.put_edition(book, height: 5, columns: 4, grade: 2)
     expect shown(team.pages(edition)) == "湖(みずうみ)と湖と|湖"
 
     name = `{"word":"湖","reading":"みずうみ","known_from":3,"every_time":true}`
@@ -1275,15 +1310,16 @@ test "a hard line with every_time gives its word an aid, and room for it, at eve
     expect shown(proof) == "湖(みずうみ)と湖(みずうみ)|と湖(みずうみ)"
     columns = json.decode<Page>(proof.json_at("pages.0")).columns
     expect columns.map(column => column.runs.map(run => run.cells)) == [[2, 1, 2], [1, 2]]
-    expect shown(team.pages(team.for_grade(book, 3, height: 5))) == "湖と湖と湖"
+    expect shown(team.pages(team.put_edition(book, height: 5, columns: 4, grade: 3)))
+      == "湖と湖と湖"
   })
 }
 
 test "a change of either vocabulary keeps every settlement and hold" with scenarios {
   with_server(() => {
     team = hire_graded_team()
-    book = team.graded_book("山へ\n湖へ")
-    edition = team.for_grade(book, 2)
+    book = team.approved_book("山へ\n湖へ", graded_glossary)
+    edition = team.put_edition(book, height: 20, columns: 4, grade: 2)
     team.settle_at(book, (1, 1), "山", "さん")
     team.settle_at(book, (2, 1), "湖", "うみ")
     expect team.rewrite(book, "山に\n湖へ").status() == 200
@@ -1306,7 +1342,7 @@ test "every_time counts only on the line that decides a word" with scenarios {
     today = `{"word":"今日","reading":"きょう","every_time":true}`
     expect team.set_house_lines([today]).status() == 200
 
-    book = team.graded_book("今日と今日と今日中と今日中と今日と今日")
+    book = team.approved_book("今日と今日と今日中と今日中と今日と今日", graded_glossary)
     for position in [7, 11] {
       team.settle_at(book, (1, position), "今日中", "きょうじゅう")
     }
@@ -1315,7 +1351,8 @@ test "every_time counts only on the line that decides a word" with scenarios {
     expect team.shown_to(book, 1)
       == "今日(きょう)と今日(きょう)と今日中(きょうじゅう)と今日中と今日(こんにち)と今日"
 
-    replaced = team.graded_book("今日と今日", [`{"word":"今日","reading":"きょう"}`])
+    replaced =
+      team.approved_book("今日と今日", graded_glossary, [`{"word":"今日","reading":"きょう"}`])
     expect team.shown_to(replaced, 1) == "今日(きょう)と今日"
   })
 }
@@ -1323,7 +1360,8 @@ test "every_time counts only on the line that decides a word" with scenarios {
 test "the house's lines shift only the pages that they change, and no release" with scenarios {
   with_server(() => {
     team = hire_graded_team()
-    edition = team.for_grade(team.graded_book("山へ。"), 2)
+    book = team.approved_book("山へ。", graded_glossary)
+    edition = team.put_edition(book, height: 20, columns: 4, grade: 2)
     first = team.pages(edition)
     expect team.inspect(edition, first).status() == 204
     expect team.release(edition, first).status() == 201
@@ -1353,24 +1391,6 @@ test "the house's lines shift only the pages that they change, and no release" w
 
 const first_grade_kanji = "毎日生今学校三角"
 
-fn Team.set_first_list(self, kanji: Str) {
-  expect @editor.put("/grades/1", json.object().put("kanji", kanji).finish()).status() == 200
-}
-
-// Like `set_up_with`, for readers who know `first_grade_kanji`, and with the book's own lines.
-fn Team.set_up_first_grade(
-  self,
-  text: Str,
-  readings: [(Spelling, Reading)],
-  lines: [Str] = [],
-) -> (Text, Text) {
-  @set_first_list(first_grade_kanji)
-  entries = readings.map(((word, reading)) => Entry { word, readings: [reading] })
-  book = @draft(text, entries: json.encode(entries), lines: lines)
-  expect @approve(book, 1).status() == 200
-  (book, @for_grade(book, 1))
-}
-
 fn Team.expect_waiting(self, edition: Str, open: Str) {
   expect @open_words(edition) == open
   refusal = @pages(edition)
@@ -1380,15 +1400,18 @@ fn Team.expect_waiting(self, edition: Str, open: Str) {
 test "once part of a run is settled, the rest waits for a proofreader" with scenarios {
   with_server(() => {
     team = hire_team()
+    team.set_list(1, first_grade_kanji)
     readings: List<(Spelling, Reading)> = [("山", "やま"), ("富士", "ふじ")]
-    (book, edition) = team.set_up_first_grade("富士山と山", readings)
+    book = team.approved_book("富士山と山", glossary_of(readings))
+    edition = team.put_edition(book, height: 20, columns: 4, grade: 1)
     team.settle_at(book, (1, 1), "富士", "ふじ")
     team.expect_waiting(edition, "山(1,3)")
     expect team.editor.get("{edition}/words?open=true").json_at("words.0.candidates") == `["やま"]`
     team.settle_at(book, (1, 3), "山", "さん")
     expect shown(team.pages(edition)) == "富士(ふじ)山(さん)と山(やま)"
 
-    (second, its_edition) = team.set_up_first_grade("富士山と山", readings)
+    second = team.approved_book("富士山と山", glossary_of(readings))
+    its_edition = team.put_edition(second, height: 20, columns: 4, grade: 1)
     team.settle_at(second, (1, 3), "山", "さん")
     team.expect_waiting(its_edition, "富士(1,1)")
   })
@@ -1398,7 +1421,9 @@ test "a familiar part of a run needn't wait, and what's left of a replaced settl
     with scenarios {
   with_server(() => {
     team = hire_team()
-    (book, edition) = team.set_up_first_grade("火山と湖学校", [("山", "やま")])
+    team.set_list(1, first_grade_kanji)
+    book = team.approved_book("火山と湖学校", glossary_of([("山", "やま")]))
+    edition = team.put_edition(book, height: 20, columns: 4, grade: 1)
     team.settle_at(book, (1, 1), "火山", "かざん")
     team.settle_at(book, (1, 4), "湖", "みずうみ")
     expect team.open_words(edition) == ""
@@ -1413,8 +1438,10 @@ test "a hard word of one kanji waits after an edit, though the rest of its run i
     with scenarios {
   with_server(() => {
     team = hire_team()
+    team.set_list(1, first_grade_kanji)
     lines = [`{"word":"生","reading":"なま"}`, `{"word":"角","reading":"つの"}`]
-    (book, edition) = team.set_up_first_grade("毎日生でたべる三角。", [("生", "なま")], lines)
+    book = team.approved_book("毎日生でたべる三角。", glossary_of([("生", "なま")]), lines)
+    edition = team.put_edition(book, height: 20, columns: 4, grade: 1)
     expect shown(team.pages(edition)) == "毎日生でたべる三角。"
     team.settle_at(book, (1, 3), "生", "なま")
     expect shown(team.pages(edition)) == "毎日生(なま)でたべる三角。"
@@ -1438,7 +1465,9 @@ test "a hard line covers its reading in the other kana, unless that has a line o
     with scenarios {
   with_server(() => {
     team = hire_team()
-    (_, edition) = team.set_up_first_grade("今日と今日", [("今日", "キョウ")], [today_line])
+    team.set_list(1, first_grade_kanji)
+    book = team.approved_book("今日と今日", glossary_of([("今日", "キョウ")]), [today_line])
+    edition = team.put_edition(book, height: 20, columns: 4, grade: 1)
     expect team.reasons(edition) == "今日(1,vocabulary) 今日(4,vocabulary)"
     expect shown(team.pages(edition)) == "今日(キョウ)と今日"
 
@@ -1453,7 +1482,8 @@ test "a hard line covers its reading in the other kana, unless that has a line o
     ]
 
     for (lines, expected) in cases {
-      (_, other) = team.set_up_first_grade("今日と今日", [("今日", "キョウ")], lines)
+      other_book = team.approved_book("今日と今日", glossary_of([("今日", "キョウ")]), lines)
+      other = team.put_edition(other_book, height: 20, columns: 4, grade: 1)
       expect shown(team.pages(other)) == expected
     }
   })
@@ -1462,8 +1492,10 @@ test "a hard line covers its reading in the other kana, unless that has a line o
 test "a known line doesn't cover its reading in the other kana" with scenarios {
   with_server(() => {
     team = hire_team()
+    team.set_list(1, first_grade_kanji)
     known = `{"word":"友達","reading":"ともだち","known_from":1}`
-    (_, edition) = team.set_up_first_grade("友達と", [("友達", "トモダチ")], [known])
+    book = team.approved_book("友達と", glossary_of([("友達", "トモダチ")]), [known])
+    edition = team.put_edition(book, height: 20, columns: 4, grade: 1)
     expect shown(team.pages(edition)) == "友達(トモダチ)と"
     expect team.reasons(edition) == "友達(1,kanji)"
   })
@@ -1473,21 +1505,24 @@ test "a private-use character is a kanji, and one word with those beside it" wit
   gaiji = each("\u{e000}", "\u{f0000}", "\u{10fffd}")
   with_server(() => {
     team = hire_team()
+    team.set_list(1, first_grade_kanji)
     (name, text) = ("{gaiji}田", "{gaiji}田さんと田")
-    (book, edition) = team.set_up_first_grade(text, [("田", "た")])
+    book = team.approved_book(text, glossary_of([("田", "た")]))
+    edition = team.put_edition(book, height: 20, columns: 4, grade: 1)
     team.expect_waiting(edition, "{name}(1,1)")
     open = team.proofreader.get("{edition}/words?open=true")
     expect open.json_at("words.0.candidates") == "[]" and open.text_at("words.0.reason") == "kanji"
 
     team.settle_at(book, (1, 1), name, "よしだ")
-    (_, listed) = team.set_up_first_grade(text, [("田", "た"), (name, "よしだ")])
+    listed_book = team.approved_book(text, glossary_of([("田", "た"), (name, "よしだ")]))
+    listed = team.put_edition(listed_book, height: 20, columns: 4, grade: 1)
     for path in [edition, listed] {
       proof = team.pages(path)
       expect shown(proof) == "{name}(よしだ)さんと田(た)"
       expect proof.text_at("pages.0.columns.0.runs.0.text") == name
     }
 
-    team.set_first_list(first_grade_kanji + name)
+    team.set_list(1, first_grade_kanji + name)
     for path in [edition, listed] { expect shown(team.pages(path)) == text }
 
     line = json.encode(Line { word: name, reading: "よしだ" })
@@ -1742,16 +1777,16 @@ test "an admin can disable anyone else, nobody who's disabled can act, and an ad
 // copy the requests that are made here.
 fn set_up_house(name: Str) -> Customer {
   (admin, team) = (log_in("root"), hire_team(name))
-  expect team.editor.put("/grades/1", `{"kanji":"山"}`).status() == 200
+  team.set_list(1, "山")
   lines = [house_lines[0], `{"word":"山","reading":"やま","known_from":1,"every_time":true}`]
   expect team.set_house_lines(lines).status() == 200
-  book = team.draft("山の{name}", title: name, lines: lines)
+  book = team.draft("山の{name}", lines: lines, title: name)
   expect team.revise(book, 1, "今日の山\n{name}").status() == 200
-  expect team.editor.patch(book, `{"revision":2,"glossary":` + glossary + "}").status() == 200
+  expect team.editor.patch(book, `{"revision":2,"glossary":` + usual_glossary + "}").status() == 200
   expect team.draft_lines(book, lines).status() == 200
   expect team.approve(book, 4).status() == 200
   expect team.settle(book, 4, 1, "きょう").status() == 200
-  edition = team.add_edition(book)
+  edition = team.put_edition(book, height: 4, first_page: 2)
   proof = team.pages(edition)
   expect team.inspect(edition, proof).status() == 204
   expect team.release(edition, proof).status() == 201
@@ -1865,7 +1900,7 @@ data Sight { page: Page, height: Int, columns: Int, is_last: Bool }
 data Released { revision: Int, grade: Int, format: Format, pages: List<Page> }
 
 data ModelEdition {
-  path: Text,
+  path: Text = "",  // This is known once the server has the edition.
   setting: Setting,
   seen: Map<Int, Sight> = Map(),
   releases: List<Released> = [],
@@ -1932,17 +1967,14 @@ fn House.send(self, settlements: [Settlement]) {
 
 fn House.set_edition(edit self, which: Which, setting: Setting) {
   Setting { grade, height, columns, first_page, rules } = setting
-  punctuation = json.object()
-    .put("not_at_start", rules.not_at_start)
-    .put("not_at_end", rules.not_at_end)
-    .put("may_hang", rules.may_hang)
-  body = json.object()
-    .put("grade", grade)
-    .put("column_height", height)
-    .put("columns_per_page", columns)
-    .put("first_page", first_page)
-    .object("punctuation", punctuation)
-  expect @team.editor.put(@editions[Int(which)].path, body.finish()).status() == 200
+  punctuation = PunctuationRules {
+    not_at_start: rules.not_at_start,
+    not_at_end: rules.not_at_end,
+    may_hang: rules.may_hang,
+  }
+
+  @editions[Int(which)].path =
+    @team.put_edition(@path, height, columns, first_page, grade, which.name, punctuation)
   @editions[Int(which)].setting = setting
 }
 
@@ -1992,8 +2024,7 @@ fn House.take_step(edit self, step: Step) {
       if @book.settle(place % @book.cells.size, length, sound) is some(one) { @send([one]) }
     }
     :set_list(grade, list) => {
-      body = json.object().put("kanji", list.text).finish()
-      expect @team.editor.put("/grades/{grade}", body).status() == 200
+      @team.set_list(grade, list.text)
       @lists[grade - 1] = list
     }
     :set_house_lines(drawn) => {
@@ -2127,7 +2158,7 @@ fn open_house() -> House {
     Setting { grade: 0, height: 4, columns: 1, first_page: 1, rules: :plain },
     Setting { grade: 2, height: 6, columns: 2, first_page: 2, rules: :in_words },
   ] {
-    house.editions.push(ModelEdition { path: "{house.path}/editions/{which}", setting })
+    house.editions.push(ModelEdition { setting })
     house.set_edition(Which.all[which], setting)
   }
 
