@@ -1,11 +1,7 @@
-import ./japanese { Spelling }
+import ./helpers { set_of, settled }
 import ./model { Book, DrawnLines, Phrase, Sound, Year }
 import ./vocabulary { Vocabulary }
 import ./words { Glossary }
-
-fn settled(paragraph: Ordinal, position: Ordinal, word: Spelling) -> Settlement {
-  Settlement { paragraph, position, word, reading: "よみ" }
-}
 
 fn held(paragraph: Ordinal, position: Ordinal, length: Ordinal) -> Hold {
   Hold { paragraph, position, length }
@@ -85,7 +81,7 @@ test "an unfamiliar word that was settled is in an open question after any edits
   grade: Year,
   lines: DrawnLines,
 ) {
-  learned = Set.of(each("山学", "山湖学校生今日時月").chars.map(c => "{c}"))
+  learned = set_of(each("山学", "山湖学校生今日時月"))
   (glossary, vocabulary) = (Glossary(model.glossary), Vocabulary(model.lines_of(lines), [], grade))
   var book = Book.of(model.characters_of(phrases)), all = List<Settlement>()
   for (place, length, sound) in choices {

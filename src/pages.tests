@@ -1,3 +1,4 @@
+import ./helpers { set_of, settled }
 import ./model { Book, DrawnLines, Phrase, Readers, Rules, Sound, Year }
 import ./settlements
 
@@ -56,7 +57,7 @@ fn column_texts(sources: Sources) -> List<Text> {
 
 test "a rule's character counts at the start of an unfamiliar word" {
   var months = sources_for("あれは３ヶ月だ", small)
-  months.settlements = [Settlement { paragraph: 1, position: 5, word: "ヶ月", reading: "かげつ" }]
+  months.settlements = [settled(1, 5, "ヶ月", "かげつ")]
   expect column_texts(months) == ["あれは３", "ヶ月だ"]
   months.punctuation.not_at_start.add("ヶ")
   expect column_texts(months) == ["あれは", "３ヶ月だ"]
@@ -73,20 +74,14 @@ test "a rule's character counts at the end of an unfamiliar word" {
 test "a settlement doesn't leave 々 at the top of a column" {
   var rain = sources_for("あすは時々雨", small)
   rain.punctuation.not_at_start.add("々")
-  rain.settlements = [
-    Settlement { paragraph: 1, position: 4, word: "時", reading: "とき" },
-    Settlement { paragraph: 1, position: 5, word: "々雨", reading: "どきあめ" },
-  ]
+  rain.settlements = [settled(1, 4, "時", "とき"), settled(1, 5, "々雨", "どきあめ")]
 
   expect column_texts(rain) == ["あすは", "時々雨"]
 }
 
 test "a 々 that's settled by itself has its aid, unless the kanji that it repeats is learned" {
   var people = sources_for("人々が", small)
-  people.settlements = [
-    Settlement { paragraph: 1, position: 1, word: "人", reading: "ひと" },
-    Settlement { paragraph: 1, position: 2, word: "々", reading: "びと" },
-  ]
+  people.settlements = [settled(1, 1, "人", "ひと"), settled(1, 2, "々", "びと")]
 
   expect typeset(people)[0].columns[0].runs.filter_map(run => run.aid) == ["ひと", "びと"]
   expect typeset(Sources { ..people, settlements: [people.settlements[0]] }) fails :open_questions(
@@ -108,11 +103,9 @@ test "any text comes back from its pages" (text: Text, format: Format) {
   expect without_aids(typeset(sources)) == text
 }
 
-fn set_of(characters: Str) -> Set<Text> { Set.of(characters.char_list().map(c => "{c}")) }
-
 fn expect_as_in_model(
   book: Book,
-  settled: [Settlement],
+  all: [Settlement],
   holds: [Hold],
   readers: Readers,
   format: Format,
@@ -121,7 +114,7 @@ fn expect_as_in_model(
   sources = Sources {
     text: book.text(),
     glossary: model.glossary,
-    settlements: settled,
+    settlements: all,
     holds,
     grade: readers.grade,
     learned: set_of(readers.learned),
@@ -166,10 +159,10 @@ test "the pages are the model's" (
   (house_lines, own_lines) = each(([], []), (model.lines_of(house), model.lines_of(own)))
   readers = Readers { grade, learned, house_lines, own_lines }
   var book = Book.of(model.characters_of(List.filled(copies, copy phrases).flat_map(part => part)))
-  var settled = List<Settlement>()
+  var all = List<Settlement>()
   for (place, length, chosen) in choices {
     one = book.settle(place % (book.cells.size + 1), length, chosen) else continue
-    settled = settlements.add(book.text(), settled, [one])
+    all = settlements.add(book.text(), all, [one])
   }
 
   var holds = List<Hold>()
@@ -178,10 +171,10 @@ test "the pages are the model's" (
   }
 
   format = Format { column_height: 7, columns_per_page: columns, first_page }
-  expect_as_in_model(book, settled, holds, readers, format, rules)
+  expect_as_in_model(book, all, holds, readers, format, rules)
 
-  settled = settlements.add(book.text(), settled, book.settle_open(model.glossary, readers, sound))
+  all = settlements.add(book.text(), all, book.settle_open(model.glossary, readers, sound))
   for column_height in [2, 3, 4, 7] {
-    expect_as_in_model(book, settled, holds, readers, Format { ..format, column_height }, rules)
+    expect_as_in_model(book, all, holds, readers, Format { ..format, column_height }, rules)
   }
 }

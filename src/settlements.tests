@@ -1,27 +1,35 @@
-import ./japanese { Spelling }
-
-fn at(paragraph: Ordinal, position: Ordinal, word: Spelling) -> Settlement {
-  Settlement { paragraph, position, word, reading: "よみ" }
-}
+import ./helpers { settled }
 
 test "a settlement has to name the word at its place" {
   text = "あ\n𠮷の今日"
-  expect add(text, [], [at(2, 1, "𠮷"), at(2, 3, "今日")]).size == 2
+  expect add(text, [], [settled(2, 1, "𠮷"), settled(2, 3, "今日")]).size == 2
 
-  wrong = each(at(1, 3, "今日"), at(2, 2, "今日"), at(2, 4, "日本"), at(2, 9, "日"), at(3, 1, "𠮷"))
-  expect add(text, [], [at(2, 1, "𠮷"), wrong]) fails Misplaced { index: 1 }
+  wrong = each(
+    settled(1, 3, "今日"),
+    settled(2, 2, "今日"),
+    settled(2, 4, "日本"),
+    settled(2, 9, "日"),
+    settled(3, 1, "𠮷"),
+  )
+  expect add(text, [], [settled(2, 1, "𠮷"), wrong]) fails Misplaced { index: 1 }
 }
 
 test "a settlement replaces the older ones that it overlaps" {
-  older = [at(1, 1, "今日"), at(1, 3, "本"), at(1, 4, "屋")]
-  expect add("今日本屋", older, [at(1, 2, "日本")]) == [at(1, 4, "屋"), at(1, 2, "日本")]
-  expect add("今日本屋", [], [at(1, 1, "今日"), at(1, 2, "日本")]) fails Misplaced { index: 1 }
+  older = [settled(1, 1, "今日"), settled(1, 3, "本"), settled(1, 4, "屋")]
+  expect add("今日本屋", older, [settled(1, 2, "日本")])
+    == [settled(1, 4, "屋"), settled(1, 2, "日本")]
+  expect add("今日本屋", [], [settled(1, 1, "今日"), settled(1, 2, "日本")]) fails Misplaced {
+    index: 1,
+  }
 }
 
 test "a settlement follows its paragraph, unless that's edited" {
-  carried =
-    carry_over([at(1, 1, "方"), at(2, 1, "今日")], "方へ\n今日は\nあ", "い\nう\n今日は\n方が")
-  expect carried == Carried { kept: [at(3, 1, "今日")], dropped: [at(1, 1, "方")] }
+  carried = carry_over(
+    [settled(1, 1, "方"), settled(2, 1, "今日")],
+    "方へ\n今日は\nあ",
+    "い\nう\n今日は\n方が",
+  )
+  expect carried == Carried { kept: [settled(3, 1, "今日")], dropped: [settled(1, 1, "方")] }
 }
 
 test "a repeated paragraph is followed only outside the edits" {
@@ -87,7 +95,7 @@ test "a settlement stays with the very paragraph that it was made for, or is dro
         if text_of(after) == text_of(before) { continue }  // Nobody could see this edit.
 
         for origin in 1..=before.size {
-          kept = carry_over([at(origin, 1, "山")], text_of(before), text_of(after)).kept
+          kept = carry_over([settled(origin, 1, "山")], text_of(before), text_of(after)).kept
           for settlement in kept { expect after[settlement.paragraph - 1].origin == origin }
 
           is_unique =

@@ -1,9 +1,8 @@
 // These tests break each rule in `State.rules` on purpose. The routes never do, so nothing else
 // would notice if a rule were weakened or removed.
 import server/members
-import ./japanese { Spelling }
+import ./helpers { settled }
 import ./pages { Column, Run }
-import ./words { Ordinal }
 
 // Returns the roles that may make this edit to `before`.
 fn roles_allowed(before: State, make_edit: fn(edit State)) -> List<Role> {
@@ -74,10 +73,6 @@ test "what's approved is the editor's draft" {
   expect roles_allowed(with_book(), state => state.approved.put("book", altered)).is_empty()
 }
 
-fn at(paragraph: Ordinal, position: Ordinal, word: Spelling) -> Settlement {
-  Settlement { paragraph, position, word, reading: "よみ" }
-}
-
 fn with_text(text: BookText) -> State {
   var state = with_book()
   state.approved.put("book", Manuscript { ..first, text })
@@ -90,37 +85,43 @@ fn may_settle(before: State, all: [Settlement]) -> List<Role> {
 
 test "a settlement names the word at its place, and overlaps no other" {
   book = with_text("山だ\n葛\u{e0100}の今日本")
-  fitting = [at(2, 5, "本"), at(1, 1, "山"), at(2, 3, "今日"), at(2, 1, "葛\u{e0100}")]
+  fitting = [
+    settled(2, 5, "本"),
+    settled(1, 1, "山"),
+    settled(2, 3, "今日"),
+    settled(2, 1, "葛\u{e0100}"),
+  ]
   expect may_settle(book, fitting) == [:proofreader]
 
   for stale in [
-    at(1, 1, "川"),
-    at(1, 2, "山"),
-    at(1, 9, "山"),
-    at(3, 1, "山"),
-    at(2, 1, "葛"),
-    at(2, 5, "本屋"),
+    settled(1, 1, "川"),
+    settled(1, 2, "山"),
+    settled(1, 9, "山"),
+    settled(3, 1, "山"),
+    settled(2, 1, "葛"),
+    settled(2, 5, "本屋"),
   ] {
-    expect may_settle(book, [at(2, 3, "今日"), stale]).is_empty()
+    expect may_settle(book, [settled(2, 3, "今日"), stale]).is_empty()
   }
 
-  expect may_settle(book, [at(2, 4, "日本"), at(1, 1, "山"), at(2, 3, "今日")]).is_empty()
-  expect may_settle(book, [at(1, 1, "山"), at(1, 1, "山")]).is_empty()
-  expect may_settle(State {}, [at(1, 1, "山")]).is_empty()
+  expect may_settle(book, [settled(2, 4, "日本"), settled(1, 1, "山"), settled(2, 3, "今日")])
+    .is_empty()
+  expect may_settle(book, [settled(1, 1, "山"), settled(1, 1, "山")]).is_empty()
+  expect may_settle(State {}, [settled(1, 1, "山")]).is_empty()
 }
 
 test "a text can't be approved under a settlement for the one before" {
-  var settled = with_book()
-  settled.settlements.put("book", [at(1, 1, "山")])
-  expect roles_allowed(settled, state => state.approved.put("book", second)).is_empty()
-  expect roles_allowed(settled, state => {
+  var book = with_book()
+  book.settlements.put("book", [settled(1, 1, "山")])
+  expect roles_allowed(book, state => state.approved.put("book", second)).is_empty()
+  expect roles_allowed(book, state => {
     state.approved.put("book", second)
     state.settlements.put("book", [])
   }) == [:proofreader]
 }
 
 test "a book has at most 100,000 settlements" {
-  too_many = List.filled_by(100_001, index => at(1, index + 1, "山"))
+  too_many = List.filled_by(100_001, index => settled(1, index + 1, "山"))
   long = with_text("山".repeat(100_001))
   expect may_settle(long, too_many[..100_000]) == [:proofreader]
   expect may_settle(long, too_many).is_empty()

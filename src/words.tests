@@ -1,5 +1,6 @@
 import sim
 import tasks
+import ./helpers { set_of, settled }
 import ./vocabulary { Line }
 
 const entries: List<Entry> = [
@@ -24,7 +25,7 @@ fn found_in(
   holds: [Hold] = [],
 ) -> Text {
   characters = japanese.characters(text)
-  known = Set.of(learned.char_list().map(c => "{c}"))
+  known = set_of(learned)
   find_unfamiliar(
     characters,
     Glossary(entries),
@@ -56,7 +57,7 @@ test "a word is left open only if the digit or the full-size ケ is directly bef
 
   expect found_in("火ケ山と火３") == "火=ひ 山=? 火=ひ"
 
-  fire = Settlement { paragraph: 1, position: 2, word: "火", reading: "か" }
+  fire = settled(1, 2, "火", "か")
   expect found_in("３火と山", settlements: [fire]) == "火=か 山=やま"
   expect found_in("３火山", settlements: [fire]) == "火=か 山=?"
 }
@@ -79,27 +80,24 @@ test "an ending matches a kana whose voicing mark is a code point of its own" {
 }
 
 test "a settlement applies to one place, even against the glossary" {
-  settlements = [
-    Settlement { paragraph: 2, position: 2, word: "今日", reading: "きょう" },
-    Settlement { paragraph: 2, position: 5, word: "山", reading: "さん" },
-  ]
+  settlements = [settled(2, 2, "今日", "きょう"), settled(2, 5, "山", "さん")]
 
   expect found_in("「今日の山\n「今日の山", settlements: settlements)
     == "今日=? 山=やま 今日=きょう 山=さん"
 }
 
 test "a settlement divides a run of kanji, and the rest is left open" {
-  daily = Settlement { paragraph: 1, position: 1, word: "毎日", reading: "まいにち" }
+  daily = settled(1, 1, "毎日", "まいにち")
   expect found_in("毎日学校へ", settlements: [daily]) == "毎日=まいにち 学校=?"
 
-  school = Settlement { paragraph: 1, position: 2, word: "校", reading: "こう" }
+  school = settled(1, 2, "校", "こう")
   expect found_in("学校", settlements: [school]) == "学=? 校=こう"
   expect found_in("火校山と山", settlements: [school]) == "火=? 校=こう 山=? 山=やま"
 }
 
 test "a stale settlement is never put on other characters" {
   sim.allow_panics(1)
-  stale = Settlement { paragraph: 1, position: 1, word: "山", reading: "さん" }
+  stale = settled(1, 1, "山", "さん")
   expect tasks.isolated(() => found_in("火の山", settlements: [stale])) fails tasks.StopReport {
     ..,
   }
@@ -119,8 +117,8 @@ test "a word's own line decides it, whatever it contains" {
   ]
 
   for (reading, found) in [("まなびやま", ""), ("がっこうやま", "学校山=がっこうやま")] {
-    settled = Settlement { paragraph: 1, position: 1, word: "学校山", reading }
-    expect found_in("学校山", each("", "学校山"), [settled], lines) == found
+    whole = settled(1, 1, "学校山", reading)
+    expect found_in("学校山", each("", "学校山"), [whole], lines) == found
   }
 }
 
@@ -138,10 +136,10 @@ test "a hard spelling is found anywhere in a run, however long either is" {
 
 test "a variation selector is part of its character, in a line as in the text" {
   variant = "山\u{e0100}"
-  settled = [Settlement { paragraph: 1, position: 1, word: variant, reading: "やま" }]
+  chosen = [settled(1, 1, variant, "やま")]
   plain = Line { word: "山", reading: "やま", known_from: 0 }
-  expect found_in(variant, "山", settled, [plain]) == "{variant}=やま"
-  expect found_in(variant, "山", settled, [Line { ..plain, word: variant }]) == ""
+  expect found_in(variant, "山", chosen, [plain]) == "{variant}=やま"
+  expect found_in(variant, "山", chosen, [Line { ..plain, word: variant }]) == ""
 
   // This is two code points, but a single character.
   mark = "〆\u{e0100}"
@@ -153,10 +151,10 @@ test "each part of a divided run is judged alone, even if that splits a hard wor
     Line { word: "学校", reading: "がっこう" },
     Line { word: "人", reading: "ひと", known_from: 0 },
   ]
-  half = Settlement { paragraph: 1, position: 1, word: "学", reading: "がっ" }
+  half = settled(1, 1, "学", "がっ")
   expect found_in("学校", "学校", [half], lines) == ""
 
-  person = Settlement { paragraph: 1, position: 1, word: "人", reading: "ひと" }
+  person = settled(1, 1, "人", "ひと")
   expect found_in("人々", "", [person], lines) == "々=?"
 }
 
@@ -165,7 +163,7 @@ test "a hard spelling of one character counts only in a held word that has no re
   holds = [Hold { paragraph: 1, position: 1, length: 3 }]
   expect found_in("毎生日と毎生日", "毎日生", [], lines, holds) == "毎生日=?"
 
-  first = Settlement { paragraph: 1, position: 1, word: "毎", reading: "まい" }
+  first = settled(1, 1, "毎", "まい")
   expect found_in("毎生日", "毎日生", [first], lines, holds) == "生日=?"
   expect found_in("毎生日", "毎日生", [first], lines) == ""
   expect found_in("毎生日", "毎日生", [Settlement { ..first, word: "毎生日" }], lines, holds) == ""
