@@ -1,5 +1,5 @@
-import ./helpers { set_of, settled }
-import ./model { Book, DrawnLines, Phrase, Sound, Year }
+import ./helpers { Choice, set_of, settle_drawn, settled }
+import ./model { Book, DrawnLines, Phrase, Year }
 import ./vocabulary { Vocabulary }
 import ./words { Glossary }
 
@@ -33,10 +33,9 @@ test "a word that's respelled or cut starts afresh" {
 
 type Paragraph = List<Phrase> where it.size <= 4
 type Paragraphs = List<Paragraph> where 1 <= it.size <= 5
-type Few = Int where 1 <= it <= 3
 
 // Each revision has the proofreader's choices, and then picks the paragraphs of its new text.
-type Revisions = List<(List<(u8, Few)>, List<u8>)> where it.size <= 6
+type Revisions = List<(List<Choice>, List<u8>)> where it.size <= 6
 
 fn characters_of(paragraphs: [List<Phrase>]) -> List<Text> {
   model.characters_of(paragraphs.join([Phrase.newline]))
@@ -47,10 +46,7 @@ test "the held characters are the model's" (paragraphs: Paragraphs, revisions: R
   var book = Book.of(characters_of(paragraphs.map(paragraph => copy paragraph[..])))
   var all = List<Settlement>(), holds = List<Hold>()
   for (choices, picks) in revisions {
-    for (place, length) in choices.first_items(4) {
-      one = book.settle(place % (book.cells.size + 1), length, :usual) else continue
-      all = settlements.add(book.text(), all, [one])
-    }
+    all = settle_drawn(edit book, choices.first_items(4), all)
 
     // Half of the picks have a letter put before them, which changes the paragraph.
     picked = picks.first_items(6).map(pick => {
@@ -72,7 +68,7 @@ test "the held characters are the model's" (paragraphs: Paragraphs, revisions: R
 }
 
 type Phrases = List<Phrase> where 4 <= it.size <= 16
-type Choices = List<(u8, Few, Sound)> where 2 <= it.size <= 8
+type Choices = List<Choice> where 2 <= it.size <= 8
 
 // Each edit puts a letter before every paragraph, and so keeps every run of kanji.
 test "an unfamiliar word that was settled is in an open question after any edits that keep its run" (
@@ -83,12 +79,8 @@ test "an unfamiliar word that was settled is in an open question after any edits
 ) {
   learned = set_of(each("山学", "山湖学校生今日時月"))
   (glossary, vocabulary) = (Glossary(model.glossary), Vocabulary(model.lines_of(lines), [], grade))
-  var book = Book.of(model.characters_of(phrases)), all = List<Settlement>()
-  for (place, length, sound) in choices {
-    one = book.settle(place % book.cells.size, length, sound) else continue
-    all = settlements.add(book.text(), all, [one])
-  }
-
+  var book = Book.of(model.characters_of(phrases))
+  var all = settle_drawn(edit book, choices)
   var text = book.text(), holds = List<Hold>()
   aided = words.find_unfamiliar(
     japanese.characters(text),

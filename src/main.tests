@@ -4,6 +4,7 @@ import tasks
 import server/access_test { Customer }
 import server/request_search
 import server/scenarios { Reply, TestClient, anonymous, as_user, kill, start, wait }
+import ./helpers { Few }
 import ./japanese { Reading, Spelling }
 import ./layout { Format, PageNumber }
 import ./model { Book, DrawnLines, Phrase, Readers, Rules, Sound, Unit, Year }
@@ -1826,7 +1827,6 @@ test "no sequence of requests breaks a rule" (seed: request_search.Seed) with sc
 
 // The rest follows a drawn history of one book with two editions, on the server and in the model.
 
-type Few = Int where 1 <= it <= 3
 type Which = first | second
 type Height = Int where 3 <= it <= 8
 

@@ -113,7 +113,7 @@ pub table Term   | word: Str     | reading: Str {
 pub type Year = Int where 0 <= it <= 3
 
 // For each Term in turn: whether it has a line, and that line's `known_from` and `every_time`.
-pub type DrawnLines = [(Bool, Year?, Bool?); 18]
+pub type DrawnLines = [(Bool, Year?, Bool?); Term.all.size]
 
 pub fn lines_of(drawn: DrawnLines) -> List<Line> {
   var lines = List<Line>()

@@ -1,4 +1,4 @@
-import ./helpers { set_of, settled }
+import ./helpers { Choice, Few, set_of, settle_drawn, settled }
 import ./model { Book, DrawnLines, Phrase, Readers, Rules, Sound, Year }
 import ./settlements
 
@@ -137,11 +137,9 @@ fn expect_as_in_model(
 }
 
 type Phrases = List<Phrase> where it.size <= 40
-type Few = Int where 1 <= it <= 3
-type Choices = List<(u8, Few, Sound)> where it.size <= 8
+type Choices = List<Choice> where it.size <= 8
 type Places = List<(u8, Bool)> where it.size <= 8
 
-// Each of the proofreader's choices has a place, a length and a reading.
 test "the pages are the model's" (
   phrases: Phrases,
   copies: Few,
@@ -159,12 +157,7 @@ test "the pages are the model's" (
   (house_lines, own_lines) = each(([], []), (model.lines_of(house), model.lines_of(own)))
   readers = Readers { grade, learned, house_lines, own_lines }
   var book = Book.of(model.characters_of(List.filled(copies, copy phrases).flat_map(part => part)))
-  var all = List<Settlement>()
-  for (place, length, chosen) in choices {
-    one = book.settle(place % (book.cells.size + 1), length, chosen) else continue
-    all = settlements.add(book.text(), all, [one])
-  }
-
+  var all = settle_drawn(edit book, choices)
   var holds = List<Hold>()
   for (place, is_whole) in held {
     holds.push(book.hold(place % (book.cells.size + 1), is_whole) else continue)

@@ -1,3 +1,4 @@
+import ./helpers { Choice, settle_drawn }
 import ./layout { Format }
 import ./model { Book, DrawnLines, Phrase, Readers, Sound, Year }
 import ./pages { Column, Run }
@@ -52,10 +53,8 @@ test "a word that was on another spread doesn't stop a move" {
 }
 
 type Phrases = List<Phrase> where 2 <= it.size <= 16
-type Few = Int where 1 <= it <= 3
-type Choices = List<(u8, Few, Sound)> where it.size <= 6
+type Choices = List<Choice> where it.size <= 6
 
-// Each of the proofreader's choices has a place, a length and a reading.
 test "a move is as in the model, and never leaves a reader without an aid" (
   phrases: Phrases,
   choices: Choices,
@@ -67,10 +66,7 @@ test "a move is as in the model, and never leaves a reader without an aid" (
   learned = each("", "山学", "山湖学校生今日時月")
   readers = Readers { grade, learned, house_lines: each([], model.lines_of(lines)), own_lines: [] }
   var book = Book.of(model.characters_of(phrases + phrases.reversed()))
-  for (place, length, chosen) in choices {
-    _ = book.settle(place % book.cells.size, length, chosen)
-  }
-
+  _ = settle_drawn(edit book, choices)
   _ = book.settle_open(model.glossary, readers, sound)
   units = book.units(model.glossary, readers)
 
