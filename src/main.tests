@@ -4,7 +4,7 @@ import tasks
 import server/access_test { Customer }
 import server/request_search
 import server/scenarios { Reply, TestClient, anonymous, as_user, kill, start, wait }
-import ./helpers { Few }
+import ./helpers { Few, settled }
 import ./japanese { Reading, Spelling }
 import ./layout { Format, PageNumber }
 import ./model { Book, DrawnLines, Phrase, Readers, Rules, Sound, Unit, Year }
@@ -323,19 +323,6 @@ test "an edition has no pages until its text is approved and its readings are kn
   })
 }
 
-// Settles the reading of a 今日 at the start of a paragraph.
-fn Team.settle(self, book: Str, revision: Int, paragraph: Int, reading: Str) -> Reply {
-  one = json.object()
-    .put("paragraph", paragraph)
-    .put("position", 1)
-    .put("word", "今日")
-    .put("reading", reading)
-  @proofreader.post(
-    "{book}/settlements",
-    "\{\"revision\":{revision},\"settlements\":[{one.finish()}]}",
-  )
-}
-
 test "a proofreader settles each appearance of an ambiguous word" with scenarios {
   with_server(() => {
     team = hire_team()
@@ -346,13 +333,13 @@ test "a proofreader settles each appearance of an ambiguous word" with scenarios
     expect open.json_at("words.0.candidates") == `["きょう","こんにち"]`
     expect open.text_at("words.1.context") == "今日の山\n【今日】は"
 
-    expect team.settle(book, 1, 1, "きょう").status() == 200
+    expect team.settle(book, [settled(1, 1, "今日", "きょう")]).status() == 200
     expect team.pages(edition).text_at("error") == "open_questions"
-    expect team.settle(book, 1, 2, "こんにち").int_at("total") == 2
+    expect team.settle(book, [settled(2, 1, "今日", "こんにち")]).int_at("total") == 2
     expect shown(team.pages(edition)) == "今日(きょう)の山(やま)\n|今日(こんにち)は"
 
     // With the same reading, the second is a repeat.
-    expect team.settle(book, 1, 2, "きょう").int_at("total") == 2
+    expect team.settle(book, [settled(2, 1, "今日", "きょう")]).int_at("total") == 2
     expect shown(team.pages(edition)) == "今日(きょう)の山(やま)\n|今日は"
 
     second = team.proofreader.get("{edition}/words?skip=1&limit=1")
@@ -360,8 +347,10 @@ test "a proofreader settles each appearance of an ambiguous word" with scenarios
     expect second.text_at("words.0.reading") == "やま"
     expect team.proofreader.get("{edition}/words?skip=9").int_at("words.size") == 0
 
-    expect team.settle(book, 1, 3, "きょう").text_at("error") == "misplaced"
-    expect team.settle(book, 1, 1, "kyou").status() == 400
+    expect team.settle(book, [settled(3, 1, "今日", "きょう")]).text_at("error") == "misplaced"
+    in_latin =
+      `{"revision":1,"settlements":[{"paragraph":1,"position":1,"word":"今日","reading":"kyou"}]}`
+    expect team.proofreader.post("{book}/settlements", in_latin).status() == 400
   })
 }
 
@@ -370,8 +359,8 @@ test "an edit reopens only the readings in the paragraphs that it changes" with 
     team = hire_team()
     book = team.approved_book("今日の山\n今日は")
     edition = team.put_edition(book, height: 4, first_page: 2)
-    expect team.settle(book, 1, 1, "きょう").status() == 200
-    expect team.settle(book, 1, 2, "こんにち").status() == 200
+    expect team.settle(book, [settled(1, 1, "今日", "きょう")]).status() == 200
+    expect team.settle(book, [settled(2, 1, "今日", "こんにち")]).status() == 200
 
     expect team.revise(book, 1, "今日も\n\n今日の山").status() == 200
     expect team.approve(book, 2).text_at("dropped_settlements.0.reading") == "こんにち"
@@ -379,7 +368,8 @@ test "an edit reopens only the readings in the paragraphs that it changes" with 
     expect listed.text_at("words.1.reading") == "きょう" and listed.int_at("words.1.paragraph") == 3
     expect team.proofreader.get("{edition}/words?open=true").int_at("total") == 1
 
-    expect team.settle(book, 1, 1, "きょう").text_at("error") == "stale_revision"
+    expect team.settle(book, [settled(1, 1, "今日", "きょう")], revision: 1).text_at("error")
+      == "stale_revision"
   })
 }
 
@@ -388,8 +378,8 @@ test "cutting one copy of a repeated line doesn't give its reading to the other"
     team = hire_team()
     book = team.approved_book("今日は\nあめだ\n今日は\nとあいさつした")
     edition = team.put_edition(book, height: 4, first_page: 2)
-    expect team.settle(book, 1, 1, "きょう").status() == 200
-    expect team.settle(book, 1, 3, "こんにち").status() == 200
+    expect team.settle(book, [settled(1, 1, "今日", "きょう")]).status() == 200
+    expect team.settle(book, [settled(3, 1, "今日", "こんにち")]).status() == 200
 
     expect team.revise(book, 1, "今日は\nとあいさつした").status() == 200
     expect team.approve(book, 2).int_at("dropped_settlements.size") == 2
@@ -404,11 +394,14 @@ fn Team.rewrite(self, book: Str, text: Str) -> Reply {
 
 data Settling is Json { revision: Int, settlements: List<Settlement> }
 
-fn Team.settle_at(self, book: Str, place: (Int, Int), word: Spelling, reading: Reading) {
-  revision = @proofreader.get("{book}/approved").int_at("revision")
-  settlements = [Settlement { paragraph: place.0, position: place.1, word, reading }]
-  body = json.encode(Settling { revision, settlements: copy settlements })
-  expect @proofreader.post("{book}/settlements", body).status() == 200
+// The request names the approved revision, unless it's given another.
+fn Team.settle(self, book: Str, settlements: [Settlement], revision: Int? = none) -> Reply {
+  body = Settling {
+    revision: revision else @proofreader.get("{book}/approved").int_at("revision"),
+    settlements: copy settlements,
+  }
+
+  @proofreader.post("{book}/settlements", json.encode(body))
 }
 
 data ListedWord is Json {
@@ -431,7 +424,7 @@ fn Team.open_words(self, edition: Str) -> Text {
 fn Team.set_up_lake(self) -> (Text, Text) {
   book = @approved_book("あの湖へいく。\n湖はひろい。", glossary_of([("湖", "みずうみ")]))
   edition = @put_edition(book, height: 20, columns: 4)
-  @settle_at(book, (1, 3), "湖", "うみ")
+  expect @settle(book, [settled(1, 3, "湖", "うみ")]).status() == 200
   (book, edition)
 }
 
@@ -455,7 +448,7 @@ test "a word whose settlement is dropped waits for a proofreader, through later 
         .json_at("dropped_settlements")
       == "[]"
     expect team.open_words(edition) == "湖(2,3)"
-    team.settle_at(book, (2, 3), "湖", "うみ")
+    expect team.settle(book, [settled(2, 3, "湖", "うみ")]).status() == 200
     expect shown(team.pages(edition)) == "むかし。\n|その湖(うみ)へゆく。\n|湖(みずうみ)はひろい。"
   })
 }
@@ -475,8 +468,8 @@ fn Team.set_up_shrine(self) -> (Text, Text) {
   book =
     @approved_book("毎日神社へいく。", glossary_of([("毎日", "まいにち"), ("神社", "じんじゃ")]))
   edition = @put_edition(book, height: 20, columns: 4)
-  @settle_at(book, (1, 1), "毎日", "まいにち")
-  @settle_at(book, (1, 3), "神社", "やしろ")
+  expect @settle(book, [settled(1, 1, "毎日", "まいにち")]).status() == 200
+  expect @settle(book, [settled(1, 3, "神社", "やしろ")]).status() == 200
   (book, edition)
 }
 
@@ -486,7 +479,7 @@ test "the rest of a held run waits too, once part of it is settled" with scenari
     (book, edition) = team.set_up_shrine()
     expect team.rewrite(book, "毎日神社へゆく。").status() == 200
     expect team.open_words(edition) == "毎日神社(1,1)"
-    team.settle_at(book, (1, 1), "毎日", "まいにち")
+    expect team.settle(book, [settled(1, 1, "毎日", "まいにち")]).status() == 200
     expect team.open_words(edition) == "神社(1,3)"
   })
 }
@@ -511,9 +504,9 @@ test "a word after a digit or a full-size ケ waits for a proofreader" with scen
     team.set_list(1, "日月")
     expect team.pages(team.put_edition(book, height: 4, first_page: 2, grade: 1)).status() == 200
 
-    team.settle_at(book, (1, 2), "日", "か")
-    team.settle_at(book, (1, 5), "日", "か")
-    team.settle_at(book, (1, 9), "月", "げつ")
+    expect team.settle(book, [settled(1, 2, "日", "か")]).status() == 200
+    expect team.settle(book, [settled(1, 5, "日", "か")]).status() == 200
+    expect team.settle(book, [settled(1, 9, "月", "げつ")]).status() == 200
     expect shown(team.pages(edition)) == "３日(か)と5日と３ケ月(げつ)とその日(ひ)"
   })
 }
@@ -590,7 +583,9 @@ test "no series of edits puts the glossary's reading back on a corrected word" (
     readings: List<(Spelling, Reading)> = [("湖", "みずうみ"), ("山", "やま"), ("山湖", "さんこ")]
     book = team.approved_book(text_of(all), glossary_of(readings))
     edition = team.put_edition(book, height: 20, columns: 4)
-    for (place, word) in corrections(all) { team.settle_at(book, place, word, "よみ") }
+    for (place, word) in corrections(all) {
+      expect team.settle(book, [settled(place.0, place.1, word, "よみ")]).status() == 200
+    }
 
     for change in changes {
       next = reworded(all, change)
@@ -651,10 +646,10 @@ test "a change of a reading, a grade's list or the format shifts pages too" with
     team = hire_team()
     book = team.approved_book("今日\n山")
     edition = team.put_edition(book, height: 4, first_page: 2, grade: 1)
-    expect team.settle(book, 1, 1, "きょう").status() == 200
+    expect team.settle(book, [settled(1, 1, "今日", "きょう")]).status() == 200
     expect team.inspect(edition, team.pages(edition)).status() == 204
 
-    expect team.settle(book, 1, 1, "こんにち").status() == 200
+    expect team.settle(book, [settled(1, 1, "今日", "こんにち")]).status() == 200
     expect team.awaiting(edition) == "[2]"
     team.set_list(1, "山")
     expect team.awaiting(edition) == "[2,3]"
@@ -956,8 +951,8 @@ test "the aid of a word in a divided run isn't lost either" with scenarios {
     team = hire_team()
     team.set_list(1, "山")
     book = team.approved_book("湖へ。\n山湖だ。")
-    team.settle_at(book, (2, 1), "山", "やま")
-    team.settle_at(book, (2, 2), "湖", "みずうみ")
+    expect team.settle(book, [settled(2, 1, "山", "やま")]).status() == 200
+    expect team.settle(book, [settled(2, 2, "湖", "みずうみ")]).status() == 200
     a = team.publish(team.put_edition(book, height: 10, first_page: 2, grade: 1, name: "a"))
     expect shown(read_from(a, 4)) == "湖(みずうみ)へ。\n|山湖だ。"
     expect read_from(a, 3).text_at("message").starts_with("first_page must be even")
@@ -1221,9 +1216,9 @@ test "a word with a hard spelling is open until its reading says which word it i
     expect team.open_words(edition) == "一日(1,1) 一日(1,4) 角(1,7)"
     expect team.pages(edition).text_at("error") == "open_questions"
 
-    team.settle_at(book, (1, 1), "一日", "いちにち")
-    team.settle_at(book, (1, 4), "一日", "ついたち")
-    team.settle_at(book, (1, 7), "角", "かど")
+    expect team.settle(book, [settled(1, 1, "一日", "いちにち")]).status() == 200
+    expect team.settle(book, [settled(1, 4, "一日", "ついたち")]).status() == 200
+    expect team.settle(book, [settled(1, 7, "角", "かど")]).status() == 200
     expect team.reasons(edition) == "一日(4,vocabulary)"
     expect shown(team.pages(edition)) == "一日と一日(ついたち)と角と三角"
   })
@@ -1239,7 +1234,7 @@ test "a run that contains a hard spelling is open until it's divided" with scena
     expect team.reasons(edition) == "今日学校(1,vocabulary)"
     expect team.proofreader.get("{edition}/words").json_at("words.0.candidates") == "[]"
 
-    team.settle_at(book, (1, 1), "今日", "きょう")
+    expect team.settle(book, [settled(1, 1, "今日", "きょう")]).status() == 200
     expect team.open_words(edition) == ""
     expect shown(team.pages(edition)) == "今日(きょう)学校へ。"
   })
@@ -1251,19 +1246,19 @@ test "a known line doesn't cover another reading, or a word that waits for one" 
     book = team.approved_book("友達といく。", graded_glossary)
     edition = team.put_edition(book, height: 20, columns: 4, grade: 2)
     expect shown(team.pages(edition)) == "友達といく。"
-    team.settle_at(book, (1, 1), "友達", "とも")
+    expect team.settle(book, [settled(1, 1, "友達", "とも")]).status() == 200
     expect shown(team.pages(edition)) == "友達(とも)といく。"
 
     expect team.rewrite(book, "友達とゆく。").status() == 200
     expect team.open_words(edition) == "友達(1,1)" and team.reasons(edition) == "友達(1,kanji)"
-    team.settle_at(book, (1, 1), "友達", "ともだち")
+    expect team.settle(book, [settled(1, 1, "友達", "ともだち")]).status() == 200
     expect shown(team.pages(edition)) == "友達とゆく。"
 
     age = team.approved_book("７歳", graded_glossary, [
       `{"word":"歳","reading":"さい","known_from":1}`,
     ])
     expect team.open_words(team.put_edition(age, height: 20, columns: 4, grade: 2)) == "歳(1,2)"
-    team.settle_at(age, (1, 2), "歳", "さい")
+    expect team.settle(age, [settled(1, 2, "歳", "さい")]).status() == 200
     expect team.shown_to(age, 2) == "７歳"
   })
 }
@@ -1321,8 +1316,8 @@ test "a change of either vocabulary keeps every settlement and hold" with scenar
     team = hire_graded_team()
     book = team.approved_book("山へ\n湖へ", graded_glossary)
     edition = team.put_edition(book, height: 20, columns: 4, grade: 2)
-    team.settle_at(book, (1, 1), "山", "さん")
-    team.settle_at(book, (2, 1), "湖", "うみ")
+    expect team.settle(book, [settled(1, 1, "山", "さん")]).status() == 200
+    expect team.settle(book, [settled(2, 1, "湖", "うみ")]).status() == 200
     expect team.rewrite(book, "山に\n湖へ").status() == 200
     expect team.open_words(edition) == ""
 
@@ -1345,10 +1340,13 @@ test "every_time counts only on the line that decides a word" with scenarios {
 
     book = team.approved_book("今日と今日と今日中と今日中と今日と今日", graded_glossary)
     for position in [7, 11] {
-      team.settle_at(book, (1, position), "今日中", "きょうじゅう")
+      expect team.settle(book, [settled(1, position, "今日中", "きょうじゅう")]).status() == 200
     }
 
-    for position in [15, 18] { team.settle_at(book, (1, position), "今日", "こんにち") }
+    for position in [15, 18] {
+      expect team.settle(book, [settled(1, position, "今日", "こんにち")]).status() == 200
+    }
+
     expect team.shown_to(book, 1)
       == "今日(きょう)と今日(きょう)と今日中(きょうじゅう)と今日中と今日(こんにち)と今日"
 
@@ -1405,15 +1403,15 @@ test "once part of a run is settled, the rest waits for a proofreader" with scen
     readings: List<(Spelling, Reading)> = [("山", "やま"), ("富士", "ふじ")]
     book = team.approved_book("富士山と山", glossary_of(readings))
     edition = team.put_edition(book, height: 20, columns: 4, grade: 1)
-    team.settle_at(book, (1, 1), "富士", "ふじ")
+    expect team.settle(book, [settled(1, 1, "富士", "ふじ")]).status() == 200
     team.expect_waiting(edition, "山(1,3)")
     expect team.editor.get("{edition}/words?open=true").json_at("words.0.candidates") == `["やま"]`
-    team.settle_at(book, (1, 3), "山", "さん")
+    expect team.settle(book, [settled(1, 3, "山", "さん")]).status() == 200
     expect shown(team.pages(edition)) == "富士(ふじ)山(さん)と山(やま)"
 
     second = team.approved_book("富士山と山", glossary_of(readings))
     its_edition = team.put_edition(second, height: 20, columns: 4, grade: 1)
-    team.settle_at(second, (1, 3), "山", "さん")
+    expect team.settle(second, [settled(1, 3, "山", "さん")]).status() == 200
     team.expect_waiting(its_edition, "富士(1,1)")
   })
 }
@@ -1425,12 +1423,12 @@ test "a familiar part of a run needn't wait, and what's left of a replaced settl
     team.set_list(1, first_grade_kanji)
     book = team.approved_book("火山と湖学校", glossary_of([("山", "やま")]))
     edition = team.put_edition(book, height: 20, columns: 4, grade: 1)
-    team.settle_at(book, (1, 1), "火山", "かざん")
-    team.settle_at(book, (1, 4), "湖", "みずうみ")
+    expect team.settle(book, [settled(1, 1, "火山", "かざん")]).status() == 200
+    expect team.settle(book, [settled(1, 4, "湖", "みずうみ")]).status() == 200
     expect team.open_words(edition) == ""
     expect shown(team.pages(edition)) == "火山(かざん)と湖(みずうみ)学校"
 
-    team.settle_at(book, (1, 1), "火", "か")
+    expect team.settle(book, [settled(1, 1, "火", "か")]).status() == 200
     team.expect_waiting(edition, "山(1,2)")
   })
 }
@@ -1444,7 +1442,7 @@ test "a hard word of one kanji waits after an edit, though the rest of its run i
     book = team.approved_book("毎日生でたべる三角。", glossary_of([("生", "なま")]), lines)
     edition = team.put_edition(book, height: 20, columns: 4, grade: 1)
     expect shown(team.pages(edition)) == "毎日生でたべる三角。"
-    team.settle_at(book, (1, 3), "生", "なま")
+    expect team.settle(book, [settled(1, 3, "生", "なま")]).status() == 200
     expect shown(team.pages(edition)) == "毎日生(なま)でたべる三角。"
 
     expect team.rewrite(book, "毎日生でたべた三角。").status() == 200
@@ -1456,7 +1454,7 @@ test "a hard word of one kanji waits after an edit, though the rest of its run i
     expect team.rewrite(book, "毎日生でたべたい三角。").status() == 200
     team.expect_waiting(edition, "毎日生(1,1)")
 
-    team.settle_at(book, (1, 3), "生", "なま")
+    expect team.settle(book, [settled(1, 3, "生", "なま")]).status() == 200
     expect team.open_words(edition) == ""
     expect shown(team.pages(edition)) == "毎日生(なま)でたべたい三角。"
   })
@@ -1514,7 +1512,7 @@ test "a private-use character is a kanji, and one word with those beside it" wit
     open = team.proofreader.get("{edition}/words?open=true")
     expect open.json_at("words.0.candidates") == "[]" and open.text_at("words.0.reason") == "kanji"
 
-    team.settle_at(book, (1, 1), name, "よしだ")
+    expect team.settle(book, [settled(1, 1, name, "よしだ")]).status() == 200
     listed_book = team.approved_book(text, glossary_of([("田", "た"), (name, "よしだ")]))
     listed = team.put_edition(listed_book, height: 20, columns: 4, grade: 1)
     for path in [edition, listed] {
@@ -1574,7 +1572,7 @@ test "older data has empty vocabularies, and its inspections stay valid" with sc
     }
 
     // This gives 日 the reading that it had when the page was inspected.
-    team.settle_at(lake, (1, 2), "日", "ひ")
+    expect team.settle(lake, [settled(1, 2, "日", "ひ")]).status() == 200
     expect team.pages("{lake}/editions/old").text_at("pages.0.status") == "inspected"
   })
 }
@@ -1786,7 +1784,7 @@ fn set_up_house(name: Str) -> Customer {
   expect team.editor.patch(book, `{"revision":2,"glossary":` + usual_glossary + "}").status() == 200
   expect team.draft_lines(book, lines).status() == 200
   expect team.approve(book, 4).status() == 200
-  expect team.settle(book, 4, 1, "きょう").status() == 200
+  expect team.settle(book, [settled(1, 1, "今日", "きょう")]).status() == 200
   edition = team.put_edition(book, height: 4, first_page: 2)
   proof = team.pages(edition)
   expect team.inspect(edition, proof).status() == 204
@@ -1960,11 +1958,6 @@ fn House.approve(edit self) {
   @approved = @draft
 }
 
-fn House.send(self, settlements: [Settlement]) {
-  body = json.encode(Settling { revision: @approved.revision, settlements: copy settlements })
-  expect @team.proofreader.post("{@path}/settlements", body).status() == 200
-}
-
 fn House.set_edition(edit self, which: Which, setting: Setting) {
   Setting { grade, height, columns, first_page, rules } = setting
   punctuation = PunctuationRules {
@@ -2021,7 +2014,9 @@ fn House.take_step(edit self, step: Step) {
       @approve()
     }
     :settle(place, length, sound) => {
-      if @book.settle(place % @book.cells.size, length, sound) is some(one) { @send([one]) }
+      if @book.settle(place % @book.cells.size, length, sound) is some(one) {
+        expect @team.settle(@path, [one], @approved.revision).status() == 200
+      }
     }
     :set_list(grade, list) => {
       @team.set_list(grade, list.text)
@@ -2106,7 +2101,7 @@ fn House.compare(edit self, sound: Sound) {
     @expect_pages(@editions[at])
     answers = @book.settle_open(@approved.entries, @readers(@editions[at]), sound)
     if not answers.is_empty() {
-      @send(answers)
+      expect @team.settle(@path, answers, @approved.revision).status() == 200
       @expect_pages(@editions[at])
     }
   }
