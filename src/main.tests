@@ -11,26 +11,12 @@ import ./model { Book, DrawnLines, Phrase, Readers, Rules, Sound, Unit, Year }
 import ./pages { Page }
 import ./state { PunctuationRules }
 import ./vocabulary { Line }
-import ./words { Entry, Settlement }
-
-fn with_server(scenario: fn()) {
-  scenarios.run(main, settings: ["ADMIN_NAME=root", "ADMIN_PASSWORD=root password"], scenario)
+import ./words { Entry }
+import ./scenes/requests {
+  add_account, hire, hire_team, ListedWord, log_in, numbers, read_from, released, Seen, shown, Team,
+  vocabulary_at, with_server,
 }
-
-fn log_in(name: Str) -> TestClient {
-  as_user(name)
-    .with_login(anonymous().post("/login", "name={name}&password={name}+password", :form))
-}
-
-fn add_account(admin: TestClient, name: Str, role: Str) -> Reply {
-  body = json.object().put("name", name).put("password", "{name} password").put("role", role)
-  admin.post("/staff", body.finish())
-}
-
-fn hire(name: Str, role: Str) -> TestClient {
-  expect add_account(log_in("root"), name, role).status() == 201
-  log_in(name)
-}
+import ./scenes/samples { first_grade_kanji, glossary_of, house_lines, today_line, usual_glossary }
 
 test "only an editor sets a grade's list, and only to kanji" with scenarios {
   with_server(() => {
@@ -42,46 +28,6 @@ test "only an editor sets a grade's list, and only to kanji" with scenarios {
     expect hire("pia", "publisher").put("/grades/1", `{"kanji":"山"}`).status() == 403
     expect anonymous().put("/grades/1", `{"kanji":"山"}`).status() == 401
   })
-}
-
-data Team { editor: TestClient, proofreader: TestClient, publisher: TestClient }
-
-fn hire_team(name: Str = "kodama") -> Team {
-  Team {
-    editor: hire("{name}_editor", "editor"),
-    proofreader: hire("{name}_proofreader", "proofreader"),
-    publisher: hire("{name}_publisher", "publisher"),
-  }
-}
-
-const usual_glossary = `[{"word":"山","readings":["やま"]},{"word":"湖","readings":["みずうみ"]},{"word":"今日","readings":["きょう","こんにち"]},{"word":"生","followed_by":"き","readings":["い"]}]`
-
-// Returns the path of a new book.
-fn Team.draft(
-  self,
-  text: Str,
-  glossary: Str = usual_glossary,
-  lines: [Str] = [],
-  title: Str = "山の本",
-) -> Text {
-  body = `{"title":`
-    + json.quote(title)
-    + `,"text":`
-    + json.quote(text)
-    + `,"glossary":`
-    + glossary
-    + `,"vocabulary":[`
-    + lines.join(",")
-    + "]}"
-  "/books/{@editor.post("/books", body).text_at("id")}"
-}
-
-fn Team.revise(self, book: Str, revision: Int, text: Str) -> Reply {
-  @editor.patch(book, json.object().put("revision", revision).put("text", text).finish())
-}
-
-fn Team.approve(self, book: Str, revision: Int) -> Reply {
-  @proofreader.put("{book}/approved", json.object().put("revision", revision).finish())
 }
 
 test "an edit changes the approved text only once a proofreader approves it" with scenarios {
@@ -138,67 +84,6 @@ test "of two edits to the same revision, only one is saved" with scenarios {
     expect team.editor.get(book).text_at("text") == if statuses[0] == 200 { "0" } else { "1" }
   })
 }
-
-// Returns the path of a new book whose first revision is approved.
-fn Team.approved_book(self, text: Str, glossary: Str = usual_glossary, lines: [Str] = []) -> Text {
-  book = @draft(text, glossary, lines)
-  expect @approve(book, 1).status() == 200
-  book
-}
-
-// A glossary that has one reading for each of these words.
-fn glossary_of(readings: [(Spelling, Reading)]) -> Text {
-  json.encode(readings.map(((word, reading)) => Entry { word, readings: [reading] }))
-}
-
-fn Team.set_list(self, grade: Int, kanji: Str) {
-  expect @editor.put("/grades/{grade}", json.object().put("kanji", kanji).finish()).status() == 200
-}
-
-data Settings is Json {
-  grade: Int,
-  column_height: Int,
-  columns_per_page: Int,
-  first_page: Int?,
-  punctuation: PunctuationRules?,
-}
-
-// Adds or replaces an edition, and returns its path. Its name is that of its grade, unless one is
-// given. Any other setting that's none is left out of the request.
-fn Team.put_edition(
-  self,
-  book: Str,
-  height: Int,
-  columns: Int = 1,
-  first_page: Int? = none,
-  grade: Int = 0,
-  name: Text? = none,
-  punctuation: PunctuationRules? = none,
-) -> Text {
-  path = "{book}/editions/{name else "grade-{grade}"}"
-  settings = Settings {
-    grade,
-    column_height: height,
-    columns_per_page: columns,
-    first_page,
-    punctuation,
-  }
-
-  expect @editor.put(path, json.encode(settings)).status() == 200
-  path
-}
-
-// Shows a reply's pages with a | between columns, and each aid in brackets.
-fn shown(reply: Reply) -> Text {
-  columns = json.decode<List<Page>>(reply.json_at("pages")).flat_map(page => page.columns)
-  columns
-    .map(
-      column => column.runs.map(run => run.text + (run.aid.map(aid => "({aid})") else "")).join("")
-    )
-    .join("|")
-}
-
-fn Team.pages(self, edition: Str) -> Reply { @proofreader.get("{edition}/pages") }
 
 test "each edition aids what its readers haven't learned by their grade" with scenarios {
   with_server(() => {
@@ -387,39 +272,6 @@ test "cutting one copy of a repeated line doesn't give its reading to the other"
   })
 }
 
-// Has a new text drafted and approved, and returns the approval's reply.
-fn Team.rewrite(self, book: Str, text: Str) -> Reply {
-  @approve(book, @revise(book, @editor.get(book).int_at("revision"), text).int_at("revision"))
-}
-
-data Settling is Json { revision: Int, settlements: List<Settlement> }
-
-// The request names the approved revision, unless it's given another.
-fn Team.settle(self, book: Str, settlements: [Settlement], revision: Int? = none) -> Reply {
-  body = Settling {
-    revision: revision else @proofreader.get("{book}/approved").int_at("revision"),
-    settlements: copy settlements,
-  }
-
-  @proofreader.post("{book}/settlements", json.encode(body))
-}
-
-data ListedWord is Json {
-  paragraph: Int,
-  position: Int,
-  word: Text,
-  reading: Text?,
-  is_settled: Bool,
-  reason: Text,
-}
-
-// Shows each open word with its paragraph and position.
-fn Team.open_words(self, edition: Str) -> Text {
-  json.decode<List<ListedWord>>(@proofreader.get("{edition}/words?open=true").json_at("words"))
-    .map(each => "{each.word}({each.paragraph},{each.position})")
-    .join(" ")
-}
-
 // Returns a book in which the first 湖 is settled against the glossary, and its edition.
 fn Team.set_up_lake(self) -> (Text, Text) {
   book = @approved_book("あの湖へいく。\n湖はひろい。", glossary_of([("湖", "みずうみ")]))
@@ -595,21 +447,13 @@ test "no series of edits puts the glossary's reading back on a corrected word" (
 
       all = next
       expect team.rewrite(book, text_of(all)).status() == 200
-      listed = json.decode<List<ListedWord>>(team.editor.get("{edition}/words").json_at("words"))
+      listed = team.words(edition)
       for (place, _) in corrections(all) {
         expect listed.first_where(each => (each.paragraph, each.position) == place) is some(word)
           and word.reading == if word.is_settled { some("よみ") } else { none }
       }
     }
   })
-}
-
-data SeenPage { number: Int, fingerprint: Text }
-data Seen is Json { pages: List<SeenPage> }
-
-// Signs off every page in `proof`, which is a reply from `pages`.
-fn Team.inspect(self, edition: Str, proof: Reply) -> Reply {
-  @proofreader.post("{edition}/inspections", json.encode(json.decode<Seen>(proof.body)))
 }
 
 fn Team.awaiting(self, edition: Str) -> Text { @pages(edition).json_at("awaiting") }
@@ -672,16 +516,6 @@ test "a page with room for more columns has shifted, even if it holds the same o
     expect team.editor.put(edition, wider).status() == 200
     expect team.pages(edition).text_at("pages.0.status") == "shifted"
   })
-}
-
-fn Team.release(self, edition: Str, proof: Reply) -> Reply {
-  body = json.object().put("fingerprint", proof.text_at("fingerprint")).finish()
-  @publisher.post("{edition}/releases", body)
-}
-
-// The public path of an edition's latest release.
-fn released(edition: Str) -> Text {
-  edition.replace("/books", "/releases").replace("/editions", "")
 }
 
 test "a release waits for every page's inspection, and then stays as it was" with scenarios {
@@ -807,14 +641,6 @@ test "whatever fails, an acknowledged release is kept, and a retry doesn't make 
   })
 }
 
-// Inspects and releases an edition, and returns the public path of its latest release.
-fn Team.publish(self, edition: Str) -> Text {
-  proof = @pages(edition)
-  expect @inspect(edition, proof).status() == 204
-  expect @release(edition, proof).status() == 201
-  released(edition)
-}
-
 // Returns the path of a book with four short paragraphs, and the public path of its edition a.
 fn Team.publish_story(self) -> (Text, Text) {
   book = @approved_book("湖へ。\n山へ。\n湖だ。\nおわり。")
@@ -822,15 +648,6 @@ fn Team.publish_story(self) -> (Text, Text) {
 }
 
 const story_columns = "湖(みずうみ)へ。\n|山(やま)へ。\n|湖(みずうみ)だ。\n|おわり。"
-
-fn read_from(release: Str, first_page: Int) -> Reply {
-  anonymous().get("{release}?first_page={first_page}")
-}
-
-// Each page's number and spread.
-fn numbers(reply: Reply) -> List<(Int, Int)> {
-  json.decode<List<Page>>(reply.json_at("pages")).map(page => (page.number, page.spread))
-}
 
 test "anyone reads a release from another page, and only its numbers differ" with scenarios {
   with_server(() => {
@@ -959,22 +776,6 @@ test "the aid of a word in a divided run isn't lost either" with scenarios {
   })
 }
 
-const house_lines = [
-  `{"word":"今日","reading":"きょう","known_from":3}`,
-  `{"word":"一日","reading":"ついたち","known_from":4}`,
-  `{"word":"角","reading":"つの","known_from":3}`,
-  `{"word":"友達","reading":"ともだち","known_from":2}`,
-  `{"word":"〆切","reading":"しめきり"}`,
-]
-
-fn vocabulary_at(revision: Int, lines: [Str]) -> Text {
-  "\{\"revision\":{revision},\"vocabulary\":[{lines.join(",")}]}"
-}
-
-fn Team.set_house_lines(self, lines: [Str]) -> Reply {
-  @editor.put("/vocabulary", vocabulary_at(@editor.get("/vocabulary").int_at("revision"), lines))
-}
-
 test "only an editor replaces the house's vocabulary, and staff read it as it was sent"
     with scenarios {
   with_server(() => {
@@ -1013,7 +814,6 @@ test "of two editors who each add a line to what they fetched, the second is ref
   })
 }
 
-const today_line = `{"word":"今日","reading":"きょう"}`
 const lake_line = `{"word":"湖","reading":"みずうみ"}`
 
 test "the house's vocabulary is replaced only by naming its current revision" with scenarios {
@@ -1120,11 +920,6 @@ test "a bad or repeated line leaves the house's vocabulary as it was" with scena
   })
 }
 
-// Drafts a book's own lines, and leaves the rest of it as it is.
-fn Team.draft_lines(self, book: Str, lines: [Str]) -> Reply {
-  @editor.patch(book, vocabulary_at(@editor.get(book).int_at("revision"), lines))
-}
-
 test "a book's own lines are drafted and approved as its glossary is" with scenarios {
   with_server(() => {
     team = hire_team()
@@ -1176,13 +971,6 @@ fn hire_graded_team() -> Team {
 
 fn Team.shown_to(self, book: Str, grade: Int) -> Text {
   shown(@pages(@put_edition(book, height: 20, columns: 4, grade: grade)))
-}
-
-// Shows each listed word with its position and its reason.
-fn Team.reasons(self, edition: Str) -> Text {
-  json.decode<List<ListedWord>>(@proofreader.get("{edition}/words").json_at("words"))
-    .map(each => "{each.word}({each.position},{each.reason})")
-    .join(" ")
 }
 
 const outing = "今日は友達と山へ。今日が〆切。"
@@ -1386,14 +1174,6 @@ test "the house's lines shift only the pages that they change, and no release" w
       start([])
     }
   })
-}
-
-const first_grade_kanji = "毎日生今学校三角"
-
-fn Team.expect_waiting(self, edition: Str, open: Str) {
-  expect @open_words(edition) == open
-  refusal = @pages(edition)
-  expect refusal.status() == 409 and refusal.text_at("error") == "open_questions"
 }
 
 test "once part of a run is settled, the rest waits for a proofreader" with scenarios {
@@ -2060,8 +1840,7 @@ fn House.expect_words(self, edition: ModelEdition) {
     }
   })
 
-  listed = @team.proofreader.get("{edition.path}/words?limit=5000").json_at("words")
-  expect json.decode<List<ListedWord>>(listed) == expected
+  expect @team.words(edition.path, "?limit=5000") == expected
 }
 
 fn House.expect_pages(self, edition: ModelEdition) {
