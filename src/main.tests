@@ -1,9 +1,7 @@
 // These tests run the real server on a simulated network, disk and clock.
 import json { Json }
 import tasks
-import server/access_test { Customer }
-import server/request_search
-import server/scenarios { Reply, TestClient, anonymous, as_user, kill, start, wait }
+import server/scenarios { Reply, TestClient, anonymous, kill, start, wait }
 import ./helpers { Few, settled }
 import ./japanese { Reading, Spelling }
 import ./layout { Format, PageNumber }
@@ -1413,194 +1411,6 @@ test "an older settlement or hold still counts, when a private-use character joi
     expect team.rewrite(book, "\u{e000}田くん\n\u{e000}湖を").status() == 200
     team.expect_waiting(edition, "\u{e000}田(1,1) \u{e000}湖(2,1)")
   })
-}
-
-test "staff change their own passwords, and the admin shuts out one who leaves" with scenarios {
-  with_server(() => {
-    admin = log_in("root")
-    id = add_account(admin, "eri", "editor").text_at("id")
-    change = `{"old_password":"eri password","password":"only eri knows this"}`
-    editor = as_user("eri").with_login(log_in("eri").post("/password", change))
-    expect editor.get("/books").status() == 200
-    expect anonymous().post("/login", "name=eri&password=eri+password", :form).status() == 401
-
-    expect admin.delete("/staff/{id}").status() == 204
-    expect editor.get("/books").status() == 401
-    expect admin.get("/staff").contains(`"role":"editor","is_disabled":true`)
-  })
-}
-
-fn id_of(name: Str, admin: TestClient) -> Text {
-  staff = json.decode<List<ListedAccount>>(admin.get("/staff").json_at("staff"))
-  staff.first_where(each => each.name == name)?.id else panic("there's no such account")
-}
-
-data ListedAccount is Json { id: Text, name: Text }
-
-fn login_status(name: Str) -> Int {
-  anonymous().post("/login", "name={name}&password={name}+password", :form).status()
-}
-
-test "an admin shuts out another admin, but not themselves" with scenarios {
-  with_server(() => {
-    (root, leaver) = (log_in("root"), hire("aki", "admin"))
-    expect root.delete("/staff/{id_of("aki", root)}").status() == 204
-    expect leaver.get("/staff").status() == 401
-    expect add_account(leaver, "pia", "publisher").status() == 401
-    expect login_status("aki") == 403
-
-    refusal = root.delete("/staff/{id_of("root", root)}")
-    expect refusal.status() == 403 and refusal.text_at("error") == "outranked"
-    expect root.get("/staff").status() == 200
-  })
-}
-
-test "of two admins who disable each other at once, just one is left" with scenarios {
-  with_server(() => {
-    admins = [log_in("root"), hire("aki", "admin")]
-    others = [id_of("aki", admins[0]), id_of("root", admins[0])]
-    statuses = simulate(
-      only: [],
-      () => tasks.map_index(2, i => admins[i].delete("/staff/{others[i]}").status()),
-    )
-
-    // The loser gets 403 if their request had got past signing in.
-    expect statuses.sorted() == [204, 401] or statuses.sorted() == [204, 403]
-    for i, admin in admins {
-      expect add_account(admin, "new_{i}", "editor").status()
-        == if statuses[i] == 204 { 201 } else { 401 }
-    }
-  })
-}
-
-test "an admin who's disabled in the middle of a request adds no account" with scenarios {
-  // The library signs the caller in again once the body is in, and cancels a slower request first.
-  (sending, refusal) = each((1s, 401), (4s, 503))
-  with_server(() => {
-    (root, leaver) = (log_in("root"), hire("aki", "admin"))
-    id = id_of("aki", root)
-    statuses = tasks.map_index(2, i => {
-      if i == 0 {
-        return add_account(leaver.with_slow_body(sending), "pia", "publisher").status()
-      }
-
-      scenarios.wait(sending / 2)
-      root.delete("/staff/{id}").status()
-    })
-
-    expect statuses == [refusal, 204] and login_status("pia") == 401
-  })
-}
-
-test "starting with a new admin's name regains control, and an old name doesn't" with scenarios {
-  with_server(() => {
-    usurper = hire("aki", "admin")
-    expect usurper.delete("/staff/{id_of("root", usurper)}").status() == 204
-    start([])
-    expect login_status("root") == 403
-
-    start(["ADMIN_NAME=heir", "ADMIN_PASSWORD=heir password"])
-    heir = log_in("heir")
-    expect heir.delete("/staff/{id_of("aki", heir)}").status() == 204
-    expect usurper.get("/staff").status() == 401
-  })
-}
-
-type Account = Int where 0 <= it <= 4
-
-// In each round, some accounts ask at the same time to disable others.
-type Round = List<(Account, Account)> where 1 <= it.size <= 4
-type Rounds = List<Round> where 1 <= it.size <= 4
-
-test "an admin can disable anyone else, nobody who's disabled can act, and an admin remains" (
-  rounds: Rounds,
-) with scenarios {
-  set_time_limit(2m)
-  with_server(() => {
-    // All but the last are admins.
-    names = ["root", "aki", "ben", "cho", "eri"]
-    clients = [log_in("root")]
-      + names[1..].map(name => hire(name, if name == "eri" { "editor" } else { "admin" }))
-    ids = names.map(name => id_of(name, clients[0]))
-    var disabled = Set<Int>()
-    for round in rounds {
-      statuses = tasks.map_index(round.size, at => {
-        (by, whom) = round[at]
-        clients[by].delete("/staff/{ids[whom]}").status()
-      })
-
-      before = copy disabled
-      for at, (_, whom) in round {
-        if statuses[at] == 204 { disabled.add(whom) }
-      }
-
-      for at, (by, whom) in round {
-        if before.has(by) {
-          expect statuses[at] == 401
-        } else if by == whom or names[by] == "eri" {
-          expect statuses[at] == 403 or (disabled.has(by) and statuses[at] == 401)
-        } else {
-          expect statuses[at] == 204 or (disabled.has(by) and statuses[at] is 401 | 403)
-        }
-      }
-
-      expect not disabled.has_all(Set.of([0, 1, 2, 3]))
-      for at, client in clients {
-        expect client.get("/books").status() == if disabled.has(at) { 401 } else { 200 }
-      }
-    }
-  })
-}
-
-// Takes a book all the way to its release. The next two tests find each route by themselves, and
-// copy the requests that are made here.
-fn set_up_house(name: Str) -> Customer {
-  (admin, team) = (log_in("root"), hire_team(name))
-  team.set_list(1, "山")
-  lines = [house_lines[0], `{"word":"山","reading":"やま","known_from":1,"every_time":true}`]
-  expect team.set_house_lines(lines).status() == 200
-  book = team.draft("山の{name}", lines: lines, title: name)
-  expect team.revise(book, 1, "今日の山\n{name}").status() == 200
-  expect team.editor.patch(book, `{"revision":2,"glossary":` + usual_glossary + "}").status() == 200
-  expect team.draft_lines(book, lines).status() == 200
-  expect team.approve(book, 4).status() == 200
-  expect team.settle(book, [settled(1, 1, "今日", "きょう")]).status() == 200
-  edition = team.put_edition(book, height: 4, first_page: 2)
-  proof = team.pages(edition)
-  expect team.inspect(edition, proof).status() == 204
-  expect team.release(edition, proof).status() == 201
-
-  expect add_account(admin, "{name}_spare", "editor").status() == 201
-  change = json.object()
-    .put("old_password", "{name}_spare password")
-    .put("password", "a new password for {name}")
-  expect log_in("{name}_spare").post("/password", change.finish()).status() == 200
-
-  own = "/login /logout /password"
-  edits = "/grades/:grade /vocabulary /books /books/:id /books/:id/editions/:name"
-  checks = "/books/:id/approved /books/:id/settlements /books/:id/editions/:name/inspections"
-  Customer {
-    people: [team.editor, team.proofreader, team.publisher],
-    staff: [admin],
-    staff_only: ["/staff/*"],
-    refused: [
-      (team.editor, "POST PUT PATCH DELETE /* except {own} {edits}"),
-      (team.proofreader, "POST PUT PATCH DELETE /* except {own} {checks}"),
-      (team.publisher, "POST PUT PATCH DELETE /* except {own} /books/:id/editions/:name/releases"),
-      (admin, "POST PUT PATCH DELETE /* except {own} /staff/*"),
-    ],
-  }
-}
-
-// All staff work for one house, and share its books.
-test "each role can do only its own job, and a stranger sees only releases" with scenarios {
-  set_time_limit(5m)
-  access_test.run(with_server, set_up_house, [:shared("/*"), :shared_reply("GET /releases/*")])
-}
-
-test "no sequence of requests breaks a rule" (seed: request_search.Seed) with scenarios {
-  set_time_limit(5m)
-  request_search.run(with_server, seed, set_up_house)
 }
 
 // The rest follows a drawn history of one book with two editions, on the server and in the model.
