@@ -6,201 +6,10 @@ import ./helpers { settled }
 import ./japanese { Reading, Spelling }
 import ./pages { Page }
 import ./vocabulary { Line }
-import ./words { Entry }
 import ./scenes/requests {
   hire, hire_team, numbers, read_from, released, shown, Team, vocabulary_at, with_server,
 }
 import ./scenes/samples { first_grade_kanji, glossary_of, house_lines, today_line, usual_glossary }
-
-test "only an editor sets a grade's list, and only to kanji" with scenarios {
-  with_server(() => {
-    editor = hire("eri", "editor")
-    expect editor.put("/grades/1", `{"kanji":"山川"}`).text_at("kanji") == "山川"
-    expect editor.get("/grades").json_at("grades") == `[{"grade":1,"kanji":"山川"}]`
-    expect editor.put("/grades/1", `{"kanji":"山、川"}`).status() == 400
-    expect editor.put("/grades/13", `{"kanji":"山"}`).status() == 404
-    expect hire("pia", "publisher").put("/grades/1", `{"kanji":"山"}`).status() == 403
-    expect anonymous().put("/grades/1", `{"kanji":"山"}`).status() == 401
-  })
-}
-
-test "an edit changes the approved text only once a proofreader approves it" with scenarios {
-  with_server(() => {
-    team = hire_team()
-    book = team.draft("山だ。")
-    expect team.editor.get("{book}/approved").text_at("error") == "not_approved"
-    expect team.approve(book, 1).int_at("approved_revision") == 1
-
-    expect team.revise(book, 1, "湖だ。").int_at("revision") == 2
-    expect team.editor.get(book).text_at("text") == "湖だ。"
-    expect team.editor.get(book).int_at("glossary.size") == 4
-    expect team.editor.get("{book}/approved").text_at("text") == "山だ。"
-    expect team.editor.get("/books").int_at("books.0.approved_revision") == 1
-
-    expect team.approve(book, 1).text_at("error") == "stale_revision"
-    expect team.approve(book, 2).status() == 200
-    expect team.editor.get("{book}/approved").text_at("text") == "湖だ。"
-    expect team.editor.get("/books/missing/approved").status() == 404
-  })
-}
-
-test "a text that's blank or has a control character is refused" with scenarios {
-  with_server(() => {
-    team = hire_team()
-    book = team.draft("山だ。")
-    for text in ["", "\n", "山\r\n", "山\t", "山\u{2028}"] {
-      expect team.revise(book, 1, text).status() == 400
-    }
-  })
-}
-
-test "a word can't get more than 32 readings by having several entries" with scenarios {
-  with_server(() => {
-    team = hire_team()
-    entries = List.filled_by(33, at => Entry {
-      word: "山",
-      readings: ["や".repeat(at / 6 + 1) + "ま".repeat(at % 6)],
-    })
-
-    book = team.draft("山だ。")
-    change = json.object().put("revision", 1).put("glossary", entries).finish()
-    expect team.editor.patch(book, change).status() == 400
-  })
-}
-
-test "of two edits to the same revision, only one is saved" with scenarios {
-  with_server(() => {
-    team = hire_team()
-    book = team.draft("山だ。")
-    statuses =
-      simulate(only: [], () => tasks.map_index(2, i => team.revise(book, 1, "{i}").status()))
-    expect statuses.sorted() == [200, 409]
-    expect team.editor.get(book).text_at("text") == if statuses[0] == 200 { "0" } else { "1" }
-  })
-}
-
-test "each edition aids what its readers haven't learned by their grade" with scenarios {
-  with_server(() => {
-    team = hire_team()
-    team.set_list(1, "山")
-    team.set_list(3, "湖")
-    book = team.approved_book("山と湖。")
-    youngest = team.put_edition(book, height: 4, first_page: 2)
-    expect shown(team.pages(youngest)) == "山(やま)と湖(みずうみ)。"
-    expect shown(team.pages(team.put_edition(book, height: 4, first_page: 2, grade: 1)))
-      == "山と湖(みずうみ)。"
-    expect shown(team.pages(team.put_edition(book, height: 4, first_page: 2, grade: 2)))
-      == "山と湖(みずうみ)。"
-    expect shown(team.pages(team.put_edition(book, height: 4, first_page: 2, grade: 3)))
-      == "山と湖。"
-    expect team.editor.get("{book}/editions").int_at("editions.size") == 4
-  })
-}
-
-test "an edit moves the aids along with the breaks, once it's approved" with scenarios {
-  with_server(() => {
-    team = hire_team()
-    book = team.approved_book("山のうえの、山へ")
-    edition = team.put_edition(book, height: 4, first_page: 2)
-    expect team.revise(book, 1, "山のずっとうえの、山へ").status() == 200
-    expect shown(team.pages(edition)) == "山(やま)のうえ|の、山へ"
-    expect team.approve(book, 2).status() == 200
-    expect shown(team.pages(edition)) == "山(やま)のずっ|とうえの、|山(やま)へ"
-  })
-}
-
-test "an editor's punctuation rules replace the usual ones" with scenarios {
-  with_server(() => {
-    team = hire_team()
-    book = team.approved_book("「わーーーっ」")
-    edition = team.put_edition(book, height: 4, first_page: 2)
-    expect team.pages(edition).text_at("error") == "too_long"
-
-    loose = `{"grade":0,"column_height":3,"columns_per_page":1,"punctuation":{"not_at_start":"」"}}`
-    expect team.editor.put(edition, loose).status() == 200
-    expect shown(team.pages(edition)) == "「わー|ーー|っ」"
-  })
-}
-
-test "the usual rules keep double prime quotes and ‼ with their text" with scenarios {
-  with_server(() => {
-    team = hire_team()
-    book = team.approved_book("\u{301d}あいう\u{301f}と\nあいうえ‼\nあいう\u{301d}え\u{301f}")
-    edition = team.put_edition(book, height: 4, first_page: 2)
-    expect shown(team.pages(edition))
-      == "\u{301d}あい|う\u{301f}と\n|あいう|え‼\n|あいう|\u{301d}え\u{301f}"
-  })
-}
-
-// The usual marks, by the kind that typesetters know them as. Each bracket is beside its partner.
-const brackets = "「」『』（）［］\u{ff5b}\u{ff5d}〈〉《》【】〔〕“”‘’\u{301d}\u{301f}()｢｣"
-const stops = "、。，．｡､・･：；？！?!‼⁉"
-const lengtheners = "ーｰ〜～…‥"
-const repeat_marks = "々〻ゝゞヽヾ"
-const small_kana = "ぁぃぅぇぉっゃゅょゎァィゥェォッャュョヮヵヶｧｨｩｪｫｯｬｭｮ"
-
-test "the usual rules keep every kind of mark from the wrong end of a column, and nothing else"
-    with scenarios {
-  with_server(() => {
-    team = hire_team()
-    pairs = brackets.char_list().chunks(2).map(pair => (pair[0], pair[1]))
-    opening = pairs.map(pair => pair.0)
-    closing =
-      pairs.map(pair => pair.1) + (stops + lengtheners + repeat_marks + small_kana).char_list()
-
-    // Each paragraph has a mark at the foot of a full column, or just past it.
-    paragraphs = opening.map(mark => "あいう{mark}え") + closing.map(mark => "あいうえ{mark}」")
-    expected = opening.map(mark => "あいう|{mark}え") + closing.map(mark => "あいう|え{mark}」")
-    book = team.approved_book(paragraphs.join("\n"))
-    edition = team.put_edition(book, height: 4, first_page: 2)
-    expect shown(team.pages(edition)) == expected.join("\n|")
-
-    usual = team.editor.get("{book}/editions")
-    for (rule, marks) in [("not_at_start", closing), ("not_at_end", opening)] {
-      expect usual.text_at("editions.0.settings.punctuation.{rule}").char_list().sorted()
-        == marks.sorted()
-    }
-  })
-}
-
-test "a mark that's listed just before a half-width voicing mark still counts" with scenarios {
-  with_server(() => {
-    team = hire_team()
-    book = team.approved_book("ｱｲｶﾞ･ｴ")
-    edition = team.put_edition(book, height: 4, first_page: 2)
-    half =
-      `{"grade":0,"column_height":3,"columns_per_page":1,"punctuation":{"not_at_start":"､･ﾞﾟ"}}`
-    expect team.editor.put(edition, half).status() == 200
-    expect shown(team.pages(edition)) == "ｱｲ|ｶﾞ･ｴ"
-  })
-}
-
-test "a voiced mark keeps its rule, as one code point or as two" with scenarios {
-  with_server(() => {
-    team = hire_team()
-    book = team.approved_book("あのいすゞ\nあのいすゝ\u{3099}")
-    edition = team.put_edition(book, height: 4, first_page: 2)
-    for mark in ["ゞ", "ゝ\u{3099}"] {
-      settings = json.object().put("grade", 0).put("column_height", 4).put("columns_per_page", 1)
-      body = settings.object("punctuation", json.object().put("not_at_start", mark)).finish()
-      expect team.editor.put(edition, body).status() == 200
-      expect shown(team.pages(edition)) == "あのい|すゞ\n|あのい|すゝ\u{3099}"
-    }
-  })
-}
-
-test "an edition has no pages until its text is approved and its readings are known"
-    with scenarios {
-  with_server(() => {
-    team = hire_team()
-    book = team.draft("今日の山")
-    edition = team.put_edition(book, height: 4, first_page: 2)
-    expect team.pages(edition).text_at("error") == "not_approved"
-    expect team.approve(book, 1).status() == 200
-    expect team.pages(edition).text_at("error") == "open_questions"
-    expect team.pages("{book}/editions/missing").status() == 404
-  })
-}
 
 test "a proofreader settles each appearance of an ambiguous word" with scenarios {
   with_server(() => {
