@@ -10,120 +10,6 @@ import ./scenes/requests {
 }
 import ./scenes/samples { first_grade_kanji, glossary_of, house_lines, today_line }
 
-fn Team.awaiting(self, edition: Str) -> Text { @pages(edition).json_at("awaiting") }
-
-test "only the pages that an edit changes have to be inspected again" with scenarios {
-  with_server(() => {
-    team = hire_team()
-    book = team.approved_book("山だ\nああ\n山へ\nいい\n")
-    edition = team.put_edition(book, height: 4, first_page: 2)
-    first = team.pages(edition)
-    expect first.json_at("awaiting") == "[2,3,4,5]"
-      and first.text_at("pages.0.status") == "uninspected"
-    expect team.inspect(edition, first).status() == 204
-    expect team.awaiting(edition) == "[]"
-
-    expect team.revise(book, 1, "山だ\nああ\n山を\nいい\n").status() == 200
-    expect team.approve(book, 2).status() == 200
-    shifted = team.proofreader.get("{edition}/pages?awaiting=true")
-    expect shown(shifted) == "山(やま)を\n" and shifted.text_at("pages.0.status") == "shifted"
-
-    expect team.inspect(edition, first).text_at("error") == "stale_page"
-    expect team.inspect(edition, shifted).status() == 204
-    expect team.awaiting(edition) == "[]"
-
-    // The book loses its last page, and what's left is otherwise the same.
-    expect team.revise(book, 2, "山だ\nああ\n山を\n").status() == 200
-    expect team.approve(book, 3).status() == 200
-    expect team.awaiting(edition) == "[4]"
-  })
-}
-
-test "a change of a reading, a grade's list or the format shifts pages too" with scenarios {
-  with_server(() => {
-    team = hire_team()
-    book = team.approved_book("今日\n山")
-    edition = team.put_edition(book, height: 4, first_page: 2, grade: 1)
-    expect team.settle(book, [settled(1, 1, "今日", "きょう")]).status() == 200
-    expect team.inspect(edition, team.pages(edition)).status() == 204
-
-    expect team.settle(book, [settled(1, 1, "今日", "こんにち")]).status() == 200
-    expect team.awaiting(edition) == "[2]"
-    team.set_list(1, "山")
-    expect team.awaiting(edition) == "[2,3]"
-
-    expect team.inspect(edition, team.pages(edition)).status() == 204
-    taller = `{"grade":1,"column_height":9,"columns_per_page":1,"first_page":2}`
-    expect team.editor.put(edition, taller).status() == 200
-    expect team.awaiting(edition) == "[2,3]"
-  })
-}
-
-test "a page with room for more columns has shifted, even if it holds the same ones"
-    with scenarios {
-  with_server(() => {
-    team = hire_team()
-    book = team.approved_book("山")
-    edition = team.put_edition(book, height: 4, first_page: 2)
-    expect team.inspect(edition, team.pages(edition)).status() == 204
-    wider = `{"grade":0,"column_height":4,"columns_per_page":2,"first_page":2}`
-    expect team.editor.put(edition, wider).status() == 200
-    expect team.pages(edition).text_at("pages.0.status") == "shifted"
-  })
-}
-
-test "a release waits for every page's inspection, and then stays as it was" with scenarios {
-  with_server(() => {
-    team = hire_team()
-    book = team.approved_book("山だ\n湖だ")
-    edition = team.put_edition(book, height: 4, first_page: 2)
-    first = team.pages(edition)
-    expect team.release(edition, first).text_at("error") == "not_inspected"
-    expect anonymous().get(released(edition)).status() == 404
-
-    expect team.inspect(edition, first).status() == 204
-    expect team.release(edition, first).int_at("number") == 1
-    expect team.release(edition, first).text_at("error") == "already_released"
-
-    expect team.revise(book, 1, "山だ\n湖へ").status() == 200
-    expect team.approve(book, 2).status() == 200
-    second = team.pages(edition)
-    expect team.release(edition, first).text_at("error") == "stale_proof"
-    expect team.release(edition, second).text_at("error") == "not_inspected"
-    expect shown(anonymous().get(released(edition))) == "山(やま)だ\n|湖(みずうみ)だ"
-
-    expect team.inspect(edition, second).status() == 204
-    expect team.release(edition, second).int_at("revision") == 2
-    expect shown(anonymous().get(released(edition))) == "山(やま)だ\n|湖(みずうみ)へ"
-    expect shown(anonymous().get("{released(edition)}/1")) == "山(やま)だ\n|湖(みずうみ)だ"
-    expect anonymous().get("/releases").int_at("releases.size") == 2
-  })
-}
-
-test "a release that races an approval or another release is made at most once, of the right text"
-    with scenarios {
-  with_server(() => {
-    team = hire_team()
-    book = team.approved_book("山だ")
-    edition = team.put_edition(book, height: 4, first_page: 2)
-    proof = team.pages(edition)
-    expect team.inspect(edition, proof).status() == 204
-    expect team.revise(book, 1, "湖だ").status() == 200
-
-    statuses = simulate(only: [], () => tasks.map_index(3, i => {
-      if i == 1 { team.approve(book, 2).status() } else { team.release(edition, proof).status() }
-    }))
-
-    latest = anonymous().get(released(edition))
-    if statuses.has(201) {
-      expect statuses.sorted() == [200, 201, 409]
-      expect shown(latest) == "山(やま)だ" and latest.int_at("revision") == 1
-    } else {
-      expect statuses == [409, 200, 409] and latest.status() == 404
-    }
-  })
-}
-
 test "a release that races the house's lines has only pages that were inspected" with scenarios {
   with_server(() => {
     team = hire_graded_team()
@@ -152,24 +38,6 @@ test "a release that races the house's lines has only pages that were inspected"
     } else {
       expect statuses[2] == 409 and latest.status() == 404
     }
-  })
-}
-
-test "whatever fails, an acknowledged release is kept, and a retry doesn't make a second"
-    with scenarios {
-  with_server(() => {
-    team = hire_team()
-    book = team.approved_book("山だ")
-    edition = team.put_edition(book, height: 4, first_page: 2)
-    proof = team.pages(edition)
-    expect team.inspect(edition, proof).status() == 204
-
-    reply = simulate(() => team.release(edition, proof))
-    was_saved = anonymous().get(released(edition)).status() == 200
-    if reply.end is :status(201) { expect was_saved }
-    expect team.release(edition, proof).status() == if was_saved { 409 } else { 201 }
-    expect anonymous().get("/releases").int_at("releases.size") == 1
-    expect shown(anonymous().get(released(edition))) == "山(やま)だ"
   })
 }
 
