@@ -1,44 +1,17 @@
-// These tests run the real server on a simulated network, disk and clock.
+// What the vocabularies make of an edition's words and pages.
 import json
 import tasks
 import server/scenarios { anonymous, kill, start }
-import ./helpers { settled }
-import ./pages { Page }
-import ./scenes/requests { hire_team, released, shown, Team, vocabulary_at, with_server }
-import ./scenes/samples { first_grade_kanji, glossary_of, house_lines, today_line }
+import ../helpers { settled }
+import ../pages { Page }
+import ./requests { hire_team, released, shown, Team, vocabulary_at, with_server }
+import ./samples { first_grade_kanji, glossary_of, house_lines, today_line }
 
-test "a release that races the house's lines has only pages that were inspected" with scenarios {
-  with_server(() => {
-    team = hire_graded_team()
-    book = team.approved_book("山と湖", graded_glossary)
-    edition = team.put_edition(book, height: 20, columns: 4, grade: 2)
-    proof = team.pages(edition)
-    expect team.inspect(edition, proof).status() == 204
-
-    lines = [`{"word":"山","reading":"やま"}`, `{"word":"湖","reading":"みずうみ","known_from":0}`]
-    statuses = simulate(only: [], () => tasks.map_index(3, i => {
-      if i == 2 {
-        team.release(edition, proof).status()
-      } else {
-        team.editor.put("/vocabulary", vocabulary_at(2, [lines[i]])).status()
-      }
-    }))
-
-    expect statuses[..2].sorted() == [200, 409]
-    accepted = if statuses[0] == 200 { 0 } else { 1 }
-    expect team.editor.get("/vocabulary").body == vocabulary_at(3, [lines[accepted]])
-    expect shown(team.pages(edition)) == ["山(やま)と湖(みずうみ)", "山と湖"][accepted]
-
-    latest = anonymous().get(released(edition))
-    if statuses[2] == 201 {
-      expect shown(latest) == "山と湖(みずうみ)"
-    } else {
-      expect statuses[2] == 409 and latest.status() == 404
-    }
-  })
-}
+with scenarios
 
 const graded_glossary = `[{"word":"今日","readings":["きょう"]},{"word":"一日","readings":["いちにち","ついたち"]},{"word":"角","readings":["かど","つの"]},{"word":"友達","readings":["ともだち"]},{"word":"〆切","readings":["しめきり"]},{"word":"山","readings":["やま"]},{"word":"湖","readings":["みずうみ"]},{"word":"歳","readings":["さい"]}]`
+
+const outing = "今日は友達と山へ。今日が〆切。"
 
 // Returns a team whose house has its lines, and the lists of grades 1 and 2.
 fn hire_graded_team() -> Team {
@@ -53,9 +26,7 @@ fn Team.shown_to(self, book: Str, grade: Int) -> Text {
   shown(@pages(@put_edition(book, height: 20, columns: 4, grade: grade)))
 }
 
-const outing = "今日は友達と山へ。今日が〆切。"
-
-test "a line makes a word unfamiliar or familiar, whatever its kanji" with scenarios {
+test "a line makes a word unfamiliar or familiar, whatever its kanji" {
   with_server(() => {
     team = hire_graded_team()
     book = team.approved_book(outing, graded_glossary)
@@ -73,7 +44,7 @@ test "a line makes a word unfamiliar or familiar, whatever its kanji" with scena
   })
 }
 
-test "a word with a hard spelling is open until its reading says which word it is" with scenarios {
+test "a word with a hard spelling is open until its reading says which word it is" {
   with_server(() => {
     team = hire_graded_team()
     book = team.approved_book("一日と一日と角と三角", graded_glossary)
@@ -92,7 +63,7 @@ test "a word with a hard spelling is open until its reading says which word it i
   })
 }
 
-test "a run that contains a hard spelling is open until it's divided" with scenarios {
+test "a run that contains a hard spelling is open until it's divided" {
   with_server(() => {
     team = hire_graded_team()
     book = team.approved_book("今日学校へ。", graded_glossary)
@@ -108,7 +79,7 @@ test "a run that contains a hard spelling is open until it's divided" with scena
   })
 }
 
-test "a known line doesn't cover another reading, or a word that waits for one" with scenarios {
+test "a known line doesn't cover another reading, or a word that waits for one" {
   with_server(() => {
     team = hire_graded_team()
     book = team.approved_book("友達といく。", graded_glossary)
@@ -131,7 +102,7 @@ test "a known line doesn't cover another reading, or a word that waits for one" 
   })
 }
 
-test "a book's approved lines replace the house's, in that book alone" with scenarios {
+test "a book's approved lines replace the house's, in that book alone" {
   with_server(() => {
     team = hire_graded_team()
     (book, other) =
@@ -159,8 +130,7 @@ test "a book's approved lines replace the house's, in that book alone" with scen
   })
 }
 
-test "a hard line with every_time gives its word an aid, and room for it, at every appearance"
-    with scenarios {
+test "a hard line with every_time gives its word an aid, and room for it, at every appearance" {
   with_server(() => {
     team = hire_graded_team()
     book = team.approved_book("湖と湖と湖", graded_glossary)
@@ -179,7 +149,7 @@ test "a hard line with every_time gives its word an aid, and room for it, at eve
   })
 }
 
-test "a change of either vocabulary keeps every settlement and hold" with scenarios {
+test "a change of either vocabulary keeps every settlement and hold" {
   with_server(() => {
     team = hire_graded_team()
     book = team.approved_book("山へ\n湖へ", graded_glossary)
@@ -200,7 +170,7 @@ test "a change of either vocabulary keeps every settlement and hold" with scenar
   })
 }
 
-test "every_time counts only on the line that decides a word" with scenarios {
+test "every_time counts only on the line that decides a word" {
   with_server(() => {
     team = hire_graded_team()
     today = `{"word":"今日","reading":"きょう","every_time":true}`
@@ -224,7 +194,7 @@ test "every_time counts only on the line that decides a word" with scenarios {
   })
 }
 
-test "the house's lines shift only the pages that they change, and no release" with scenarios {
+test "the house's lines shift only the pages that they change, and no release" {
   with_server(() => {
     team = hire_graded_team()
     book = team.approved_book("山へ。", graded_glossary)
@@ -256,8 +226,7 @@ test "the house's lines shift only the pages that they change, and no release" w
   })
 }
 
-test "a hard line covers its reading in the other kana, unless that has a line of its own"
-    with scenarios {
+test "a hard line covers its reading in the other kana, unless that has a line of its own" {
   with_server(() => {
     team = hire_team()
     team.set_list(1, first_grade_kanji)
@@ -284,7 +253,7 @@ test "a hard line covers its reading in the other kana, unless that has a line o
   })
 }
 
-test "a known line doesn't cover its reading in the other kana" with scenarios {
+test "a known line doesn't cover its reading in the other kana" {
   with_server(() => {
     team = hire_team()
     team.set_list(1, first_grade_kanji)
@@ -293,5 +262,36 @@ test "a known line doesn't cover its reading in the other kana" with scenarios {
     edition = team.put_edition(book, height: 20, columns: 4, grade: 1)
     expect shown(team.pages(edition)) == "友達(トモダチ)と"
     expect team.reasons(edition) == "友達(1,kanji)"
+  })
+}
+
+test "a release that races the house's lines has only pages that were inspected" {
+  with_server(() => {
+    team = hire_graded_team()
+    book = team.approved_book("山と湖", graded_glossary)
+    edition = team.put_edition(book, height: 20, columns: 4, grade: 2)
+    proof = team.pages(edition)
+    expect team.inspect(edition, proof).status() == 204
+
+    lines = [`{"word":"山","reading":"やま"}`, `{"word":"湖","reading":"みずうみ","known_from":0}`]
+    statuses = simulate(only: [], () => tasks.map_index(3, i => {
+      if i == 2 {
+        team.release(edition, proof).status()
+      } else {
+        team.editor.put("/vocabulary", vocabulary_at(2, [lines[i]])).status()
+      }
+    }))
+
+    expect statuses[..2].sorted() == [200, 409]
+    accepted = if statuses[0] == 200 { 0 } else { 1 }
+    expect team.editor.get("/vocabulary").body == vocabulary_at(3, [lines[accepted]])
+    expect shown(team.pages(edition)) == ["山(やま)と湖(みずうみ)", "山と湖"][accepted]
+
+    latest = anonymous().get(released(edition))
+    if statuses[2] == 201 {
+      expect shown(latest) == "山と湖(みずうみ)"
+    } else {
+      expect statuses[2] == 409 and latest.status() == 404
+    }
   })
 }
