@@ -2,15 +2,15 @@
 import json
 import server/access_test { Customer }
 import server/request_search
-import server/scenarios
+import server/scenarios { anonymous }
 import ../helpers { settled }
 import ./requests { add_account, hire_team, log_in, with_server }
 import ./samples { house_lines, usual_glossary }
 
 with scenarios
 
-// Takes a book all the way to its release. The two tests find each route by themselves, and
-// copy the requests that are made here.
+// Takes a book all the way to its release. `access_test` and `request_search` find each route by
+// themselves, and copy the requests that are made here.
 fn set_up_house(name: Str) -> Customer {
   (admin, team) = (log_in("root"), hire_team(name))
   team.set_list(1, "山")
@@ -47,6 +47,10 @@ fn set_up_house(name: Str) -> Customer {
       (admin, "POST PUT PATCH DELETE /* except {own} /staff/*"),
     ],
   }
+}
+
+test "a stranger can ask whether the service is up" {
+  with_server(() => { expect anonymous().get("/healthz").status() == 200 })
 }
 
 // All staff work for one house, and share its books.

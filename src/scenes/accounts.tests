@@ -1,20 +1,24 @@
 // Logging in, and how admins manage the staff and each other.
-import json { Json }
 import tasks
-import server/scenarios { TestClient, anonymous, as_user, start }
-import ./requests { add_account, hire, log_in, with_server }
+import server/scenarios { anonymous, as_user, kill, start }
+import ./requests { add_account, hire, id_of, log_in, with_server }
 
 with scenarios
 
-data ListedAccount is Json { id: Text, name: Text }
-
-fn id_of(name: Str, admin: TestClient) -> Text {
-  staff = json.decode<List<ListedAccount>>(admin.get("/staff").json_at("staff"))
-  staff.first_where(each => each.name == name)?.id else panic("there's no such account")
-}
-
 fn login_status(name: Str) -> Int {
   anonymous().post("/login", "name={name}&password={name}+password", :form).status()
+}
+
+test "logging out ends just that session, even after a restart" {
+  with_server(() => {
+    (first, second) = (hire("eri", "editor"), log_in("eri"))
+    expect first.post("/logout", "").status() == 204
+    expect first.get("/books").status() == 401 and second.get("/books").status() == 200
+
+    kill()
+    start([])
+    expect first.get("/books").status() == 401 and second.get("/books").status() == 200
+  })
 }
 
 test "staff change their own passwords, and the admin shuts out one who leaves" {

@@ -1,7 +1,7 @@
 // Drafting a book, and approving it.
 import json
 import tasks
-import server/scenarios
+import server/scenarios { anonymous }
 import ../words { Entry }
 import ./requests { hire_team, with_server }
 
@@ -59,5 +59,27 @@ test "of two edits to the same revision, only one is saved" {
       simulate(only: [], () => tasks.map_index(2, i => team.revise(book, 1, "{i}").status()))
     expect statuses.sorted() == [200, 409]
     expect team.editor.get(book).text_at("text") == if statuses[0] == 200 { "0" } else { "1" }
+  })
+}
+
+test "the books and the releases are listed a few at a time" {
+  with_server(() => {
+    team = hire_team()
+    for _ in 0..3 {
+      _ = team.publish(team.put_edition(team.approved_book("あ"), height: 10))
+    }
+
+    for (client, list, id) in [(team.editor, "books", "id"), (anonymous(), "releases", "book")] {
+      all = client.get("/{list}?limit=200")
+      expect all.status() == 200 and all.int_at("{list}.size") == 3
+
+      first = client.get("/{list}?limit=2")
+      rest = client.get("/{list}?limit=2&from={first.text_at("next").percent_encode()}")
+      expect first.int_at("{list}.size") == 2 and rest.int_at("{list}.size") == 1
+      expect rest.text_at("{list}.0.{id}") == all.text_at("{list}.2.{id}")
+      expect not rest.body.contains(`"next"`)
+
+      for limit in [0, 201] { expect client.get("/{list}?limit={limit}").status() == 400 }
+    }
   })
 }

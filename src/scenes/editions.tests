@@ -57,3 +57,24 @@ test "an edition has no pages until its text is approved and its readings are kn
     expect team.pages("{book}/editions/missing").status() == 404
   })
 }
+
+test "an edition of over 10,000 pages is refused, until its pages have more columns" {
+  with_server(() => {
+    team = hire_team()
+    book = team.approved_book("あ\n".repeat(10_000) + "あ")
+    refusal = team.pages(team.put_edition(book, height: 10))
+    expect refusal.status() == 409 and refusal.text_at("error") == "too_many_pages"
+    expect team.pages(team.put_edition(book, height: 10, columns: 2)).int_at("pages.size") == 5_001
+  })
+}
+
+test "an edition's name has at most 64 characters, and no capital" {
+  with_server(() => {
+    team = hire_team()
+    book = team.approved_book("あ")
+    settings = `{"grade":0,"column_height":10,"columns_per_page":1}`
+    expect team.editor.put("{book}/editions/{"a".repeat(64)}", settings).status() == 200
+    expect team.editor.put("{book}/editions/{"a".repeat(65)}", settings).status() == 404
+    expect team.editor.put("{book}/editions/Big", settings).status() == 404
+  })
+}

@@ -49,6 +49,21 @@ test "a word whose settlement is dropped waits for a proofreader, through later 
   })
 }
 
+test "approving a revision again lists no dropped settlement, and its word still waits" {
+  with_server(() => {
+    team = hire_team()
+    book = team.approved_book("湖へ", glossary_of([("湖", "みずうみ")]))
+    edition = team.put_edition(book, height: 10)
+    expect team.settle(book, [settled(1, 1, "湖", "うみ")]).status() == 200
+    expect team.rewrite(book, "湖だ").json_at("dropped_settlements")
+      == `[{"paragraph":1,"position":1,"word":"湖","reading":"うみ"}]`
+
+    again = team.approve(book, 2)
+    expect again.status() == 200 and again.json_at("dropped_settlements") == "[]"
+    team.expect_waiting(edition, "湖(1,1)")
+  })
+}
+
 test "cutting a settled word holds nothing in the paragraphs that are left" {
   with_server(() => {
     team = hire_team()

@@ -1,7 +1,7 @@
 // Which pages a proofreader has to inspect, or inspect again.
 import server/scenarios
 import ../helpers { settled }
-import ./requests { hire_team, shown, Team, with_server }
+import ./requests { hire_team, id_of, log_in, numbers, shown, Team, with_server }
 
 with scenarios
 
@@ -63,5 +63,33 @@ test "a page with room for more columns has shifted, even if it holds the same o
     wider = `{"grade":0,"column_height":4,"columns_per_page":2,"first_page":2}`
     expect team.editor.put(edition, wider).status() == 200
     expect team.pages(edition).text_at("pages.0.status") == "shifted"
+  })
+}
+
+test "a page that only becomes the first needn't be inspected again" {
+  with_server(() => {
+    team = hire_team()
+    book = team.approved_book("あ\nい\nう")
+    edition = team.put_edition(book, height: 10)
+    expect team.inspect(edition, team.pages(edition)).status() == 204
+
+    expect team.rewrite(book, "い\nう").status() == 200
+    proof = team.pages(team.put_edition(book, height: 10, first_page: 2))
+    expect numbers(proof) == [(2, 1), (3, 1)]
+    for at in 0..2 { expect proof.text_at("pages.{at}.status") == "inspected" }
+    expect team.release(edition, proof).status() == 201
+  })
+}
+
+test "an inspection stays valid after its proofreader is disabled" {
+  with_server(() => {
+    (admin, team) = (log_in("root"), hire_team("kodama"))
+    edition = team.put_edition(team.approved_book("あ"), height: 10)
+    expect team.inspect(edition, team.pages(edition)).status() == 204
+    expect admin.delete("/staff/{id_of("kodama_proofreader", admin)}").status() == 204
+
+    proof = team.publisher.get("{edition}/pages")
+    expect proof.text_at("pages.0.status") == "inspected"
+    expect team.release(edition, proof).status() == 201
   })
 }

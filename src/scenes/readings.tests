@@ -156,3 +156,18 @@ test "a private-use character is a kanji, and one word with those beside it" {
     expect shown(team.pages(edition)) == "{name}(よしだ)さんと田"
   })
 }
+
+test "a word after か or ツ takes the glossary's reading, unless that has a second" {
+  with_server(() => {
+    team = hire_team()
+    readings: List<(Spelling, Reading)> = [("月", "つき"), ("三", "さん"), ("星", "ほし")]
+    book = team.approved_book("３か月と三ツ星", glossary_of(readings))
+    edition = team.put_edition(book, height: 10)
+    expect shown(team.pages(edition)) == "３か月(つき)と三(さん)ツ星(ほし)"
+
+    change = `{"revision":1,"glossary":` + glossary_of(readings + [("月", "げつ")]) + "}"
+    expect team.editor.patch(book, change).status() == 200
+    expect team.approve(book, 2).status() == 200
+    team.expect_waiting(edition, "月(1,3)")
+  })
+}

@@ -27,6 +27,13 @@ pub fn hire(name: Str, role: Str) -> TestClient {
   log_in(name)
 }
 
+data ListedAccount is Json { id: Text, name: Text }
+
+pub fn id_of(name: Str, admin: TestClient) -> Text {
+  staff = json.decode<List<ListedAccount>>(admin.get("/staff").json_at("staff"))
+  staff.first_where(each => each.name == name)?.id else panic("there's no such account")
+}
+
 pub data Team { editor: TestClient, proofreader: TestClient, publisher: TestClient }
 
 pub fn hire_team(name: Str = "kodama") -> Team {

@@ -152,6 +152,23 @@ test "a bad or repeated line leaves the house's vocabulary as it was" {
   })
 }
 
+test "a bad line is refused before a stale revision is, and a null field is left out" {
+  with_server(() => {
+    editor = hire("eri", "editor")
+    bad = `{"word":"山","reading":"やま","known_from":13}`
+    expect editor.put("/vocabulary", vocabulary_at(7, [bad])).status() == 400
+
+    plain = `{"word":"山","reading":"やま"}`
+    stale = editor.put("/vocabulary", vocabulary_at(7, [plain]))
+    expect stale.status() == 409 and stale.text_at("error") == "stale_revision"
+
+    with_nulls = `{"word":"山","reading":"やま","known_from":null,"every_time":null}`
+    saved = editor.put("/vocabulary", vocabulary_at(1, [with_nulls]))
+    expect saved.status() == 200 and saved.body == vocabulary_at(2, [plain])
+    expect editor.get("/vocabulary").body == saved.body
+  })
+}
+
 test "a book's own lines are drafted and approved as its glossary is" {
   with_server(() => {
     team = hire_team()
