@@ -4,11 +4,12 @@ import json { Json }
 import server/http { Created, Reply, Request, Response, SignedIn }
 import server/verbs { Verbs }
 import ./access { Editor, Proofreader }
+import ./glossaries { Entry, Glossary }
 import ./holds
 import ./settlements
 import ./state { BookText, database, Entries, Manuscript, State, Title }
 import ./vocabulary { Line, Lines }
-import ./words { Entry, Glossary, Settlement }
+import ./words { Settlement }
 
 pub fn add_routes(edit router: http.Router<Text>) {
   router.read("GET /books", list)

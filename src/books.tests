@@ -15,7 +15,7 @@ test "a glossary is taken exactly when no word would have over 32 candidates" (d
     readings: List.filled_by(count, at => reading(start + at)),
   })
 
-  glossary = words.Glossary(entries)
+  glossary = Glossary(entries)
   is_within_limit = ["山", "川"].all(word => {
     ["の", "へ"].all(next => glossary.candidates([word], [next]).size <= 32)
   })

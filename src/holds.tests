@@ -1,7 +1,8 @@
+import ./glossaries { Glossary }
 import ./helpers { Choice, set_of, settle_drawn, settled }
 import ./model { Book, DrawnLines, Phrase, Year }
 import ./vocabulary { Vocabulary }
-import ./words { Glossary }
+import ./words
 
 fn held(paragraph: Ordinal, position: Ordinal, length: Ordinal) -> Hold {
   Hold { paragraph, position, length }

@@ -3,10 +3,11 @@
 part pages_terms, pages_lemmas
 
 import json { Json }
+import ./glossaries { Entry, Glossary }
 import ./japanese
 import ./layout { Format, Piece, Punctuation, Spot, Word }
 import ./vocabulary { Line, Vocabulary }
-import ./words { Appearance, Entry, Glossary, Hold, Settlement }
+import ./words { Appearance, Hold, Settlement }
 
 pub const max_pages = 10_000
 

@@ -6,10 +6,11 @@ import server/verbs { Verbs }
 import ./access { Proofreader }
 import ./books
 import ./editions
+import ./glossaries { Glossary }
 import ./japanese
 import ./settlements
 import ./state { database }
-import ./words { Appearance, Glossary, Settlement }
+import ./words { Appearance, Settlement }
 
 pub fn add_routes(edit router: http.Router<Text>) {
   router.read("GET /books/:id/editions/:name/words", list_words)

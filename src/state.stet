@@ -4,11 +4,12 @@ import server/saved_state { Tx }
 import server/store
 import ./access { Role }
 import ./fingerprints { Fingerprint }
+import ./glossaries { Entry }
 import ./japanese
 import ./layout { ColumnCount, ColumnHeight, Format, PageNumber }
 import ./pages { Page }
 import ./vocabulary { Lines }
-import ./words { Entry, Hold, Settlement }
+import ./words { Hold, Settlement }
 
 // The years of school, from the first of elementary school to the last of high school.
 pub type Grade = Int where 1 <= it <= 12

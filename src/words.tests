@@ -1,5 +1,6 @@
 import sim
 import tasks
+import ./glossaries { Entry }
 import ./helpers { set_of, settled }
 import ./vocabulary { Line }
 
@@ -66,17 +67,6 @@ test "a compound isn't guessed from its parts" { expect found_in("火山") == "�
 
 test "the entry with the longest matching ending wins" {
   expect found_in("生きる、生まれる、生まで、生") == "生=い 生=う 生=なま 生=なま"
-}
-
-test "an ending matches a kana whose voicing mark is a code point of its own" {
-  rises = Glossary([
-    Entry { word: "上", readings: ["うえ"] },
-    Entry { word: "上", followed_by: "がる", readings: ["あ"] },
-    Entry { word: "上", followed_by: "か", readings: ["かみ"] },
-  ])
-
-  expect rises.candidates(["上"], [each("が", "か\u{3099}"), "る"]) == ["あ"]
-  expect rises.candidates(["上"], [each("が", "か\u{3099}"), "ら"]) == ["うえ"]
 }
 
 test "a settlement applies to one place, even against the glossary" {

@@ -2,7 +2,7 @@
 import json
 import tasks
 import server/scenarios { anonymous }
-import ../words { Entry }
+import ../glossaries { Entry }
 import ./requests { hire_team, with_server }
 
 with scenarios

@@ -1,13 +1,13 @@
 // Follows a drawn history of one book with two editions, on the server and in the model.
 import json { Json }
 import server/scenarios { Reply, anonymous, kill, start }
+import ../glossaries { Entry }
 import ../helpers { Few }
 import ../layout { Format, PageNumber }
 import ../model { Book, DrawnLines, Phrase, Readers, Rules, Sound, Unit, Year }
 import ../pages { Page }
 import ../state { PunctuationRules }
 import ../vocabulary { Line }
-import ../words { Entry }
 import ./requests { hire_team, ListedWord, read_from, released, Seen, Team, with_server }
 import ./samples { house_lines }
 

@@ -1,9 +1,9 @@
 // Starts the server on stores that earlier builds wrote.
 import json
 import server/scenarios { anonymous, start }
+import ../glossaries { Entry }
 import ../helpers { settled }
 import ../main
-import ../words { Entry }
 import ./requests { add_account, log_in, numbers, read_from, released, shown, Team, vocabulary_at }
 import ./samples { today_line }
 

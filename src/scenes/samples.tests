@@ -1,7 +1,7 @@
 // The glossaries, kanji and vocabulary lines that scenes on several subjects use.
 import json
+import ../glossaries { Entry }
 import ../japanese { Reading, Spelling }
-import ../words { Entry }
 
 pub const usual_glossary = `[{"word":"山","readings":["やま"]},{"word":"湖","readings":["みずうみ"]},{"word":"今日","readings":["きょう","こんにち"]},{"word":"生","followed_by":"き","readings":["い"]}]`
 
