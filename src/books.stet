@@ -6,10 +6,9 @@ import server/verbs { Verbs }
 import ./access { Editor, Proofreader }
 import ./glossaries { Entry, Glossary }
 import ./holds
-import ./settlements
+import ./settlements { Settlement }
 import ./state { BookText, database, Entries, Manuscript, State, Title }
 import ./vocabulary { Line, Lines }
-import ./words { Settlement }
 
 pub fn add_routes(edit router: http.Router<Text>) {
   router.read("GET /books", list)

@@ -1,8 +1,8 @@
 // What several modules' tests share. Unlike src/model.tests, this may call the real code.
 import ./japanese { Reading, Spelling }
 import ./model { Book, Sound }
-import ./settlements
-import ./words { Ordinal, Settlement }
+import ./places { Ordinal }
+import ./settlements { Settlement }
 
 pub fn settled(
   paragraph: Ordinal,

@@ -1,8 +1,13 @@
 // Keeps a word waiting for a proofreader once an edit has dropped its settlement. The glossary's
 // reading may be the very one that was corrected.
-import ./japanese
-import ./settlements
-import ./words { Hold, Ordinal, Settlement }
+part holds_terms
+
+import ./japanese { can_be_in_word }
+import ./places { is_in_word, Ordinal, paragraph_at, Place, position_at }
+import ./settlements { Settlement }
+
+// A run of kanji whose words get their readings only from settlements.
+pub data Hold { paragraph: Ordinal, position: Ordinal, length: Ordinal }
 
 // Returns the holds for a text's next revision. `holds` and `dropped` are placed in the old text.
 pub fn carry_over(
@@ -35,7 +40,7 @@ pub fn carry_over(
 // Each dropped settlement's word, and each of the old text's runs that has lost a hold or a
 // settlement.
 fn spellings_to_hold(lost: [Hold], dropped: [Settlement], runs: [Run]) -> Set<Text> {
-  var spellings = Set<Text>(), starts = Set<(Int, Int)>()
+  var spellings = Set<Text>(), starts = Set<Place>()
   for hold in lost { starts.add((hold.paragraph, hold.position)) }
   for settlement in dropped {
     spellings.add(settlement.word)
@@ -72,4 +77,67 @@ fn runs_in(paragraphs: [Str]) -> List<Run> {
   }
 
   runs
+}
+
+// Says of each character whether it's in a run of kanji that's held.
+//
+// A hold that was saved when fewer characters counted as kanji may cover just part of its run, and
+// still holds all of it. So this takes two passes: one carries each hold on to the end of its run,
+// and the other carries it back to the start.
+pub fn mark_held(characters: [Str], holds: [Hold]) -> List<Bool> {
+  claim result.size == characters.size
+  claim every at in 0..characters.size { result[at] == is_in_held_run(characters, at, holds) }
+
+  if holds.is_empty() { return List.filled(characters.size, false) }
+
+  var marks = mark_onward(characters, holds)
+  for next in reverse 0..marks.size {
+    invariant every at in 0..next { marks[at] == is_held_by(0, at + 1, characters, at, holds) }
+    invariant every at in next..marks.size { marks[at] == is_in_held_run(characters, at, holds) }
+
+    if marks.get(next + 1) == true and can_be_in_word(characters[next]) { marks[next] = true }
+  }
+
+  marks
+}
+
+// Says of each character whether a hold covers it, or an earlier one in its run.
+fn mark_onward(characters: [Str], holds: [Hold]) -> List<Bool> {
+  claim result.size == characters.size
+  claim every at in 0..characters.size {
+    result[at] == is_held_by(0, at + 1, characters, at, holds)
+  }
+
+  covered = covered_places(holds)
+  var marks = List<Bool>(), place: Place = (1, 1)
+  for next, character in characters {
+    invariant place == (paragraph_at(characters, next), position_at(characters, next))
+    invariant marks.size == next
+    invariant every at in 0..next { marks[at] == is_held_by(0, at + 1, characters, at, holds) }
+
+    is_reached = marks.last() == true or covered.has(place)
+    marks.push(is_reached and can_be_in_word(character))
+    place = places.after(place, character)
+  }
+
+  marks
+}
+
+// The place of each character that a hold covers.
+fn covered_places(holds: [Hold]) -> Set<Place> {
+  claim every place: Place { result.has(place) == is_held(place, holds) }
+
+  var covered = Set<Place>()
+  for index, hold in holds {
+    for position in hold.position..hold.position + hold.length {
+      invariant every place: Place {
+        covered.has(place)
+          == (is_held(place, holds[..index]) or (hold.covers(place) and place.1 < position))
+      }
+
+      covered.add((hold.paragraph, position))
+    }
+  }
+
+  covered
 }

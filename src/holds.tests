@@ -59,12 +59,12 @@ test "the held characters are the model's" (paragraphs: Paragraphs, revisions: R
     holds = carry_over(holds, carried.dropped, book.text(), next.text())
     (book, all) = (next, carried.kept)
 
-    places = holds.flat_map(hold => {
+    covered = holds.flat_map(hold => {
       List.filled_by(hold.length, at => (Int(hold.paragraph), hold.position + at))
     })
 
     expected = List.filled_by(book.cells.size, at => at).filter(at => book.cells[at].is_held)
-    expect places.sorted() == expected.map(at => book.place(at))
+    expect covered.sorted() == expected.map(at => book.place(at))
   }
 }
 

@@ -45,6 +45,10 @@ pub fn is_part_of_word(character: Str) -> Bool {
   character.chars.any(c => is_kanji(c) or c is '々' | '〻' | '〆' | 'ヵ' | 'ヶ')
 }
 
+// The same, for code with proofs. They can't see Unicode's tables, so this rules out the newline by
+// name.
+pub fn can_be_in_word(character: Str) -> Bool { character != "\n" and is_part_of_word(character) }
+
 // Whether a word after this character may count something, and so be read another way (３日,
 // ３ケ月).
 pub fn leads_to_counter(character: Str) -> Bool {

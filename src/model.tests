@@ -1,10 +1,11 @@
 // A slow model of a book and its pages, written from SPEC.md and NOTES.md. It shares types with the
 // real code, and calls none of it.
 import ./glossaries { Entry }
+import ./holds { Hold }
 import ./layout { Format }
 import ./pages { Column, Page, Refusal, Run }
+import ./settlements { Settlement }
 import ./vocabulary { Line }
-import ./words { Hold, Settlement }
 
 // Generated texts are made of these. Some end in a kanji, so that runs form which no entry has.
 pub table Phrase | text: Str {

@@ -4,10 +4,12 @@ part pages_terms, pages_lemmas
 
 import json { Json }
 import ./glossaries { Entry, Glossary }
+import ./holds { Hold }
 import ./japanese
 import ./layout { Format, Piece, Punctuation, Spot, Word }
+import ./settlements { Settlement }
 import ./vocabulary { Line, Vocabulary }
-import ./words { Appearance, Hold, Settlement }
+import ./words { Appearance }
 
 pub const max_pages = 10_000
 

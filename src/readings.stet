@@ -8,9 +8,9 @@ import ./books
 import ./editions
 import ./glossaries { Glossary }
 import ./japanese
-import ./settlements
+import ./settlements { Settlement }
 import ./state { database }
-import ./words { Appearance, Settlement }
+import ./words { Appearance }
 
 pub fn add_routes(edit router: http.Router<Text>) {
   router.read("GET /books/:id/editions/:name/words", list_words)

@@ -1,6 +1,15 @@
 // Keeps a proofreader's settlements on the words that they were made for.
-import ./japanese
-import ./words { Ordinal, Settlement }
+import json { Json }
+import ./japanese { Reading, Spelling }
+import ./places { Ordinal, Place }
+
+// A proofreader's reading for the word at one place. `position` counts a paragraph's characters.
+pub data Settlement is Json {
+  paragraph: Ordinal,
+  position: Ordinal,
+  word: Spelling,
+  reading: Reading,
+}
 
 // The settlement at this index names a word that isn't at its place, or overlaps an earlier one.
 pub data Misplaced { index: Int }
@@ -8,16 +17,16 @@ pub data Misplaced { index: Int }
 // Adds `new` to a text's settlements. One that overlaps an older settlement replaces it.
 pub fn add(text: Str, existing: [Settlement], new: [Settlement]) -> List<Settlement> {
   paragraphs = text.split('\n').map(paragraph => japanese.characters(paragraph))
-  var taken = Set<(Int, Int)>()
+  var taken = Set<Place>()
   for index, settlement in new {
     if not is_at_its_place(settlement, paragraphs) { fail Misplaced { index } }
-    for place in places(settlement) {
+    for place in places_of(settlement) {
       if taken.has(place) { fail Misplaced { index } }
       taken.add(place)
     }
   }
 
-  existing.filter(settlement => not places(settlement).any(place => taken.has(place))) + new
+  existing.filter(settlement => not places_of(settlement).any(place => taken.has(place))) + new
 }
 
 fn is_at_its_place(settlement: Settlement, paragraphs: [List<Str>]) -> Bool {
@@ -27,8 +36,8 @@ fn is_at_its_place(settlement: Settlement, paragraphs: [List<Str>]) -> Bool {
   start + word.size <= paragraph.size and paragraph[start..start + word.size] == word
 }
 
-// The paragraph and position of each of the word's characters.
-fn places(settlement: Settlement) -> List<(Int, Int)> {
+// The place of each of the word's characters.
+fn places_of(settlement: Settlement) -> List<Place> {
   length = japanese.characters(settlement.word).size
   List.filled_by(length, at => (Int(settlement.paragraph), settlement.position + at))
 }

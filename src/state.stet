@@ -5,11 +5,12 @@ import server/store
 import ./access { Role }
 import ./fingerprints { Fingerprint }
 import ./glossaries { Entry }
+import ./holds { Hold }
 import ./japanese
 import ./layout { ColumnCount, ColumnHeight, Format, PageNumber }
 import ./pages { Page }
+import ./settlements { Settlement }
 import ./vocabulary { Lines }
-import ./words { Hold, Settlement }
 
 // The years of school, from the first of elementary school to the last of high school.
 pub type Grade = Int where 1 <= it <= 12

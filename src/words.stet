@@ -2,25 +2,12 @@
 //
 // A word is a whole run of kanji, unless a proofreader has settled part of the run. Only a whole
 // run is looked up, since the entries 火 (ひ) and 山 (やま) would make 火山 (かざん) wrong.
-import json { Json }
 import ./glossaries { Glossary }
-import ./japanese { Reading, Spelling }
+import ./holds { Hold, is_in_held_run, mark_held }
+import ./japanese { can_be_in_word }
+import ./places { is_in_word, paragraph_at, position_at }
+import ./settlements { Settlement }
 import ./vocabulary { Vocabulary }
-
-pub type Ordinal = Int where 1 <= it <= 1_000_000
-
-// A proofreader's reading for the word at one place. `position` counts a paragraph's characters.
-pub data Settlement is Json {
-  paragraph: Ordinal,
-  position: Ordinal,
-  word: Spelling,
-  reading: Reading,
-}
-
-// A run of kanji whose words get their readings only from settlements (src/holds.stet). One that
-// was saved when fewer characters counted as kanji may cover just part of its run, and holds all of
-// it.
-pub data Hold { paragraph: Ordinal, position: Ordinal, length: Ordinal }
 
 // A settlement decides. Without one, there's a reading only if the word needn't wait for one, and
 // the glossary leaves no choice.
@@ -36,12 +23,8 @@ fn choose_reading(settled: Text?, must_wait: Bool, candidates: [Text]) -> Text? 
   if not must_wait and candidates.size == 1 { candidates[0] } else { none }
 }
 
-// A proof can't see Unicode's tables, so this and `is_unlearned` rule out the newline by name.
-fn can_be_in_word(character: Str) -> Bool {
-  character != "\n" and japanese.is_part_of_word(character)
-}
-
-// A variant shape of a kanji counts as one that hasn't been learned.
+// A variant shape of a kanji counts as one that hasn't been learned. The newline is named for the
+// proofs, as in `can_be_in_word`.
 pub fn is_unlearned(character: Str, learned: Set<Text>) -> Bool {
   character != "\n"
     and character.chars.any(c => japanese.is_kanji(c))
@@ -66,22 +49,9 @@ spec fn Appearance.is_same_as(self, other: Appearance) -> Bool {
   Appearance { ..self, every_time: other.every_time } == other
 }
 
-spec fn paragraph_at(characters: [Str], at: Int) -> Int {
-  if at <= 0 { return 1 }
-  paragraph_at(characters, at - 1) + if characters.get(at - 1) == "\n" { 1 } else { 0 }
-}
-
-spec fn position_at(characters: [Str], at: Int) -> Int {
-  if at <= 0 or characters.get(at - 1) == "\n" { 1 } else { position_at(characters, at - 1) + 1 }
-}
-
 spec fn starts_at(settlement: Settlement, characters: [Str], at: Int) -> Bool {
   settlement.paragraph == paragraph_at(characters, at)
     and settlement.position == position_at(characters, at)
-}
-
-spec fn is_in_word(characters: [Str], at: Int) -> Bool {
-  characters.get(at) is some(character) and can_be_in_word(character)
 }
 
 // Whether the character at `at` is a kanji that hasn't been learned, or a mark that repeats one.
@@ -104,27 +74,6 @@ spec fn is_boundary(characters: [Str], settlements: [Settlement], at: Int) -> Bo
           and characters[start..at].join("") == settlement.word
       }
     }
-}
-
-// A place is a paragraph and a position.
-pub spec fn Hold.covers(self, place: (Int, Int)) -> Bool {
-  place.0 == @paragraph and @position <= place.1 < @position + @length
-}
-
-spec fn is_held(place: (Int, Int), holds: [Hold]) -> Bool {
-  any hold in holds { hold.covers(place) }
-}
-
-// Whether a hold covers a character in `start..end` that's in the same run of kanji as `at`.
-spec fn is_held_by(start: Int, end: Int, characters: [Str], at: Int, holds: [Hold]) -> Bool {
-  any other in start..end {
-    is_held((paragraph_at(characters, other), position_at(characters, other)), holds)
-      and every between in min(at, other)..max(at, other) + 1 { is_in_word(characters, between) }
-  }
-}
-
-spec fn is_in_held_run(characters: [Str], at: Int, holds: [Hold]) -> Bool {
-  is_held_by(0, characters.size, characters, at, holds)
 }
 
 // Whether only a settlement may give this word its reading: it's held, it's only part of its run,
@@ -340,7 +289,7 @@ pub fn find_all(
         paragraph == paragraph_at(characters, at)
           and at - paragraph_start + 1 == position_at(characters, at)
       } by {
-        stays_in_paragraph(characters, start, at)
+        places.stays_in_paragraph(characters, start, at)
       }
 
       prove is_boundary(characters, settlements, end)
@@ -382,62 +331,6 @@ fn mark_unreadable(characters: [Str], learned: Set<Text>) -> List<Bool> {
   marks
 }
 
-// Says of each character whether it's in a run of kanji that's held.
-fn mark_held(characters: [Str], holds: [Hold]) -> List<Bool> {
-  claim result.size == characters.size
-  claim every at in 0..characters.size { result[at] == is_in_held_run(characters, at, holds) }
-
-  if holds.is_empty() { return List.filled(characters.size, false) }
-
-  // A hold reaches on to the end of its run, and then back to the start.
-  places = held_places(holds)
-  var marks = List<Bool>(), paragraph = 1, position = 1
-  for next, character in characters {
-    invariant paragraph == paragraph_at(characters, next)
-      and position == position_at(characters, next)
-    invariant marks.size == next
-
-    // So far, a mark says only whether a hold is at or before its character.
-    invariant every at in 0..next { marks[at] == is_held_by(0, at + 1, characters, at, holds) }
-
-    is_reached = marks.last() == true or places.has((paragraph, position))
-    marks.push(is_reached and can_be_in_word(character))
-    (paragraph, position) = if character == "\n" {
-      (paragraph + 1, 1)
-    } else {
-      (paragraph, position + 1)
-    }
-  }
-
-  for next in reverse 0..marks.size {
-    invariant every at in 0..next { marks[at] == is_held_by(0, at + 1, characters, at, holds) }
-    invariant every at in next..marks.size { marks[at] == is_in_held_run(characters, at, holds) }
-
-    if marks.get(next + 1) == true and can_be_in_word(characters[next]) { marks[next] = true }
-  }
-
-  marks
-}
-
-// The paragraph and position of each character that a hold covers.
-fn held_places(holds: [Hold]) -> Set<(Int, Int)> {
-  claim every place: (Int, Int) { result.has(place) == is_held(place, holds) }
-
-  var places = Set<(Int, Int)>()
-  for index, hold in holds {
-    for position in hold.position..hold.position + hold.length {
-      invariant every place: (Int, Int) {
-        places.has(place)
-          == (is_held(place, holds[..index]) or (hold.covers(place) and place.1 < position))
-      }
-
-      places.add((hold.paragraph, position))
-    }
-  }
-
-  places
-}
-
 // A reading must never land on other characters, so this doesn't take the settlement on trust.
 fn end_of_settled(characters: [Str], start: Size, word: Str) -> Size {
   claim start < result <= characters.size and characters[start..result].join("") == word
@@ -450,13 +343,4 @@ fn end_of_settled(characters: [Str], start: Size, word: Str) -> Size {
   }
 
   end
-}
-
-proof fn stays_in_paragraph(characters: [Str], start: Int, end: Int) {
-  require 0 <= start <= end and every at in start..end { characters.get(at) != "\n" }
-  decreases end - start
-  claim paragraph_at(characters, end) == paragraph_at(characters, start)
-  claim position_at(characters, end) == position_at(characters, start) + end - start
-
-  if start < end { stays_in_paragraph(characters, start, end - 1) }
 }

@@ -4,8 +4,8 @@ import json { Json }
 import server/scenarios { Reply, TestClient, anonymous, as_user }
 import ../main
 import ../pages { Page }
+import ../settlements { Settlement }
 import ../state { PunctuationRules }
-import ../words { Settlement }
 import ./samples { usual_glossary }
 
 pub fn with_server(scenario: fn()) {
