@@ -2,6 +2,8 @@
 //
 // A word is a whole run of kanji, unless a proofreader has settled part of the run. Only a whole
 // run is looked up, since the entries 火 (ひ) and 山 (やま) would make 火山 (かざん) wrong.
+part words_terms
+
 import ./glossaries { Glossary }
 import ./holds { Hold, is_in_held_run, mark_held }
 import ./japanese { can_be_in_word }
@@ -42,54 +44,6 @@ pub data Appearance {
   is_held: Bool,
   has_unlearned_kanji: Bool,
   every_time: Bool = false,  // Whether it has its aid even as a repeat. A vocabulary says so.
-}
-
-// Whether the two are one appearance, and differ at most in what a vocabulary adds.
-spec fn Appearance.is_same_as(self, other: Appearance) -> Bool {
-  Appearance { ..self, every_time: other.every_time } == other
-}
-
-spec fn starts_at(settlement: Settlement, characters: [Str], at: Int) -> Bool {
-  settlement.paragraph == paragraph_at(characters, at)
-    and settlement.position == position_at(characters, at)
-}
-
-// Whether the character at `at` is a kanji that hasn't been learned, or a mark that repeats one.
-spec fn is_unreadable(characters: [Str], at: Int, learned: Set<Text>) -> Bool {
-  at < characters.size and any kanji in 0..at + 1 {
-    is_unlearned(characters[kanji], learned) and every mark in kanji + 1..at + 1 {
-      characters[mark] != "\n" and japanese.is_repeat_mark(characters[mark])
-    }
-  }
-}
-
-// Whether a word may start or end just before `at`. Only a settlement divides a run of kanji.
-spec fn is_boundary(characters: [Str], settlements: [Settlement], at: Int) -> Bool {
-  not is_in_word(characters, at - 1)
-    or not is_in_word(characters, at)
-    or any settlement in settlements {
-      starts_at(settlement, characters, at) or any start in 0..at {
-        starts_at(settlement, characters, start)
-          and at <= characters.size
-          and characters[start..at].join("") == settlement.word
-      }
-    }
-}
-
-// Whether only a settlement may give this word its reading: it's held, it's only part of its run,
-// or it may count something.
-spec fn needs_settlement(word: Appearance, characters: [Str], holds: [Hold]) -> Bool {
-  is_in_held_run(characters, word.start, holds)
-    or is_in_word(characters, word.start - 1)
-    or is_in_word(characters, word.end)
-    or (characters.get(word.start - 1) is some(before) and japanese.leads_to_counter(before))
-}
-
-// Whether the words are within a text of this size, in order, and don't overlap.
-pub spec fn are_in_order(found: [Appearance], size: Int) -> Bool {
-  every j in 0..found.size {
-    found[j].start < found[j].end <= size and every i in 0..j { found[i].end <= found[j].start }
-  }
 }
 
 // Returns the unfamiliar words in order. The settlements and holds have to be for this text.
@@ -182,64 +136,29 @@ pub fn find_all(
   learned: Set<Text>,
 ) -> List<Appearance> {
   claim are_in_order(result, characters.size)
-
-  // No character that can be in a word is missed.
-  claim every at in 0..characters.size {
-    if is_in_word(characters, at) {
-      any word in result { word.start <= at < word.end }
-    }
-  }
-
-  // Each word is whole, is listed at its own place, and says truly whether its kanji are learned.
-  claim every word in result {
-    word.has_unlearned_kanji
-        == (any at in word.start..word.end { is_unreadable(characters, at, learned) })
-      and (every at in word.start..word.end { is_in_word(characters, at) })
-      and is_boundary(characters, settlements, word.start)
-      and is_boundary(characters, settlements, word.end)
-      and word.paragraph == paragraph_at(characters, word.start)
-      and word.position == position_at(characters, word.start)
-  }
+  claim misses_no_word_before(characters.size, result, characters)
 
   claim every word in result {
-    word.is_held == is_in_held_run(characters, word.start, holds)
+    word.is_whole(characters, settlements)
+      and word.is_at_its_place(characters)
+      and word.has_unlearned_kanji == word.has_unreadable(characters, learned)
+      and word.is_held == is_in_held_run(characters, word.start, holds)
   }
 
-  // A settled word has the reading that was given for those very characters, at that place.
   claim every word in result {
     if word.is_settled {
-      any settlement in settlements {
-        starts_at(settlement, characters, word.start)
-          and characters[word.start..word.end].join("") == settlement.word
-          and word.reading == settlement.reading
-      }
-    }
-  }
-
-  // Any other word passes over no settlement, and has a reading only if it needs none and the
-  // glossary gives just one.
-  claim every word in result {
-    if not word.is_settled {
+      word.is_read_as_settled(characters, settlements)
+    } else {
       candidates = glossary.candidates(characters[word.start..word.end], characters[word.end..])
-      is_open = needs_settlement(word, characters, holds) or candidates.size != 1
-      (if word.reading is some(reading) {
-        not is_open and candidates == [reading]
-      } else {
-        is_open
-      })
-        and every at in word.start..word.end {
-          every settlement in settlements { not starts_at(settlement, characters, at) }
-        }
+      word.is_read_from(candidates, characters, holds)
+        and has_no_settlement(word.start, word.end, characters, settlements)
     }
   }
 
   // Where two words touch, neither has a reading that a proofreader didn't give it.
   claim every first in result {
     every second in result {
-      if first.end == second.start {
-        (first.is_settled or first.reading is none)
-          and (second.is_settled or second.reading is none)
-      }
+      if first.end == second.start { first.is_settled_or_open() and second.is_settled_or_open() }
     }
   }
 
@@ -251,13 +170,7 @@ pub fn find_all(
     invariant paragraph == paragraph_at(characters, start)
     invariant start - paragraph_start + 1 == position_at(characters, start)
     invariant is_boundary(characters, settlements, start)
-
-    // No word before `start` has been missed.
-    invariant every at in 0..start {
-      if is_in_word(characters, at) {
-        any word in found { word.start <= at < word.end }
-      }
-    }
+    invariant misses_no_word_before(start, found, characters)
 
     var end: Size = start + 1
     if characters[start] == "\n" {
