@@ -7,31 +7,9 @@ part words_terms
 import ./glossaries { Glossary }
 import ./holds { Hold, is_in_held_run, mark_held }
 import ./japanese { can_be_in_word }
-import ./places { is_in_word, paragraph_at, position_at }
+import ./places { is_in_word, paragraph_at, Place, position_at }
 import ./settlements { Settlement }
 import ./vocabulary { Vocabulary }
-
-// A settlement decides. Without one, there's a reading only if the word needn't wait for one, and
-// the glossary leaves no choice.
-fn choose_reading(settled: Text?, must_wait: Bool, candidates: [Text]) -> Text? {
-  claim if settled is not none { result == settled }
-  claim if settled is none {
-    (result is not none) == (not must_wait and candidates.size == 1)
-  }
-
-  claim if settled is none and result is some(reading) { candidates.has(reading) }
-
-  if settled is not none { return settled }
-  if not must_wait and candidates.size == 1 { candidates[0] } else { none }
-}
-
-// A variant shape of a kanji counts as one that hasn't been learned. The newline is named for the
-// proofs, as in `can_be_in_word`.
-pub fn is_unlearned(character: Str, learned: Set<Text>) -> Bool {
-  character != "\n"
-    and character.chars.any(c => japanese.is_kanji(c))
-    and not learned.has(character)
-}
 
 // One appearance of a word, which is at `start..end` among the text's characters.
 pub data Appearance {
@@ -146,9 +124,11 @@ pub fn find_all(
   }
 
   claim every word in result {
-    if word.is_settled {
-      word.is_read_as_settled(characters, settlements)
-    } else {
+    if word.is_settled { word.is_read_as_settled(characters, settlements) }
+  }
+
+  claim every word in result {
+    if not word.is_settled {
       candidates = glossary.candidates(characters[word.start..word.end], characters[word.end..])
       word.is_read_from(candidates, characters, holds)
         and has_no_settlement(word.start, word.end, characters, settlements)
@@ -165,69 +145,111 @@ pub fn find_all(
   unreadable = mark_unreadable(characters, learned)
   by_place = Map.of(settlements, each => ((Int(each.paragraph), Int(each.position)), each))
   held = mark_held(characters, holds)
-  var found = List<Appearance>(), paragraph = 1, paragraph_start = 0, start: Size = 0
+  var found = List<Appearance>(), start: Size = 0, place: Place = (1, 1)
   while start < characters.size {
-    invariant paragraph == paragraph_at(characters, start)
-    invariant start - paragraph_start + 1 == position_at(characters, start)
+    invariant place == (paragraph_at(characters, start), position_at(characters, start))
     invariant is_boundary(characters, settlements, start)
     invariant misses_no_word_before(start, found, characters)
 
-    var end: Size = start + 1
-    if characters[start] == "\n" {
-      paragraph += 1
-      paragraph_start = end
-    } else if can_be_in_word(characters[start]) {
-      position = start - paragraph_start + 1
-      settlement = by_place.get((paragraph, position))
-      if settlement is some(settled) {
-        end = end_of_settled(characters, start, settled.word)
-      } else {
-        while end < characters.size
-            and can_be_in_word(characters[end])
-            and not by_place.has((paragraph, end - paragraph_start + 1)) {
-          invariant start < end <= characters.size
-          invariant every at in start..end {
-            is_in_word(characters, at)
-              and every each in settlements { not starts_at(each, characters, at) }
-          }
-
-          invariant paragraph == paragraph_at(characters, end)
-          invariant end - paragraph_start + 1 == position_at(characters, end)
-
-          end += 1
-        }
-      }
-
-      prove every at in start..end + 1 {
-        paragraph == paragraph_at(characters, at)
-          and at - paragraph_start + 1 == position_at(characters, at)
-      } by {
-        places.stays_in_paragraph(characters, start, at)
-      }
-
-      prove is_boundary(characters, settlements, end)
-      candidates = glossary.candidates(characters[start..end], characters[end..])
-      is_part_of_run = (start > 0 and can_be_in_word(characters[start - 1]))
-        or (end < characters.size and can_be_in_word(characters[end]))
-      must_wait = held[start]
-        or is_part_of_run
-        or (start > 0 and japanese.leads_to_counter(characters[start - 1]))
-      found.push(Appearance {
-        start,
-        end,
-        paragraph,
-        position,
-        reading: choose_reading(settlement?.reading, must_wait, candidates),
-        is_settled: settlement is not none,
-        is_held: held[start],
-        has_unlearned_kanji: unreadable[start..end].has(true),
-      })
+    if not can_be_in_word(characters[start]) {
+      (start, place) = (start + 1, places.after(place, characters[start]))
+      continue
     }
 
-    start = end
+    (paragraph, position) = place
+    settlement = by_place.get(place)
+    end = match settlement {
+      some(settled) => end_of_settled(characters, start, settled.word)
+      none => end_of_unsettled(characters, start, place, by_place)
+    }
+
+    // A word has no newline, so its characters' places follow on from its first.
+    prove every at in start..end + 1 {
+      paragraph_at(characters, at) == paragraph
+        and position_at(characters, at) == position + at - start
+    } by {
+      places.stays_in_paragraph(characters, start, at)
+    }
+
+    prove is_boundary(characters, settlements, end)
+    prove if settlement is none { has_no_settlement(start, end, characters, settlements) }
+    candidates = glossary.candidates(characters[start..end], characters[end..])
+    waits = must_wait(characters, start, end, is_held: held[start])
+    found.push(Appearance {
+      start,
+      end,
+      paragraph,
+      position,
+      reading: choose_reading(settlement?.reading, waits, candidates),
+      is_settled: settlement is not none,
+      is_held: held[start],
+      has_unlearned_kanji: unreadable[start..end].has(true),
+    })
+
+    (start, place) = (end, (paragraph, position + (end - start)))
   }
 
   found
+}
+
+// A reading must never land on other characters, so this doesn't take the settlement on trust.
+fn end_of_settled(characters: [Str], start: Size, word: Str) -> Size {
+  claim start < result <= characters.size and characters[start..result].join("") == word
+  claim every at in start..result { is_in_word(characters, at) }
+
+  end = start + japanese.characters(word).size
+  found = characters[start..end]
+  if found.is_empty() or found.join("") != word or not found.all(each => can_be_in_word(each)) {
+    panic("a settlement isn't at its word")
+  }
+
+  end
+}
+
+// A word that isn't settled ends with its run of kanji, or where the next settlement starts.
+fn end_of_unsettled(
+  characters: [Str],
+  start: Size,
+  place: Place,
+  by_place: Map<Place, Settlement>,
+) -> Size {
+  require start < characters.size
+  claim start < result <= characters.size
+  claim every at in start + 1..result {
+    is_in_word(characters, at) and not by_place.has((place.0, place.1 + at - start))
+  }
+
+  claim not is_in_word(characters, result) or by_place.has((place.0, place.1 + result - start))
+
+  var end: Size = start + 1
+  while end < characters.size
+      and can_be_in_word(characters[end])
+      and not by_place.has((place.0, place.1 + (end - start))) {
+    end += 1
+  }
+
+  end
+}
+
+// Whether only a settlement may give the word at `start..end` its reading.
+fn must_wait(characters: [Str], start: Size, end: Size, is_held: Bool) -> Bool {
+  (before, after) = (characters.get(start - 1), characters.get(end))
+  is_part_of_run = (before is some(left) and can_be_in_word(left))
+    or (after is some(right) and can_be_in_word(right))
+  may_be_counter = before is some(left) and japanese.leads_to_counter(left)
+  is_held or is_part_of_run or may_be_counter
+}
+
+// A settlement decides. Without one, there's a reading only if the word needn't wait for one, and
+// the glossary leaves no choice.
+fn choose_reading(settled: Text?, waits: Bool, candidates: [Text]) -> Text? {
+  claim if settled is not none { result == settled }
+  claim if settled is none { (result is not none) == (not waits and candidates.size == 1) }
+
+  claim if settled is none and result is some(reading) { candidates.has(reading) }
+
+  if settled is not none { return settled }
+  if not waits and candidates.size == 1 { candidates[0] } else { none }
 }
 
 // Says of each character whether it's an unlearned kanji, or repeats one.
@@ -244,16 +266,10 @@ fn mark_unreadable(characters: [Str], learned: Set<Text>) -> List<Bool> {
   marks
 }
 
-// A reading must never land on other characters, so this doesn't take the settlement on trust.
-fn end_of_settled(characters: [Str], start: Size, word: Str) -> Size {
-  claim start < result <= characters.size and characters[start..result].join("") == word
-  claim every at in start..result { is_in_word(characters, at) }
-
-  end = start + japanese.characters(word).size
-  found = characters[start..end]
-  if found.is_empty() or found.join("") != word or not found.all(each => can_be_in_word(each)) {
-    panic("a settlement isn't at its word")
-  }
-
-  end
+// A variant shape of a kanji counts as one that hasn't been learned. The newline is named for the
+// proofs, as in `can_be_in_word`.
+pub fn is_unlearned(character: Str, learned: Set<Text>) -> Bool {
+  character != "\n"
+    and character.chars.any(c => japanese.is_kanji(c))
+    and not learned.has(character)
 }
