@@ -1,8 +1,8 @@
 import ./glossaries { Glossary }
 import ./helpers { Choice, set_of, settle_drawn, settled }
 import ./model { Book, DrawnLines, Phrase, Year }
+import ./unfamiliar { find_unfamiliar }
 import ./vocabulary { Vocabulary }
-import ./words
 
 fn held(paragraph: Ordinal, position: Ordinal, length: Ordinal) -> Hold {
   Hold { paragraph, position, length }
@@ -83,28 +83,16 @@ test "an unfamiliar word that was settled is in an open question after any edits
   var book = Book.of(model.characters_of(phrases))
   var all = settle_drawn(edit book, choices)
   var text = book.text(), holds = List<Hold>()
-  aided = words.find_unfamiliar(
-    japanese.characters(text),
-    glossary,
-    all,
-    holds,
-    learned,
-    vocabulary,
-  ).filter(word => word.is_settled)
+  aided = find_unfamiliar(japanese.characters(text), glossary, all, holds, learned, vocabulary)
+    .filter(word => word.is_settled)
   for letters in 1..=2 {
     next = "あ" + text.replace("\n", "\nあ")
     carried = settlements.carry_over(all, text, next)
     holds = carry_over(holds, carried.dropped, text, next)
     (text, all) = (next, carried.kept)
 
-    open = words.find_unfamiliar(
-      japanese.characters(text),
-      glossary,
-      all,
-      holds,
-      learned,
-      vocabulary,
-    ).filter(word => word.reading is none)
+    open = find_unfamiliar(japanese.characters(text), glossary, all, holds, learned, vocabulary)
+      .filter(word => word.reading is none)
     for word in aided {
       expect open.any(run => {
         offset = word.position + letters - run.position

@@ -8,6 +8,7 @@ import ./holds { Hold }
 import ./japanese
 import ./layout { Format, Piece, Punctuation, Spot, Word }
 import ./settlements { Settlement }
+import ./unfamiliar { find_unfamiliar }
 import ./vocabulary { Line, Vocabulary }
 import ./words { Appearance }
 
@@ -96,7 +97,7 @@ pub fn typeset(sources: Sources) -> List<Page> {
 // `characters` are those of the sources' text, and `glossary` is made from their entries.
 pub fn Sources.unfamiliar_words(self, characters: [Str], glossary: Glossary) -> List<Appearance> {
   vocabulary = Vocabulary(@house_lines, @own_lines, @grade)
-  words.find_unfamiliar(characters, glossary, @settlements, @holds, @learned, vocabulary)
+  find_unfamiliar(characters, glossary, @settlements, @holds, @learned, vocabulary)
 }
 
 fn pieces_of(sources: Sources) -> List<Piece> {

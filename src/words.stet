@@ -1,4 +1,4 @@
-// Finds the words that a reader hasn't learned, and how each is read.
+// Finds a text's words, and how each is read. src/unfamiliar.stet picks out those that need an aid.
 //
 // A word is a whole run of kanji, unless a proofreader has settled part of the run. Only a whole
 // run is looked up, since the entries 火 (ひ) and 山 (やま) would make 火山 (かざん) wrong.
@@ -9,7 +9,6 @@ import ./holds { Hold, is_in_held_run, mark_held }
 import ./japanese { can_be_in_word }
 import ./places { is_in_word, paragraph_at, Place, position_at }
 import ./settlements { Settlement }
-import ./vocabulary { Vocabulary }
 
 // One appearance of a word, which is at `start..end` among the text's characters.
 pub data Appearance {
@@ -24,88 +23,8 @@ pub data Appearance {
   every_time: Bool = false,  // Whether it has its aid even as a repeat. A vocabulary says so.
 }
 
-// Returns the unfamiliar words in order. The settlements and holds have to be for this text.
-pub fn find_unfamiliar(
-  characters: [Str],
-  glossary: Glossary,
-  settlements: [Settlement],
-  holds: [Hold],
-  learned: Set<Text>,
-  vocabulary: Vocabulary,
-) -> List<Appearance> {
-  claim are_in_order(result, characters.size)
-
-  // These are just the text's words that the vocabulary finds unfamiliar, each as it was found.
-  spec all = find_all(characters, glossary, settlements, holds, learned)
-  claim every word in all {
-    if vocabulary.makes_unfamiliar(
-      characters[word.start..word.end],
-      word.reading,
-      word.has_unlearned_kanji,
-      word.is_held,
-    ) {
-      any listed in result { listed.is_same_as(word) }
-    }
-  }
-
-  claim every listed in result {
-    spelled = characters[listed.start..listed.end]
-    (any word in all { listed.is_same_as(word) })
-      and vocabulary.makes_unfamiliar(
-        spelled, listed.reading, listed.has_unlearned_kanji, listed.is_held,
-      )
-      and listed.every_time == vocabulary.aids_every_time(spelled, listed.reading)
-  }
-
-  // No word whose reading is hard is missed, however easy its kanji.
-  claim every word in all {
-    if vocabulary.is_hard(characters[word.start..word.end], word.reading) {
-      any listed in result { listed.is_same_as(word) }
-    }
-  }
-
-  // Nor is a held word that has no reading, if a hard word may be anywhere in it.
-  claim every word in all {
-    if word.reading is none
-        and word.is_held
-        and vocabulary.contains_hard_spelling(characters[word.start..word.end]) {
-      any listed in result { listed.is_same_as(word) }
-    }
-  }
-
-  // Without any lines, the kanji alone decide.
-  claim if vocabulary.is_empty() {
-    (every listed in result { listed.has_unlearned_kanji and not listed.every_time })
-      and every word in all {
-        not word.has_unlearned_kanji or any listed in result { listed.is_same_as(word) }
-      }
-  }
-
-  // No kanji that the reader hasn't learned is missed, and nor is a mark that repeats one, unless
-  // a known line has its word's spelling and reading.
-  claim every at in 0..characters.size {
-    if is_unlearned(characters[at], learned) or is_unreadable(characters, at, learned) {
-      any word in all {
-        word.start <= at < word.end
-          and (result.any(each => each.is_same_as(word))
-            or vocabulary.is_known(characters[word.start..word.end], word.reading))
-      }
-    }
-  }
-
-  var found = List<Appearance>()
-  for word in find_all(characters, glossary, settlements, holds, learned) {
-    spelled = characters[word.start..word.end]
-    if vocabulary.is_unfamiliar(spelled, word.reading, word.has_unlearned_kanji, word.is_held) {
-      every_time = vocabulary.aids_every_time(spelled, word.reading)
-      found.push(Appearance { ..word, every_time })
-    }
-  }
-
-  found
-}
-
-// Returns every word in order, whether or not it's familiar.
+// Returns every word in order, whether or not it's familiar. The settlements and holds have to be
+// for this text.
 pub fn find_all(
   characters: [Str],
   glossary: Glossary,

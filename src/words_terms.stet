@@ -1,9 +1,9 @@
 // The terms in which src/words.stet makes its claims. None of this runs.
 part of words
 
-// Whether the two are one appearance, and differ at most in what a vocabulary adds.
-spec fn Appearance.is_same_as(self, other: Appearance) -> Bool {
-  Appearance { ..self, every_time: other.every_time } == other
+// Whether one of `others` is this very appearance, and differs at most in what a vocabulary adds.
+pub spec fn Appearance.is_among(self, others: [Appearance]) -> Bool {
+  any other in others { Appearance { ..other, every_time: @every_time } == self }
 }
 
 spec fn starts_at(settlement: Settlement, characters: [Str], at: Int) -> Bool {
@@ -12,7 +12,7 @@ spec fn starts_at(settlement: Settlement, characters: [Str], at: Int) -> Bool {
 }
 
 // Whether the character at `at` is a kanji that hasn't been learned, or a mark that repeats one.
-spec fn is_unreadable(characters: [Str], at: Int, learned: Set<Text>) -> Bool {
+pub spec fn is_unreadable(characters: [Str], at: Int, learned: Set<Text>) -> Bool {
   at < characters.size and any kanji in 0..at + 1 {
     is_unlearned(characters[kanji], learned) and every mark in kanji + 1..at + 1 {
       characters[mark] != "\n" and japanese.is_repeat_mark(characters[mark])
