@@ -19,22 +19,13 @@ pub fn find_unfamiliar(
   // These are just the text's words that the vocabulary finds unfamiliar, each as it was found.
   spec all = words.find_all(characters, glossary, settlements, holds, learned)
   claim every word in all {
-    if vocabulary.makes_unfamiliar(
-      characters[word.start..word.end],
-      word.reading,
-      word.has_unlearned_kanji,
-      word.is_held,
-    ) {
-      word.is_among(result)
-    }
+    if vocabulary.makes_unfamiliar(word, characters[word.start..word.end]) { word.is_among(result) }
   }
 
   claim every listed in result {
     spelled = characters[listed.start..listed.end]
     listed.is_among(all)
-      and vocabulary.makes_unfamiliar(
-        spelled, listed.reading, listed.has_unlearned_kanji, listed.is_held,
-      )
+      and vocabulary.makes_unfamiliar(listed, spelled)
       and listed.every_time == vocabulary.aids_every_time(spelled, listed.reading)
   }
 
@@ -72,10 +63,9 @@ pub fn find_unfamiliar(
 
   var found = List<Appearance>()
   for word in words.find_all(characters, glossary, settlements, holds, learned) {
-    spelled = characters[word.start..word.end]
-    if vocabulary.is_unfamiliar(spelled, word.reading, word.has_unlearned_kanji, word.is_held) {
-      every_time = vocabulary.aids_every_time(spelled, word.reading)
-      found.push(Appearance { ..word, every_time })
+    aid = vocabulary.aid_for(word, characters[word.start..word.end])
+    if aid is not :not_needed {
+      found.push(Appearance { ..word, every_time: aid is :every_time })
     }
   }
 
