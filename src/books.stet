@@ -6,6 +6,7 @@ import server/verbs { Verbs }
 import ./access { Editor, Proofreader }
 import ./glossaries { Entry, Glossary }
 import ./holds
+import ./paragraphs { Comparison }
 import ./settlements { Settlement }
 import ./state { BookText, database, Entries, Manuscript, State, Title }
 import ./vocabulary { Line, Lines }
@@ -136,8 +137,9 @@ fn approve(proofreader: Proofreader, request: Request, id: Str, approval: Approv
     draft = error.found(state.drafts.get(id))
     require_revision(draft, approval.revision)
     old_text = state.approved.read(id, approved => approved.text) else ""
-    carried = settlements.carry_over(state.settlements_of(id), old_text, draft.text)
-    held = holds.carry_over(state.holds_of(id), carried.dropped, old_text, draft.text)
+    texts = Comparison(old_text, draft.text)
+    carried = settlements.carry_over(state.settlements_of(id), texts)
+    held = holds.carry_over(state.holds_of(id), carried.dropped, texts)
     state.approved.put(id, draft)
     state.settlements.put(id, carried.kept)
     state.holds.put(id, held)

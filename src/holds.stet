@@ -3,6 +3,7 @@
 part holds_terms
 
 import ./japanese { can_be_in_word }
+import ./paragraphs { Comparison }
 import ./places { is_in_word, Ordinal, paragraph_at, Place, position_at }
 import ./settlements { Settlement }
 
@@ -10,27 +11,20 @@ import ./settlements { Settlement }
 pub data Hold { paragraph: Ordinal, position: Ordinal, length: Ordinal }
 
 // Returns the holds for a text's next revision. `holds` and `dropped` are placed in the old text.
-pub fn carry_over(
-  holds: [Hold],
-  dropped: [Settlement],
-  old_text: Str,
-  new_text: Str,
-) -> List<Hold> {
+pub fn carry_over(holds: [Hold], dropped: [Settlement], texts: Comparison) -> List<Hold> {
   if holds.is_empty() and dropped.is_empty() { return [] }
 
-  (before, after) = (old_text.split('\n').list(), new_text.split('\n').list())
-  moves = settlements.match_paragraphs(before, after)
   var carried = List<Hold>(), lost = List<Hold>()
   for hold in holds {
-    match moves[hold.paragraph - 1] {
+    match texts.moves[hold.paragraph - 1] {
       some(index) => carried.push(Hold { ..hold, paragraph: Ordinal(index + 1) })
       none => lost.push(hold)
     }
   }
 
-  spellings = spellings_to_hold(lost, dropped, runs_in(before))
-  unchanged = Set.of(moves.filter_map(move => move))
-  for Run { place, spelling } in runs_in(after) {
+  spellings = spellings_to_hold(lost, dropped, runs_in(texts.before))
+  unchanged = Set.of(texts.moves.filter_map(move => move))
+  for Run { place, spelling } in runs_in(texts.after) {
     if spellings.has(spelling) and not unchanged.has(place.paragraph - 1) { carried.push(place) }
   }
 

@@ -9,27 +9,26 @@ fn held(paragraph: Ordinal, position: Ordinal, length: Ordinal) -> Hold {
 }
 
 test "a dropped settlement holds the runs that are spelled like its word or its whole run" {
-  expect carry_over(
-    [],
-    [settled(1, 3, "神社")],
-    "毎日神社へ\n神社",
-    "神社と毎日と毎日神社と神社前\n神社\nあ神社",
-  ) == [held(1, 1, 2), held(1, 7, 4), held(3, 2, 2)]
+  texts = Comparison("毎日神社へ\n神社", "神社と毎日と毎日神社と神社前\n神社\nあ神社")
+  expect carry_over([], [settled(1, 3, "神社")], texts)
+    == [held(1, 1, 2), held(1, 7, 4), held(3, 2, 2)]
 }
 
 test "a hold moves with its paragraph, and passes on as its whole run" {
-  expect carry_over([held(1, 1, 4)], [], "毎日神社へ\n山", "あ\n毎日神社へ\n毎日神社")
+  expect carry_over([held(1, 1, 4)], [], Comparison("毎日神社へ\n山", "あ\n毎日神社へ\n毎日神社"))
     == [held(2, 1, 4)]
-  expect carry_over([held(1, 1, 4)], [], "毎日神社へ", "神社と毎日神社") == [held(1, 4, 4)]
+  expect carry_over([held(1, 1, 4)], [], Comparison("毎日神社へ", "神社と毎日神社"))
+    == [held(1, 4, 4)]
 }
 
 test "a run that's longer than any word can be is held whole" {
   long = "山".repeat(40)
-  expect carry_over([], [settled(1, 40, "山")], long, "あ{long}") == [held(1, 2, 40)]
+  expect carry_over([], [settled(1, 40, "山")], Comparison(long, "あ{long}")) == [held(1, 2, 40)]
 }
 
 test "a word that's respelled or cut starts afresh" {
-  expect carry_over([held(1, 1, 1)], [], "山へ", each("山\u{e0100}へ", "火山へ", "へ")).is_empty()
+  texts = Comparison("山へ", each("山\u{e0100}へ", "火山へ", "へ"))
+  expect carry_over([held(1, 1, 1)], [], texts).is_empty()
 }
 
 type Paragraph = List<Phrase> where it.size <= 4
@@ -55,8 +54,10 @@ test "the held characters are the model's" (paragraphs: Paragraphs, revisions: R
     })
 
     next = book.revised(characters_of(picked))
-    carried = settlements.carry_over(all, book.text(), next.text())
-    holds = carry_over(holds, carried.dropped, book.text(), next.text())
+    (old_text, new_text) = (book.text(), next.text())
+    texts = Comparison(old_text, new_text)
+    carried = settlements.carry_over(all, texts)
+    holds = carry_over(holds, carried.dropped, texts)
     (book, all) = (next, carried.kept)
 
     covered = holds.flat_map(hold => {
@@ -87,8 +88,9 @@ test "an unfamiliar word that was settled is in an open question after any edits
     .filter(word => word.is_settled)
   for letters in 1..=2 {
     next = "あ" + text.replace("\n", "\nあ")
-    carried = settlements.carry_over(all, text, next)
-    holds = carry_over(holds, carried.dropped, text, next)
+    texts = Comparison(text, next)
+    carried = settlements.carry_over(all, texts)
+    holds = carry_over(holds, carried.dropped, texts)
     (text, all) = (next, carried.kept)
 
     open = find_unfamiliar(japanese.characters(text), glossary, all, holds, learned, vocabulary)

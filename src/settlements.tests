@@ -1,4 +1,5 @@
 import ./helpers { settled }
+import ./paragraphs { Line }
 
 test "a settlement has to name the word at its place" {
   text = "あ\n𠮷の今日"
@@ -24,41 +25,9 @@ test "a settlement replaces the older ones that it overlaps" {
 }
 
 test "a settlement follows its paragraph, unless that's edited" {
-  carried = carry_over(
-    [settled(1, 1, "方"), settled(2, 1, "今日")],
-    "方へ\n今日は\nあ",
-    "い\nう\n今日は\n方が",
-  )
+  texts = Comparison("方へ\n今日は\nあ", "い\nう\n今日は\n方が")
+  carried = carry_over([settled(1, 1, "方"), settled(2, 1, "今日")], texts)
   expect carried == Carried { kept: [settled(3, 1, "今日")], dropped: [settled(1, 1, "方")] }
-}
-
-test "a repeated paragraph is followed only outside the edits" {
-  expect match_paragraphs(["a", "a", "b", "a"], ["a", "a", "c", "d", "a"])
-    == [some(0), some(1), none, some(4)]
-  expect match_paragraphs(["b", "a", "a", "c"], ["d", "a", "e"]).all(index => index is none)
-  expect match_paragraphs(["b", "a", "c"], ["d", "a", "a", "e"]).all(index => index is none)
-}
-
-test "a copy that's next to the edits is among them, and one beyond another paragraph isn't" {
-  expect match_paragraphs(["a", "b", "a", "c", "a"], ["a", "b", "a"])
-    == [some(0), some(1), none, none, none]
-}
-
-type Line = a | b | c | d
-
-test "paragraphs are matched one to one, and only with their equals" (
-  from: List<Line>,
-  to: List<Line>,
-) {
-  (before, after) = (from.map(line => line.name), to.map(line => line.name))
-  moves = match_paragraphs(before, after)
-  for old_index, move in moves {
-    if move is some(index) {
-      expect after[index] == before[old_index] and moves.find(move) == old_index
-    }
-  }
-
-  expect match_paragraphs(before, before) == List.filled_by(before.size, index => some(index))
 }
 
 // A paragraph as the editor knows it. `origin` is its number before the edit, if it was there.
@@ -92,10 +61,12 @@ test "a settlement stays with the very paragraph that it was made for, or is dro
     for start in 0..end {
       for to in 0..=before.size {
         after = edited(before, change, start, end, to)
-        if text_of(after) == text_of(before) { continue }  // Nobody could see this edit.
+        (old_text, new_text) = (text_of(before), text_of(after))
+        if new_text == old_text { continue }  // Nobody could see this edit.
 
+        texts = Comparison(old_text, new_text)
         for origin in 1..=before.size {
-          kept = carry_over([settled(origin, 1, "山")], text_of(before), text_of(after)).kept
+          kept = carry_over([settled(origin, 1, "山")], texts).kept
           for settlement in kept { expect after[settlement.paragraph - 1].origin == origin }
 
           is_unique =
