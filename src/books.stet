@@ -6,7 +6,9 @@ import server/verbs { Verbs }
 import ./access { Editor, Proofreader }
 import ./glossaries { Entry, Glossary }
 import ./holds
+import ./paging { Paging }
 import ./paragraphs { Comparison }
+import ./revisions
 import ./settlements { Settlement }
 import ./state { BookText, database, Entries, Manuscript, State, Title }
 import ./vocabulary { Line, Lines }
@@ -30,16 +32,6 @@ pub fn approved_manuscript(state: State, id: Str) -> Manuscript {
   state.approved.get(id) else fail error.conflict("no text has been approved", code: "not_approved")
 }
 
-// Refuses a caller who was looking at another revision, so that nobody overwrites or approves what
-// they haven't seen.
-pub fn require_revision(manuscript: Manuscript, seen: Int) {
-  if seen != manuscript.revision { fail stale_revision(manuscript.revision) }
-}
-
-pub fn stale_revision(current: Int) -> error.Error {
-  error.conflict("the revision is now {current}", code: "stale_revision")
-}
-
 data BookSummary is Json { id: Text, title: Text, revision: Int, approved_revision: Int? }
 
 fn summary(state: State, id: Str, draft: Manuscript) -> BookSummary {
@@ -47,14 +39,12 @@ fn summary(state: State, id: Str, draft: Manuscript) -> BookSummary {
   BookSummary { id, title: draft.title, revision: draft.revision, approved_revision }
 }
 
-type PageSize = Int where 1 <= it <= 200
-pub data Wanted is http.Query { from: Text = "", limit: PageSize = 50 }
 data BookList is Json { books: List<BookSummary>, next: Text? }
 
-fn list(_: SignedIn<Text>, request: Request, wanted: Wanted) -> BookList {
+fn list(_: SignedIn<Text>, request: Request, paging: Paging) -> BookList {
   database.read(request, state => {
     page =
-      state.drafts.all().page(wanted.from, wanted.limit, (id, draft) => summary(state, id, draft))
+      state.drafts.all().page(paging.from, paging.limit, (id, draft) => summary(state, id, draft))
     BookList { books: page.items, next: page.next }
   })
 }
@@ -113,7 +103,7 @@ data Edit is Json {
 fn revise(editor: Editor, request: Request, id: Str, change: Edit) -> Response {
   database.write(request, editor.caller, (state, _) => {
     current = error.found(state.drafts.get(id))
-    require_revision(current, change.revision)
+    revisions.require_current(current.revision, seen: change.revision)
     draft = Manuscript {
       revision: current.revision + 1,
       title: change.title else current.title,
@@ -135,7 +125,7 @@ data Approved is Json { approved_revision: Int, dropped_settlements: List<Settle
 fn approve(proofreader: Proofreader, request: Request, id: Str, approval: Approval) -> Response {
   database.write(request, proofreader.caller, (state, _) => {
     draft = error.found(state.drafts.get(id))
-    require_revision(draft, approval.revision)
+    revisions.require_current(draft.revision, seen: approval.revision)
     old_text = state.approved.read(id, approved => approved.text) else ""
     texts = Comparison(old_text, draft.text)
     carried = settlements.carry_over(state.settlements_of(id), texts)

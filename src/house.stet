@@ -3,7 +3,7 @@ import json { Json }
 import server/http { Request, Response, SignedIn }
 import server/verbs { Verbs }
 import ./access { Editor }
-import ./books
+import ./revisions
 import ./state { database, State }
 import ./vocabulary { Lines }
 
@@ -28,7 +28,7 @@ fn show(_: SignedIn<Text>, request: Request) -> HouseLines {
 fn put(editor: Editor, request: Request, new: HouseLines) -> Response {
   database.write(request, editor.caller, (state, _) => {
     if not state.replace_house_lines(new.revision, new.vocabulary) {
-      fail books.stale_revision(state.vocabulary_revision)
+      fail revisions.stale(state.vocabulary_revision)
     }
 
     http.json_of(200, current(state))

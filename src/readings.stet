@@ -8,6 +8,7 @@ import ./books
 import ./editions
 import ./glossaries { Glossary }
 import ./japanese
+import ./revisions
 import ./settlements { Settlement }
 import ./state { database }
 import ./words { Appearance }
@@ -87,7 +88,7 @@ data Settled is Json { total: Int }
 fn settle(proofreader: Proofreader, request: Request, id: Str, new: NewSettlements) -> Response {
   database.write(request, proofreader.caller, (state, _) => {
     manuscript = books.approved_manuscript(state, id)
-    books.require_revision(manuscript, new.revision)
+    revisions.require_current(manuscript.revision, seen: new.revision)
     all = settlements.add(manuscript.text, state.settlements_of(id), new.settlements) catch e {
       fail error.bad_request(
         "settlements[{e.index}] names a word that isn't at that place, or overlaps an earlier one",

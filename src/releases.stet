@@ -5,11 +5,12 @@ import json { Json }
 import server/http { Anyone, Created, Reply, Request, Response }
 import server/verbs { Verbs }
 import ./access { Publisher }
-import ./books { Wanted }
+import ./books
 import ./editions
 import ./fingerprints { Fingerprint }
 import ./layout { Format, PageNumber }
 import ./pages { Page }
+import ./paging { Paging }
 import ./proofs { Proof }
 import ./renumbering { MovedPage }
 import ./state { database, Release, ReleaseKey, State }
@@ -108,9 +109,9 @@ fn add(edit state: State, proof: Proof, id: Str, name: Str, by: Str, at: Moment)
 
 data ReleaseList is Json { releases: List<ReleaseView>, next: Text? }
 
-fn list(_: Anyone, request: Request, wanted: Wanted) -> ReleaseList {
+fn list(_: Anyone, request: Request, paging: Paging) -> ReleaseList {
   database.read(request, state => {
-    page = state.releases.all().page(wanted.from, wanted.limit, (key, each) => summary(key, each))
+    page = state.releases.all().page(paging.from, paging.limit, (key, each) => summary(key, each))
     ReleaseList { releases: page.items, next: page.next }
   })
 }
