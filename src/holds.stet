@@ -22,10 +22,10 @@ pub fn carry_over(holds: [Hold], dropped: [Settlement], texts: Comparison) -> Li
     }
   }
 
-  spellings = spellings_to_hold(lost, dropped, runs_in(texts.before))
+  spellings = spellings_to_hold(lost, dropped, kanji_runs_in(texts.before))
   unchanged = Set.of(texts.moves.filter_map(move => move))
-  for Run { place, spelling } in runs_in(texts.after) {
-    if spellings.has(spelling) and not unchanged.has(place.paragraph - 1) { carried.push(place) }
+  for KanjiRun { hold, spelling } in kanji_runs_in(texts.after) {
+    if spellings.has(spelling) and not unchanged.has(hold.paragraph - 1) { carried.push(hold) }
   }
 
   carried
@@ -33,7 +33,7 @@ pub fn carry_over(holds: [Hold], dropped: [Settlement], texts: Comparison) -> Li
 
 // Each dropped settlement's word, and each of the old text's runs that has lost a hold or a
 // settlement.
-fn spellings_to_hold(lost: [Hold], dropped: [Settlement], runs: [Run]) -> Set<Text> {
+fn spellings_to_hold(lost: [Hold], dropped: [Settlement], runs: [KanjiRun]) -> Set<Text> {
   var spellings = Set<Text>(), starts = Set<Place>()
   for hold in lost { starts.add((hold.paragraph, hold.position)) }
   for settlement in dropped {
@@ -41,9 +41,9 @@ fn spellings_to_hold(lost: [Hold], dropped: [Settlement], runs: [Run]) -> Set<Te
     starts.add((settlement.paragraph, settlement.position))
   }
 
-  for Run { place, spelling } in runs {
-    for position in place.position..place.position + place.length {
-      if starts.has((place.paragraph, position)) {
+  for KanjiRun { hold, spelling } in runs {
+    for position in hold.position..hold.position + hold.length {
+      if starts.has((hold.paragraph, position)) {
         spellings.add(spelling)
         break
       }
@@ -54,16 +54,16 @@ fn spellings_to_hold(lost: [Hold], dropped: [Settlement], runs: [Run]) -> Set<Te
 }
 
 // A whole run of kanji, and the hold that would cover it.
-data Run { place: Hold, spelling: Text }
+data KanjiRun { hold: Hold, spelling: Text }
 
-fn runs_in(paragraphs: [Str]) -> List<Run> {
-  var runs = List<Run>()
+fn kanji_runs_in(paragraphs: [Str]) -> List<KanjiRun> {
+  var runs = List<KanjiRun>()
   for index, paragraph in paragraphs {
     var position = 1
     for chunk in japanese.characters(paragraph).chunks_by(each => japanese.is_part_of_word(each)) {
       if japanese.is_part_of_word(chunk[0]) {
-        place = Hold { paragraph: index + 1, position, length: chunk.size }
-        runs.push(Run { place, spelling: chunk.join("") })
+        hold = Hold { paragraph: index + 1, position, length: chunk.size }
+        runs.push(KanjiRun { hold, spelling: chunk.join("") })
       }
 
       position += chunk.size

@@ -179,11 +179,11 @@ fn plain_piece(character: Str) -> Piece {
 fn gather(pieces: [Piece], spots: [Spot]) -> List<Column> {
   proved require pieces.size == spots.size and layout.are_stacked(spots)
   claim result.size == column_count(spots)
-  claim every number, column in result { holds(column, number, spots.size, pieces, spots) }
+  claim every number, column in result { is_as_placed(column, number, spots.size, pieces, spots) }
 
   var columns = List<Column>()
   for at, spot in spots {
-    invariant every number, column in columns { holds(column, number, at, pieces, spots) }
+    invariant every number, column in columns { is_as_placed(column, number, at, pieces, spots) }
 
     proof nothing_beyond(columns.size, at, pieces, spots)
     if spot.column == columns.size { columns.push(Column { runs: [] }) }

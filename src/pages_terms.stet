@@ -83,7 +83,13 @@ spec fn is_stacked(runs: [Run]) -> Bool {
 }
 
 // Whether a column has just what the first `count` spots put in the one with this number.
-spec fn holds(column: Column, number: Int, count: Int, pieces: [Piece], spots: [Spot]) -> Bool {
+spec fn is_as_placed(
+  column: Column,
+  number: Int,
+  count: Int,
+  pieces: [Piece],
+  spots: [Spot],
+) -> Bool {
   printed(column.runs) == placed_in(number, count, pieces, spots)
     and is_stacked(column.runs)
     and depth_of(column.runs) == depth_in(number, count, spots)
@@ -102,7 +108,7 @@ spec fn shows(pages: [Page], pieces: [Piece], spots: [Spot], format: Format) -> 
       and page.spread == page.number / 2
       and page.columns.size == min(width, column_count(spots) - at * width)
       and every across, column in page.columns {
-        holds(column, at * width + across, spots.size, pieces, spots)
+        is_as_placed(column, at * width + across, spots.size, pieces, spots)
           and page.spread == layout.spread_at(at * width + across, format)
       }
   }

@@ -75,7 +75,7 @@ pub fn Proof.awaiting(self, state: State, id: Str, name: Str) -> List<Int> {
   numbers
 }
 
-data Wanted is http.Query { awaiting: Bool = false }
+data PageFilter is http.Query { awaiting: Bool = false }
 
 data PageView { number: Int, spread: Int, status: Status, fingerprint: Text, columns: List<Column> }
 
@@ -86,8 +86,8 @@ data ProofView is Json {
   pages: List<PageView>,
 }
 
-fn show(_: SignedIn<Text>, request: Request, id: Str, name: Str, wanted: Wanted) -> ProofView {
-  database.read(request, state => current(state, id, name).view(state, id, name, wanted))
+fn show(_: SignedIn<Text>, request: Request, id: Str, name: Str, filter: PageFilter) -> ProofView {
+  database.read(request, state => current(state, id, name).view(state, id, name, filter))
 }
 
 spec fn Proof.is_shown_by(self, at: Int, view: PageView, state: State, id: Str, name: Str) -> Bool {
@@ -100,9 +100,9 @@ spec fn Proof.is_shown_by(self, at: Int, view: PageView, state: State, id: Str, 
     and (view.status is :uninspected) == (state.inspections.row((id, name, page.number)) is none)
 }
 
-fn Proof.view(self, state: State, id: Str, name: Str, wanted: Wanted) -> ProofView {
+fn Proof.view(self, state: State, id: Str, name: Str, filter: PageFilter) -> ProofView {
   // The proofreader is shown the very pages of the proof, each with its true status.
-  claim wanted.awaiting
+  claim filter.awaiting
     or (result.pages.size == @pages.size
       and every at, view in result.pages { @is_shown_by(at, view, state, id, name) })
 
@@ -121,7 +121,7 @@ fn Proof.view(self, state: State, id: Str, name: Str, wanted: Wanted) -> ProofVi
   for at, Page { number, spread, columns } in @pages {
     fingerprint = @page_prints[at]
     page_status = status(state.inspections.get((id, name, number)), fingerprint)
-    if wanted.awaiting and page_status is :inspected { continue }
+    if filter.awaiting and page_status is :inspected { continue }
     views.push(PageView { number, spread, status: page_status, fingerprint, columns })
   }
 

@@ -20,8 +20,8 @@ pub fn add_routes(edit router: http.Router<Text>) {
   router.write("POST /books/:id/settlements", settle)
 }
 
-type PageSize = Int where 1 <= it <= 5_000
-data Wanted is http.Query { open: Bool = false, skip: Size = 0, limit: PageSize = 200 }
+type WordLimit = Int where 1 <= it <= 5_000
+data WordFilter is http.Query { open: Bool = false, skip: Size = 0, limit: WordLimit = 200 }
 
 // Why a word is unfamiliar. It's `kanji` whenever those alone would make it so.
 type Reason = kanji | vocabulary
@@ -62,15 +62,21 @@ fn view(found: Appearance, characters: [Str], glossary: Glossary) -> WordView {
 
 // This lists every appearance, and not only those with an aid, since a word that's wrongly taken
 // for a repeat has no aid to show it on the page.
-fn list_words(_: SignedIn<Text>, request: Request, id: Str, name: Str, wanted: Wanted) -> WordList {
+fn list_words(
+  _: SignedIn<Text>,
+  request: Request,
+  id: Str,
+  name: Str,
+  filter: WordFilter,
+) -> WordList {
   database.read(request, state => {
     sources = editions.sources(state, id, name)
     characters = japanese.characters(sources.text)
     glossary = Glossary(sources.glossary)
     var found = sources.unfamiliar_words(characters, glossary)
-    if wanted.open { found.retain(each => each.reading is none) }
+    if filter.open { found.retain(each => each.reading is none) }
 
-    listed = found[min(wanted.skip, found.size)..].first_items(wanted.limit)
+    listed = found[min(filter.skip, found.size)..].first_items(filter.limit)
     WordList {
       revision: books.approved_manuscript(state, id).revision,
       total: found.size,

@@ -120,7 +120,7 @@ fn list(_: Anyone, request: Request, paging: Paging) -> ReleaseList {
 data Numbering { first_page: PageNumber? }
 Numbering is http.Query { null_is_none = false }
 
-fn whole(state: State, key: ReleaseKey, numbering: Numbering) -> Response {
+fn as_released_or_renumbered(state: State, key: ReleaseKey, numbering: Numbering) -> Response {
   view = error.found(with_pages(state, key))
   first_page = numbering.first_page else return http.json_of(200, view)
   http.json_of(200, renumbered(view, first_page))
@@ -168,7 +168,11 @@ fn with_pages(state: State, key: ReleaseKey) -> AsReleased? {
 fn show_latest(_: Anyone, request: Request, id: Str, name: Str, numbering: Numbering) -> Response {
   database.read(
     request,
-    state => whole(state, (id, name, latest_number(state, id, name)), numbering),
+    state => as_released_or_renumbered(
+      state,
+      (id, name, latest_number(state, id, name)),
+      numbering,
+    ),
   )
 }
 
@@ -180,5 +184,5 @@ fn show(
   number: Int,
   numbering: Numbering,
 ) -> Response {
-  database.read(request, state => whole(state, (id, name, number), numbering))
+  database.read(request, state => as_released_or_renumbered(state, (id, name, number), numbering))
 }
