@@ -1,5 +1,5 @@
-// A slow model of a book and its pages, written from SPEC.md and NOTES.md. It shares types with the
-// real code, and calls none of it.
+// A slow model of a book and its pages, written from SPEC.md, README.md and NOTES.md. It shares
+// types with the real code, and calls none of it.
 import ./glossaries { Entry }
 import ./holds { Hold }
 import ./layout { Format }
