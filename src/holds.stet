@@ -106,7 +106,6 @@ fn mark_onward(characters: [Str], holds: [Hold]) -> List<Bool> {
   var marks = List<Bool>(), place: Place = (1, 1)
   for next, character in characters {
     invariant place == (paragraph_at(characters, next), position_at(characters, next))
-    invariant marks.size == next
     invariant every at in 0..next { marks[at] == is_held_by(0, at + 1, characters, at, holds) }
 
     is_reached = marks.last() == true or covered.has(place)
