@@ -9,12 +9,10 @@ import ../pages { Page }
 import ../state { PunctuationRules }
 import ../vocabulary { Line }
 import ./requests { hire_team, ListedWord, read_from, released, Seen, Team, with_server }
-import ./samples { house_lines }
 
 with scenarios
 
 type Which = first | second
-
 type Height = Int where 3 <= it <= 8
 
 data Setting { grade: Year, height: Height, columns: Few, first_page: Few, rules: Rules }
